@@ -27,10 +27,7 @@ pub fn parse(words: Words, start: Int, edge: Edge, written_by: Date) -> (Event, 
   (event, end)
 }
 
-// Whether a date that has a year and more starts here. A bare number or "may" is seldom a date.
-pub fn is_unmistakable(words: Words, start: Int) -> Bool {
-  parse_stated(words, start) is some((:period(_), _)) and parse_year(words.at(start)) is none
-}
+pub fn starts_at(words: Words, start: Int) -> Bool { parse_stated(words, start) is not none }
 
 fn Period.due_day(self, edge: Edge) -> Date? {
   match edge {

@@ -1,0 +1,209 @@
+// Finds the condition in a reminder's text. Words in a condition that it doesn't understand become
+// an unread event, and are never skipped, so that they keep the reminder from coming due.
+import time { Date }
+import ./conditions { Condition }
+import ./dates { Edge }
+import ./phrases { Joiner }
+import ./tickets
+import ./words { Words }
+
+// Parentheses that nest deeper than this are left unread, so that they can't overflow the stack.
+const max_nesting = 16
+
+type Parser { words: Words, written_by: Date }
+
+// A condition, and the position after its last word.
+data Parsed { condition: Condition, end: Int }
+
+// One side of an "and" or an "or". It's `loose` if it's a list of tickets, as in "#1 or #2", that
+// has no verb of its own to hold it together.
+data Operand { condition: Condition, end: Int, loose: Joiner? = none }
+
+// Returns the conditions that the text states, all of which have to hold.
+pub fn parse(text: Str, written_by: Date) -> List<Condition> {
+  parser = Parser { words: Words(text), written_by }
+  var found = List<Condition>(), at = 0
+  while at < parser.words.count() {
+    if phrases.trigger_at(parser.words, at) is none {
+      at += 1
+      continue
+    }
+
+    chain = parser.chain(at, :is_over, 0)
+    found.push(chain.condition)
+    at = chain.end
+  }
+
+  found
+}
+
+pub fn join(joiner: Joiner, take parts: List<Condition>) -> Condition {
+  require parts.size > 0
+
+  if parts is [only] { return only }
+  match joiner {
+    :all => :all(parts)
+    :any => :any(parts)
+  }
+}
+
+// Reads operands that are joined by "and", or by "or". A mix of the two can be grouped in more than
+// one way, and so can an "or" beside unknown words, so then the whole chain is unread.
+fn Parser.chain(self, start: Int, first_edge: Edge, depth: Int) -> Parsed {
+  var parts = List<Condition>(), joiners = Set<Joiner>(), edge = first_edge, at = start
+  loop {
+    trigger = phrases.trigger_at(@words, at)
+    edge = trigger?.edge else edge
+    operand = @operand(trigger?.end else at, edge, depth) else {
+      end = @unread_end(at)
+      if joiners.has(:any) or @has_or(at, end) { return @unread(start, end) }
+      parts.push(@unread(at, end).condition)
+      return Parsed { condition: join(:all, parts), end }
+    }
+
+    parts.push(operand.condition)
+    if operand.loose is some(joiner) { joiners.add(joiner) }
+    (joiner, next) = @link(operand.end, depth) else {
+      if joiners.size > 1 { return @unread(start, operand.end) }
+      end = @after_whichever(operand.end) else operand.end
+      return Parsed { condition: join(if joiners.has(:any) { :any } else { :all }, parts), end }
+    }
+
+    joiners.add(joiner)
+    at = next
+  }
+}
+
+// If the chain goes on after an operand, returns how it's joined and where the next one starts.
+fn Parser.link(self, start: Int, depth: Int) -> (Joiner, Int)? {
+  var at = start
+  if depth == 0 and @words.at(at) is ")" | "]" { at += 1 }
+  has_pause = phrases.is_pause(@words.at(at))
+  if has_pause or @words.at(at) is "." | ";" { at += 1 }
+  if phrases.joiner(@words.at(at)) is some(joiner) {
+    return if phrases.starts_remark(@words, at + 1) { none } else { (joiner, at + 1) }
+  }
+
+  // Whatever else follows a comma may be one more thing that has to happen.
+  is_over = phrases.ends_sentence(@words.at(at))
+    or phrases.starts_remark(@words, at)
+    or phrases.trigger_at(@words, at) is not none
+    or @after_whichever(start) is not none
+  if has_pause and not is_over { (:all, at) } else { none }
+}
+
+fn Parser.after_whichever(self, at: Int) -> Int? {
+  verb_at = try @words.after_any(at, [", whichever", "whichever"])
+  @words.after_any(verb_at, ["comes first", "happens first", "is first", "is sooner", "is earlier"])
+}
+
+fn Parser.operand(self, start: Int, edge: Edge, depth: Int) -> Operand? {
+  at = @words.after_any(start, ["both", "either"]) else start
+  operand = try (@group(at, edge, depth) else @date(at, edge) else @ticket_list(at))
+
+  // In "once #42 closes in production", the last words change what the first ones mean.
+  if @can_follow_operand(operand.end) { operand } else { none }
+}
+
+fn Parser.can_follow_operand(self, at: Int) -> Bool {
+  word = @words.at(at)
+  phrases.ends_sentence(word)
+    or phrases.is_pause(word)
+    or word is ")" | "]"
+    or phrases.joiner(word) is not none
+    or phrases.trigger_at(@words, at) is not none
+    or phrases.starts_remark(@words, at)
+    or @after_whichever(at) is not none
+    or @words.starts_capitalized_line(at)
+}
+
+fn Parser.group(self, at: Int, edge: Edge, depth: Int) -> Operand? {
+  if @words.at(at) != "(" or depth == max_nesting { return none }
+  inner = @chain(at + 1, edge, depth + 1)
+  Operand { condition: inner.condition, end: try @words.after(inner.end, ")") }
+}
+
+fn Parser.date(self, start: Int, edge: Edge) -> Operand? {
+  end_of = phrases.after_end_of(@words, start)
+  at = end_of else start
+  (_, date_end) = try dates.parse(@words, at, :starts, @written_by)
+  (verb_edge, end) = phrases.date_verb_at(@words, date_end) else (edge, date_end)
+  (event, _) =
+    try dates.parse(@words, at, if end_of is none { verb_edge } else { :is_over }, @written_by)
+  Operand { condition: :event(event), end }
+}
+
+// Reads "#42", "ticket 42 is closed" or "issues 1, 2 and 3 close".
+fn Parser.ticket_list(self, start: Int) -> Operand? {
+  has_noun = phrases.is_ticket_noun(@words.at(start))
+  (first, first_end) = try @ticket(start, has_noun)
+  var parts: List<Condition> = [first], joiner: Joiner? = none, end = first_end
+  loop {
+    joiner_at = @words.after(end, ",") else end
+    next_joiner = phrases.joiner(@words.at(joiner_at))
+    next_at = if next_joiner is none { joiner_at } else { joiner_at + 1 }
+    if next_at == end { break }
+    (next, next_end) =
+      @ticket(next_at, has_noun and not dates.starts_at(@words, next_at)) else break
+    if joiner is not none and next_joiner != joiner { return none }
+    joiner = next_joiner
+    parts.push(next)
+    end = next_end
+  }
+
+  condition = join(joiner else :all, parts)
+  if phrases.after_closing_verb(@words, end) is some(verb_end) {
+    return Operand { condition, end: verb_end }
+  }
+
+  Operand { condition, end, loose: joiner }
+}
+
+fn Parser.ticket(self, start: Int, allows_bare_number: Bool) -> (Condition, Int)? {
+  has_noun = phrases.is_ticket_noun(@words.at(start))
+  at = if has_noun { start + 1 } else { start }
+  word = @words.at(at)
+  if word.bytes is ['0'..='9', ..] and not (has_noun or allows_bare_number) { return none }
+  (:event(:ticket(try tickets.parse_id(word))), at + 1)
+}
+
+// Unknown words run to the end of the sentence or of the parentheses that they're in, or until
+// something that is known starts again.
+fn Parser.unread_end(self, start: Int) -> Int {
+  var at = start, depth = 0
+  while not phrases.ends_sentence(@words.at(at)) {
+    word = @words.at(at)
+    if word == "(" { depth += 1 }
+    if word == ")" { depth -= 1 }
+    if depth < 0 { break }
+    if at > start and depth == 0 and word is "," | "and" {
+      if phrases.trigger_at(@words, at + 1) is not none { break }
+      if phrases.starts_remark(@words, at + 1) { break }
+    }
+
+    at += 1
+  }
+
+  at
+}
+
+fn Parser.has_or(self, start: Int, end: Int) -> Bool {
+  for at in start..end {
+    if phrases.joiner(@words.at(at)) == :any { return true }
+  }
+
+  false
+}
+
+// A plain "once" or "when" is left off, so that reminders that wait for the same thing match.
+fn Parser.unread(self, start: Int, end: Int) -> Parsed {
+  first = if start == end {
+    start - 1  // The sentence stops short, as in "after March and".
+  } else if start + 1 < end and @words.at(start) is "once" | "when" | "after" | "until" {
+    start + 1
+  } else {
+    start
+  }
+
+  Parsed { condition: :event(:unread(@words.wording(first, end))), end }
+}

@@ -1,0 +1,92 @@
+import time { Date }
+
+fn read(text: Str) -> Text {
+  found = parse(text, Date.parse("2027-01-09") else panic("not a date"))
+  if found.is_empty() { "nothing" } else { join(:all, found).describe() }
+}
+
+test "the spec's example" {
+  expect read("remove this after March, once ticket 42 closes.")
+    == `"after March" and ticket 42 closes`
+  expect read("remove this after March 2026, once ticket 42 closes.")
+    == "2026-04-01 arrives and ticket 42 closes"
+}
+
+test "the word before a date says which end of it counts" {
+  expect read("drop it {each("in", "by", "before", "not before", "due:")} March 2026")
+    == "2026-03-01 arrives"
+  expect read("keep it {each("after", "until", "until after", "by the end of")} March 2026")
+    == "2026-04-01 arrives"
+  expect read("once March 2026 is over") == "2026-04-01 arrives"
+  expect read("when March 2026 arrives") == "2026-03-01 arrives"
+}
+
+test "a ticket can be awaited in several ways" {
+  text =
+    each("after #42", "when issue 42 is fixed", "blocked on bug #42.", "If #42 has been closed")
+  expect read(text) == "ticket 42 closes"
+}
+
+test "tickets can share a verb" {
+  expect read("once tickets 1, 2 and 3 close")
+    == "ticket 1 closes and ticket 2 closes and ticket 3 closes"
+  expect read("once either #1, #2, or pay-3 is done")
+    == "ticket 1 closes or ticket 2 closes or ticket PAY-3 closes"
+  expect read("after ticket 1 and 2 March 2026") == "ticket 1 closes and 2026-03-03 arrives"
+}
+
+test "conditions combine" {
+  either = "2027-01-01 arrives or ticket 1 closes"
+  expect read("after 2026 or when #1 closes, whichever comes first") == either
+  expect read("(after 2026). Or when #1 closes.") == either
+  expect read("after 2026, but only if #1 closes") == "2027-01-01 arrives and ticket 1 closes"
+  expect read("after 2026 or when #1 closes. Wait for #2.") == "({either}) and ticket 2 closes"
+  expect read("after (2026 or #1) and #2") == "({either}) and ticket 2 closes"
+  expect read("once #1 and #2 close, or after 2026")
+    == "(ticket 1 closes and ticket 2 closes) or 2027-01-01 arrives"
+}
+
+test "what to do, and why, aren't part of the condition" {
+  text = each(
+    "Once #1 closes, remove the shim.",
+    "once #1 closes we can drop this",
+    "remove once #1 closes and use the new call",
+    "remove once #1 closes, because the old API goes away",
+    "remove once #1 closes (see the wiki)",
+    "remove once #1 closes\nCompute the checksum",
+  )
+  expect read(text) == "ticket 1 closes"
+}
+
+test "words that aren't understood stay in the condition" {
+  expect read("once #1 closes and QA agrees") == `ticket 1 closes and "QA agrees"`
+  expect read("Once #1 closes, QA agrees, remove this") == `ticket 1 closes and "QA agrees"`
+  expect read("when QA agrees, once #1 closes") == `"QA agrees" and ticket 1 closes`
+  expect read("once #1 closes and upgrade testing ends")
+    == `ticket 1 closes and "upgrade testing ends"`
+  expect read("once #1 closes and") == `ticket 1 closes and "and"`
+  expect read("once #1 closes in production") == `"#1 closes in production"`
+  expect read("if #1 is not closed") == `"if #1 is not closed"`
+  expect read("after 2000 retries") == `"2000 retries"`
+  expect read("by 3/4/2026") == `"by 3/4/2026"`
+}
+
+test "a condition that could be grouped in two ways is unread" {
+  text = each(
+    "#1 closes and #2 closes or #3 closes",
+    "#1 or #2 and #3 close",
+    "2026 or #1 and #2",
+    "#1 or its successor is deployed",
+    "#1 closes or after 2026, whichever is later",
+  )
+  expect read("once {text}") == "\"{text}\""
+}
+
+test "text with no condition has none" {
+  expect read(each("", "tidy up", "sort by name in place")) == "nothing"
+}
+
+test "deep parentheses are unread" {
+  nested = "{"(".repeat(5000)}#1{")".repeat(5000)}"
+  expect read("after {nested}").starts_with(`"(((`)
+}

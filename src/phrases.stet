@@ -1,0 +1,97 @@
+// The English that the program knows. The parser treats any other words in a condition as unread.
+import ./dates { Edge }
+import ./words { Words }
+
+// Words that introduce a condition, such as "once". `edge` applies to the dates that follow.
+pub data Trigger { edge: Edge, end: Int }
+
+pub type Joiner = all | any
+
+// These always introduce a condition. A longer phrase comes before one that it starts with.
+const waiting_phrases: List<Str> = [
+  "until after", "after", "once", "when", "whenever", "if", "until", "till", "as soon as",
+  "provided that", "provided", "assuming", "pending", "blocked on", "blocked by", "depends on",
+  "wait for", "waiting for", "waiting on",
+]
+
+// These introduce a condition only when a date follows.
+const date_phrases: List<Str> = [
+  "on or after", "on", "in", "by", "at", "not before", "before", "from", "starting", "as of",
+  "no later than", "due :", "due", "deadline :", "deadline", "expires :", "expires",
+]
+
+const actions: List<Str> = [
+  "add", "bump", "change", "check", "clean", "consider", "convert", "delete", "deprecate",
+  "disable", "do", "drop", "enable", "fix", "get", "inline", "make", "merge", "migrate", "move",
+  "re-enable", "refactor", "remove", "rename", "renew", "replace", "restore", "revert", "review",
+  "revisit", "rewrite", "rotate", "set", "simplify", "stop", "switch", "turn", "uncomment",
+  "undo", "unpin", "update", "upgrade", "use",
+]
+
+pub fn trigger_at(words: Words, start: Int) -> Trigger? {
+  at = words.after(start, "only") else start
+  if words.after_any(at, date_phrases) is some(end) and looks_like_date(words, end) {
+    return Trigger { edge: :starts, end }
+  }
+
+  Trigger { edge: :is_over, end: try words.after_any(at, waiting_phrases) }
+}
+
+// This includes dates that can't be read, such as 3/4/2026, so that they're reported.
+fn looks_like_date(words: Words, start: Int) -> Bool {
+  at = after_end_of(words, start) else start
+  word = words.at(at)
+  dates.starts_at(words, at)
+    or (word.bytes is ['0'..='9', ..] and word.bytes.count(byte => byte is '/' | '-' | '.') == 2)
+}
+
+pub fn after_end_of(words: Words, at: Int) -> Int? { words.after_any(at, ["the end of", "end of"]) }
+
+// Reads the verb in "once March is over" or "when March arrives".
+pub fn date_verb_at(words: Words, at: Int) -> (Edge, Int)? {
+  if words.at(at) is "arrives" | "starts" | "begins" { return (:starts, at + 1) }
+  (:is_over, try words.after_any(at, ["is over", "has passed", "passes", "has ended", "ends"]))
+}
+
+pub fn is_ticket_noun(word: Str) -> Bool {
+  word is "ticket" | "tickets" | "issue" | "issues" | "bug" | "bugs"
+}
+
+// Reads "closes", "is fixed" or "have both been resolved".
+pub fn after_closing_verb(words: Words, start: Int) -> Int? {
+  var at = start
+  while words.at(at) is "is" | "are" | "has" | "have" | "been" | "gets" | "get" | "both" | "all" {
+    at += 1
+  }
+
+  words.after_any(at, [
+    "close", "closes", "closed", "fixed", "resolved", "done", "merged", "land", "lands", "landed",
+  ])
+}
+
+pub fn joiner(word: Str) -> Joiner? {
+  match word {
+    "and" | "&" | "&&" | "but" => :all
+    "or" | "||" => :any
+    else => none
+  }
+}
+
+pub fn is_pause(word: Str) -> Bool { word is "," | ":" | "-" | "--" | "–" | "—" }
+pub fn ends_sentence(word: Str) -> Bool { word is "" | "." | "!" | "?" | ";" }
+
+// Whether the text turns here from the condition to what should be done, or why.
+pub fn starts_remark(words: Words, at: Int) -> Bool {
+  if words.after_any(at, ["then", "please", "because", "since", "so", "see", "( see"]) is not none {
+    return true
+  }
+
+  word = words.at(at)
+  next = words.at(at + 1)
+  if word is "we" | "this" | "it" | "these" { return next is "can" | "should" | "will" | "could" }
+
+  // Many of these verbs are also nouns, as in "after March 2026 and upgrade testing".
+  actions.has(word)
+    and (is_pause(words.at(at - 1))
+      or next is "the" | "this" | "these" | "it" | "them" | "me" | "a")
+}
