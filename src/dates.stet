@@ -29,6 +29,13 @@ pub fn parse(words: Words, start: Int, edge: Edge, written_by: Date) -> (Event, 
 
 pub fn starts_at(words: Words, start: Int) -> Bool { parse_stated(words, start) is not none }
 
+// Like `starts_at`, but not for a bare number or a short word such as "may".
+pub fn surely_starts_at(words: Words, start: Int) -> Bool {
+  (_, end) = parse_stated(words, start) else return false
+  word = words.at(start)
+  end > start + 1 or (word.size > 3 and parse_year(word) is none)
+}
+
 fn Period.due_day(self, edge: Edge) -> Date? {
   match edge {
     :starts => @first

@@ -19,25 +19,85 @@ data Parsed { condition: Condition, end: Int }
 // has no verb of its own to hold it together.
 data Operand { condition: Condition, end: Int, loose: Joiner? = none }
 
-// Returns the conditions that the text states, all of which have to hold.
-pub fn parse(text: Str, written_by: Date) -> List<Condition> {
-  parser = Parser { words: Words(text), written_by }
-  var found = List<Condition>(), at = 0
-  while at < parser.words.count() {
-    if phrases.trigger_at(parser.words, at) is none {
-      at += 1
-      continue
-    }
+// What the words between conditions have shown since the last comma or full stop.
+data Clause {
+  start: Int,
+  is_past: Bool = false,
+  has_hedge: Bool = false,    // a word such as "needs", which no condition has followed yet
+  has_mention: Bool = false,  // a date or a ticket that's in no condition
+}
 
-    chain = parser.chain(at, :is_over, 0)
-    found.push(chain.condition)
-    at = chain.end
+// `conditions` are those that the text states, all of which have to hold. `doubts` are other
+// clauses that may add to them.
+pub data Findings { conditions: List<Condition> = [], doubts: List<Condition> = [] }
+
+// Doubts alone don't make a condition, since any remark may have a word such as "needs".
+pub fn Findings.whole_condition(self) -> Condition {
+  if @conditions.is_empty() { :event(:unstated) } else { join(:all, @conditions + @doubts) }
+}
+
+pub fn parse(text: Str, written_by: Date) -> Findings {
+  parser = Parser { words: Words(text), written_by }
+  words = parser.words
+  var found = Findings {}, clause = Clause { start: 0 }, at = 0
+  while at <= words.count() {
+    word = words.at(at)
+    if phrases.trigger_at(words, at) is not none or phrases.is_exception(word) {
+      // In "after March, because …, or once #1 closes", it's unknown how much the "or" covers.
+      if words.at(at - 1) == "or" and not found.conditions.is_empty() {
+        return Findings { conditions: [parser.unread(0, words.count()).condition] }
+      }
+
+      if clause.has_mention { found.doubts.push(parser.unread(clause.start, at).condition) }
+      parsed = parser.condition_in(clause, at)
+      found.conditions.push(parsed.condition)
+      at = parsed.end
+      clause = Clause { start: at }
+    } else if phrases.ends_sentence(word) or word == "," {
+      if clause.has_hedge or clause.has_mention {
+        found.doubts.push(parser.unread(clause.start, at).condition)
+      }
+
+      at += 1
+      clause = Clause { start: at }
+    } else {
+      if phrases.is_past_tense(word) { clause.is_past = true }
+      if phrases.is_hedge(word) { clause.has_hedge = true }
+      if parser.is_mention(at) { clause.has_mention = true }
+      at += 1
+    }
   }
 
   found
 }
 
-pub fn join(joiner: Joiner, take parts: List<Condition>) -> Condition {
+// Reads the condition that starts at `at`, unless the clause that leads to it changes its meaning.
+fn Parser.condition_in(self, clause: Clause, at: Int) -> Parsed {
+  chain = @chain(at, :is_over, 0)
+  is_after = @words.at(at) == "after"
+  may_be_history = is_after or phrases.trigger_at(@words, at)?.edge == :starts
+  is_shifted = (is_after or @words.at(at) == "from") and phrases.is_offset(@words.at(at - 1))
+  if is_shifted or (clause.is_past and may_be_history) {
+    @unread(clause.start, chain.end)
+  } else {
+    chain
+  }
+}
+
+fn Parser.is_mention(self, at: Int) -> Bool {
+  if dates.surely_starts_at(@words, at) { return true }
+  if phrases.is_citation(@words.at(at - 1)) or phrases.is_ticket_noun(@words.at(at - 1)) {
+    return false
+  }
+
+  (_, end) = @ticket(at, false) else return false
+
+  // A word such as UTF-8 only looks like a ticket.
+  is_plain_word = end == at + 1 and not @words.at(at).has('#')
+  not is_plain_word or phrases.after_closing_verb(@words, end) is not none
+}
+
+fn join(joiner: Joiner, take parts: List<Condition>) -> Condition {
   require parts.size > 0
 
   if parts is [only] { return only }
@@ -112,8 +172,8 @@ fn Parser.can_follow_operand(self, at: Int) -> Bool {
     or word is ")" | "]"
     or phrases.joiner(word) is not none
     or phrases.trigger_at(@words, at) is not none
+    or phrases.is_exception(word)
     or phrases.starts_remark(@words, at)
-    or @after_whichever(at) is not none
     or @words.starts_capitalized_line(at)
 }
 

@@ -1,8 +1,7 @@
 import time { Date }
 
 fn read(text: Str) -> Text {
-  found = parse(text, Date.parse("2027-01-09") else panic("not a date"))
-  if found.is_empty() { "nothing" } else { join(:all, found).describe() }
+  parse(text, Date.parse("2027-01-09") else panic("not a date")).whole_condition().describe()
 }
 
 test "the spec's example" {
@@ -83,10 +82,61 @@ test "a condition that could be grouped in two ways is unread" {
 }
 
 test "text with no condition has none" {
-  expect read(each("", "tidy up", "sort by name in place")) == "nothing"
+  expect read(each("", "tidy up", "sort by name in place", "needs work, as #1 says")) == "none"
 }
 
 test "deep parentheses are unread" {
   nested = "{"(".repeat(5000)}#1{")".repeat(5000)}"
   expect read("after {nested}").starts_with(`"(((`)
+}
+
+test "an exception is unread" {
+  expect read("after 2026 unless #1 closes") == `2027-01-01 arrives and "unless #1 closes"`
+  expect read("once #1 closes, so long as QA agrees")
+    == `ticket 1 closes and "so long as QA agrees"`
+  expect read("once #1 closes and then QA agrees") == `ticket 1 closes and "then QA agrees"`
+}
+
+test "a clause that may add a condition is unread, before or after the condition" {
+  doubt = each("Needs a nod from Bob", "Ticket 2 too", "PAY-2 is closed", "March at the earliest")
+  expect read("Remove once #1 closes. {doubt}.") == "ticket 1 closes and \"{doubt}\""
+  expect read("{doubt}, remove once #1 closes") == "ticket 1 closes and \"{doubt}\""
+}
+
+test "background isn't a condition" {
+  text = each(
+    "Needs to be removed once #1 closes",
+    "Switch to UTF-8 once #1 closes. This may be slow.",
+    "Workaround for ticket #2, drop once #1 closes. See #3.",
+    "Drop the shim that was added for IE once #1 closes",
+  )
+  expect read(text) == "ticket 1 closes"
+}
+
+test "a date in the past tense, or with an offset, is unread" {
+  text =
+    each("added by Ann on 2020-01-01", "this broke after 2020", "drop two weeks after #1 closes")
+  expect read(text) == "\"{text}\""
+}
+
+test "an or that comes after a remark leaves everything unread" {
+  text = "drop after 2030, because it expires, or once #1 closes"
+  expect read(text) == "\"{text}\""
+}
+
+const vocabulary: List<Str> = [
+  "after", "once", "by", "unless", "and", "or", "(", ")", ",", ".", "#1", "ticket", "2", "closes",
+  "March", "2026", "2026-03-01", "weeks", "needs", "was", "remove", "this", "whichever", "\nThe",
+]
+
+fn sentence(choices: [u8]) -> Text {
+  choices.map(choice => vocabulary[Int(choice) % vocabulary.size]).join(" ")
+}
+
+test "any run of known words is parsed" (choices: List<u8>) {
+  expect not read(sentence(choices)).is_empty()
+}
+
+test "whatever comes first, an unknown condition at the end is never dropped" (choices: List<u8>) {
+  expect read("{sentence(choices)} once the moon is full").contains("the moon is full")
 }

@@ -10,8 +10,8 @@ pub type Joiner = all | any
 // These always introduce a condition. A longer phrase comes before one that it starts with.
 const waiting_phrases: List<Str> = [
   "until after", "after", "once", "when", "whenever", "if", "until", "till", "as soon as",
-  "provided that", "provided", "assuming", "pending", "blocked on", "blocked by", "depends on",
-  "wait for", "waiting for", "waiting on",
+  "provided that", "provided", "assuming", "as long as", "so long as", "pending", "blocked on",
+  "blocked by", "depends on", "wait for", "waiting for", "waiting on",
 ]
 
 // These introduce a condition only when a date follows.
@@ -81,17 +81,44 @@ pub fn is_pause(word: Str) -> Bool { word is "," | ":" | "-" | "--" | "â€“" | "â
 pub fn ends_sentence(word: Str) -> Bool { word is "" | "." | "!" | "?" | ";" }
 
 // Whether the text turns here from the condition to what should be done, or why.
-pub fn starts_remark(words: Words, at: Int) -> Bool {
-  if words.after_any(at, ["then", "please", "because", "since", "so", "see", "( see"]) is not none {
-    return true
-  }
+pub fn starts_remark(words: Words, start: Int) -> Bool {
+  if words.after_any(start, ["because", "since", "so", "see", "( see"]) is not none { return true }
 
+  at = words.after_any(start, ["then", "please"]) else start
   word = words.at(at)
   next = words.at(at + 1)
   if word is "we" | "this" | "it" | "these" { return next is "can" | "should" | "will" | "could" }
 
   // Many of these verbs are also nouns, as in "after March 2026 and upgrade testing".
   actions.has(word)
-    and (is_pause(words.at(at - 1))
+    and (is_pause(words.at(start - 1))
       or next is "the" | "this" | "these" | "it" | "them" | "me" | "a")
+}
+
+// These put a condition on the reminder, in a way that the program never understands.
+pub fn is_exception(word: Str) -> Bool { word is "unless" | "except" | "whichever" }
+
+// These often add a condition, as in "Needs Bob's approval first".
+const hedges: List<Str> = [
+  "agrees", "approval", "approved", "approves", "before", "blocked", "but", "confirm", "confirms",
+  "depending", "depends", "first", "however", "must", "need", "needs", "only", "require",
+  "requires", "sign-off", "subject", "wait", "waiting", "while",
+]
+
+pub fn is_hedge(word: Str) -> Bool { hedges.has(word) }
+
+// Whether this word shifts the condition after it, as in "two weeks after #42 closes".
+pub fn is_offset(word: Str) -> Bool {
+  word.trim_suffix("s") is "hour" | "day" | "week" | "month" | "quarter" | "year" | "sprint"
+    | "release" | "version" | "cycle" | "time" | "long" | "well"
+}
+
+// Whether a date after this word tells what happened, as in "added in March 2020".
+pub fn is_past_tense(word: Str) -> Bool {
+  word is "was" | "were" | "added" | "written" | "created" | "introduced" | "broke" | "noted"
+}
+
+// Whether a ticket after this word is only background, as in "see #42".
+pub fn is_citation(word: Str) -> Bool {
+  word is "see" | "cf" | "per" | "for" | "from" | "in" | "of"
 }
