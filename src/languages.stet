@@ -1,0 +1,61 @@
+// The delimiters of each language's comments and strings. README.md describes the format.
+import glob
+import json { Json }
+
+pub type Delimiter = Text
+  where not it.is_empty() and not it.has('\n'), "must be one or more characters on one line"
+
+pub data CommentSyntax {
+  open: Delimiter,
+  close: Delimiter? = none,  // With none, the comment runs to the end of its line.
+  nests: Bool = false,
+}
+
+pub data StringSyntax {
+  open: List<Delimiter>,
+  close: Delimiter,
+  escape: Delimiter? = none,
+  multiline: Bool = false,
+}
+
+pub data Language {
+  name: Text,
+  files: List<Text>,
+  comments: List<CommentSyntax>,
+  strings: List<StringSyntax>,  // This has no default, since leaving it out would expose strings.
+}
+
+pub Language is Json
+
+pub fn parse(text: [u8]) -> List<Language> { json.decode_strict<List<Language>>(text) }
+
+const built_in_json: [u8] = embed "languages.json"
+
+pub fn built_in() -> List<Language> {
+  parse(built_in_json) catch e { panic("languages.json is invalid: {e}") }
+}
+
+// Returns the first language that has a pattern for this file's name.
+pub fn for_file(languages: [Language], path: Str) -> read Language? {
+  from languages
+
+  (first, last) = path.cut_last('/')
+  name = (last else first).lower_ascii()
+  languages.first_where(language => {
+    language.files.any(pattern => glob.matches_wildcard(pattern.lower_ascii(), name))
+  })
+}
+
+fn name_for(path: Str) -> Text? { (try for_file(built_in(), path)).name }
+
+expect name_for(each("Main.java", "src/A.JAVA")) == "Java"
+expect name_for(each("notes.txt", "a.java/README", "java")) is none
+
+test "a file with a mistake is refused" {
+  rest = each(
+    `"comments": []`,
+    `"comments": [{"open": ""}], "strings": []`,
+    `"comments": [{"open": "(*", "closes": "*)"}], "strings": []`,
+  )
+  expect parse("[\{\"name\": \"X\", \"files\": [], {rest}}]") fails json.Error { .. }
+}

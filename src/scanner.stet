@@ -1,0 +1,155 @@
+// Finds the comments and the string literals in a source file. It works on bytes, since old files
+// often aren't UTF-8.
+import ./languages { CommentSyntax, Language, StringSyntax }
+
+pub type Kind = line_comment | block_comment | string
+
+// A comment or a string. Its body is what lies between its delimiters.
+pub data Piece {
+  kind: Kind,
+  start: Size,
+  body_start: Size,
+  body_end: Size,
+  end: Size,
+  is_closed: Bool,
+} where start <= body_start <= body_end <= end
+
+type Syntax = comment(read CommentSyntax) | string(read StringSyntax)
+
+// An opening delimiter that was found in the source.
+data Opening { syntax: Syntax, end: Int }
+
+// Where a piece's body ends, and where its closing delimiter does.
+data Ending { body_end: Int, end: Int, is_closed: Bool = true }
+
+type Scanner { source: [u8], language: read Language, can_open: [Bool; 256] }
+
+pub spec fn are_apart(pieces: [Piece]) -> Bool {
+  every i in 0..pieces.size {
+    every j in 0..i { pieces[j].end <= pieces[i].start }
+  }
+}
+
+pub fn scan(source: [u8], language: Language) -> List<Piece> {
+  // No byte is in both a comment and a string.
+  claim are_apart(result)
+
+  scanner = Scanner(source, language)
+  var pieces = List<Piece>(), at = 0
+  while at < source.size {
+    invariant are_apart(pieces) and every piece in pieces { piece.end <= at }
+
+    if scanner.piece_at(at) is some(piece) {
+      pieces.push(piece)
+      at = piece.end
+    } else {
+      at += 1
+    }
+  }
+
+  pieces
+}
+
+fn Scanner.new(source: [u8], language: Language) -> Scanner {
+  var can_open = [false; 256]
+  for comment in language.comments { can_open[comment.open[0]] = true }
+  for string in language.strings {
+    for open in string.open { can_open[open[0]] = true }
+  }
+
+  Scanner { source, language, can_open }
+}
+
+fn Scanner.has_at(self, at: Int, text: [u8]) -> Bool {
+  at < @source.size and @source[at..].starts_with(text)
+}
+
+fn Scanner.line_end(self, at: Int) -> Int { at + @source[at..].find_or_end('\n') }
+
+fn Scanner.piece_at(self, at: Int) -> Piece? {
+  claim if result is some(piece) { piece.start == at }
+
+  if not @can_open[@source[at]] { return none }
+  opening = try @opening_at(at)
+  (kind, ending): (Kind, Ending) = match opening.syntax {
+    :comment(comment) => (
+      if comment.close is none { :line_comment } else { :block_comment },
+      @comment_ending(comment, opening),
+    )
+    :string(string) => (:string, @string_ending(string, opening))
+  }
+
+  Piece {
+    kind,
+    start: at,
+    body_start: opening.end,
+    body_end: ending.body_end,
+    end: ending.end,
+    is_closed: ending.is_closed,
+  }
+}
+
+// The longest delimiter wins, so that """ isn't taken for an empty string and a quote.
+fn Scanner.opening_at(self, at: Int) -> Opening? {
+  var longest: Opening? = none
+  for comment in @language.comments {
+    end = @after_open(at, comment.open) else continue
+    if end > (longest?.end else at) { longest = Opening { syntax: :comment(comment), end } }
+  }
+
+  for string in @language.strings {
+    for open in string.open {
+      end = @after_open(at, open) else continue
+      if end > (longest?.end else at) { longest = Opening { syntax: :string(string), end } }
+    }
+  }
+
+  longest
+}
+
+fn Scanner.after_open(self, at: Int, open: Str) -> Int? {
+  if @has_at(at, open) { at + open.size } else { none }
+}
+
+fn unclosed(at: Int) -> Ending { Ending { body_end: at, end: at, is_closed: false } }
+
+fn Scanner.comment_ending(self, comment: CommentSyntax, opening: Opening) -> Ending {
+  close = comment.close else {
+    end = @line_end(opening.end)
+    return Ending { body_end: end, end }
+  }
+
+  var at = opening.end, depth = 1
+  while at < @source.size {
+    if @has_at(at, close) {
+      depth -= 1
+      if depth == 0 { return Ending { body_end: at, end: at + close.size } }
+      at += close.size
+    } else if comment.nests and @has_at(at, comment.open) {
+      depth += 1
+      at += comment.open.size
+    } else {
+      at += 1
+    }
+  }
+
+  unclosed(at)
+}
+
+fn Scanner.string_ending(self, string: StringSyntax, opening: Opening) -> Ending {
+  var at = opening.end
+  while at < @source.size and (string.multiline or @source[at] != '\n') {
+    if @has_at(at, string.close) { return Ending { body_end: at, end: at + string.close.size } }
+    if string.escape is some(escape) and @has_at(at, escape) {
+      at = @after_escaped(at + escape.size)
+    } else {
+      at += 1
+    }
+  }
+
+  unclosed(at)
+}
+
+fn Scanner.after_escaped(self, at: Int) -> Int {
+  if at == @source.size { at } else if @has_at(at, "\r\n") { at + 2 } else { at + 1 }
+}

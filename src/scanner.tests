@@ -1,0 +1,80 @@
+import ./languages { Language }
+
+// Returns the bodies of the comments, with a bar between them.
+fn comments_in(language: Language, source: Str) -> Text {
+  scan(source, language)
+    .filter(piece => piece.kind != :string)
+    .map(piece => source.bytes[piece.body_start..piece.body_end].trim().utf8_lossy())
+    .join("|")
+}
+
+fn comments(file: Str, source: Str) -> Text {
+  built_in = languages.built_in()
+  comments_in(languages.for_file(built_in, file) else panic("no such language"), source)
+}
+
+test "line and block comments are found" {
+  expect comments("a.go", "x // a\ny /* b\nc */ z /**/ // d") == "a|b\nc||d"
+}
+
+test "a string hides comment delimiters" {
+  literal =
+    each(`"// no"`, `"\" /* no */"`, `"\\"`, `'"'`, `'\''`, `""`, "\"\"\"\n\" // no\n\"\"\"")
+  expect comments("a.java", "x = {literal}; // yes") == "yes"
+  expect comments("a.go", "x = `\n// no\\` // yes") == "yes"
+}
+
+test "a comment hides quotes and other comments" {
+  expect comments("a.go", "// don't /*\n/* \" // */ x // b") == "don't /*|\" //|b"
+}
+
+test "an escaped line break continues a string" {
+  expect comments("a.java", "\"a\\{each("\n", "\r\n")}// no\" // yes") == "yes"
+}
+
+test "an unclosed string ends with its line, unless it can span lines" {
+  expect comments("a.go", "\"a // no\n// yes") == "yes"
+  expect comments("a.go", "`a // no\n// no") == ""
+  expect comments("a.go", "\"a\\") == ""
+}
+
+test "a supplied language can have comments that nest" {
+  supplied = languages.parse(
+    `[{"name": "ML", "files": [], "comments": [{"open": "(*", "close": "*)", "nests": true}],`
+      + `"strings": [{"open": ["\""], "close": "\""}]}]`
+  )
+  expect comments_in(supplied[0], `(* a (* b *) c *) "(* no *)"`) == "a (* b *) c"
+}
+
+const fragments: List<Str> = [
+  "\"",
+  "'",
+  "`",
+  "\\",
+  "/",
+  "*",
+  "#",
+  "\n",
+  " ",
+  "r",
+  "f",
+  "R",
+  "$",
+  "\{",
+  "}",
+  "(",
+  ")",
+  "[",
+  "]",
+  "<<",
+  "--",
+  "=",
+  "é",
+]
+
+test "any source is scanned, in every language" (choices: List<u8>) {
+  source = choices.map(choice => fragments[Int(choice) % fragments.size]).join("")
+  for language in languages.built_in() {
+    expect scan(source, language).all(piece => piece.start < piece.end <= source.size)
+  }
+}
