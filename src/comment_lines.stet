@@ -4,7 +4,7 @@ import ./scanner { Piece }
 pub data Line {
   number: Int,
   start: Size,
-  text: [u8],
+  text: List<u8>,
   is_attached: Bool,  // whether it's laid out as part of the same comment as the line before
 }
 
@@ -24,7 +24,6 @@ pub spec fn avoids_strings(line: Line, pieces: [Piece]) -> Bool {
 }
 
 pub fn cut(source: [u8], pieces: [Piece]) -> List<Line> {
-  from source
   proved require scanner.are_apart(pieces)
   claim every line in result { is_exact(line, source) and avoids_strings(line, pieces) }
 

@@ -71,6 +71,16 @@ pub fn parse(text: Str, written_by: Date) -> Findings {
   found
 }
 
+// Reads text that's a condition from start to end, and needs no "once" or "on" to introduce it.
+pub fn parse_bare(text: Str, written_by: Date) -> Condition {
+  require not text.trim().is_empty()
+
+  parser = Parser { words: Words(text), written_by }
+  chain = parser.chain(0, :starts, 0)
+  count = parser.words.count()
+  if chain.end == count { chain.condition } else { parser.unread(0, count).condition }
+}
+
 // Reads the condition that starts at `at`, unless the clause that leads to it changes its meaning.
 fn Parser.condition_in(self, clause: Clause, at: Int) -> Parsed {
   chain = @chain(at, :is_over, 0)
@@ -257,7 +267,7 @@ fn Parser.has_or(self, start: Int, end: Int) -> Bool {
 
 // A plain "once" or "when" is left off, so that reminders that wait for the same thing match.
 fn Parser.unread(self, start: Int, end: Int) -> Parsed {
-  first = if start == end {
+  first = if start == end and start > 0 {
     start - 1  // The sentence stops short, as in "after March and".
   } else if start + 1 < end and @words.at(start) is "once" | "when" | "after" | "until" {
     start + 1

@@ -122,3 +122,12 @@ pub fn is_past_tense(word: Str) -> Bool {
 pub fn is_citation(word: Str) -> Bool {
   word is "see" | "cf" | "per" | "for" | "from" | "in" | "of"
 }
+
+// Whether a condition can start with this word, so that it isn't somebody's name.
+pub fn is_keyword(word: Str) -> Bool {
+  (waiting_phrases + date_phrases).any(phrase => phrase.cut(' ').0 == word)
+    or is_ticket_noun(word)
+    or is_exception(word)
+    or is_hedge(word)
+    or joiner(word) is not none
+}

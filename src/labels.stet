@@ -1,0 +1,78 @@
+// Reads the label that may follow a marker, as in "TODO(ann, 2026-03-01):" or "TODO @ann #42:".
+import ./dates
+import ./phrases
+import ./tickets
+import ./words { Words }
+
+// `condition` is what the label has besides owners, and `body` is the text after it.
+pub data Label { owners: List<Text>, condition: Text, body: Text }
+
+// `text` is all of a reminder that follows its marker.
+pub fn parse(text: Str) -> Label {
+  (label, after_label) = cut_bracketed(text) else cut_before_colon(text) else ("", text)
+  body = after_label.trim_start().trim_prefix(":")
+  var owners = List<Text>(), others = List<Text>()
+  for item in label.split(',') {
+    (names, rest) = cut_owners(item.words().list())
+    owners.append(names)
+    if not rest.is_empty() { others.push(rest) }
+  }
+
+  for word in body.words() { owners.push(handle(word) else break) }
+
+  Label { owners, condition: others.join(", "), body }
+}
+
+fn cut_bracketed(text: Str) -> (Str, Str)? {
+  start = text.trim_start()
+  open = try start.get(0)
+  if open is not ('(' | '[') { return none }
+  (label, some(body)) = start[1..].cut(if open == '(' { ')' } else { ']' }) else return none
+
+  // In "TODO (maybe) drop this", the parentheses are part of the sentence.
+  is_prose = open == '(' and start.size < text.size and not body.starts_with(":")
+  if is_prose or label.has(open) { none } else { (label, body) }
+}
+
+// With no brackets, a label has only handles, tickets and dates.
+fn cut_before_colon(text: Str) -> (Str, Str)? {
+  (label, some(body)) = text.cut(':') else return none
+  is_label = label.words().all(word => {
+    word.starts_with("@") or word[0].is_digit() or tickets.parse_id(word) is not none
+  })
+
+  if is_label { (label, body) } else { none }
+}
+
+// Returns "ann" for "@ann" or "@ann:".
+fn handle(word: Str) -> Text? {
+  name = (try word.strip_prefix("@")).trim_chars(ascii_set(",:."))
+  if name.is_empty() { none } else { name }
+}
+
+// Splits "ann 2026-03-01" into its owners and the rest.
+fn cut_owners(item: [Str]) -> (List<Text>, Text) {
+  var owners = item.filter_map(handle)
+  others = item.filter(word => handle(word) is none)
+  var count = 0
+  while count < others.size and starts_with_name(others[count..]) { count += 1 }
+
+  // "Ann Lee" is a name, but "next release" isn't.
+  if count == 0 or (count > 1 and others[..count].any(word => word[0] is 'a'..='z')) {
+    return (owners, others.join(" "))
+  }
+
+  owners.push(others[..count].join(" "))
+  (owners, others[count..].join(" "))
+}
+
+fn starts_with_name(item: [Str]) -> Bool {
+  word = item[0]
+  words = Words(item.first_items(2).join(" "))  // "Jan" is a name, but not in "Jan 2026".
+  lower = words.at(0)
+  (word[0].is_letter() or word[0] >= 128)
+    and lower.bytes is not ['v' | 'q', '0'..='9', ..]  // a version or a quarter
+    and tickets.parse_id(lower) is none
+    and not dates.surely_starts_at(words, 0)
+    and not phrases.is_keyword(lower)
+}

@@ -1,0 +1,48 @@
+// Turns a source file into its reminders.
+import time { Date }
+import ./comment_lines { Line }
+import ./conditions { Condition }
+import ./extents
+import ./labels
+import ./languages { Language }
+import ./parser
+import ./scanner
+
+pub data Reminder { file: Text, lines: List<Line>, owners: List<Text>, condition: Condition }
+
+pub fn Reminder.line_number(self) -> Int { @lines[0].number }
+
+// `unclosed_line` is where the first comment or string starts that never ends. That often means
+// that the delimiters don't fit the file.
+pub data Found { reminders: List<Reminder>, unclosed_line: Int? }
+
+pub fn find(file: Str, source: [u8], language: Language, written_by: Date) -> Found {
+  claim every reminder in result.reminders {
+    reminder.file == file and every line in reminder.lines {
+      comment_lines.is_exact(line, source)
+        and comment_lines.avoids_strings(line, scanner.scan(source, language))
+    }
+  }
+
+  pieces = scanner.scan(source, language)
+  lines = comment_lines.cut(source, pieces)
+  reminders = extents.find(lines)
+    .map(extent => { Reminder(file, lines[extent.first..extent.end], written_by) })
+  unclosed_line = pieces
+    .first_where(piece => not piece.is_closed)
+    .map(piece => 1 + source[..piece.start].count(byte => byte == '\n'))
+  Found { reminders, unclosed_line }
+}
+
+fn Reminder.new(file: Str, lines: [Line], written_by: Date) -> Reminder {
+  claim result.file == file and result.lines == lines
+
+  start = extents.after_marker(lines[0].text) else panic("a reminder starts with a marker")
+  label = labels.parse(lines.map(line => line.text).join("\n")[start..].utf8_lossy())
+  var findings = parser.parse(label.body, written_by)
+  if not label.condition.is_empty() {
+    findings.conditions.insert(0, parser.parse_bare(label.condition, written_by))
+  }
+
+  Reminder { file, lines, owners: label.owners, condition: findings.whole_condition() }
+}

@@ -1,0 +1,59 @@
+import time { Date }
+import ./languages
+
+fn find_in(source: [u8]) -> Found {
+  built_in = languages.built_in()
+  go = languages.for_file(built_in, "a.go") else panic("no such language")
+  find("a.go", source, go, Date.parse("2027-01-09") else panic("not a date"))
+}
+
+// Shows the owners and the condition of a comment's one reminder.
+fn read(comment: Str) -> Text {
+  [reminder] = find_in("// {comment}").reminders else panic("expected one reminder")
+  "{reminder.owners.join("+")}|{reminder.condition.describe()}"
+}
+
+test "an owner can be written in several ways" {
+  comment = each("TODO(ann): x", "TODO[@ann] x", "TODO (ann): x", "TODO @ann: x", "TODO: @ann x")
+  expect read(comment) == "ann|none"
+  expect read("FIXME(Zoë Lee, jan, @a @b): x") == "Zoë Lee+jan+a+b|none"
+  expect read("TODO (maybe) drop @Override") == "|none"
+}
+
+test "a label can have a date or a ticket" {
+  comment = each("TODO(ann, 2026-03-01)", "TODO(ann Mar 1, 2026): x", "TODO @ann 2026-03: x")
+  expect read(comment) == "ann|2026-03-01 arrives"
+  expect read(each("TODO(#42)", "TODO #42: x", "TODO[once issue 42 closes]")) == "|ticket 42 closes"
+  expect read("TODO(Mar 2026, ann)") == "ann|2026-03-01 arrives"
+}
+
+test "both the label and the text have to hold" {
+  expect read("TODO(pay-7): drop after 2026") == "|ticket PAY-7 closes and 2027-01-01 arrives"
+  expect read("TODO(pay-7): needs a review") == `|ticket PAY-7 closes and "needs a review"`
+}
+
+test "what a label has besides owners is never dropped" {
+  label = each("v2.0", "next release", "March", "2026-02-30", "#1 because #2", ";")
+  expect read("TODO({label}): once #9 closes") == "|\"{label}\" and ticket 9 closes"
+}
+
+test "a condition goes on in the next line" {
+  expect read("TODO: drop after March\n// 2026, once ticket\n// 42 closes")
+    == "|2026-04-01 arrives and ticket 42 closes"
+}
+
+test "bytes that aren't UTF-8 are kept" {
+  comment = concat(["caf", [0xE9], ". TODO: once #1 closes"])
+  [reminder] = find_in(concat(["\n// ", comment])).reminders else panic("expected one reminder")
+  expect reminder.lines[0].text == comment and reminder.line_number() == 2
+  expect reminder.condition.describe() == "ticket 1 closes"
+}
+
+test "an unclosed string is noticed" {
+  expect find_in("a\nb = `c\n").unclosed_line == 2
+  expect find_in("a // b").unclosed_line is none
+}
+
+test "any label is read" (label: Text, body: Text) {
+  expect find_in("// TODO({label}){body}").reminders.size >= 1
+}
