@@ -1,0 +1,120 @@
+// Reads the files and folders that the user named, and collects their reminders.
+import file_trees
+import glob
+import io
+import system
+import time { Date }
+import ./languages { Language }
+import ./reminders { Reminder }
+
+const version_control_folders = ".git/\n.hg/\n.svn/\n"
+
+// `problems` are files that should have been read and weren't. `warnings` don't fail the run.
+pub type Search {
+  languages: List<Language>,
+  excluded: glob.Gitignore,
+  written_by: Date,
+  seen: Set<Text> = Set(),
+  pub readonly skipped_kinds: Map<Text, Int> = Map(),
+  pub readonly reminders: List<Reminder> = [],
+  pub readonly problems: List<Text> = [],
+  pub readonly warnings: List<Text> = [],
+}
+
+pub fn Search.new(take languages: List<Language>, excluded: [Text], written_by: Date) -> Search {
+  rules = glob.parse_gitignore(version_control_folders + excluded.join("\n"))
+  Search { languages, excluded: rules, written_by }
+}
+
+// `name` is the path as the user wrote it.
+pub fn Search.visit(edit self, path: Path, name: Str) {
+  @visit_or_fail(path, name) catch e { @problems.push(e.unquoted()) }
+}
+
+fn Search.visit_or_fail(edit self, path: Path, name: Str) {
+  stat = io.stat(path) else fail io.error(path, :missing)
+  if stat.kind == :folder { return @visit_folder(path, name) }
+
+  if languages.for_file(@languages, name) is none {
+    return @problems.push("{name}: no language matches this file (see --languages)")
+  }
+
+  @visit_file(path, tidy(name))
+}
+
+// This doesn't use io.walk, which gives up on a whole folder if it can't examine one entry.
+fn Search.visit_folder(edit self, folder: Path, folder_name: Str) {
+  var files = List<Text>()
+
+  // With the dot, the folder may itself be a link. Links below it aren't followed.
+  file_trees.walk("{folder}/.", entry => {
+    below = system.decode_file_name(entry.relative_path)
+    if @excluded.ignores(below, entry.event is :found(:folder)) { return :skip }
+    match entry.event {
+      :found(:file) => files.push(below)
+      :found(:folder) | :leaving(..) => {}
+      :found(:link) => @skipped_kinds.increment("link")
+      :found(_) => @skipped_kinds.increment("special")
+      :failed(reason) => @problems.push("{tidy("{folder_name}/{below}")}: {reason}")
+    }
+
+    :enter
+  })
+
+  for below in files.sorted() {
+    path = folder.inside(below) else panic("a listed name is inside its folder")
+    @visit_file(path, tidy("{folder_name}/{below}"))
+  }
+}
+
+fn Search.visit_file(edit self, path: Path, name: Str) {
+  if @seen.has(name) { return }
+  @seen.add(name)
+  language = languages.for_file(@languages, name) else {
+    @skipped_kinds.increment(extension(name))
+    return
+  }
+
+  var source = io.read(path) catch e { return @problems.push("{name}: {e.reason}") }
+  if looks_binary(source) {
+    return @problems.push("{name}: it's binary or UTF-16, so it wasn't read")
+  }
+
+  // In a file from an old Mac, a line comment would otherwise swallow all the code after it.
+  if not source.has('\n') { source = source.replace("\r", "\n") }
+
+  var found = reminders.find(name, source, language, @written_by)
+  if found.unclosed_line is some(line) {
+    @warnings.push(
+      "{name}:{line}: a string or comment isn't closed, if this file is {language.name}"
+    )
+  }
+
+  @reminders.append(take found.reminders)
+}
+
+// This is git's test.
+fn looks_binary(source: [u8]) -> Bool { source.first_items(8000).has(0) }
+
+// Drops "./" and doubled slashes, so that a file that's named twice has one name.
+fn tidy(path: Str) -> Text {
+  names = path.split('/').filter(name => name is not ("" | ".")).join("/")
+  if path.starts_with("/") { "/{names}" } else { names }
+}
+
+fn extension(path: Str) -> Text {
+  (_, some(last)) = path.cut_last('.') else return "no extension"
+  if last.has('/') { "no extension" } else { ".{last}" }
+}
+
+const max_kinds_listed = 8
+
+// Says what was passed over, so that a project in an unknown language doesn't seem to be clean.
+pub fn Search.describe_skipped(self) -> Text? {
+  kinds = @skipped_kinds.entry_list().sorted_by(kind => -kind.value)
+  if kinds.is_empty() { return none }
+  var listed = kinds.first_items(max_kinds_listed).map(kind => "{kind.key} ({kind.value})")
+  if kinds.size > max_kinds_listed { listed.push("and others") }
+  total = kinds.sum(kind => kind.value)
+  "skipped {total.with_noun("file", "files")} in no known language: {listed.join(", ")}"
+}
