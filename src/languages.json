@@ -26,8 +26,62 @@
     "strings": [
       {"open": ["\""], "close": "\"", "escape": "\\"},
       {"open": ["'"], "close": "'"},
-      {"open": ["\"\"\""], "close": "\"\"\"", "escape": "\\", "multiline": true},
-      {"open": ["'''"], "close": "'''", "multiline": true}
+      {"open": ["\"\"\""], "close": "\"\"\"", "escape": "\\", "multiline": true, "greedy": true},
+      {"open": ["'''"], "close": "'''", "multiline": true, "greedy": true}
+    ]
+  },
+  {
+    "name": "C or C++",
+    "files": ["*.c", "*.h", "*.cc", "*.cpp", "*.cxx", "*.hh", "*.hpp", "*.hxx"],
+    "comments": [{"open": "//"}, {"open": "/*", "close": "*/"}],
+    "strings": [
+      {"open": ["\""], "close": "\"", "escape": "\\"},
+      {"kind": "character", "open": ["'"], "close": "'", "escape": "\\"},
+      {
+        "open": ["R\"<tag>(", "LR\"<tag>(", "uR\"<tag>(", "UR\"<tag>(", "u8R\"<tag>("],
+        "close": ")<tag>\"", "tag": "!-'*-~", "multiline": true
+      }
+    ]
+  },
+  {
+    "name": "Rust",
+    "files": ["*.rs"],
+    "comments": [{"open": "//"}, {"open": "/*", "close": "*/", "nests": true}],
+    "strings": [
+      {"open": ["\""], "close": "\"", "escape": "\\", "multiline": true},
+      {"kind": "character", "open": ["'"], "close": "'", "escape": "\\"},
+      {"open": ["r<tag>\"", "br<tag>\"", "cr<tag>\""], "close": "\"<tag>", "tag": "#", "multiline": true}
+    ]
+  },
+  {
+    "name": "Lua",
+    "files": ["*.lua"],
+    "comments": [{"open": "--"}, {"open": "--[<tag>[", "close": "]<tag>]", "tag": "="}],
+    "strings": [
+      {"open": ["\""], "close": "\"", "escape": "\\", "multiline": true},
+      {"open": ["'"], "close": "'", "escape": "\\", "multiline": true},
+      {"open": ["[<tag>["], "close": "]<tag>]", "tag": "=", "multiline": true}
+    ]
+  },
+  {
+    "name": "standard SQL",
+    "files": ["*.sql"],
+    "comments": [{"open": "--"}, {"open": "/*", "close": "*/", "nests": true}],
+    "strings": [
+      {"open": ["'"], "close": "'", "multiline": true},
+      {"open": ["\""], "close": "\"", "multiline": true},
+      {"open": ["E'", "e'"], "close": "'", "escape": "\\", "plain": ["''"], "multiline": true},
+      {"open": ["$<tag>$"], "close": "$<tag>$", "tag": "A-Za-z0-9_", "multiline": true}
+    ]
+  },
+  {
+    "name": "CSS",
+    "files": ["*.css"],
+    "comments": [{"open": "/*", "close": "*/"}],
+    "strings": [
+      {"open": ["\"", "url(\""], "close": "\"", "escape": "\\"},
+      {"open": ["'", "url('"], "close": "'", "escape": "\\"},
+      {"open": ["url("], "close": ")", "escape": "\\", "multiline": true}
     ]
   }
 ]

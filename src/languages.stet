@@ -5,17 +5,44 @@ import json { Json }
 pub type Delimiter = Text
   where not it.is_empty() and not it.has('\n'), "must be one or more characters on one line"
 
+pub type Opener = Delimiter where not it.starts_with(tag_placeholder), "can't start with <tag>"
+
 pub data CommentSyntax {
-  open: Delimiter,
+  open: Opener,
   close: Delimiter? = none,  // With none, the comment runs to the end of its line.
   nests: Bool = false,
+  tag: Text = "",
 }
 
+pub type StringKind =
+  | quoted
+  | character  // only if it closes after one character, so that Rust's 'a and C's 1'000 are code
+
 pub data StringSyntax {
-  open: List<Delimiter>,
+  kind: StringKind = :quoted,
+  open: List<Opener>,
   close: Delimiter,
   escape: Delimiter? = none,
   multiline: Bool = false,
+  tag: Text = "",
+  plain: List<Delimiter> = [],  // sequences that are only text, such as a doubled quote
+  greedy: Bool = false,         // whether """" is a quote and then the close
+}
+
+// In a delimiter, this stands for any run of the characters that `tag` lists. The run in the close
+// has to repeat the one in the open, as in r##"…"##.
+pub const tag_placeholder = "<tag>"
+
+// `tag` lists characters and ranges of them, as in "a-z_".
+pub fn is_in_tag(tag: [u8], byte: u8) -> Bool {
+  var at = 0
+  while at < tag.size {
+    last = if at + 2 < tag.size and tag[at + 1] == '-' { at + 2 } else { at }
+    if tag[at] <= byte <= tag[last] { return true }
+    at = last + 1
+  }
+
+  false
 }
 
 pub data Language {

@@ -17,7 +17,7 @@ pub data Piece {
 type Syntax = comment(read CommentSyntax) | string(read StringSyntax)
 
 // An opening delimiter that was found in the source.
-data Opening { syntax: Syntax, end: Int }
+data Opening { syntax: Syntax, end: Int, tag: [u8] }
 
 // Where a piece's body ends, and where its closing delimiter does.
 data Ending { body_end: Int, end: Int, is_closed: Bool = true }
@@ -93,41 +93,77 @@ fn Scanner.piece_at(self, at: Int) -> Piece? {
 fn Scanner.opening_at(self, at: Int) -> Opening? {
   var longest: Opening? = none
   for comment in @language.comments {
-    end = @after_open(at, comment.open) else continue
-    if end > (longest?.end else at) { longest = Opening { syntax: :comment(comment), end } }
+    (end, tag) = @after_open(at, comment.open, comment.tag) else continue
+    if end > (longest?.end else at) { longest = Opening { syntax: :comment(comment), end, tag } }
   }
 
   for string in @language.strings {
     for open in string.open {
-      end = @after_open(at, open) else continue
-      if end > (longest?.end else at) { longest = Opening { syntax: :string(string), end } }
+      (end, tag) = @after_open(at, open, string.tag) else continue
+      if end > (longest?.end else at) and @can_start(string, end) {
+        longest = Opening { syntax: :string(string), end, tag }
+      }
     }
   }
 
   longest
 }
 
-fn Scanner.after_open(self, at: Int, open: Str) -> Int? {
-  if @has_at(at, open) { at + open.size } else { none }
+// Returns the end of the opening delimiter that's here, and its tag.
+fn Scanner.after_open(self, at: Int, open: Str, tag_characters: Str) -> (Int, [u8])? {
+  from self
+
+  // A prefix, such as the r of a raw string, isn't one at the end of a longer word.
+  if @source[at] != open[0]
+      or (is_word_byte(open[0]) and at > 0 and is_word_byte(@source[at - 1])) {
+    return none
+  }
+
+  (before, after) = open.cut_text(languages.tag_placeholder)
+  if not @has_at(at, before) { return none }
+  start = at + before.size
+  rest = after else return (start, @source[start..start])
+  var end = start
+  while end < @source.size and languages.is_in_tag(tag_characters, @source[end]) { end += 1 }
+  if rest.is_empty() or @has_at(end, rest) { (end + rest.size, @source[start..end]) } else { none }
+}
+
+fn is_word_byte(byte: u8) -> Bool {
+  byte.is_letter() or byte.is_digit() or byte == '_' or byte >= 128
+}
+
+fn Scanner.can_start(self, string: StringSyntax, body_start: Int) -> Bool {
+  match string.kind {
+    :quoted => true
+    :character => (string.escape is some(escape) and @has_at(body_start, escape))
+      or (@source.decode_char(body_start) is some((_, size))
+        and @has_at(body_start + size, string.close))
+  }
+}
+
+fn Opening.fill_in(self, delimiter: Str) -> List<u8> {
+  delimiter.bytes.replace(languages.tag_placeholder, @tag)
 }
 
 fn unclosed(at: Int) -> Ending { Ending { body_end: at, end: at, is_closed: false } }
 
 fn Scanner.comment_ending(self, comment: CommentSyntax, opening: Opening) -> Ending {
-  close = comment.close else {
+  close_pattern = comment.close else {
     end = @line_end(opening.end)
     return Ending { body_end: end, end }
   }
 
+  open = opening.fill_in(comment.open)
+  close = opening.fill_in(close_pattern)
   var at = opening.end, depth = 1
   while at < @source.size {
     if @has_at(at, close) {
       depth -= 1
       if depth == 0 { return Ending { body_end: at, end: at + close.size } }
       at += close.size
-    } else if comment.nests and @has_at(at, comment.open) {
+    } else if comment.nests and @has_at(at, open) {
       depth += 1
-      at += comment.open.size
+      at += open.size
     } else {
       at += 1
     }
@@ -137,10 +173,14 @@ fn Scanner.comment_ending(self, comment: CommentSyntax, opening: Opening) -> End
 }
 
 fn Scanner.string_ending(self, string: StringSyntax, opening: Opening) -> Ending {
+  close = opening.fill_in(string.close)
   var at = opening.end
   while at < @source.size and (string.multiline or @source[at] != '\n') {
-    if @has_at(at, string.close) { return Ending { body_end: at, end: at + string.close.size } }
-    if string.escape is some(escape) and @has_at(at, escape) {
+    if string.plain.first_where(plain => @has_at(at, plain)) is some(plain) {
+      at += plain.size
+    } else if @has_at(at, close) and not (string.greedy and @has_at(at + 1, close)) {
+      return Ending { body_end: at, end: at + close.size }
+    } else if string.escape is some(escape) and @has_at(at, escape) {
       at = @after_escaped(at + escape.size)
     } else {
       at += 1

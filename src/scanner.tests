@@ -46,6 +46,29 @@ test "a supplied language can have comments that nest" {
   expect comments_in(supplied[0], `(* a (* b *) c *) "(* no *)"`) == "a (* b *) c"
 }
 
+test "a raw string ends only at its own tag" {
+  expect comments("a.rs", `r##"a"# // no "## // yes`) == "yes"
+  expect comments("a.rs", `br"\" // yes`) == "yes"
+  expect comments("a.cc", `u8R"x-y()" // no )x-y" // yes`) == "yes"
+  expect comments("a.lua", "[==[ ]] -- no ]==] --[=[ a ]] b ]=]") == "a ]] b"
+  expect comments("a.sql", "$1 $f$ $$ -- no $f$ -- yes") == "yes"
+}
+
+test "a word that ends in a prefix doesn't open a raw string" {
+  expect comments("a.cc", `ERROR"(\" // no" // yes`) == "yes"
+}
+
+test "a lone apostrophe is code, but a character literal is a string" {
+  expect comments("a.rs", `f<'a>("' // no", '"', '\'', 'é') // yes`) == "yes"
+  expect comments("a.c", `1'000 + '"' // yes`) == "yes"
+}
+
+test "quotes that don't close a string" {
+  expect comments("a.sql", `'it''s -- no\' E'a''\' -- no' -- yes`) == "yes"
+  expect comments("a.toml", `a = ["""b"""", "# no"] # yes`) == "yes"
+  expect comments("a.css", `url(a/*.png) url(") /* no */") /* yes */`) == "yes"
+}
+
 const fragments: List<Str> = [
   "\"",
   "'",
