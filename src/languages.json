@@ -83,5 +83,86 @@
       {"open": ["'", "url('"], "close": "'", "escape": "\\"},
       {"open": ["url("], "close": ")", "escape": "\\", "multiline": true}
     ]
+  },
+  {
+    "name": "JavaScript or TypeScript",
+    "files": ["*.js", "*.mjs", "*.cjs", "*.jsx", "*.ts", "*.mts", "*.cts", "*.tsx"],
+    "comments": [{"open": "//"}, {"open": "/*", "close": "*/"}],
+    "strings": [
+      {"open": ["\""], "close": "\"", "escape": "\\"},
+      {"open": ["'"], "close": "'", "escape": "\\"},
+      {"kind": "regex", "open": ["/"], "close": "/", "escape": "\\"},
+      {
+        "open": ["`"], "close": "`", "escape": "\\", "multiline": true,
+        "holes": [{"open": "${", "ends": "}", "brackets": "{}"}]
+      }
+    ]
+  },
+  {
+    "name": "Kotlin",
+    "files": ["*.kt", "*.kts"],
+    "comments": [{"open": "//"}, {"open": "/*", "close": "*/", "nests": true}],
+    "strings": [
+      {"open": ["'"], "close": "'", "escape": "\\"},
+      {"open": ["`"], "close": "`"},
+      {
+        "open": ["\""], "close": "\"", "escape": "\\",
+        "holes": [{"open": "${", "ends": "}", "brackets": "{}"}]
+      },
+      {
+        "open": ["\"\"\""], "close": "\"\"\"", "multiline": true, "greedy": true,
+        "holes": [{"open": "${", "ends": "}", "brackets": "{}"}]
+      }
+    ]
+  },
+  {
+    "name": "C#",
+    "files": ["*.cs"],
+    "comments": [{"open": "//"}, {"open": "/*", "close": "*/"}],
+    "strings": [
+      {"open": ["\""], "close": "\"", "escape": "\\"},
+      {"kind": "character", "open": ["'"], "close": "'", "escape": "\\"},
+      {"open": ["@\""], "close": "\"", "plain": ["\"\""], "multiline": true},
+      {"open": ["\"\"\"<tag>", "$\"\"\"<tag>"], "close": "\"\"\"<tag>", "tag": "\"", "multiline": true},
+      {
+        "open": ["$\""], "close": "\"", "escape": "\\", "plain": ["{{"],
+        "holes": [{"open": "{", "ends": "}:", "brackets": "()[]{}"}]
+      },
+      {
+        "open": ["$@\"", "@$\""], "close": "\"", "plain": ["\"\"", "{{"], "multiline": true,
+        "holes": [{"open": "{", "ends": "}:", "brackets": "()[]{}"}]
+      }
+    ]
+  },
+  {
+    "name": "Python",
+    "files": ["*.py", "*.pyi", "*.pyw"],
+    "comments": [{"open": "#"}],
+    "strings": [
+      {"open": ["\""], "close": "\"", "escape": "\\"},
+      {"open": ["'"], "close": "'", "escape": "\\"},
+      {"open": ["\"\"\""], "close": "\"\"\"", "escape": "\\", "multiline": true},
+      {"open": ["'''"], "close": "'''", "escape": "\\", "multiline": true},
+      {
+        "open": ["f\"", "F\"", "rf\"", "fr\"", "Rf\"", "fR\"", "rF\"", "Fr\"", "RF\"", "FR\"", "t\"", "rt\"", "tr\""],
+        "close": "\"", "escape": "\\", "plain": ["{{", "\\{{"],
+        "holes": [{"open": "{", "ends": "}:", "brackets": "()[]{}"}]
+      },
+      {
+        "open": ["f'", "F'", "rf'", "fr'", "Rf'", "fR'", "rF'", "Fr'", "RF'", "FR'", "t'", "rt'", "tr'"],
+        "close": "'", "escape": "\\", "plain": ["{{", "\\{{"],
+        "holes": [{"open": "{", "ends": "}:", "brackets": "()[]{}"}]
+      },
+      {
+        "open": ["f\"\"\"", "F\"\"\"", "rf\"\"\"", "fr\"\"\"", "Rf\"\"\"", "fR\"\"\"", "rF\"\"\"", "Fr\"\"\"", "RF\"\"\"", "FR\"\"\"", "t\"\"\"", "rt\"\"\"", "tr\"\"\""],
+        "close": "\"\"\"", "escape": "\\", "multiline": true, "plain": ["{{", "\\{{"],
+        "holes": [{"open": "{", "ends": "}:", "brackets": "()[]{}"}]
+      },
+      {
+        "open": ["f'''", "F'''", "rf'''", "fr'''", "Rf'''", "fR'''", "rF'''", "Fr'''", "RF'''", "FR'''", "t'''", "rt'''", "tr'''"],
+        "close": "'''", "escape": "\\", "multiline": true, "plain": ["{{", "\\{{"],
+        "holes": [{"open": "{", "ends": "}:", "brackets": "()[]{}"}]
+      }
+    ]
   }
 ]

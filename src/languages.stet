@@ -17,6 +17,13 @@ pub data CommentSyntax {
 pub type StringKind =
   | quoted
   | character  // only if it closes after one character, so that Rust's 'a and C's 1'000 are code
+  | regex      // only where a value can start, so that a division is code
+
+// Code inside a string, such as ${…}. It stops at any character in `ends` that's outside the pairs
+// in `brackets`.
+pub data Hole { open: Delimiter, ends: Delimiter, brackets: Pairs = "" }
+
+pub type Pairs = Text where it.size % 2 == 0, "must be pairs of brackets"
 
 pub data StringSyntax {
   kind: StringKind = :quoted,
@@ -27,6 +34,7 @@ pub data StringSyntax {
   tag: Text = "",
   plain: List<Delimiter> = [],  // sequences that are only text, such as a doubled quote
   greedy: Bool = false,         // whether """" is a quote and then the close
+  holes: List<Hole> = [],
 }
 
 // In a delimiter, this stands for any run of the characters that `tag` lists. The run in the close

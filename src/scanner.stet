@@ -1,6 +1,6 @@
 // Finds the comments and the string literals in a source file. It works on bytes, since old files
 // often aren't UTF-8.
-import ./languages { CommentSyntax, Language, StringSyntax }
+import ./languages { CommentSyntax, Hole, Language, StringSyntax }
 
 pub type Kind = line_comment | block_comment | string
 
@@ -24,6 +24,13 @@ data Ending { body_end: Int, end: Int, is_closed: Bool = true }
 
 type Scanner { source: [u8], language: read Language, can_open: [Bool; 256] }
 
+// A place in code. `code_end` is the end of the last thing that wasn't space or a comment, and
+// `depth` counts the strings that this code is inside.
+data Cursor { at: Int, code_end: Int, depth: Int }
+
+// Below this many strings, the rest of the file counts as unclosed, so that the stack is safe.
+const max_depth_of_strings = 200
+
 pub spec fn are_apart(pieces: [Piece]) -> Bool {
   every i in 0..pieces.size {
     every j in 0..i { pieces[j].end <= pieces[i].start }
@@ -35,16 +42,11 @@ pub fn scan(source: [u8], language: Language) -> List<Piece> {
   claim are_apart(result)
 
   scanner = Scanner(source, language)
-  var pieces = List<Piece>(), at = 0
-  while at < source.size {
-    invariant are_apart(pieces) and every piece in pieces { piece.end <= at }
+  var pieces = List<Piece>(), cursor = Cursor { at: 0, code_end: 0, depth: 0 }
+  while cursor.at < source.size {
+    invariant are_apart(pieces) and every piece in pieces { piece.end <= cursor.at }
 
-    if scanner.piece_at(at) is some(piece) {
-      pieces.push(piece)
-      at = piece.end
-    } else {
-      at += 1
-    }
+    if scanner.step(edit cursor) is some(piece) { pieces.push(piece) }
   }
 
   pieces
@@ -66,22 +68,38 @@ fn Scanner.has_at(self, at: Int, text: [u8]) -> Bool {
 
 fn Scanner.line_end(self, at: Int) -> Int { at + @source[at..].find_or_end('\n') }
 
-fn Scanner.piece_at(self, at: Int) -> Piece? {
-  claim if result is some(piece) { piece.start == at }
+// Moves past one piece, or one byte of code.
+fn Scanner.step(self, edit cursor: Cursor) -> Piece? {
+  claim cursor.at >= old cursor.at
+  claim if result is some(piece) { piece.start == old cursor.at and piece.end == cursor.at }
 
-  if not @can_open[@source[at]] { return none }
-  opening = try @opening_at(at)
+  byte = @source[cursor.at]
+  opening = (if @can_open[byte] { @opening_at(cursor) } else { none }) else {
+    cursor.at += 1
+    if not byte.is_space() { cursor.code_end = cursor.at }
+    return none
+  }
+
+  piece = @piece(cursor, opening)
+  cursor.at = piece.end
+  if piece.kind == :string { cursor.code_end = piece.end }
+  piece
+}
+
+fn Scanner.piece(self, cursor: Cursor, opening: Opening) -> Piece {
+  claim result.start == cursor.at
+
   (kind, ending): (Kind, Ending) = match opening.syntax {
     :comment(comment) => (
       if comment.close is none { :line_comment } else { :block_comment },
       @comment_ending(comment, opening),
     )
-    :string(string) => (:string, @string_ending(string, opening))
+    :string(string) => (:string, @string_ending(string, opening, cursor.depth))
   }
 
   Piece {
     kind,
-    start: at,
+    start: cursor.at,
     body_start: opening.end,
     body_end: ending.body_end,
     end: ending.end,
@@ -90,7 +108,10 @@ fn Scanner.piece_at(self, at: Int) -> Piece? {
 }
 
 // The longest delimiter wins, so that """ isn't taken for an empty string and a quote.
-fn Scanner.opening_at(self, at: Int) -> Opening? {
+fn Scanner.opening_at(self, cursor: Cursor) -> Opening? {
+  from self
+
+  at = cursor.at
   var longest: Opening? = none
   for comment in @language.comments {
     (end, tag) = @after_open(at, comment.open, comment.tag) else continue
@@ -100,7 +121,7 @@ fn Scanner.opening_at(self, at: Int) -> Opening? {
   for string in @language.strings {
     for open in string.open {
       (end, tag) = @after_open(at, open, string.tag) else continue
-      if end > (longest?.end else at) and @can_start(string, end) {
+      if end > (longest?.end else at) and @can_start(string, cursor, end) {
         longest = Opening { syntax: :string(string), end, tag }
       }
     }
@@ -132,13 +153,38 @@ fn is_word_byte(byte: u8) -> Bool {
   byte.is_letter() or byte.is_digit() or byte == '_' or byte >= 128
 }
 
-fn Scanner.can_start(self, string: StringSyntax, body_start: Int) -> Bool {
+fn Scanner.can_start(self, string: StringSyntax, cursor: Cursor, body_start: Int) -> Bool {
   match string.kind {
     :quoted => true
+    :regex => expects_value(@source[..cursor.code_end])
     :character => (string.escape is some(escape) and @has_at(body_start, escape))
       or (@source.decode_char(body_start) is some((_, size))
         and @has_at(body_start + size, string.close))
   }
+}
+
+const words_before_value: List<Str> = [
+  "return", "typeof", "case", "in", "of", "else", "do", "void", "throw", "yield", "await",
+  "default",
+]
+
+// Only a full parser could always tell. This leaves out < and }, for the sake of JSX's </a> and />.
+fn expects_value(code: [u8]) -> Bool {
+  match code {
+    [] => true
+    [.., '+', '+'] | [.., '-', '-'] => false
+    [.., before, '!'] if is_word_byte(before) or before is ')' | ']' => {
+      ends_with_keyword(code[..code.size - 1])  // TypeScript has a ! that follows a value.
+    }
+    [.., last] => "(,=:[!&|?\{;+-*%>~^".has(last) or ends_with_keyword(code)
+  }
+}
+
+fn ends_with_keyword(code: [u8]) -> Bool {
+  words_before_value.any(word => {
+    code.strip_suffix(word) is some(before)
+      and not (before.last() is some(last) and (is_word_byte(last) or last is '.' | '$'))
+  })
 }
 
 fn Opening.fill_in(self, delimiter: Str) -> List<u8> {
@@ -172,17 +218,22 @@ fn Scanner.comment_ending(self, comment: CommentSyntax, opening: Opening) -> End
   unclosed(at)
 }
 
-fn Scanner.string_ending(self, string: StringSyntax, opening: Opening) -> Ending {
+fn Scanner.string_ending(self, string: StringSyntax, opening: Opening, depth: Int) -> Ending {
   close = opening.fill_in(string.close)
-  var at = opening.end
+  var at = opening.end, is_in_class = false  // A regex doesn't close inside [ and ].
   while at < @source.size and (string.multiline or @source[at] != '\n') {
     if string.plain.first_where(plain => @has_at(at, plain)) is some(plain) {
       at += plain.size
-    } else if @has_at(at, close) and not (string.greedy and @has_at(at + 1, close)) {
+    } else if @has_at(at, close)
+        and not is_in_class
+        and not (string.greedy and @has_at(at + 1, close)) {
       return Ending { body_end: at, end: at + close.size }
     } else if string.escape is some(escape) and @has_at(at, escape) {
       at = @after_escaped(at + escape.size)
+    } else if string.holes.first_where(hole => @has_at(at, hole.open)) is some(hole) {
+      at = @after_hole(hole, at + hole.open.size, depth + 1)
     } else {
+      if string.kind == :regex and @source[at] is '[' | ']' { is_in_class = @source[at] == '[' }
       at += 1
     }
   }
@@ -192,4 +243,21 @@ fn Scanner.string_ending(self, string: StringSyntax, opening: Opening) -> Ending
 
 fn Scanner.after_escaped(self, at: Int) -> Int {
   if at == @source.size { at } else if @has_at(at, "\r\n") { at + 2 } else { at + 1 }
+}
+
+// The whole literal counts as a string. Its holes are scanned only because they may hold quotes.
+fn Scanner.after_hole(self, hole: Hole, start: Int, depth: Int) -> Int {
+  if depth > max_depth_of_strings { return @source.size }
+
+  var cursor = Cursor { at: start, code_end: start, depth }, open_brackets = 0
+  while cursor.at < @source.size {
+    at = cursor.at
+    if open_brackets == 0 and hole.ends.bytes.has(@source[at]) { return at + 1 }
+    _ = @step(edit cursor)
+    if cursor.at == at + 1 and hole.brackets.bytes.find(@source[at]) is some(index) {
+      open_brackets += if index % 2 == 0 { 1 } else { -1 }
+    }
+  }
+
+  @source.size
 }

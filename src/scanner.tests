@@ -69,6 +69,30 @@ test "quotes that don't close a string" {
   expect comments("a.css", `url(a/*.png) url(") /* no */") /* yes */`) == "yes"
 }
 
+test "a string goes on after code that's inside it" {
+  expect comments("a.js", "`a $\{f(\{}, `// no`, '`')} // no` // yes") == "yes"
+  expect comments("a.kt", `"${f("// no")} // no" // yes`) == "yes"
+  literal = each(`f"{a["# no"]} # no"`, `f"{a:'>#9} {{"`, `rf"\{{ # no"`, "\"\"\"\n# no\n\"\"\"")
+  expect comments("a.py", "{literal} # yes") == "yes"
+}
+
+test "C# has several kinds of string" {
+  literal = each(`@"a\"" // no\"`, `$"{f("// no")}{{"`, `$$"""" """ // no """"`, `""`)
+  expect comments("a.cs", "{literal} // yes") == "yes"
+}
+
+test "a regex is a string, and a division isn't" {
+  code = each(`x = /[/"]\/*/`, `return /'/`, `f(!/"/.test(a), "// no")`, `a / b + "/ // no"`)
+  expect comments("a.ts", "{code} // yes") == "yes"
+  expect comments("a.tsx", "{each("i++ / 2", "a! / 2", "a.in / 2", "<a b=\{c} />", "</a>")} // yes")
+    == "yes"
+  expect comments("a.js", `x = /* a */ /"/ // b`) == "a|b"
+}
+
+test "strings that nest too deeply hide the rest of the file" {
+  expect comments("a.js", "`$\{".repeat(50_000) + "\n// no") == ""
+}
+
 const fragments: List<Str> = [
   "\"",
   "'",
