@@ -164,5 +164,30 @@
         "holes": [{"open": "{", "ends": "}:", "brackets": "()[]{}"}]
       }
     ]
+  },
+  {
+    "name": "shell",
+    "files": ["*.sh", "*.bash", "*.ksh"],
+    "comments": [{"open": "#", "starts_word": true}],
+    "strings": [
+      {"open": ["'"], "close": "'", "multiline": true},
+      {"open": ["$'"], "close": "'", "escape": "\\", "multiline": true},
+      {"open": ["`"], "close": "`", "escape": "\\", "multiline": true},
+      {"open": ["(("], "close": "))", "holes": [{"open": "(", "ends": ")", "brackets": "()"}]},
+      {
+        "open": ["\""], "close": "\"", "escape": "\\", "multiline": true,
+        "holes": [
+          {"open": "$(", "ends": ")", "brackets": "()"},
+          {"open": "${", "ends": "}", "comments": false},
+          {"open": "`", "ends": "`", "comments": false}
+        ]
+      },
+      {
+        "open": ["${"], "close": "}", "escape": "\\", "multiline": true,
+        "holes": [{"open": "$(", "ends": ")", "brackets": "()"}, {"open": "${", "ends": "}", "comments": false}]
+      }
+    ],
+    "heredocs": [{"open": "<<"}, {"open": "<<-", "indented": true}],
+    "code": ["<<<", "$$", "\\\\", "\\\"", "\\'", "\\`", "\\$", "\\(", "\\)", "\\<", "\\ #"]
   }
 ]

@@ -11,6 +11,7 @@ pub data CommentSyntax {
   open: Opener,
   close: Delimiter? = none,  // With none, the comment runs to the end of its line.
   nests: Bool = false,
+  starts_word: Bool = false,  // as in a shell, where $# and a#b aren't comments
   tag: Text = "",
 }
 
@@ -21,7 +22,7 @@ pub type StringKind =
 
 // Code inside a string, such as ${…}. It stops at any character in `ends` that's outside the pairs
 // in `brackets`.
-pub data Hole { open: Delimiter, ends: Delimiter, brackets: Pairs = "" }
+pub data Hole { open: Delimiter, ends: Delimiter, brackets: Pairs = "", comments: Bool = true }
 
 pub type Pairs = Text where it.size % 2 == 0, "must be pairs of brackets"
 
@@ -53,11 +54,17 @@ pub fn is_in_tag(tag: [u8], byte: u8) -> Bool {
   false
 }
 
+// `open` is followed by a word. The string runs from the next line to a line that has only that
+// word, which may be `indented`.
+pub data HeredocSyntax { open: Delimiter, indented: Bool = false }
+
 pub data Language {
   name: Text,
   files: List<Text>,
   comments: List<CommentSyntax>,
   strings: List<StringSyntax>,  // This has no default, since leaving it out would expose strings.
+  heredocs: List<HeredocSyntax> = [],
+  code: List<Delimiter> = [],  // sequences that open nothing, such as a shell's \"
 }
 
 pub Language is Json

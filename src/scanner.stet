@@ -25,8 +25,16 @@ data Ending { body_end: Int, end: Int, is_closed: Bool = true }
 type Scanner { source: [u8], language: read Language, can_open: [Bool; 256] }
 
 // A place in code. `code_end` is the end of the last thing that wasn't space or a comment, and
-// `depth` counts the strings that this code is inside.
-data Cursor { at: Int, code_end: Int, depth: Int }
+// `depth` counts the strings that this code is inside. `heredocs` start when this line ends.
+data Cursor {
+  at: Int,
+  code_end: Int,
+  depth: Int,
+  sees_comments: Bool = true,
+  heredocs: Deque<Heredoc> = Deque(),
+}
+
+data Heredoc { last_line: List<u8>, is_indented: Bool }
 
 // Below this many strings, the rest of the file counts as unclosed, so that the stack is safe.
 const max_depth_of_strings = 200
@@ -59,6 +67,9 @@ fn Scanner.new(source: [u8], language: Language) -> Scanner {
     for open in string.open { can_open[open[0]] = true }
   }
 
+  for heredoc in language.heredocs { can_open[heredoc.open[0]] = true }
+  for code in language.code { can_open[code[0]] = true }
+
   Scanner { source, language, can_open }
 }
 
@@ -68,22 +79,35 @@ fn Scanner.has_at(self, at: Int, text: [u8]) -> Bool {
 
 fn Scanner.line_end(self, at: Int) -> Int { at + @source[at..].find_or_end('\n') }
 
-// Moves past one piece, or one byte of code.
+// Moves past one piece, or a little code.
 fn Scanner.step(self, edit cursor: Cursor) -> Piece? {
   claim cursor.at >= old cursor.at
   claim if result is some(piece) { piece.start == old cursor.at and piece.end == cursor.at }
 
   byte = @source[cursor.at]
-  opening = (if @can_open[byte] { @opening_at(cursor) } else { none }) else {
-    cursor.at += 1
-    if not byte.is_space() { cursor.code_end = cursor.at }
-    return none
+  var found: Piece? = none, code_size: Size = 1
+  if byte == '\n' and cursor.heredocs.pop_front() is some(heredoc) {
+    found = @heredoc_body(cursor.at, heredoc)
+  } else if @can_open[byte] {
+    if @language.code.first_where(code => @has_at(cursor.at, code)) is some(code) {
+      code_size = code.size
+    } else if @heredoc_at(cursor.at) is some((heredoc, size)) {
+      cursor.heredocs.push_back(heredoc)
+      code_size = size
+    } else if @opening_at(cursor) is some(opening) {
+      found = @piece(cursor, opening)
+    }
   }
 
-  piece = @piece(cursor, opening)
-  cursor.at = piece.end
-  if piece.kind == :string { cursor.code_end = piece.end }
-  piece
+  if found is some(piece) {
+    cursor.at = piece.end
+    if piece.kind == :string { cursor.code_end = piece.end }
+  } else {
+    cursor.at += code_size
+    if not byte.is_space() { cursor.code_end = cursor.at }
+  }
+
+  found
 }
 
 fn Scanner.piece(self, cursor: Cursor, opening: Opening) -> Piece {
@@ -107,13 +131,17 @@ fn Scanner.piece(self, cursor: Cursor, opening: Opening) -> Piece {
   }
 }
 
+const word_breaks = ascii_set(" \t\r\n;&|(")
+
 // The longest delimiter wins, so that """ isn't taken for an empty string and a quote.
 fn Scanner.opening_at(self, cursor: Cursor) -> Opening? {
   from self
 
   at = cursor.at
   var longest: Opening? = none
+  starts_word = at == 0 or word_breaks.has(@source[at - 1])
   for comment in @language.comments {
+    if not cursor.sees_comments or (comment.starts_word and not starts_word) { continue }
     (end, tag) = @after_open(at, comment.open, comment.tag) else continue
     if end > (longest?.end else at) { longest = Opening { syntax: :comment(comment), end, tag } }
   }
@@ -249,7 +277,8 @@ fn Scanner.after_escaped(self, at: Int) -> Int {
 fn Scanner.after_hole(self, hole: Hole, start: Int, depth: Int) -> Int {
   if depth > max_depth_of_strings { return @source.size }
 
-  var cursor = Cursor { at: start, code_end: start, depth }, open_brackets = 0
+  var cursor = Cursor { at: start, code_end: start, depth, sees_comments: hole.comments }
+  var open_brackets = 0
   while cursor.at < @source.size {
     at = cursor.at
     if open_brackets == 0 and hole.ends.bytes.has(@source[at]) { return at + 1 }
@@ -260,4 +289,50 @@ fn Scanner.after_hole(self, hole: Hole, start: Int, depth: Int) -> Int {
   }
 
   @source.size
+}
+
+const blanks = ascii_set(" \t")
+const ends_heredoc_word = ascii_set(" \t\r\n;&|()<>,")
+
+// Reads <<EOF or << 'END OF TEXT', and returns its size too.
+fn Scanner.heredoc_at(self, at: Int) -> (Heredoc, Size)? {
+  syntax = try @language.heredocs
+    .filter(heredoc => @has_at(at, heredoc.open))
+    .max_by(heredoc => heredoc.open.size)
+  var last_line = List<u8>(), end = @source.skip(at + syntax.open.size, blanks), quote: u8? = none
+  if (try @source.get(end)).is_digit() { return none }  // This is a shift, as in 1 << 4.
+
+  while @source.get(end) is some(byte) and byte != '\n' {
+    if quote is none and ends_heredoc_word.has(byte) { break }
+    if quote == byte {
+      quote = none
+    } else if quote is none and byte is '"' | '\'' {
+      quote = byte
+    } else if quote is not none or byte != '\\' {
+      last_line.push(byte)
+    }
+
+    end += 1
+  }
+
+  if last_line.is_empty() {
+    none
+  } else {
+    (Heredoc { last_line, is_indented: syntax.indented }, end - at)
+  }
+}
+
+// `start` is the line break before the heredoc's first line.
+fn Scanner.heredoc_body(self, start: Int, heredoc: Heredoc) -> Piece {
+  claim result.start == start
+
+  var end = start, is_closed = false
+  while end < @source.size and not is_closed {
+    line_start = if heredoc.is_indented { @source.skip(end + 1, blanks) } else { end + 1 }
+    end = @line_end(line_start)
+    line = @source[line_start..end]
+    is_closed = (line.strip_suffix("\r") else line) == heredoc.last_line
+  }
+
+  Piece { kind: :string, start, body_start: start, body_end: end, end, is_closed }
 }

@@ -93,6 +93,23 @@ test "strings that nest too deeply hide the rest of the file" {
   expect comments("a.js", "`$\{".repeat(50_000) + "\n// no") == ""
 }
 
+test "in a shell, a comment has to start a word" {
+  code =
+    each(`$# a#b ${#a}`, `\" \' a\ #b`, `${a%% #*} "${a%% #*}"`, `"$(f "a # no")"`, `$'\' # no'`)
+  expect comments("a.sh", "echo {code} # yes") == "yes"
+}
+
+test "a heredoc starts on the next line" {
+  expect comments("a.sh", "cat <<A <<-'B C' # a\n# no\n A\nA\n# no'\n\tB C\n# b") == "a|b"
+  expect comments("a.sh", "x=\"$(cat <<\\A\r\n\" # no\r\nA\r\n)\" # yes") == "yes"
+  expect comments("a.sh", "cat <<A\n# no") == ""
+}
+
+test "a shift or a here-string isn't a heredoc" {
+  code = each("a=$(((1) << n))", "a[1<<2]=3", "cat <<< A")
+  expect comments("a.sh", "{code}\n# yes") == "yes"
+}
+
 const fragments: List<Str> = [
   "\"",
   "'",
