@@ -173,7 +173,7 @@
       {"open": ["'"], "close": "'", "multiline": true},
       {"open": ["$'"], "close": "'", "escape": "\\", "multiline": true},
       {"open": ["`"], "close": "`", "escape": "\\", "multiline": true},
-      {"open": ["(("], "close": "))", "holes": [{"open": "(", "ends": ")", "brackets": "()"}]},
+      {"open": ["$((", "(( "], "close": "))", "holes": [{"open": "(", "ends": ")", "brackets": "()"}]},
       {
         "open": ["\""], "close": "\"", "escape": "\\", "multiline": true,
         "holes": [

@@ -106,8 +106,12 @@ test "a heredoc starts on the next line" {
 }
 
 test "a shift or a here-string isn't a heredoc" {
-  code = each("a=$(((1) << n))", "a[1<<2]=3", "cat <<< A")
+  code = each("a=$(((1) << n))", "(( a << n ))", "a[1<<2]=3", "cat <<< A")
   expect comments("a.sh", "{code}\n# yes") == "yes"
+}
+
+test "two parentheses in a shell aren't always arithmetic" {
+  expect comments("a.sh", "((a) | b '\n# no') # yes") == "yes"
 }
 
 const fragments: List<Str> = [
