@@ -90,7 +90,7 @@ fn parse_numeric(word: Str) -> Period? {
   parts = word.split(if word.has('/') { '/' } else { '-' }).list()
   year = try parse_year(try parts.first())
   match parts[1..] {
-    [] => months(year, 1, 12)
+    [] if year < 2100 => months(year, 1, 12)  // Alone, a larger number is a count or an RFC.
     [month] => period_of(year, try parse_short_number(month), none)
     [month, day] => period_of(year, try parse_short_number(month), try parse_short_number(day))
     else => none

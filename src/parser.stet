@@ -61,7 +61,7 @@ pub fn parse(text: Str, written_by: Date) -> Findings {
       at += 1
       clause = Clause { start: at }
     } else {
-      if phrases.is_past_tense(word) { clause.is_past = true }
+      if phrases.is_past_tense(word) and words.at(at - 1) != "be" { clause.is_past = true }
       if phrases.is_hedge(word) { clause.has_hedge = true }
       if parser.is_mention(at) { clause.has_mention = true }
       at += 1

@@ -119,6 +119,12 @@ test "a date in the past tense, or with an offset, is unread" {
   expect read(text) == "\"{text}\""
 }
 
+test "dates that only describe things, from real comments, are never due" {
+  expect read(each("URL valid as of January 2008", "as defined in 5280")) == "none"
+  expect read("GCC 4.6, released in 2011") == `"released in 2011"`
+  expect read("to be added in 2011") == "2011-01-01 arrives"
+}
+
 test "an or that comes after a remark leaves everything unread" {
   text = "drop after 2030, because it expires, or once #1 closes"
   expect read(text) == "\"{text}\""

@@ -14,9 +14,10 @@ const waiting_phrases: List<Str> = [
   "blocked by", "depends on", "wait for", "waiting for", "waiting on",
 ]
 
-// These introduce a condition only when a date follows.
+// These introduce a condition only when a date follows. "As of" isn't one, since comments use it to
+// say when something was last true.
 const date_phrases: List<Str> = [
-  "on or after", "on", "in", "by", "at", "not before", "before", "from", "starting", "as of",
+  "on or after", "on", "in", "by", "at", "not before", "before", "from", "starting",
   "no later than", "due :", "due", "deadline :", "deadline", "expires :", "expires",
 ]
 
@@ -116,6 +117,7 @@ pub fn is_offset(word: Str) -> Bool {
 // Whether a date after this word tells what happened, as in "added in March 2020".
 pub fn is_past_tense(word: Str) -> Bool {
   word is "was" | "were" | "added" | "written" | "created" | "introduced" | "broke" | "noted"
+    | "released"
 }
 
 // Whether a ticket after this word is only background, as in "see #42".
