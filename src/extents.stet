@@ -71,7 +71,14 @@ fn continues(previous: Line, line: Line) -> Bool {
   line.number <= previous.number + 1
     and has_words
     and not documentation_tags.any(tag => line.text.starts_with(tag))
-    and (line.is_attached or runs_on(previous.text, line.text))
+    and ((line.is_attached and not is_aside(previous.text)) or runs_on(previous.text, line.text))
+}
+
+// Whether the line ends with a whole reminder in parentheses, as in "Slow (TODO: cache it)".
+fn is_aside(line: [u8]) -> Bool {
+  at = after_marker(line) else return false
+  rest = line[at..]
+  rest.ends_with(")") and rest.count(byte => byte == ')') > rest.count(byte => byte == '(')
 }
 
 const linking_words: List<Str> = [

@@ -37,3 +37,8 @@ test "beside code, a reminder goes on only if its sentence does" {
   expect show("x // TODO: after 2020\ny // and once #1 closes") == "1-2"
   expect show("x // TODO: after 2020 and\n// #1 closes") == "1-2"
 }
+
+test "a reminder in parentheses ends with them" {
+  expect show("// 4. Hide data (TODO: drop it)\n// 5. Upgrade in 2014") == "1-1"
+  expect show("// TODO: drop f()\n// in 2014") == "1-2"
+}
