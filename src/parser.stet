@@ -24,7 +24,7 @@ data Clause {
   start: Int,
   is_past: Bool = false,
   has_hedge: Bool = false,    // a word such as "needs", which no condition has followed yet
-  has_mention: Bool = false,  // a date or a ticket that's in no condition
+  has_mention: Bool = false,  // a time or a ticket that's in no condition
 }
 
 // `conditions` are those that the text states, all of which have to hold. `doubts` are other
@@ -63,7 +63,10 @@ pub fn parse(text: Str, written_by: Date) -> Findings {
     } else {
       if phrases.is_past_tense(word) and words.at(at - 1) != "be" { clause.is_past = true }
       if phrases.is_hedge(word) { clause.has_hedge = true }
-      if parser.is_mention(at) { clause.has_mention = true }
+      if parser.is_mention(at) or (phrases.starts_other_time(words, at) and not clause.is_past) {
+        clause.has_mention = true
+      }
+
       at += 1
     }
   }
@@ -87,7 +90,8 @@ fn Parser.condition_in(self, clause: Clause, at: Int) -> Parsed {
   is_after = @words.at(at) == "after"
   may_be_history = is_after or phrases.trigger_at(@words, at)?.edge == :starts
   is_shifted = (is_after or @words.at(at) == "from") and phrases.is_offset(@words.at(at - 1))
-  if is_shifted or (clause.is_past and may_be_history) {
+  is_negated = @words.at(at - 1) == "not" and @words.at(at) is "in" | "on"
+  if is_shifted or is_negated or (clause.is_past and may_be_history) {
     @unread(clause.start, chain.end)
   } else {
     chain
@@ -149,7 +153,8 @@ fn Parser.link(self, start: Int, depth: Int) -> (Joiner, Int)? {
   var at = start
   if depth == 0 and @words.at(at) is ")" | "]" { at += 1 }
   has_pause = phrases.is_pause(@words.at(at))
-  if has_pause or @words.at(at) is "." | ";" { at += 1 }
+  if @words.at(at) is "." | ";" { at += 1 }
+  while has_pause and phrases.is_pause(@words.at(at)) { at += 1 }
   if phrases.joiner(@words.at(at)) is some(joiner) {
     return if phrases.starts_remark(@words, at + 1) { none } else { (joiner, at + 1) }
   }

@@ -125,6 +125,23 @@ test "dates that only describe things, from real comments, are never due" {
   expect read("to be added in 2011") == "2011-01-01 arrives"
 }
 
+test "a release or a relative time before the condition is unread" {
+  lead = each(
+    "drop in v3",
+    "drop with 2.0",
+    "next major release",
+    "30 days later",
+    "in 2 weeks",
+    "Not in 2026",
+  )
+  expect read("{lead}, once #1 closes").contains("\"{lead}\"")
+  expect read("drop the flag added in v2 once #1 closes") == "ticket 1 closes"
+}
+
+test "a list of things to do can follow the condition" {
+  expect read("when #1 closes:\n- remove the shim\n- bump the version") == "ticket 1 closes"
+}
+
 test "an or that comes after a remark leaves everything unread" {
   text = "drop after 2030, because it expires, or once #1 closes"
   expect read(text) == "\"{text}\""

@@ -114,6 +114,20 @@ pub fn is_offset(word: Str) -> Bool {
     | "release" | "version" | "cycle" | "time" | "long" | "well"
 }
 
+// Whether these words name a time that the program can't check, such as "next year" or "in v3".
+pub fn starts_other_time(words: Words, at: Int) -> Bool {
+  next = words.at(at + 1)
+  match words.at(at) {
+    "upon" | "tomorrow" => true
+    "next" => is_offset(next) or is_offset(words.at(at + 2))
+    "later" => is_offset(words.at(at - 1))
+    "in" | "by" | "at" | "with" => is_offset(next)
+      or next.bytes is ['v', '0'..='9', ..]
+      or next.bytes is ['0'..='9', ..] and (next.has('.') or is_offset(words.at(at + 2)))
+    else => false
+  }
+}
+
 // Whether a date after this word tells what happened, as in "added in March 2020".
 pub fn is_past_tense(word: Str) -> Bool {
   word is "was" | "were" | "added" | "written" | "created" | "introduced" | "broke" | "noted"
