@@ -18,7 +18,9 @@ pub fn parse(text: Str) -> Label {
     if not rest.is_empty() { others.push(rest) }
   }
 
-  for word in body.words() { owners.push(handle(word) else break) }
+  body_words = body.words().list()
+  for word in body_words { owners.push(handle(word) else break) }
+  if named_owner(body_words) is some(owner) { owners.push_unique(owner) }
 
   Label { owners, condition: others.join(", "), body }
 }
@@ -48,6 +50,12 @@ fn cut_before_colon(text: Str) -> (Str, Str)? {
 fn handle(word: Str) -> Text? {
   name = (try word.strip_prefix("@")).trim_chars(ascii_set(",:."))
   if name.is_empty() { none } else { name }
+}
+
+// Reads "Owner: ann".
+fn named_owner(words: [Str]) -> Text? {
+  at = try words.find_where(word => word.equals_no_case_ascii("owner:"))
+  handle("@{(try words.get(at + 1)).trim_prefix("@")}")
 }
 
 // Splits "ann 2026-03-01" into its owners and the rest.

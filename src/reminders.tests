@@ -17,6 +17,7 @@ test "an owner can be written in several ways" {
   comment = each("TODO(ann): x", "TODO[@ann] x", "TODO (ann): x", "TODO @ann: x", "TODO: @ann x")
   expect read(comment) == "ann|none"
   expect read("FIXME(Zoë Lee, jan, @a @b): x") == "Zoë Lee+jan+a+b|none"
+  expect read("TODO: once #1 closes\n// Owner: {each("ann", "@ann.")}") == "ann|ticket 1 closes"
   expect read("TODO (maybe) drop @Override") == "|none"
 }
 
