@@ -1,0 +1,35 @@
+#!/bin/sh
+# Runs the built program, $PROGRAM, on large and lopsided inputs. Work that grew with the square of
+# their size would run into the time limit.
+set -eu
+
+repeat() { yes -- "$2" | head -n "$1"; }
+repeat_in_line() { repeat "$1" "$2" | tr -d '\n'; }
+
+expect_totals() {
+  timeout 60 "$PROGRAM" "$1" --tickets tickets --today 2027-01-09 > out
+  totals=$(tail -n 1 out)
+  [ "$totals" = "$2 as of 2027-01-09" ] || { echo "$1: expected $2, but got $totals"; exit 1; }
+}
+
+seq 100000 | sed 's/$/ closed/' > tickets
+
+seq 200000 | sed 's|.*|f("// TODO: no") // TODO(ann): drop after 2026, once #& closes|' > many.c
+expect_totals many.c '100000 due, 0 waiting, 100000 unclear'
+grep -qxF '    many.c:200000 [ann]' out
+
+{ echo '// TODO: once #1'; seq 100000 | sed 's|.*|// and #&|'; } > long.c
+expect_totals long.c '1 due, 0 waiting, 0 unclear'
+
+repeat_in_line 200000 'a="b";/* TODO: by 2030-01-01 */' > minified.js
+expect_totals minified.js '0 due, 200000 waiting, 0 unclear'
+
+{ printf '// TODO('; repeat_in_line 100000 'Ann '; printf '): '; repeat_in_line 100000 'after (#1. and '; } > odd.c
+expect_totals odd.c '0 due, 0 waiting, 1 unclear'
+
+mkdir tree
+for folder in $(seq 50); do
+  mkdir "tree/$folder"
+  for file in $(seq 100); do echo '# TODO: by 2020-01-01' > "tree/$folder/$file.py"; done
+done
+expect_totals tree '5000 due, 0 waiting, 0 unclear'
