@@ -17,3 +17,29 @@
 4. Each report has the comment's own wording, its exact file and the line that it starts on.
 5. No reminder is lost or reported twice. If a file can't be read, I'm told.
 6. My files are never changed.
+
+## Other rules
+- A reminder with no condition is unclear. One with a part that's known to be false is waiting, even
+  if an "and" joins that to something unknown.
+- Conditions in separate clauses or sentences all have to hold, unless an "or" joins them.
+- A condition is unclear as a whole if it mixes "and" with "or" and neither parentheses nor a shared
+  verb groups them, or if an "or" joins it to words that can't be read.
+- A numeric date has to start with its year, which is 1970 or later. Quarters are the calendar's.
+- A ticket is closed if its state is closed, done, fixed, resolved or merged. It's open if that's
+  open, reopened, new, todo, in progress, in review or blocked. Any other state is unknown.
+- In a comment, "is fixed", "is merged" and the like all mean that the ticket is closed.
+- Ticket ids ignore case and a leading #, but `PAY-42` and `acme/shop#42` aren't ticket 42.
+- The ticket file may have blank lines, and comments that start with "# ". Two different states for
+  one ticket are an error.
+- A marker in lower case counts only at the start of a line before `:` or `(`, or as `@todo`.
+- A line starts at most one reminder. Text before its marker is shown, but isn't read for conditions.
+- A row of dashes or a tag such as `@param` ends a reminder. A reminder beside code goes on in the
+  next line only if that comment is aligned with it, or the sentence plainly runs on.
+- Wording is shown without delimiters, leading stars or indentation. Control characters other than
+  tab, and bytes that aren't UTF-8, are shown as U+FFFD.
+- A reminder with several events is shown in full under the first, and referred to under the others.
+- Docstrings are strings, and so is all the code that's interpolated in a string.
+- In folders, .git, .hg and .svn are passed over. Links and files in no known language are skipped,
+  and counted on standard error. Naming a file in no known language is an error.
+- A source file with a zero byte near its start, as UTF-16 has, counts as one that can't be read.
+- A string or a comment that never closes gets a warning, which doesn't change the exit code.

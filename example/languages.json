@@ -1,0 +1,8 @@
+[
+  {
+    "name": "Pascal",
+    "files": ["*.pas"],
+    "comments": [{"open": "//"}, {"open": "{", "close": "}"}, {"open": "(*", "close": "*)"}],
+    "strings": [{"open": ["'"], "close": "'"}]
+  }
+]

@@ -1,0 +1,2 @@
+42 closed
+57 open
