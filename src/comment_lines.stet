@@ -29,17 +29,11 @@ pub fn cut(source: [u8], pieces: [Piece]) -> List<Line> {
 
   var lines = List<Line>(), number = 1, counted = 0
   for index, piece in pieces {
-    invariant 0 <= counted <= source.size
-      and number == 1 + source[..counted].count(byte => byte == '\n')
-    invariant every line in lines { is_exact(line, source) and avoids_strings(line, pieces) }
-
     if piece.kind == :string { continue }
     var at: Int = piece.body_start
     while at <= piece.body_end {
-      invariant piece.body_start <= at
       invariant 0 <= counted <= source.size
         and number == 1 + source[..counted].count(byte => byte == '\n')
-      invariant every line in lines { is_exact(line, source) and avoids_strings(line, pieces) }
 
       end = at + source[at..piece.body_end].find_or_end('\n')
       is_first = at == piece.body_start

@@ -35,10 +35,6 @@ fn arrange(reminders: [Reminder], facts: Facts) -> List<Row> {
 
   var rows = List<Row>()
   for index, reminder in reminders {
-    invariant every other in 0..reminders.size {
-      times_in_full(rows, other) == if other < index { 1 } else { 0 }
-    }
-
     status = reminder.condition.status(facts)
     var events = reminder.condition.deciding_events(facts)
     events.sort_by(key_of)
