@@ -22,6 +22,10 @@
 - A reminder with no condition is unclear. One with a part that's known to be false is waiting, even
   if an "and" joins that to something unknown.
 - Conditions in separate clauses or sentences all have to hold, unless an "or" joins them.
+- The opening clause, and the words that lead to the first condition, are the task. Any other clause
+  counts as an unknown condition, unless it starts as a known action, reason or reference does.
+- A ticket or a time that's named outside the condition counts as an unknown one. That doesn't apply
+  to background, as in "see #3", "workaround for #3" or "added in v2", or to names such as UTF-8.
 - A condition is unclear as a whole if it mixes "and" with "or" and neither parentheses nor a shared
   verb groups them, or if an "or" joins it to words that can't be read.
 - A numeric date has to start with its year, which is 1970 or later. Quarters are the calendar's.

@@ -4,6 +4,7 @@ import time { Date }
 import ./conditions { Condition }
 import ./dates { Edge }
 import ./phrases { Joiner }
+import ./remarks { Clause }
 import ./tickets
 import ./words { Words }
 
@@ -19,59 +20,82 @@ data Parsed { condition: Condition, end: Int }
 // has no verb of its own to hold it together.
 data Operand { condition: Condition, end: Int, loose: Joiner? = none }
 
-// What the words between conditions have shown since the last comma or full stop.
-data Clause {
-  start: Int,
-  is_past: Bool = false,
-  has_hedge: Bool = false,    // a word such as "needs", which no condition has followed yet
-  has_mention: Bool = false,  // a time or a ticket that's in no condition
-}
+pub type Reading =
+  | condition(Condition)  // It has to hold.
+  | doubt(Text)           // It may add to the condition, in a way that can't be read.
+  | remark                // It says what to do or why, or it's only punctuation.
 
-// `conditions` are those that the text states, all of which have to hold. `doubts` are other
-// clauses that may add to them.
-pub data Findings { conditions: List<Condition> = [], doubts: List<Condition> = [] }
+// A run of words, and how it was read.
+pub data Passage { start: Int, end: Int, reading: Reading }
 
-// Doubts alone don't make a condition, since any remark may have a word such as "needs".
-pub fn Findings.whole_condition(self) -> Condition {
-  if @conditions.is_empty() { :event(:unstated) } else { join(:all, @conditions + @doubts) }
-}
-
-pub fn parse(text: Str, written_by: Date) -> Findings {
-  parser = Parser { words: Words(text), written_by }
-  words = parser.words
-  var found = Findings {}, clause = Clause { start: 0 }, at = 0
-  while at <= words.count() {
-    word = words.at(at)
-    if phrases.trigger_at(words, at) is not none or phrases.is_exception(word) {
-      // In "after March, because …, or once #1 closes", it's unknown how much the "or" covers.
-      if words.at(at - 1) == "or" and not found.conditions.is_empty() {
-        return Findings { conditions: [parser.unread(0, words.count()).condition] }
-      }
-
-      if clause.has_mention { found.doubts.push(parser.unread(clause.start, at).condition) }
-      parsed = parser.condition_in(clause, at)
-      found.conditions.push(parsed.condition)
-      at = parsed.end
-      clause = Clause { start: at }
-    } else if phrases.ends_sentence(word) or word == "," {
-      if clause.has_hedge or clause.has_mention {
-        found.doubts.push(parser.unread(clause.start, at).condition)
-      }
-
-      at += 1
-      clause = Clause { start: at }
-    } else {
-      if phrases.is_past_tense(word) and words.at(at - 1) != "be" { clause.is_past = true }
-      if phrases.is_hedge(word) { clause.has_hedge = true }
-      if parser.is_mention(at) or (phrases.starts_other_time(words, at) and not clause.is_past) {
-        clause.has_mention = true
-      }
-
-      at += 1
+// Doubts alone don't make a condition, since a reminder that has none may say anything.
+pub fn whole_condition(readings: [Reading]) -> Condition {
+  var conditions = List<Condition>(), doubts = List<Condition>()
+  for reading in readings {
+    match reading {
+      :condition(condition) => conditions.push(condition)
+      :doubt(wording) => doubts.push(:event(:unread(wording)))
+      :remark => {}
     }
   }
 
-  found
+  if conditions.is_empty() { :event(:unstated) } else { join(:all, conditions + doubts) }
+}
+
+pub fn parse(text: Str, written_by: Date) -> List<Reading> {
+  Parser { words: Words(text), written_by }.passages().map(passage => passage.reading)
+}
+
+fn Parser.passages(self) -> List<Passage> {
+  var passages = List<Passage>(), start = 0, is_first = true, follows_condition = false
+  while start < @words.count() {
+    end = @clause_end(start)
+    clause = Clause { start, end, is_lead: @starts_condition(end), is_first, follows_condition }
+
+    // In "after March, because …, or once #1 closes", it's unknown how much the "or" covers.
+    if follows_condition and (@words.at(start) == "or" or @words.at(end - 1) == "or") {
+      whole = @unread(0, @words.count())
+      return [Passage { start: 0, end: whole.end, reading: :condition(whole.condition) }]
+    }
+
+    if clause.is_lead {
+      chain = @chain(end, :is_over, 0)
+      if @changes_meaning(clause) {
+        unread = @unread(start, chain.end).condition
+        passages.push(Passage { start, end: chain.end, reading: :condition(unread) })
+      } else {
+        passages.push(Passage { start, end, reading: @read_clause(clause) })
+        passages.push(Passage { start: end, end: chain.end, reading: :condition(chain.condition) })
+      }
+
+      (start, follows_condition) = (chain.end, true)
+    } else {
+      passages.push(Passage { start, end: end + 1, reading: @read_clause(clause) })
+      start = end + 1
+    }
+
+    if clause.start < end { is_first = false }
+  }
+
+  passages
+}
+
+fn Parser.starts_condition(self, at: Int) -> Bool {
+  phrases.trigger_at(@words, at) is not none or phrases.is_exception(@words.at(at))
+}
+
+fn Parser.clause_end(self, start: Int) -> Int {
+  var at = start
+  while not (@starts_condition(at) or phrases.ends_clause(@words.at(at))) { at += 1 }
+  at
+}
+
+fn Parser.read_clause(self, clause: Clause) -> Reading {
+  if remarks.is_remark(@words, clause) {
+    :remark
+  } else {
+    :doubt(@words.wording(clause.start, clause.end))
+  }
 }
 
 // Reads text that's a condition from start to end, and needs no "once" or "on" to introduce it.
@@ -84,31 +108,22 @@ pub fn parse_bare(text: Str, written_by: Date) -> Condition {
   if chain.end == count { chain.condition } else { parser.unread(0, count).condition }
 }
 
-// Reads the condition that starts at `at`, unless the clause that leads to it changes its meaning.
-fn Parser.condition_in(self, clause: Clause, at: Int) -> Parsed {
-  chain = @chain(at, :is_over, 0)
+// Whether the clause that leads to a condition makes it mean something else.
+fn Parser.changes_meaning(self, lead: Clause) -> Bool {
+  at = lead.end
   is_after = @words.at(at) == "after"
   may_be_history = is_after or phrases.trigger_at(@words, at)?.edge == :starts
   is_shifted = (is_after or @words.at(at) == "from") and phrases.is_offset(@words.at(at - 1))
   is_negated = @words.at(at - 1) == "not" and @words.at(at) is "in" | "on"
-  if is_shifted or is_negated or (clause.is_past and may_be_history) {
-    @unread(clause.start, chain.end)
-  } else {
-    chain
-  }
+  is_shifted or is_negated or (may_be_history and @is_in_past_tense(lead))
 }
 
-fn Parser.is_mention(self, at: Int) -> Bool {
-  if dates.surely_starts_at(@words, at) { return true }
-  if phrases.is_citation(@words.at(at - 1)) or phrases.is_ticket_noun(@words.at(at - 1)) {
-    return false
+fn Parser.is_in_past_tense(self, clause: Clause) -> Bool {
+  for at in clause.start..clause.end {
+    if phrases.is_past_tense(@words.at(at)) and @words.at(at - 1) != "be" { return true }
   }
 
-  (_, end) = @ticket(at, false) else return false
-
-  // A word such as UTF-8 only looks like a ticket.
-  is_plain_word = end == at + 1 and not @words.at(at).has('#')
-  not is_plain_word or phrases.after_closing_verb(@words, end) is not none
+  false
 }
 
 fn join(joiner: Joiner, take parts: List<Condition>) -> Condition {

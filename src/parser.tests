@@ -1,7 +1,7 @@
 import time { Date }
 
 fn read(text: Str) -> Text {
-  parse(text, Date.parse("2027-01-09") else panic("not a date")).whole_condition().describe()
+  whole_condition(parse(text, Date.parse("2027-01-09") else panic("not a date"))).describe()
 }
 
 test "the spec's example" {
@@ -103,6 +103,57 @@ test "a clause that may add a condition is unread, before or after the condition
   expect read("{doubt}, remove once #1 closes") == "ticket 1 closes and \"{doubt}\""
 }
 
+test "after a condition, a clause is unread unless it's known to be a remark" {
+  doubt = each(
+    "PAY-9 too",
+    "Keep it for #57",
+    "The client has to sign off too",
+    "Legal gets a say",
+    "We should hear from legal",
+    "It will take some deploys",
+    "Do not remove",
+    "Check the contract",
+    "Fix is outstanding",
+    "Remove it - legal gets a say",
+    "See the wiki and get a nod",
+    "Delete it with PR 57",
+  )
+  expect read("remove once #42 closes{each("; ", ". ", ".\n")}{doubt}.")
+    == "ticket 42 closes and \"{doubt}\""
+}
+
+test "a remark doesn't hide what follows it" {
+  rest = each(" (see the wiki) and QA is happy", "\nSee the wiki\nQA is happy", " so QA is happy")
+  expect read("remove once #1 closes{rest}").ends_with(`QA is happy"`)
+}
+
+test "the words that lead to a condition may add to it" {
+  lead = each(
+    "keep it for #57",
+    "remove with PAY-9",
+    "remove with #57's fix",
+    "needs a nod and then goes",
+    "remove subject to a nod",
+    "QA is happy and",
+    "drop the flag added in v2 in 2 weeks",
+  )
+  expect read("{lead} once #1 closes") == "ticket 1 closes and \"{lead}\""
+}
+
+test "a task can be anything, and plain remarks can follow it" {
+  text = each(
+    "frobnicate the widget once #1 closes",
+    "Legacy shim. Frobnicate it once #1 closes.",
+    "Once #1 closes, check the output",
+    "Once #1 closes, remove foo and bar. Also delete their tests.",
+    "remove once #1 closes. This is a workaround. See: https://example.com/issues/2",
+    "once #1 closes this can be removed",
+  )
+  expect read(text) == "ticket 1 closes"
+  expect read("drop after 2026. Keep it until #1 closes.")
+    == "2027-01-01 arrives and ticket 1 closes"
+}
+
 test "background isn't a condition" {
   text = each(
     "Needs to be removed once #1 closes",
@@ -143,7 +194,7 @@ test "a list of things to do can follow the condition" {
 }
 
 test "an or that comes after a remark leaves everything unread" {
-  text = "drop after 2030, because it expires, or once #1 closes"
+  text = "drop after 2030, because it expires, or {each("once #1 closes", "sooner")}"
   expect read(text) == "\"{text}\""
 }
 

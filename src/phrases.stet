@@ -22,11 +22,11 @@ const date_phrases: List<Str> = [
 ]
 
 const actions: List<Str> = [
-  "add", "bump", "change", "check", "clean", "consider", "convert", "delete", "deprecate",
-  "disable", "do", "drop", "enable", "fix", "get", "inline", "make", "merge", "migrate", "move",
-  "re-enable", "refactor", "remove", "rename", "renew", "replace", "restore", "revert", "review",
-  "revisit", "rewrite", "rotate", "set", "simplify", "stop", "switch", "turn", "uncomment",
-  "undo", "unpin", "update", "upgrade", "use",
+  "add", "bump", "change", "check", "clean", "compute", "consider", "convert", "delete",
+  "deprecate", "disable", "do", "drop", "enable", "fix", "get", "inline", "make", "merge",
+  "migrate", "move", "re-enable", "refactor", "remove", "rename", "renew", "replace", "restore",
+  "revert", "review", "revisit", "rewrite", "rotate", "set", "simplify", "stop", "switch", "turn",
+  "uncomment", "undo", "unpin", "update", "upgrade", "use",
 ]
 
 pub fn trigger_at(words: Words, start: Int) -> Trigger? {
@@ -80,6 +80,7 @@ pub fn joiner(word: Str) -> Joiner? {
 
 pub fn is_pause(word: Str) -> Bool { word is "," | ":" | "-" | "--" | "–" | "—" }
 pub fn ends_sentence(word: Str) -> Bool { word is "" | "." | "!" | "?" | ";" }
+pub fn ends_clause(word: Str) -> Bool { word == "," or ends_sentence(word) }
 
 // Whether the text turns here from the condition to what should be done, or why.
 pub fn starts_remark(words: Words, start: Int) -> Bool {
@@ -96,17 +97,72 @@ pub fn starts_remark(words: Words, start: Int) -> Bool {
       or next is "the" | "this" | "these" | "it" | "them" | "me" | "a")
 }
 
+// Whether a reason, a reference or an owner's name starts here.
+pub fn starts_reason(words: Words, at: Int) -> Bool {
+  words.after_any(at, ["because", "since", "so that", "so we", "see", "cf", "owner :"]) is not none
+}
+
+// These can come before a remark, and add nothing to it.
+pub fn is_filler(word: Str) -> Bool {
+  word is "(" | ")" | "[" | "]" | "*" | "and" | "also" | "then" | "please"
+}
+
+// These can lead from one condition to the next, and add nothing to either.
+pub fn is_connective(word: Str) -> Bool {
+  is_filler(word) or is_pause(word) or word is "but" | "not" | "wait" | "keep" | "it" | "this"
+}
+
+// Whether these words plainly say what to do, or describe the code. Once a reminder has a task,
+// "check" and the like are more often what has to be done before it.
+pub fn starts_task(words: Words, start: Int, is_first: Bool) -> Bool {
+  word = words.at(start)
+  next = words.at(start + 1)
+  if word is "we" | "this" | "it" | "these" {
+    if next == "is" { return is_description(words, start + 2) }
+    verb = words.at(start + 2)
+    return next is "can" | "should" | "will" | "could" | "may"
+      and (verb == "go"
+        or (verb == "be" and is_description(words, start + 3))
+        or is_action(words, start + 2, is_first))
+  }
+
+  is_action(words, start, is_first)
+    and (starts_remark(words, start)
+      or words.at(start - 1) is "then" | "please" | "also"
+      or word is "remove" | "delete" | "drop" | "replace" | "use" | "switch")
+}
+
+fn is_action(words: Words, at: Int, is_first: Bool) -> Bool {
+  word = words.at(at)
+  actions.has(word)
+    and words.at(at + 1) is not ("not" | "nothing" | "is" | "are" | "has")
+    and (is_first or word is not ("check" | "consider" | "do" | "get" | "make" | "review"))
+}
+
+const descriptions: List<Str> = [
+  "a hack", "a workaround", "deleted", "dropped", "inlined", "removed", "replaced", "reverted",
+  "simplified", "slow", "temporary", "ugly",
+]
+
+fn is_description(words: Words, at: Int) -> Bool { words.after_any(at, descriptions) is not none }
+
 // These put a condition on the reminder, in a way that the program never understands.
 pub fn is_exception(word: Str) -> Bool { word is "unless" | "except" | "whichever" }
 
 // These often add a condition, as in "Needs Bob's approval first".
 const hedges: List<Str> = [
-  "agrees", "approval", "approved", "approves", "before", "blocked", "but", "confirm", "confirms",
-  "depending", "depends", "first", "however", "must", "need", "needs", "only", "require",
-  "requires", "sign-off", "subject", "wait", "waiting", "while",
+  "agree", "agrees", "approval", "approve", "approved", "approves", "before", "blocked", "but",
+  "confirm", "confirms", "depending", "depends", "first", "following", "given", "however", "ok",
+  "okay", "only", "permitting", "ready", "sign", "sign-off", "signoff", "signs", "subject", "sure",
+  "while", "yet",
 ]
 
-pub fn is_hedge(word: Str) -> Bool { hedges.has(word) }
+const needs: List<Str> = [
+  "has to", "have to", "must", "need", "needs", "require", "requires", "wait", "waiting",
+]
+
+pub fn is_hedge(word: Str) -> Bool { hedges.has(word) or needs.has(word) }
+pub fn is_need(words: Words, at: Int) -> Bool { words.after_any(at, needs) is not none }
 
 // Whether this word shifts the condition after it, as in "two weeks after #42 closes".
 pub fn is_offset(word: Str) -> Bool {
@@ -134,9 +190,20 @@ pub fn is_past_tense(word: Str) -> Bool {
     | "released"
 }
 
-// Whether a ticket after this word is only background, as in "see #42".
-pub fn is_citation(word: Str) -> Bool {
-  word is "see" | "cf" | "per" | "for" | "from" | "in" | "of"
+// Whether the ticket that's named here is only background, as in "see #42".
+pub fn is_cited(words: Words, at: Int) -> Bool {
+  before = words.at(at - 2)
+  match words.at(at - 1) {
+    "see" | "cf" | "per" => true
+    ":" | "also" => before == "see"
+    "for" | "in" => is_past_tense(before) or before is "workaround" | "hack"
+    else => false
+  }
+}
+
+// Whether this word only looks like a ticket, as UTF-8 does.
+pub fn is_standard(word: Str) -> Bool {
+  word.cut('-').0 is "aes" | "crc" | "ieee" | "iso" | "latin" | "rfc" | "sha" | "utf" | "x86"
 }
 
 // Whether a condition can start with this word, so that it isn't somebody's name.

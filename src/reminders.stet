@@ -39,10 +39,10 @@ fn Reminder.new(file: Str, lines: [Line], written_by: Date) -> Reminder {
 
   start = extents.after_marker(lines[0].text) else panic("a reminder starts with a marker")
   label = labels.parse(lines.map(line => line.text).join("\n")[start..].utf8_lossy())
-  var findings = parser.parse(label.body, written_by)
+  var readings = parser.parse(label.body, written_by)
   if not label.condition.is_empty() {
-    findings.conditions.insert(0, parser.parse_bare(label.condition, written_by))
+    readings.insert(0, :condition(parser.parse_bare(label.condition, written_by)))
   }
 
-  Reminder { file, lines, owners: label.owners, condition: findings.whole_condition() }
+  Reminder { file, lines, owners: label.owners, condition: parser.whole_condition(readings) }
 }

@@ -65,13 +65,17 @@ pub fn Words.wording(self, start: Int, end: Int) -> Text {
   @text[@items[start].start..@items[end - 1].end].words().list().join(" ")
 }
 
-// Whether this is a capitalized word at the start of a line, which is how a sentence looks when the
-// line above it has no full stop.
-pub fn Words.starts_capitalized_line(self, position: Int) -> Bool {
+// Whether this word starts a line with a capital, as a sentence may if the one above has no full
+// stop.
+pub fn Words.starts_line_with_capital(self, position: Int) -> Bool {
   if not (0 < position < @items.size) { return false }
   word = @items[position]
-  @text[@items[position - 1].end..word.start].has('\n')
-    and @text.bytes[word.start..word.end] is ['A'..='Z', 'a'..='z', ..]
+  @text[@items[position - 1].end..word.start].has('\n') and @text[word.start] is 'A'..='Z'
+}
+
+// The same, but not for a word such as API, which has a capital anywhere in a sentence.
+pub fn Words.starts_capitalized_line(self, position: Int) -> Bool {
+  @starts_line_with_capital(position) and @text.get(@items[position].start + 1) is some('a'..='z')
 }
 
 fn split(text: Str) -> Text { Words(text).items.map(word => word.lower).join("|") }
