@@ -28,6 +28,10 @@
   to background, as in "see #3", "workaround for #3" or "added in v2", or to names such as UTF-8.
 - A condition is unclear as a whole if it mixes "and" with "or" and neither parentheses nor a shared
   verb groups them, or if an "or" joins it to words that can't be read.
+- A count before "after", as in "90d after" or "3 deploys after", makes that condition unknown. A
+  version, as in "Python 2 support", or a setting, as in "to 30", doesn't.
+- A lone number after "by", "at", "from" or "on", or a round one such as 2000, is a year only if the
+  task is known to take no amount, as "remove" is. Otherwise it's unknown.
 - A numeric date has to start with its year, which is 1970 or later. Quarters are the calendar's.
 - A ticket is closed if its state is closed, done, fixed, resolved or merged. It's open if that's
   open, reopened, new, todo, in progress, in review or blocked. Any other state is unknown.

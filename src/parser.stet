@@ -1,6 +1,7 @@
 // Finds the condition in a reminder's text. Words in a condition that it doesn't understand become
 // an unread event, and are never skipped, so that they keep the reminder from coming due.
 import time { Date }
+import ./amounts
 import ./conditions { Condition }
 import ./dates { Edge }
 import ./phrases { Joiner }
@@ -110,12 +111,14 @@ pub fn parse_bare(text: Str, written_by: Date) -> Condition {
 
 // Whether the clause that leads to a condition makes it mean something else.
 fn Parser.changes_meaning(self, lead: Clause) -> Bool {
-  at = lead.end
-  is_after = @words.at(at) == "after"
-  may_be_history = is_after or phrases.trigger_at(@words, at)?.edge == :starts
-  is_shifted = (is_after or @words.at(at) == "from") and phrases.is_offset(@words.at(at - 1))
-  is_negated = @words.at(at - 1) == "not" and @words.at(at) is "in" | "on"
-  is_shifted or is_negated or (may_be_history and @is_in_past_tense(lead))
+  trigger = phrases.trigger_at(@words, lead.end) else return false
+  word = @words.at(@words.after(lead.end, "only") else lead.end)
+  may_be_shifted = word is "after" | "before" | "from" | "starting"
+  may_be_history = word == "after" or trigger.edge == :starts
+  (may_be_shifted and amounts.may_be_delay(@words, lead.start, lead.end))
+    or (may_be_history and @is_in_past_tense(lead))
+    or (@words.at(lead.end - 1) == "not" and word is "in" | "on")
+    or amounts.may_be_quantity(@words, lead.start, lead.end, trigger.end)
 }
 
 fn Parser.is_in_past_tense(self, clause: Clause) -> Bool {

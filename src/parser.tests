@@ -170,6 +170,40 @@ test "a date in the past tense, or with an offset, is unread" {
   expect read(text) == "\"{text}\""
 }
 
+test "a delay makes the condition after it unread, whatever it counts" {
+  delay =
+    each("90d", "3 deploys", "~2 canaries", "two audits", "a canary", "the Monday", "Foo 3 pushes")
+  text = "remove {delay} {each("after 2027-01-01", "after #42 closes", "only after #42", "from 2026-03")}"
+  expect read(text) == "\"{text}\""
+}
+
+test "a length of time anywhere else is a doubt" {
+  lead = each("remove in 90d", "remove +2w", "remove three deploys on")
+  expect read("{lead}{each(",", "")} once #1 closes") == "ticket 1 closes and \"{lead}\""
+}
+
+test "a version or a new setting isn't a delay" {
+  task = each("drop Python 2 support", "bump it to 2.0", "add a test", "remove the IE11 shims")
+  expect read("{task} after #1 closes") == "ticket 1 closes"
+  expect read("raise the timeout to 30 days once #1 closes") == "ticket 1 closes"
+}
+
+test "a lone number is a year only if it can't be an amount" {
+  text = each(
+    "raise the limit by 2000",
+    "frobnicate by 2010",
+    "drop the limit by 2010",
+    "start at 2020",
+    "give up after 2000",
+    "fix it and scale by 2020",
+  )
+  expect read(text) == "\"{text}\""
+  expect read(
+    each("by 2026", "remove the shim by 2026", "raise the limit in 2026", "scale by 2026-01")
+  ) == "2026-01-01 arrives"
+  expect read("remove after 2000") == "2001-01-01 arrives"
+}
+
 test "dates that only describe things, from real comments, are never due" {
   expect read(each("URL valid as of January 2008", "as defined in 5280")) == "none"
   expect read("GCC 4.6, released in 2011") == `"released in 2011"`

@@ -164,11 +164,15 @@ const needs: List<Str> = [
 pub fn is_hedge(word: Str) -> Bool { hedges.has(word) or needs.has(word) }
 pub fn is_need(words: Words, at: Int) -> Bool { words.after_any(at, needs) is not none }
 
+const offsets: List<Str> = [
+  "minute", "hour", "day", "night", "week", "weekend", "fortnight", "month", "quarter", "year",
+  "monday", "tuesday", "wednesday", "thursday", "friday", "saturday", "sunday", "sprint", "release",
+  "version", "deploy", "deployment", "rollout", "cycle", "time", "sometime", "while", "long",
+  "well",
+]
+
 // Whether this word shifts the condition after it, as in "two weeks after #42 closes".
-pub fn is_offset(word: Str) -> Bool {
-  word.trim_suffix("s") is "hour" | "day" | "week" | "month" | "quarter" | "year" | "sprint"
-    | "release" | "version" | "cycle" | "time" | "long" | "well"
-}
+pub fn is_offset(word: Str) -> Bool { offsets.has(word.trim_suffix("s")) }
 
 // Whether these words name a time that the program can't check, such as "next year" or "in v3".
 pub fn starts_other_time(words: Words, at: Int) -> Bool {

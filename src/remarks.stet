@@ -1,5 +1,6 @@
 // Judges the words that are outside a reminder's conditions. Only a remark, which says what to do
 // or why, may be left out of the condition.
+import ./amounts
 import ./dates
 import ./phrases
 import ./tickets
@@ -25,6 +26,7 @@ pub fn is_remark(words: Words, clause: Clause) -> Bool {
 // Whether a time or a ticket is named here, other than as background.
 pub fn is_mention(words: Words, at: Int) -> Bool {
   dates.surely_starts_at(words, at)
+    or amounts.starts_duration(words, at)
     or (phrases.starts_other_time(words, at) and not phrases.is_past_tense(words.at(at - 1)))
     or (names_ticket(words, at) and not phrases.is_cited(words, at))
 }

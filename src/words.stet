@@ -65,12 +65,16 @@ pub fn Words.wording(self, start: Int, end: Int) -> Text {
   @text[@items[start].start..@items[end - 1].end].words().list().join(" ")
 }
 
+pub fn Words.is_capitalized(self, position: Int) -> Bool {
+  0 <= position < @items.size and @text[@items[position].start] is 'A'..='Z'
+}
+
 // Whether this word starts a line with a capital, as a sentence may if the one above has no full
 // stop.
 pub fn Words.starts_line_with_capital(self, position: Int) -> Bool {
-  if not (0 < position < @items.size) { return false }
-  word = @items[position]
-  @text[@items[position - 1].end..word.start].has('\n') and @text[word.start] is 'A'..='Z'
+  position > 0
+    and @is_capitalized(position)
+    and @text[@items[position - 1].end..@items[position].start].has('\n')
 }
 
 // The same, but not for a word such as API, which has a capital anywhere in a sentence.
