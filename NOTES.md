@@ -40,7 +40,9 @@
 - The ticket file may have blank lines, and comments that start with "# ". Two different states for
   one ticket are an error.
 - A marker in lower case counts only at the start of a line before `:` or `(`, or as `@todo`.
-- A line starts at most one reminder. Text before its marker is shown, but isn't read for conditions.
+- A line starts at most one reminder. Text before its marker is shown, and a condition that opens it
+  counts. Anything else there that looks like a condition counts as an unknown one. So does a
+  sentence that runs into the marker from the lines above, though those aren't part of the reminder.
 - A row of dashes or a tag such as `@param` ends a reminder. A reminder beside code goes on in the
   next line only if that comment is aligned with it, or the sentence plainly runs on.
 - Wording is shown without delimiters, leading stars or indentation. Control characters other than

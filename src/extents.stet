@@ -21,6 +21,12 @@ pub fn after_marker(line: [u8]) -> Int? {
   none
 }
 
+// Returns the words on a line that come before the marker that ends at `marker_end`.
+pub fn lead_in(line: [u8], marker_end: Int) -> [u8] {
+  last = line[..marker_end].find_last_where(byte => not byte.is_letter()) else return line[..0]
+  line[..last + 1].trim_chars(before_marker)
+}
+
 fn is_marker(before: [u8], word: [u8], after: [u8]) -> Bool {
   if after.first() is some(next) and (next.is_letter() or next.is_digit() or next == '_') {
     return false
@@ -36,8 +42,10 @@ fn is_marker(before: [u8], word: [u8], after: [u8]) -> Bool {
   }
 }
 
-// A reminder's lines, as positions in the file's list of comment lines.
-pub data Extent { first: Int, end: Int }
+// A reminder's lines, as positions in the file's list of comment lines. Those from `above` to
+// `first` aren't part of it, but their sentence runs into its marker, so they can put a condition
+// on it.
+pub data Extent { above: Int, first: Int, end: Int }
 
 pub fn find(lines: [Line]) -> List<Extent> {
   // Every line with a marker starts a reminder, and no line is in two.
@@ -52,8 +60,10 @@ pub fn find(lines: [Line]) -> List<Extent> {
 
   var extents = List<Extent>()
   for index, line in lines {
-    if after_marker(line.text) is not none {
-      extents.push(Extent { first: index, end: index + 1 })
+    if after_marker(line.text) is some(marker_end) {
+      has_lead_in = not lead_in(line.text, marker_end).is_empty()
+      count = count_running_in(lines[(extents.last()?.end else 0)..index], line, has_lead_in)
+      extents.push(Extent { above: index - count, first: index, end: index + 1 })
     } else if edit extents.last() is some(open) and open.end == index {
       if continues(lines[index - 1], line) { open.end = index + 1 }
     }
@@ -67,11 +77,39 @@ const documentation_tags: List<Str> = [
 ]
 
 fn continues(previous: Line, line: Line) -> Bool {
-  has_words = line.text.any(byte => byte.is_letter() or byte.is_digit() or byte >= 128)
   line.number <= previous.number + 1
-    and has_words
+    and has_words(line.text)
     and not documentation_tags.any(tag => line.text.starts_with(tag))
     and ((line.is_attached and not is_aside(previous.text)) or runs_on(previous.text, line.text))
+}
+
+fn has_words(line: [u8]) -> Bool {
+  line.any(byte => byte.is_letter() or byte.is_digit() or byte >= 128)
+}
+
+// Counts the lines at the end of `above` that run into the marker's line, as "Once #1 closes,"
+// does.
+fn count_running_in(above: [Line], marked: Line, has_lead_in: Bool) -> Int {
+  var start = above.size
+  while start > 0 and is_unfinished_above(above[start - 1], above.get(start) else marked) {
+    start -= 1
+  }
+
+  last = above[start..].last() else return 0
+  opening = (above[start].text.words().first() else "").lower_ascii()
+  runs_in = has_lead_in
+    or last.text.ends_with(":")
+    or runs_on(last.text, marked.text)
+    or opening == "once"
+    or opening == "after"
+  if runs_in { above.size - start } else { 0 }
+}
+
+fn is_unfinished_above(above: Line, line: Line) -> Bool {
+  line.is_attached
+    and line.number <= above.number + 1
+    and has_words(above.text)
+    and above.text.last() is not some('.' | '!' | '?')
 }
 
 // Whether the line ends with a whole reminder in parentheses, as in "Slow (TODO: cache it)".

@@ -83,4 +83,5 @@ fn starts_with_name(item: [Str]) -> Bool {
     and tickets.parse_id(lower) is none
     and not dates.surely_starts_at(words, 0)
     and not phrases.is_keyword(lower)
+    and lower is not ("later" | "tomorrow" | "someday" | "eventually" | "never")
 }

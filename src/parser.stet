@@ -47,6 +47,25 @@ pub fn parse(text: Str, written_by: Date) -> List<Reading> {
   Parser { words: Words(text), written_by }.passages().map(passage => passage.reading)
 }
 
+// Reads the text before a marker: `lead_in` is on the marker's line, and `above` runs into that.
+// It's mostly about the code, so it states a condition only if it opens with one on that line.
+pub fn parse_preamble(above: Str, lead_in: Str, written_by: Date) -> List<Reading> {
+  parser = Parser { words: Words("{above} {lead_in}"), written_by }
+  if above.is_empty() and parser.starts_condition(0) { return parse(lead_in, written_by) }
+
+  (words, count) = (parser.words, parser.words.count())
+  for at in 0..count {
+    if parser.starts_condition(at)
+        or remarks.is_mention(words, at)
+        or phrases.is_hedge(words.at(at))
+        or (at == count - 1 and words.at(at) == ",") {
+      return [:doubt(words.wording(0, count))]
+    }
+  }
+
+  []
+}
+
 fn Parser.passages(self) -> List<Passage> {
   var passages = List<Passage>(), start = 0, is_first = true, follows_condition = false
   while start < @words.count() {

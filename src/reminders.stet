@@ -2,7 +2,7 @@
 import time { Date }
 import ./comment_lines { Line }
 import ./conditions { Condition }
-import ./extents
+import ./extents { Extent }
 import ./labels
 import ./languages { Language }
 import ./parser
@@ -26,23 +26,29 @@ pub fn find(file: Str, source: [u8], language: Language, written_by: Date) -> Fo
 
   pieces = scanner.scan(source, language)
   lines = comment_lines.cut(source, pieces)
-  reminders = extents.find(lines)
-    .map(extent => { Reminder(file, lines[extent.first..extent.end], written_by) })
+  reminders = extents.find(lines).map(extent => Reminder(file, lines, extent, written_by))
   unclosed_line = pieces
     .first_where(piece => not piece.is_closed)
     .map(piece => 1 + source[..piece.start].count(byte => byte == '\n'))
   Found { reminders, unclosed_line }
 }
 
-fn Reminder.new(file: Str, lines: [Line], written_by: Date) -> Reminder {
-  claim result.file == file and result.lines == lines
+fn Reminder.new(file: Str, all_lines: [Line], extent: Extent, written_by: Date) -> Reminder {
+  claim result.file == file and result.lines == all_lines[extent.first..extent.end]
 
+  lines = all_lines[extent.first..extent.end]
   start = extents.after_marker(lines[0].text) else panic("a reminder starts with a marker")
-  label = labels.parse(lines.map(line => line.text).join("\n")[start..].utf8_lossy())
-  var readings = parser.parse(label.body, written_by)
+  lead_in = extents.lead_in(lines[0].text, start)
+  above = all_lines[extent.above..extent.first]
+  label = labels.parse(joined(lines)[start..].utf8_lossy())
+
+  var readings = parser.parse_preamble(joined(above).utf8_lossy(), lead_in.utf8_lossy(), written_by)
   if not label.condition.is_empty() {
-    readings.insert(0, :condition(parser.parse_bare(label.condition, written_by)))
+    readings.push(:condition(parser.parse_bare(label.condition, written_by)))
   }
 
+  readings.append(parser.parse(label.body, written_by))
   Reminder { file, lines, owners: label.owners, condition: parser.whole_condition(readings) }
 }
+
+fn joined(lines: [Line]) -> List<u8> { lines.map(line => line.text).join("\n") }

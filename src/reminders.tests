@@ -34,8 +34,34 @@ test "both the label and the text have to hold" {
 }
 
 test "what a label has besides owners is never dropped" {
-  label = each("v2.0", "next release", "March", "2026-02-30", "#1 because #2", ";")
+  label = each("v2.0", "next release", "March", "2026-02-30", "#1 because #2", ";", "later")
   expect read("TODO({label}): once #9 closes") == "|\"{label}\" and ticket 9 closes"
+}
+
+test "a condition can come before the marker" {
+  expect read("Once #57 closes{each(", ", ": ", " (")}TODO: remove after 2026")
+    == "|ticket 57 closes and 2027-01-01 arrives"
+  expect read("Once #57 closes, @todo remove") == "|ticket 57 closes"
+}
+
+test "other words before the marker may add to the condition, but never make one" {
+  before = each("Keep for #57.", "Fails in 2020.", "With Bob's blessing,", "Needs a nod.")
+  expect read("{before} TODO: remove after 2026") == "|2027-01-01 arrives and \"{before}\""
+  expect read("{before} TODO: tidy") == "|none"
+}
+
+test "a sentence can run into the marker from the lines above" {
+  (comment, doubt) = each(
+    ("Once #57 closes,\n//", "Once #57 closes,"),
+    ("A shim.\n// Once ticket\n// 57 closes\n//", "Once ticket 57 closes"),
+    ("When QA is\n// happy:", "When QA is happy:"),
+  )
+  expect read("{comment} TODO: remove after 2026") == "|2027-01-01 arrives and \"{doubt}\""
+}
+
+test "a description before the marker isn't a condition" {
+  before = each("Slow.", "noqa: E501 #", "Returns 0 if it's empty\n//", "Once a day,\n//\n//")
+  expect read("{before} TODO: remove after 2026") == "|2027-01-01 arrives"
 }
 
 test "a condition goes on in the next line" {
@@ -57,4 +83,9 @@ test "an unclosed string is noticed" {
 
 test "any label is read" (label: Text, body: Text) {
   expect find_in("// TODO({label}){body}").reminders.size >= 1
+}
+
+test "one reminder's last line doesn't run into the next reminder" {
+  found = find_in("// TODO: a after 2026 and\n// once #1 closes\n// TODO: b after 2026")
+  expect found.reminders[1].condition.describe() == "2027-01-01 arrives"
 }
