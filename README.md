@@ -87,8 +87,8 @@ TypeScript are built in. [example/languages.json](example/languages.json) shows 
 
 `<tag>` in a delimiter stands for a run of the characters in `tag`, which the close has to repeat.
 
-A few things take a full parser, and can be misjudged: JSX text, a JavaScript regex right after `)`
-or `}`, and a shell `case` inside `"$(…)"`. MySQL's `\'` needs delimiters of its own.
+A few things take a full parser, and can be misjudged: JSX text,
+and a shell `case` inside `"$(…)"`. MySQL's `\'` needs delimiters of its own.
 
 ## What's proved, and what's tested
 Proved, for every input:

@@ -54,6 +54,10 @@ pub fn is_in_tag(tag: [u8], byte: u8) -> Bool {
   false
 }
 
+pub fn is_word_byte(byte: u8) -> Bool {
+  byte.is_letter() or byte.is_digit() or byte == '_' or byte >= 128
+}
+
 // `open` is followed by a word. The string runs from the next line to a line that has only that
 // word, which may be `indented`.
 pub data HeredocSyntax { open: Delimiter, indented: Bool = false }

@@ -1,6 +1,7 @@
 // Finds the comments and the string literals in a source file. It works on bytes, since old files
 // often aren't UTF-8.
-import ./languages { CommentSyntax, Hole, Language, StringSyntax }
+import ./languages { CommentSyntax, Hole, Language, StringSyntax, is_word_byte }
+import ./nesting { Nesting }
 
 pub type Kind = line_comment | block_comment | string
 
@@ -22,7 +23,8 @@ data Opening { syntax: Syntax, end: Int, tag: [u8] }
 // Where a piece's body ends, and where its closing delimiter does.
 data Ending { body_end: Int, end: Int, is_closed: Bool = true }
 
-type Scanner { source: [u8], language: read Language, can_open: [Bool; 256] }
+// `can_nest` marks the bytes that a Nesting has to see. Only a language with regexes has any.
+type Scanner { source: [u8], language: read Language, can_open: [Bool; 256], can_nest: [Bool; 256] }
 
 // A place in code. `code_end` is the end of the last thing that wasn't space or a comment, and
 // `depth` counts the strings that this code is inside. `heredocs` start when this line ends.
@@ -32,6 +34,7 @@ data Cursor {
   depth: Int,
   sees_comments: Bool = true,
   heredocs: Deque<Heredoc> = Deque(),
+  nesting: Nesting = Nesting(),
 }
 
 data Heredoc { last_line: List<u8>, is_indented: Bool }
@@ -70,7 +73,12 @@ fn Scanner.new(source: [u8], language: Language) -> Scanner {
   for heredoc in language.heredocs { can_open[heredoc.open[0]] = true }
   for code in language.code { can_open[code[0]] = true }
 
-  Scanner { source, language, can_open }
+  var can_nest = [false; 256]
+  if language.strings.any(string => string.kind == :regex) {
+    for byte in nesting.brackets.bytes { can_nest[byte] = true }
+  }
+
+  Scanner { source, language, can_open, can_nest }
 }
 
 fn Scanner.has_at(self, at: Int, text: [u8]) -> Bool {
@@ -103,6 +111,7 @@ fn Scanner.step(self, edit cursor: Cursor) -> Piece? {
     cursor.at = piece.end
     if piece.kind == :string { cursor.code_end = piece.end }
   } else {
+    if @can_nest[byte] { cursor.nesting.pass(@source[..cursor.code_end], byte) }
     cursor.at += code_size
     if not byte.is_space() { cursor.code_end = cursor.at }
   }
@@ -177,42 +186,14 @@ fn Scanner.after_open(self, at: Int, open: Str, tag_characters: Str) -> (Int, [u
   if rest.is_empty() or @has_at(end, rest) { (end + rest.size, @source[start..end]) } else { none }
 }
 
-fn is_word_byte(byte: u8) -> Bool {
-  byte.is_letter() or byte.is_digit() or byte == '_' or byte >= 128
-}
-
 fn Scanner.can_start(self, string: StringSyntax, cursor: Cursor, body_start: Int) -> Bool {
   match string.kind {
     :quoted => true
-    :regex => expects_value(@source[..cursor.code_end])
+    :regex => cursor.nesting.expects_value(@source[..cursor.code_end])
     :character => (string.escape is some(escape) and @has_at(body_start, escape))
       or (@source.decode_char(body_start) is some((_, size))
         and @has_at(body_start + size, string.close))
   }
-}
-
-const words_before_value: List<Str> = [
-  "return", "typeof", "case", "in", "of", "else", "do", "void", "throw", "yield", "await",
-  "default",
-]
-
-// Only a full parser could always tell. This leaves out < and }, for the sake of JSX's </a> and />.
-fn expects_value(code: [u8]) -> Bool {
-  match code {
-    [] => true
-    [.., '+', '+'] | [.., '-', '-'] => false
-    [.., before, '!'] if is_word_byte(before) or before is ')' | ']' => {
-      ends_with_keyword(code[..code.size - 1])  // TypeScript has a ! that follows a value.
-    }
-    [.., last] => "(,=:[!&|?\{;+-*%>~^".has(last) or ends_with_keyword(code)
-  }
-}
-
-fn ends_with_keyword(code: [u8]) -> Bool {
-  words_before_value.any(word => {
-    code.strip_suffix(word) is some(before)
-      and not (before.last() is some(last) and (is_word_byte(last) or last is '.' | '$'))
-  })
 }
 
 fn Opening.fill_in(self, delimiter: Str) -> List<u8> {

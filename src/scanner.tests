@@ -89,6 +89,23 @@ test "a regex is a string, and a division isn't" {
   expect comments("a.js", `x = /* a */ /"/ // b`) == "a|b"
 }
 
+test "a regex can start a statement" {
+  before = each(
+    "if (a)",
+    "while (f(a, `)`))",
+    "for await (a of b)",
+    "if (a) \{ b }",
+    "class A \{}",
+    "if (a)!",
+  )
+  expect comments("a.jsx", "{before} /\"/.test(b); s = \"// no\"; // yes") == "yes"
+}
+
+test "a slash after any other bracket is a division" {
+  before = each("f(a)", "if (a) (b)", "a.if(b)", "await (a)", "x = \{}", "f(a)!", "a[0]", ")")
+  expect comments("a.ts", "{before} / 2 + \"/ // no\" // yes") == "yes"
+}
+
 test "strings that nest too deeply hide the rest of the file" {
   expect comments("a.js", "`$\{".repeat(50_000) + "\n// no") == ""
 }
