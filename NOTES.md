@@ -48,7 +48,8 @@
 - Wording is shown without delimiters, leading stars or indentation. Control characters other than
   tab, and bytes that aren't UTF-8, are shown as U+FFFD.
 - A reminder with several events is shown in full under the first, and referred to under the others.
-- Docstrings are strings, and so is all the code that's interpolated in a string.
+- Docstrings and JSX text are strings, and so is all the code that's interpolated in a string. A
+  comment in JSX's braces is a comment.
 - In folders, .git, .hg and .svn are passed over. Links and files in no known language are skipped,
   and counted on standard error. Naming a file in no known language is an error.
 - A source file with a zero byte near its start, as UTF-16 has, counts as one that can't be read.

@@ -85,8 +85,23 @@
     ]
   },
   {
-    "name": "JavaScript or TypeScript",
-    "files": ["*.js", "*.mjs", "*.cjs", "*.jsx", "*.ts", "*.mts", "*.cts", "*.tsx"],
+    "name": "JavaScript or TSX",
+    "files": ["*.js", "*.mjs", "*.cjs", "*.jsx", "*.tsx"],
+    "comments": [{"open": "//"}, {"open": "/*", "close": "*/"}],
+    "strings": [
+      {"open": ["\""], "close": "\"", "escape": "\\"},
+      {"open": ["'"], "close": "'", "escape": "\\"},
+      {"kind": "regex", "open": ["/"], "close": "/", "escape": "\\"},
+      {
+        "open": ["`"], "close": "`", "escape": "\\", "multiline": true,
+        "holes": [{"open": "${", "ends": "}", "brackets": "{}"}]
+      }
+    ],
+    "jsx": true
+  },
+  {
+    "name": "TypeScript",
+    "files": ["*.ts", "*.mts", "*.cts"],
     "comments": [{"open": "//"}, {"open": "/*", "close": "*/"}],
     "strings": [
       {"open": ["\""], "close": "\"", "escape": "\\"},

@@ -69,6 +69,7 @@ pub data Language {
   strings: List<StringSyntax>,  // This has no default, since leaving it out would expose strings.
   heredocs: List<HeredocSyntax> = [],
   code: List<Delimiter> = [],  // sequences that open nothing, such as a shell's \"
+  jsx: Bool = false,           // whether a value can be an element, such as <p>Don't</p>
 }
 
 pub Language is Json

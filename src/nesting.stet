@@ -1,12 +1,20 @@
-// Follows JavaScript's brackets, since whether a slash starts a regex depends on what came before.
+// Follows JavaScript's brackets and JSX's elements. What a slash or a quote means depends on them.
 import ./languages { is_word_byte }
 
 type Frame =
   | parentheses(is_header: Bool)  // as in "if (…)", which a statement follows
   | braces(is_block: Bool)
+  | tag(has_children: Bool)
+  | type_arguments  // inside a tag, as in <List<Row> rows={rows} />
+  | children
 
 // `ended_before_statement` is about the last bracket that closed.
 pub type Nesting { frames: List<Frame>, ended_before_statement: Bool }
+
+// What comes next inside an element.
+pub type Markup =
+  | syntax(size: Size)
+  | literal(size: Size, is_closed: Bool)  // text, or an attribute's value
 
 pub const brackets = "()\{}"
 
@@ -62,4 +70,105 @@ fn ends_with_word(code: [u8], words: [Str]) -> Bool {
     code.strip_suffix(word) is some(before)
       and not (before.last() is some(last) and (is_word_byte(last) or last is '.' | '$'))
   })
+}
+
+const name_marks = ascii_set("$.-:")
+const spaces = ascii_set(" \t\r\n")
+
+fn is_name_byte(byte: u8) -> Bool { is_word_byte(byte) or name_marks.has(byte) }
+
+fn name_at(text: [u8]) -> [u8] {
+  rest = text[text.skip(0, spaces)..]
+  rest[..rest.find_where(byte => not is_name_byte(byte)) else rest.size]
+}
+
+// The names that have a closing tag somewhere. The <T> of a generic function has none, which is how
+// it's told from an element.
+pub fn closed_names(source: [u8]) -> Set<List<u8>> {
+  var names = Set<List<u8>>(), at = 0
+  while source[at..].find_bytes("</") is some(offset) {
+    at += offset + 2
+    names.add(name_at(source[at..]))
+  }
+
+  names
+}
+
+// Takes note of an angle bracket in code, which `rest` starts with.
+pub fn Nesting.pass_angle(edit self, code: [u8], rest: [u8], closed: Set<List<u8>>) {
+  if @frames.last() is some(:type_arguments) {
+    if rest[0] == '<' {
+      @frames.push(:type_arguments)
+    } else if not code.ends_with("=") {
+      _ = @frames.pop()
+    }
+  } else if rest[0] == '<' and @expects_value(code) {
+    @open_tag(rest, closed)
+  }
+}
+
+fn Nesting.open_tag(edit self, rest: [u8], closed: Set<List<u8>>) {
+  @frames.push(:tag(closed.has(name_at(rest[1..]))))
+}
+
+pub fn Nesting.is_in_element(self) -> Bool { @frames.last() is some(:tag(_) | :children) }
+
+// Moves past the start of `rest`, inside an element. Returns none if that's code or a comment.
+pub fn Nesting.pass_markup(edit self, code: [u8], rest: [u8], closed: Set<List<u8>>) -> Markup? {
+  if rest[0] == '{' { return none }
+  if @frames.last() is some(:tag(has_children)) {
+    return @pass_in_tag(code, rest, has_children, closed)
+  }
+
+  if rest[0] != '<' {
+    size = rest.find_in(ascii_set("<\{")) else return :literal(rest.size, false)
+    return :literal(size, true)
+  }
+
+  if rest.starts_with("</") {
+    _ = @frames.pop()
+    @frames.push(:tag(false))
+    return :syntax(2)
+  }
+
+  @open_tag(rest, closed)
+  :syntax(1)
+}
+
+fn Nesting.pass_in_tag(
+  edit self,
+  code: [u8],
+  rest: [u8],
+  has_children: Bool,
+  closed: Set<List<u8>>,
+) -> Markup? {
+  match rest {
+    ['/', '/' | '*', ..] => return none
+    ['/', '>', ..] => {
+      _ = @frames.pop()
+      return :syntax(2)
+    }
+    ['>', ..] => {
+      _ = @frames.pop()
+      if has_children { @frames.push(:children) }
+    }
+    ['<', ..] => if code.ends_with("=") {
+      @open_tag(rest, closed)
+    } else {
+      @frames.push(:type_arguments)
+    }
+    // An attribute's value has no escapes, and can span lines.
+    ['"' | '\'', ..] if code.ends_with("=") => {
+      size = rest[1..].find(rest[0]) else return :literal(rest.size, false)
+      return :literal(size + 2, true)
+    }
+    [byte, ..] if is_name_byte(byte) or spaces.has(byte) or byte == '=' => {}
+    // It wasn't a tag after all, but type parameters such as <T,>.
+    else => {
+      _ = @frames.pop()
+      return none
+    }
+  }
+
+  :syntax(1)
 }

@@ -1,7 +1,7 @@
 // Finds the comments and the string literals in a source file. It works on bytes, since old files
 // often aren't UTF-8.
 import ./languages { CommentSyntax, Hole, Language, StringSyntax, is_word_byte }
-import ./nesting { Nesting }
+import ./nesting { Markup, Nesting }
 
 pub type Kind = line_comment | block_comment | string
 
@@ -23,8 +23,13 @@ data Opening { syntax: Syntax, end: Int, tag: [u8] }
 // Where a piece's body ends, and where its closing delimiter does.
 data Ending { body_end: Int, end: Int, is_closed: Bool = true }
 
-// `can_nest` marks the bytes that a Nesting has to see. Only a language with regexes has any.
-type Scanner { source: [u8], language: read Language, can_open: [Bool; 256], can_nest: [Bool; 256] }
+type Scanner {
+  source: [u8],
+  language: read Language,
+  can_open: [Bool; 256],
+  can_nest: [Bool; 256],  // the bytes that a Nesting has to see, if the language needs one
+  closed_names: Set<List<u8>>,
+}
 
 // A place in code. `code_end` is the end of the last thing that wasn't space or a comment, and
 // `depth` counts the strings that this code is inside. `heredocs` start when this line ends.
@@ -78,7 +83,13 @@ fn Scanner.new(source: [u8], language: Language) -> Scanner {
     for byte in nesting.brackets.bytes { can_nest[byte] = true }
   }
 
-  Scanner { source, language, can_open, can_nest }
+  var closed_names = Set<List<u8>>()
+  if language.jsx {
+    for byte in "<>\{}".bytes { can_nest[byte] = true }
+    closed_names = nesting.closed_names(source)
+  }
+
+  Scanner { source, language, can_open, can_nest, closed_names }
 }
 
 fn Scanner.has_at(self, at: Int, text: [u8]) -> Bool {
@@ -94,6 +105,10 @@ fn Scanner.step(self, edit cursor: Cursor) -> Piece? {
 
   byte = @source[cursor.at]
   var found: Piece? = none, code_size: Size = 1
+  if cursor.nesting.is_in_element() and @pass_markup(edit cursor) is some(markup) {
+    return @markup_piece(edit cursor, markup)
+  }
+
   if byte == '\n' and cursor.heredocs.pop_front() is some(heredoc) {
     found = @heredoc_body(cursor.at, heredoc)
   } else if @can_open[byte] {
@@ -111,12 +126,36 @@ fn Scanner.step(self, edit cursor: Cursor) -> Piece? {
     cursor.at = piece.end
     if piece.kind == :string { cursor.code_end = piece.end }
   } else {
-    if @can_nest[byte] { cursor.nesting.pass(@source[..cursor.code_end], byte) }
+    if @can_nest[byte] { @pass_bracket(edit cursor) }
     cursor.at += code_size
     if not byte.is_space() { cursor.code_end = cursor.at }
   }
 
   found
+}
+
+fn Scanner.pass_bracket(self, edit cursor: Cursor) {
+  (code, rest) = (@source[..cursor.code_end], @source[cursor.at..])
+  if rest[0] is '<' | '>' {
+    cursor.nesting.pass_angle(code, rest, @closed_names)
+  } else {
+    cursor.nesting.pass(code, rest[0])
+  }
+}
+
+fn Scanner.pass_markup(self, edit cursor: Cursor) -> Markup? {
+  cursor.nesting.pass_markup(@source[..cursor.code_end], @source[cursor.at..], @closed_names)
+}
+
+// Moves past a part of a JSX element. Its text counts as a string.
+fn Scanner.markup_piece(self, edit cursor: Cursor, markup: Markup) -> Piece? {
+  start = cursor.at
+  (:syntax(size) | :literal(size, _)) = markup
+  end = start + size
+  cursor.at = end
+  if not @source[start].is_space() { cursor.code_end = end }
+  :literal(_, is_closed) = markup else return none
+  Piece { kind: :string, start, body_start: start, body_end: end, end, is_closed }
 }
 
 fn Scanner.piece(self, cursor: Cursor, opening: Opening) -> Piece {
@@ -189,7 +228,9 @@ fn Scanner.after_open(self, at: Int, open: Str, tag_characters: Str) -> (Int, [u
 fn Scanner.can_start(self, string: StringSyntax, cursor: Cursor, body_start: Int) -> Bool {
   match string.kind {
     :quoted => true
+    // With no space between them, < and / are more likely a closing tag.
     :regex => cursor.nesting.expects_value(@source[..cursor.code_end])
+      or (cursor.code_end < cursor.at and @source[..cursor.code_end].ends_with("<"))
     :character => (string.escape is some(escape) and @has_at(body_start, escape))
       or (@source.decode_char(body_start) is some((_, size))
         and @has_at(body_start + size, string.close))

@@ -106,6 +106,50 @@ test "a slash after any other bracket is a division" {
   expect comments("a.ts", "{before} / 2 + \"/ // no\" // yes") == "yes"
 }
 
+// Returns the comments, if everything in the source is closed.
+fn closed_comments(file: Str, source: Str) -> Text? {
+  built_in = languages.built_in()
+  language = try languages.for_file(built_in, file)
+  if scan(source, language).all(piece => piece.is_closed) { comments(file, source) } else { none }
+}
+
+test "an element's text and attributes are strings" {
+  element = each(
+    `<p>Don't</p>`,
+    `<p>Don't {"it's // no"}</p>`,
+    `<>http://no /* no */ <b>"</b>'</>`,
+    `<A.B c="\" d='"' e=<i>'</i> {...f} g={{h: "// no"}} />`,
+    `<ul>{xs.map(x => x > 1 ? <li>it's</li> : <br/>)}'</ul>`,
+    `<List<Row<() => 1>> a="'">it's</List >`,
+    "<a b=\"\n// no\">\n// no\n`</a>",
+    "`$\{<p>`\{a}'</p>} // no`",
+    `a < /"/.lastIndex`,
+  )
+  expect closed_comments(each("a.jsx", "a.js", "a.tsx"), "e = {element}; // yes\n'// no'") == "yes"
+}
+
+test "an element can hold comments" {
+  expect closed_comments("a.jsx", "<a // b\n /* c */ d=\{/* e */ 1}>'\{/* f */}</a> // g")
+    == "b|c|e|f|g"
+}
+
+test "a comparison or a type isn't an element" {
+  code = each(
+    "a <b> c",
+    "a << b > c",
+    "f<b>(c)",
+    "<T,>(a) => a",
+    "<T extends U<'>'>>(a) => a",
+    "<T>(a: T) => T",
+  )
+  expect closed_comments("a.tsx", "x = {code} // yes\ny = <b></b>") == "yes"
+  expect closed_comments("a.ts", `x = <b>a // yes </b>`) == "yes </b>"
+}
+
+test "an element that never closes is noticed" {
+  expect closed_comments("a.jsx", each("<p><p></p>\n", `<p a="`)) is none
+}
+
 test "strings that nest too deeply hide the rest of the file" {
   expect comments("a.js", "`$\{".repeat(50_000) + "\n// no") == ""
 }
@@ -152,6 +196,9 @@ const fragments: List<Str> = [
   "[",
   "]",
   "<<",
+  "<a",
+  "</a>",
+  ">",
   "--",
   "=",
   "é",
