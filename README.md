@@ -81,14 +81,14 @@ TypeScript are built in. [example/languages.json](example/languages.json) shows 
 |-|-|
 | a language | `name`, `files` (patterns for a file's name), `comments` and `strings`. Optionally `heredocs`, `jsx`, and `code` for sequences that open nothing |
 | a comment | `open`. Optionally `close` (or else it ends with the line), `nests`, `starts_word` and `tag` |
-| a string | `open` (a list) and `close`. Optionally `escape`, `multiline`, `tag`, `plain` for sequences that are only text, `greedy` if `""""` is a quote and then the close, `holes` for interpolated code, and a `kind` of `character` or `regex` |
-| a hole | `open`, and `ends`, the characters that end it. Optionally `brackets` that nest in it, and `comments: false` |
+| a string | `open` (a list) and `close`. Optionally `escape`, `multiline`, `tag`, `plain` for sequences that are only text, `greedy` if `""""` is a quote and then the close, `quotes` that open strings inside it, `holes` for interpolated code, and a `kind` of `character` or `regex` |
+| a hole | `open`, and `ends`, the characters that end it. Optionally `brackets` that nest in it, a `block` with the `open` and `close` commands that hide brackets, and `comments: false` |
 | a heredoc | `open`. Optionally `indented`, if its last line may be |
 
 `<tag>` in a delimiter stands for a run of the characters in `tag`, which the close has to repeat.
 
-A few things take a full parser, and can be misjudged: a generic `<T>(…)` in a file that also
-has a `</T>` tag, and a shell `case` inside `"$(…)"`. MySQL's `\'` needs delimiters of its own.
+A generic `<T>(…) =>` in a JSX or TSX file that also has a `</T>` tag is taken for an element. MySQL's
+`\'` needs delimiters of its own.
 
 ## What's proved, and what's tested
 Proved, for every input:

@@ -192,14 +192,17 @@
       {
         "open": ["\""], "close": "\"", "escape": "\\", "multiline": true,
         "holes": [
-          {"open": "$(", "ends": ")", "brackets": "()"},
+          {"open": "$(", "ends": ")", "brackets": "()", "block": {"open": "case", "close": "esac"}},
           {"open": "${", "ends": "}", "comments": false},
           {"open": "`", "ends": "`", "comments": false}
         ]
       },
       {
-        "open": ["${"], "close": "}", "escape": "\\", "multiline": true,
-        "holes": [{"open": "$(", "ends": ")", "brackets": "()"}, {"open": "${", "ends": "}", "comments": false}]
+        "open": ["${"], "close": "}", "escape": "\\", "multiline": true, "quotes": "\"'`",
+        "holes": [
+          {"open": "$(", "ends": ")", "brackets": "()", "block": {"open": "case", "close": "esac"}},
+          {"open": "${", "ends": "}", "comments": false}
+        ]
       }
     ],
     "heredocs": [{"open": "<<"}, {"open": "<<-", "indented": true}],

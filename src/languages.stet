@@ -21,8 +21,17 @@ pub type StringKind =
   | regex      // only where a value can start, so that a division is code
 
 // Code inside a string, such as ${…}. It stops at any character in `ends` that's outside the pairs
-// in `brackets`.
-pub data Hole { open: Delimiter, ends: Delimiter, brackets: Pairs = "", comments: Bool = true }
+// in `brackets`, and outside any `block`.
+pub data Hole {
+  open: Delimiter,
+  ends: Delimiter,
+  brackets: Pairs = "",
+  comments: Bool = true,
+  block: Block? = none,
+}
+
+// Commands that brackets needn't balance between, as with a shell's "case x in a) b;; esac".
+pub data Block { open: Delimiter, close: Delimiter }
 
 pub type Pairs = Text where it.size % 2 == 0, "must be pairs of brackets"
 
@@ -35,6 +44,7 @@ pub data StringSyntax {
   tag: Text = "",
   plain: List<Delimiter> = [],  // sequences that are only text, such as a doubled quote
   greedy: Bool = false,         // whether """" is a quote and then the close
+  quotes: Text = "",            // characters that open a string inside it, as in ${a:-"}"}
   holes: List<Hole> = [],
 }
 

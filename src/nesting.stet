@@ -65,7 +65,7 @@ pub fn Nesting.expects_value(self, code: [u8]) -> Bool {
   }
 }
 
-fn ends_with_word(code: [u8], words: [Str]) -> Bool {
+pub fn ends_with_word(code: [u8], words: [Str]) -> Bool {
   words.any(word => {
     code.strip_suffix(word) is some(before)
       and not (before.last() is some(last) and (is_word_byte(last) or last is '.' | '$'))

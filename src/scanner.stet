@@ -282,6 +282,8 @@ fn Scanner.string_ending(self, string: StringSyntax, opening: Opening, depth: In
       at = @after_escaped(at + escape.size)
     } else if string.holes.first_where(hole => @has_at(at, hole.open)) is some(hole) {
       at = @after_hole(hole, at + hole.open.size, depth + 1)
+    } else if string.quotes.bytes.has(@source[at]) {
+      at = @after_inner_string(at, depth + 1)
     } else {
       if string.kind == :regex and @source[at] is '[' | ']' { is_in_class = @source[at] == '[' }
       at += 1
@@ -295,22 +297,51 @@ fn Scanner.after_escaped(self, at: Int) -> Int {
   if at == @source.size { at } else if @has_at(at, "\r\n") { at + 2 } else { at + 1 }
 }
 
+fn Scanner.after_inner_string(self, start: Int, depth: Int) -> Int {
+  if depth > max_depth_of_strings { return @source.size }
+
+  var cursor = Cursor { at: start, code_end: start, depth, sees_comments: false }
+  _ = @step(edit cursor)
+  cursor.at
+}
+
 // The whole literal counts as a string. Its holes are scanned only because they may hold quotes.
 fn Scanner.after_hole(self, hole: Hole, start: Int, depth: Int) -> Int {
   if depth > max_depth_of_strings { return @source.size }
 
   var cursor = Cursor { at: start, code_end: start, depth, sees_comments: hole.comments }
-  var open_brackets = 0
+  var open_brackets = 0, open_blocks = 0
   while cursor.at < @source.size {
     at = cursor.at
-    if open_brackets == 0 and hole.ends.bytes.has(@source[at]) { return at + 1 }
+    if hole.block is some(block) {
+      if @has_command(cursor, start, block.open) { open_blocks += 1 }
+      if open_blocks > 0 and @has_command(cursor, start, block.close) { open_blocks -= 1 }
+    }
+
+    is_outside = open_brackets == 0 and open_blocks == 0
+    if is_outside and hole.ends.bytes.has(@source[at]) { return at + 1 }
     _ = @step(edit cursor)
-    if cursor.at == at + 1 and hole.brackets.bytes.find(@source[at]) is some(index) {
+    if open_blocks == 0
+        and cursor.at == at + 1
+        and hole.brackets.bytes.find(@source[at]) is some(index) {
       open_brackets += if index % 2 == 0 { 1 } else { -1 }
     }
   }
 
   @source.size
+}
+
+// Whether a command with this name starts here, in the code that began at `code_start`.
+fn Scanner.has_command(self, cursor: Cursor, code_start: Int, name: Str) -> Bool {
+  if not @has_at(cursor.at, name) { return false }
+  if @source.get(cursor.at + name.size) is some(next) and not ends_heredoc_word.has(next) {
+    return false
+  }
+
+  code = @source[code_start..cursor.code_end]
+  code.last() is none | some(';' | '&' | '|' | '(' | ')' | '{')
+    or @source[cursor.code_end..cursor.at].has('\n')
+    or nesting.ends_with_word(code, ["then", "do", "else"])
 }
 
 const blanks = ascii_set(" \t")

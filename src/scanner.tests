@@ -160,6 +160,21 @@ test "in a shell, a comment has to start a word" {
   expect comments("a.sh", "echo {code} # yes") == "yes"
 }
 
+test "in a shell, a case's patterns don't end the code in a string" {
+  code = each(
+    `case a in a) f " # no";; (b) case b in b) f " # no";; esac;; esac`,
+    "f; case a in\n a) f \" # no\"\nesac",
+    `echo case; showcase " # no"; cases`,
+  )
+  expect closed_comments("a.sh", "x=\"$({code}) # no\" # yes") == "yes"
+}
+
+test "in a shell, a quoted brace doesn't end an expansion" {
+  expect closed_comments("a.sh", "x={each(`${a:-"} # no"}`, `${a:-'} # no'}`, `${a//\"/}`)} # yes")
+    == "yes"
+  expect comments("a.sh", "$\{\"".repeat(50_000) + "\n# no") == ""
+}
+
 test "a heredoc starts on the next line" {
   expect comments("a.sh", "cat <<A <<-'B C' # a\n# no\n A\nA\n# no'\n\tB C\n# b") == "a|b"
   expect comments("a.sh", "x=\"$(cat <<\\A\r\n\" # no\r\nA\r\n)\" # yes") == "yes"
