@@ -52,5 +52,6 @@
   comment in JSX's braces is a comment.
 - In folders, .git, .hg and .svn are passed over. Links and files in no known language are skipped,
   and counted on standard error. Naming a file in no known language is an error.
+- A file that has several names, through links or `..`, is reported under the first that's reached.
 - A source file with a zero byte near its start, as UTF-16 has, counts as one that can't be read.
 - A string or a comment that never closes gets a warning, which doesn't change the exit code.

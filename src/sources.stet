@@ -15,6 +15,7 @@ pub type Search {
   excluded: glob.Gitignore,
   written_by: Date,
   seen: Set<Text> = Set(),
+  identities: Set<(Int, Int)> = Set(),  // the device and inode of each file that has been read
   pub readonly skipped_kinds: Map<Text, Int> = Map(),
   pub readonly reminders: List<Reminder> = [],
   pub readonly problems: List<Text> = [],
@@ -75,7 +76,13 @@ fn Search.visit_file(edit self, path: Path, name: Str) {
     return
   }
 
+  // A file can have several names, through links or "..", and is reported under the first.
+  stat = io.stat(path) catch e { return @problems.push("{name}: {e.reason}") }
+  identity = stat.map(known => (known.device, known.inode))
+  if identity is some(known) and @identities.has(known) { return }
+
   var source = io.read(path) catch e { return @problems.push("{name}: {e.reason}") }
+  if identity is some(known) { @identities.add(known) }
   if looks_binary(source) {
     return @problems.push("{name}: it's binary or UTF-16, so it wasn't read")
   }

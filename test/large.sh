@@ -27,6 +27,12 @@ expect_totals minified.js '0 due, 200000 waiting, 0 unclear'
 { printf '// TODO('; repeat_in_line 100000 'Ann '; printf '): '; repeat_in_line 100000 'after (#1. and '; } > odd.c
 expect_totals odd.c '0 due, 0 waiting, 1 unclear'
 
+{ repeat 100000 '// Once a'; printf '// TODO: after 2020. '; repeat_in_line 100000 'Remove 3 - '; } > wordy.c
+expect_totals wordy.c '0 due, 0 waiting, 1 unclear'
+
+{ repeat_in_line 100000 "<a>it's{("; printf '/* TODO: by 2020-01-01 */'; repeat_in_line 100000 ')}</a>'; } > deep.jsx
+expect_totals deep.jsx '1 due, 0 waiting, 0 unclear'
+
 mkdir tree
 for folder in $(seq 50); do
   mkdir "tree/$folder"

@@ -19,6 +19,19 @@ ln -s app linked
 "$PROGRAM" linked > out 2> err
 expect_text out 'linked/a.go:2'
 
+# However a file is reached, it's reported once. A copy is another file.
+ln app/a.go same.go
+cp -p app/a.go copy.go
+"$PROGRAM" app "$PWD/app" linked app/../app/a.go same.go copy.go > out 2> err
+expect_text out '2 due, 2 waiting, 0 unclear'
+expect_text out '    app/a.go:1'
+expect_text out '    copy.go:1'
+
+# Lost output isn't a success.
+status=0
+"$PROGRAM" app/a.go > /dev/full 2> err || status=$?
+[ "$status" = 3 ] || { echo "expected exit code 3 on a full disk, but got $status"; exit 1; }
+
 # Today is the local date. These zones are over a day apart, so they can't both match UTC.
 for zone in AAA-14 AAA+12; do
   before=$(TZ=$zone date +%F)
