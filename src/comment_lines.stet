@@ -1,8 +1,12 @@
 // Cuts comments into numbered lines, without their delimiters and decoration.
 import ./scanner { Piece }
 
+// `row_start` and `row_end` bound all of the comment's body that's on this line, and `text` is
+// what's left of that without decoration.
 pub data Line {
   number: Int,
+  row_start: Size,
+  row_end: Size,
   start: Size,
   text: List<u8>,
   is_attached: Bool,  // whether it's laid out as part of the same comment as the line before
@@ -23,26 +27,108 @@ pub spec fn avoids_strings(line: Line, pieces: [Piece]) -> Bool {
   }
 }
 
+spec fn is_blank(byte: u8) -> Bool { byte is ' ' | '\t'..='\r' }
+
+spec fn is_decoration(byte: u8) -> Bool {
+  byte is ' ' | '\t' | '/' | '*' | '#' | '!' | '<' | '-' | ';' | '%'
+}
+
+// The line leaves out nothing of its row but decoration before it, and white space after it.
+pub spec fn is_whole(line: Line, source: [u8]) -> Bool {
+  line.row_start <= line.start
+    and line.start + line.text.size <= line.row_end <= source.size
+    and (every at in line.row_start..line.start { is_decoration(source[at]) })
+    and (every at in line.start + line.text.size..line.row_end { is_blank(source[at]) })
+    and (every at in line.row_start..line.row_end { source[at] != '\n' })
+}
+
+// The line's row is in this comment, and runs from a line break or a delimiter to the next.
+pub spec fn is_row_of(line: Line, piece: Piece, source: [u8]) -> Bool {
+  piece.kind != :string
+    and piece.body_start <= line.row_start <= line.row_end <= piece.body_end <= source.size
+    and (line.row_start == piece.body_start or source[line.row_start - 1] == '\n')
+    and (line.row_end == piece.body_end or source[line.row_end] == '\n')
+}
+
+// The line is a whole line of a comment, as it's written there, and has nothing of code or a
+// string.
+pub spec fn is_faithful(line: Line, source: [u8], pieces: [Piece]) -> Bool {
+  is_exact(line, source)
+    and is_whole(line, source)
+    and avoids_strings(line, pieces)
+    and any piece in pieces { is_row_of(line, piece, source) }
+}
+
+pub spec fn has_row_at(lines: [Line], at: Int) -> Bool {
+  any line in lines { line.row_start <= at <= line.row_end }
+}
+
+pub spec fn are_in_order(lines: [Line]) -> Bool {
+  every i in 0..lines.size {
+    every j in 0..i { lines[j].row_end <= lines[i].row_start }
+  }
+}
+
 pub fn cut(source: [u8], pieces: [Piece]) -> List<Line> {
   proved require scanner.are_apart(pieces)
-  claim every line in result { is_exact(line, source) and avoids_strings(line, pieces) }
+  claim every line in result { is_faithful(line, source, pieces) }
+
+  // No line of a comment is dropped, even a blank one, and no byte is in two.
+  claim every piece in pieces {
+    if piece.kind != :string {
+      every at in piece.body_start..piece.body_end + 1 { has_row_at(result, at) }
+    }
+  }
+
+  claim are_in_order(result)
 
   var lines = List<Line>(), number = 1, counted = 0
   for index, piece in pieces {
+    invariant every line in lines { is_faithful(line, source, pieces) }
+    invariant are_in_order(lines)
+    invariant every line in lines { index > 0 and line.row_end <= pieces[index - 1].end }
+    invariant every done in 0..index {
+      if pieces[done].kind != :string {
+        every at in pieces[done].body_start..pieces[done].body_end + 1 { has_row_at(lines, at) }
+      }
+    }
+
     if piece.kind == :string { continue }
     var at: Int = piece.body_start
     while at <= piece.body_end {
       invariant 0 <= counted <= source.size
         and number == 1 + source[..counted].count(byte => byte == '\n')
+      invariant piece.body_start <= at <= piece.body_end + 1
+      invariant at == piece.body_start
+        or at > piece.body_end
+        or (at <= source.size and source[at - 1] == '\n')
+      invariant every line in lines { is_faithful(line, source, pieces) }
+      invariant are_in_order(lines)
+      invariant every line in lines { line.row_end <= at and line.row_end <= piece.end }
+      invariant every done in 0..index {
+        if pieces[done].kind != :string {
+          every place in pieces[done].body_start..pieces[done].body_end + 1 {
+            has_row_at(lines, place)
+          }
+        }
+      }
+
+      invariant every place in piece.body_start..at { has_row_at(lines, place) }
 
       end = at + source[at..piece.body_end].find_or_end('\n')
       is_first = at == piece.body_start
       start = at + decoration_size(source[at..end], is_first)
       number += source[counted..start].count(byte => byte == '\n')
       counted = start
-      size = source[start..end].trim_end().size
+      text = source[start..start + source[start..end].trim_end().size]
       is_attached = not is_first or (index > 0 and is_stacked(source, pieces[index - 1], piece))
-      lines.push(Line { number, start, text: source[start..start + size], is_attached })
+      line = Line { number, row_start: at, row_end: end, start, text, is_attached }
+      prove is_exact(line, source)
+      prove is_whole(line, source)
+      prove avoids_strings(line, pieces)
+      prove is_row_of(line, piece, source)
+      prove is_faithful(line, source, pieces)
+      lines.push(line)
       at = end + 1
     }
   }
@@ -55,6 +141,7 @@ const after_opening = ascii_set("/*#!<-;%")  // as in ///, /**, //! and ##
 
 fn decoration_size(line: [u8], is_first: Bool) -> Size {
   claim result <= line.size
+  claim every at in 0..result { is_decoration(line[at]) }
 
   end = if is_first { line.skip(0, after_opening) } else { line.skip(line.skip(0, spaces), "*") }
   line.skip(end, spaces)

@@ -4,9 +4,17 @@ import ./comment_lines { Line }
 const markers: List<Str> = ["TODO", "FIXME", "HACK", "XXX", "REMINDER"]
 const before_marker = ascii_set(" \t@/#*([")
 
+pub spec fn ends_with_marker(line: [u8], end: Int) -> Bool {
+  0 < end <= line.size and any marker in markers {
+    marker.size <= end and line[end - marker.size..end].equals_no_case_ascii(marker)
+  }
+}
+
 // Returns the position after the line's first marker. Prose that only mentions "the TODO list", or
 // "a hack", has none.
 pub fn after_marker(line: [u8]) -> Int? {
+  claim if result is some(end) { ends_with_marker(line, end) }
+
   for at in 0..line.size {
     if at > 0 and not before_marker.has(line[at - 1]) { continue }
     for marker in markers {
@@ -47,10 +55,26 @@ fn is_marker(before: [u8], word: [u8], after: [u8]) -> Bool {
 // on it.
 pub data Extent { above: Int, first: Int, end: Int }
 
+// Whether this line belongs to the same reminder as the one before it.
+pub spec fn carries_on(lines: [Line], index: Int) -> Bool {
+  0 < index < lines.size
+    and after_marker(lines[index].text) is none
+    and continues(lines[index - 1], lines[index])
+}
+
 pub fn find(lines: [Line]) -> List<Extent> {
   // Every line with a marker starts a reminder, and no line is in two.
   claim every index, line in lines {
     (after_marker(line.text) is not none) == result.any(extent => extent.first == index)
+  }
+
+  claim result.map(extent => lines[extent.first])
+    == lines.filter(line => after_marker(line.text) is not none)
+
+  // A reminder has each line that carries it on, and stops at the first that doesn't.
+  claim every extent in result {
+    not carries_on(lines, extent.end)
+      and every index in extent.first + 1..extent.end { carries_on(lines, index) }
   }
 
   claim every extent in result { 0 <= extent.first < extent.end <= lines.size }
@@ -60,6 +84,13 @@ pub fn find(lines: [Line]) -> List<Extent> {
 
   var extents = List<Extent>()
   for index, line in lines {
+    invariant every extent in extents { 0 <= extent.first < extent.end <= index }
+    invariant every i in 0..extents.size - 1 { extents[i].end < index }
+    invariant every extent in extents { extent.end == index or not carries_on(lines, extent.end) }
+    invariant every extent in extents {
+      every inner in extent.first + 1..extent.end { carries_on(lines, inner) }
+    }
+
     if after_marker(line.text) is some(marker_end) {
       has_lead_in = not lead_in(line.text, marker_end).is_empty()
       count = count_running_in(lines[(extents.last()?.end else 0)..index], line, has_lead_in)

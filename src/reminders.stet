@@ -16,17 +16,65 @@ pub fn Reminder.line_number(self) -> Int { @lines[0].number }
 // that the delimiters don't fit the file.
 pub data Found { reminders: List<Reminder>, unclosed_line: Int? }
 
+// The lines of all the source's comments.
+pub spec fn lines_of(source: [u8], language: Language) -> [Line] {
+  comment_lines.cut(source, scanner.scan(source, language))
+}
+
+// Whether the reminder's first line has a marker, which is on this line of the source.
+pub spec fn has_marker_on(reminder: Reminder, source: [u8], number: Int) -> Bool {
+  reminder.lines.first() is some(first)
+    and extents.after_marker(first.text) is some(size)
+    and extents.ends_with_marker(source, first.start + size)
+    and number == 1 + source[..first.start + size].count(byte => byte == '\n')
+}
+
+// Whether the reminder has the line at `first`, all the lines that carry it on, and no others.
+pub spec fn is_complete(reminder: Reminder, lines: [Line], first: Int) -> Bool {
+  end = first + reminder.lines.size
+  0 <= first < end <= lines.size
+    and reminder.lines == lines[first..end]
+    and not extents.carries_on(lines, end)
+    and every index in first + 1..end { extents.carries_on(lines, index) }
+}
+
+proof fn marker_is_on_its_line(line: Line, source: [u8], size: Int) {
+  require comment_lines.is_exact(line, source) and comment_lines.is_whole(line, source)
+  require extents.ends_with_marker(line.text, size)
+  claim extents.ends_with_marker(source, line.start + size)
+  claim line.number == 1 + source[..line.start + size].count(byte => byte == '\n')
+
+  prove source[line.start..line.start + size].count(byte => byte == '\n') == 0
+}
+
 pub fn find(file: Str, source: [u8], language: Language, written_by: Date) -> Found {
   claim every reminder in result.reminders {
     reminder.file == file and every line in reminder.lines {
-      comment_lines.is_exact(line, source)
-        and comment_lines.avoids_strings(line, scanner.scan(source, language))
+      comment_lines.is_faithful(line, source, scanner.scan(source, language))
     }
+  }
+
+  // Each comment line with a marker starts one reminder, in the order of the file.
+  claim result.reminders.map(reminder => reminder.lines[0])
+    == lines_of(source, language).filter(line => extents.after_marker(line.text) is not none)
+
+  claim every reminder in result.reminders {
+    lines = lines_of(source, language)
+    any first in 0..lines.size { is_complete(reminder, lines, first) }
+  }
+
+  claim every reminder in result.reminders {
+    has_marker_on(reminder, source, reminder.line_number())
   }
 
   pieces = scanner.scan(source, language)
   lines = comment_lines.cut(source, pieces)
   reminders = extents.find(lines).map(extent => Reminder(file, lines, extent, written_by))
+  prove every reminder in reminders { has_marker_on(reminder, source, reminder.line_number()) } by {
+    first = reminder.lines[0]
+    if extents.after_marker(first.text) is some(size) { marker_is_on_its_line(first, source, size) }
+  }
+
   unclosed_line = pieces
     .first_where(piece => not piece.is_closed)
     .map(piece => 1 + source[..piece.start].count(byte => byte == '\n'))
