@@ -6,6 +6,7 @@ import time { Date }
 import zone
 import ./conditions { Facts, TicketState }
 import ./languages { Language }
+import ./reminders
 import ./report
 import ./sources { Search }
 import ./tickets
@@ -53,6 +54,17 @@ fn warn(message: Str) { io.print_error("reminders: {system.unquoted_line(message
 
 // Returns whether every source file could be read.
 fn run(options: Options) -> Bool {
+  // Every reminder that was found in any file goes into the report.
+  claim before report.write(reported, _) {
+    every reminders.find returned found {
+      every reminder in found.reminders { reported.has(reminder) }
+    }
+  }
+
+  claim if succeeds {
+    any report.write returned text { io.printed() == text }
+  }
+
   facts = Facts { today: options.today else local_today(), tickets: load_tickets(options.tickets) }
   written_by = options.written_by else facts.today
   var search = Search(load_languages(options.languages), options.exclude, written_by)

@@ -1,6 +1,7 @@
 // Sorts reminders by status, groups them by event, and writes the report.
 import printf
 import time
+import ./comment_lines { Line }
 import ./conditions { Event, Facts, Status }
 import ./reminders { Reminder }
 
@@ -59,25 +60,76 @@ fn arrange(reminders: [Reminder], facts: Facts) -> List<Row> {
   rows
 }
 
+pub spec fn includes(text: [u8], part: [u8]) -> Bool {
+  any at in 0..text.size + 1 { appears_at(text, part, at) }
+}
+
+fn append(edit out: Text, part: Str) {
+  claim out == old out + part
+  claim includes(out, part)
+  claim every earlier: List<u8> {
+    if includes(old out, earlier) { includes(out, earlier) }
+  }
+
+  spec at = out.size
+  out.add(part)
+  prove appears_at(out, part, at)
+}
+
 pub fn write(reminders: [Reminder], facts: Facts) -> Text {
+  claim every reminder in reminders { includes(result, entry(reminder)) }
+
   rows = arrange(reminders, facts)
   var out = "", totals = List<Text>()
-  for status in Status.all {
+  for done, status in Status.all {
+    invariant every row in rows {
+      if row.is_in_full and Int(row.status) < done { includes(out, entry(reminders[row.index])) }
+    }
+
     section = rows.filter(row => row.status == status)
     count = section.count(row => row.is_in_full)
     totals.push("{count} {status.name}")
-    if count > 0 { out.add("{status.name.upper_ascii()} ({count})\n\n") }
-    for at, row in section {
-      if at == 0 or section[at - 1].key != row.key {
-        out.add("  {printable(heading(row.event, status, facts))}\n")
-      }
-
-      write_reminder(edit out, reminders[row.index], row.is_in_full)
-      if section.get(at + 1)?.key != row.key { out.add("\n") }
+    if count > 0 {
+      append(edit out, "{status.name.upper_ascii()} ({count})\n\n")
     }
+
+    write_section(edit out, section, reminders, facts)
   }
 
-  out + "{totals.join(", ")} as of {facts.today}\n"
+  prove every row in rows {
+    if row.is_in_full { includes(out, entry(reminders[row.index])) }
+  }
+
+  prove every index in 0..reminders.size { includes(out, entry(reminders[index])) } by {
+    prove times_in_full(rows, index) == 1
+    prove any row in rows { row.index == index and row.is_in_full }
+  }
+
+  append(edit out, "{totals.join(", ")} as of {facts.today}\n")
+  out
+}
+
+fn write_section(edit out: Text, section: [Row], reminders: [Reminder], facts: Facts) {
+  claim every earlier: List<u8> {
+    if includes(old out, earlier) { includes(out, earlier) }
+  }
+
+  claim every row in section {
+    if row.is_in_full { includes(out, entry(reminders[row.index])) }
+  }
+
+  for at, row in section {
+    if at == 0 or section[at - 1].key != row.key {
+      append(edit out, "  {printable(heading(row.event, row.status, facts))}\n")
+    }
+
+    reminder = reminders[row.index]
+    append(
+      edit out,
+      if row.is_in_full { entry(reminder) } else { "{place(reminder)} (shown above)\n" },
+    )
+    if section.get(at + 1)?.key != row.key { append(edit out, "\n") }
+  }
 }
 
 fn heading(event: Event, status: Status, facts: Facts) -> Text {
@@ -97,18 +149,38 @@ fn heading(event: Event, status: Status, facts: Facts) -> Text {
   }
 }
 
-fn write_reminder(edit out: Text, reminder: Reminder, is_in_full: Bool) {
-  out.add("    {printable(reminder.file)}:{reminder.line_number()}")
-  if not is_in_full { return out.add(" (shown above)\n") }
+fn place(reminder: Reminder) -> Text {
+  claim result == "    " + printable(reminder.file) + ":" + signed_decimal(reminder.line_number())
 
-  if not reminder.owners.is_empty() { out.add(" [{printable(reminder.owners.join(", "))}]") }
-  out.add("\n")
-  for line in reminder.lines { out.add("      | {printable(line.text.utf8_lossy())}\n") }
+  "    {printable(reminder.file)}:{reminder.line_number()}"
+}
 
-  // The heading already says how a single event was understood.
-  if reminder.condition is not :event(_) {
-    out.add("      read as: {printable(reminder.condition.describe())}\n")
-  }
+fn quoted(line: Line) -> Text { "      | {printable(line.text.utf8_lossy())}\n" }
+
+// A reminder in full: its place, its owners, every line of its wording and how it was read.
+pub fn entry(reminder: Reminder) -> Text {
+  claim result
+    == place(reminder)
+      + owners(reminder)
+      + "\n"
+      + reminder.lines.flat_map(line => quoted(line).bytes)
+      + reading(reminder)
+
+  var out = "{place(reminder)}{owners(reminder)}\n"
+  for line in reminder.lines { out.add(quoted(line)) }
+  out + reading(reminder)
+}
+
+fn owners(reminder: Reminder) -> Text {
+  claim result.is_empty() or result[0] == ' '
+
+  if reminder.owners.is_empty() { "" } else { " [{printable(reminder.owners.join(", "))}]" }
+}
+
+// The heading already says how a single event was understood.
+fn reading(reminder: Reminder) -> Text {
+  if reminder.condition is :event(_) { return "" }
+  "      read as: {printable(reminder.condition.describe())}\n"
 }
 
 // Other people wrote this text, so it mustn't be able to control the terminal or forge a line.

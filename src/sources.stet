@@ -29,6 +29,11 @@ pub fn Search.new(take languages: List<Language>, excluded: [Text], written_by: 
 
 // `name` is the path as the user wrote it.
 pub fn Search.visit(edit self, path: Path, name: Str) {
+  claim (old @reminders).is_prefix_of(@reminders)
+  claim every reminders.find returned found {
+    every reminder in found.reminders { @reminders.has(reminder) }
+  }
+
   @visit_or_fail(path, name) catch e { @problems.push(e.unquoted()) }
 }
 
@@ -69,6 +74,22 @@ fn Search.visit_folder(edit self, folder: Path, folder_name: Str) {
 }
 
 fn Search.visit_file(edit self, path: Path, name: Str) {
+  // All that's found in the file is kept, under the file's name, and nothing else is added.
+  claim reminders.find.calls.size <= 1
+  claim before reminders.find(file, source, _, _) {
+    file == name and any io.read(from, _) returned contents {
+      from == path and source == with_line_feeds(contents)
+    }
+  }
+
+  claim every reminders.find returned found { @reminders == old @reminders + found.reminders }
+  claim reminders.find called or @reminders == old @reminders
+
+  // A file that was opened is either searched or named as a problem.
+  claim (io.read never called and io.stat never failed)
+    or reminders.find called
+    or @problems.size == old @problems.size + 1
+
   if @seen.has(name) { return }
   @seen.add(name)
   language = languages.for_file(@languages, name) else {
@@ -81,16 +102,13 @@ fn Search.visit_file(edit self, path: Path, name: Str) {
   identity = stat.map(known => (known.device, known.inode))
   if identity is some(known) and @identities.has(known) { return }
 
-  var source = io.read(path) catch e { return @problems.push("{name}: {e.reason}") }
+  source = io.read(path) catch e { return @problems.push("{name}: {e.reason}") }
   if identity is some(known) { @identities.add(known) }
   if looks_binary(source) {
     return @problems.push("{name}: it's binary or UTF-16, so it wasn't read")
   }
 
-  // In a file from an old Mac, a line comment would otherwise swallow all the code after it.
-  if not source.has('\n') { source = source.replace("\r", "\n") }
-
-  var found = reminders.find(name, source, language, @written_by)
+  var found = reminders.find(name, with_line_feeds(source), language, @written_by)
   if found.unclosed_line is some(line) {
     @warnings.push(
       "{name}:{line}: a string or comment isn't closed, if this file is {language.name}"
@@ -98,6 +116,13 @@ fn Search.visit_file(edit self, path: Path, name: Str) {
   }
 
   @reminders.append(take found.reminders)
+}
+
+// In a file from an old Mac, a line comment would otherwise swallow all the code after it.
+fn with_line_feeds(take source: List<u8>) -> List<u8> {
+  claim if (old source).has('\n') { result == old source }
+
+  if source.has('\n') { source } else { source.replace("\r", "\n") }
 }
 
 // This is git's test.
