@@ -31,8 +31,8 @@ pub fn after_marker(line: [u8]) -> Int? {
 
 // Returns the words on a line that come before the marker that ends at `marker_end`.
 pub fn lead_in(line: [u8], marker_end: Int) -> [u8] {
-  last = line[..marker_end].find_last_where(byte => not byte.is_letter()) else return line[..0]
-  line[..last + 1].trim_chars(before_marker)
+  start = (line[..marker_end].find_last_where(byte => not byte.is_letter()) else -1) + 1
+  line[..(line[..start].find_last_where(byte => not before_marker.has(byte)) else -1) + 1]
 }
 
 fn is_marker(before: [u8], word: [u8], after: [u8]) -> Bool {

@@ -2,7 +2,7 @@
 // an unread event, and are never skipped, so that they keep the reminder from coming due.
 import time { Date }
 import ./amounts
-import ./conditions { Condition }
+import ./conditions { Condition, Facts }
 import ./dates { Edge }
 import ./phrases { Joiner }
 import ./remarks { Clause }
@@ -29,33 +29,82 @@ pub type Reading =
 // A run of words, and how it was read.
 pub data Passage { start: Int, end: Int, reading: Reading }
 
+// Whether nothing that was read stands in the way of being due.
+pub spec fn all_hold(readings: [Reading], facts: Facts) -> Bool {
+  every reading in readings {
+    match reading {
+      :condition(condition) => conditions.is_known_true(condition, facts)
+      :doubt(_) => false
+      :remark => true
+    }
+  }
+}
+
 // Doubts alone don't make a condition, since a reminder that has none may say anything.
 pub fn whole_condition(readings: [Reading]) -> Condition {
-  var conditions = List<Condition>(), doubts = List<Condition>()
-  for reading in readings {
+  claim every facts: Facts {
+    conditions.is_known_true(result, facts)
+      == (all_hold(readings, facts) and readings.any(reading => reading is :condition(_)))
+  }
+
+  var stated = List<Condition>(), doubts = List<Condition>()
+  for at, reading in readings {
+    invariant stated.is_empty() == not readings[..at].any(earlier => earlier is :condition(_))
+    invariant every facts: Facts {
+      all_hold(readings[..at], facts)
+        == (doubts.is_empty() and every part in stated { conditions.is_known_true(part, facts) })
+    }
+
+    invariant every doubt in doubts { doubt is :event(:unread(_)) }
+
     match reading {
-      :condition(condition) => conditions.push(condition)
+      :condition(condition) => stated.push(condition)
       :doubt(wording) => doubts.push(:event(:unread(wording)))
       :remark => {}
     }
   }
 
-  if conditions.is_empty() { :event(:unstated) } else { join(:all, conditions + doubts) }
+  prove every facts: Facts {
+    doubts.is_empty() or not conditions.is_known_true((stated + doubts)[stated.size], facts)
+  }
+
+  if stated.is_empty() { :event(:unstated) } else { join(:all, stated + doubts) }
 }
 
 pub fn parse(text: Str, written_by: Date) -> List<Reading> {
-  Parser { words: Words(text), written_by }.passages().map(passage => passage.reading)
+  // However the text is worded, a word that names a ticket or a time, or starts a condition, is in
+  // a passage that's returned as a condition or as a doubt.
+  claim every at in 0..Words(text).count() {
+    if matters(Words(text), at) {
+      any passage in passages_of(text, written_by) {
+        passage.start <= at < passage.end
+          and passage.reading is not :remark
+          and result.has(passage.reading)
+      }
+    }
+  }
+
+  passages_of(text, written_by).map(passage => passage.reading)
+}
+
+fn passages_of(text: Str, written_by: Date) -> List<Passage> {
+  Parser { words: Words(text), written_by }.passages()
+}
+
+spec fn matters(words: Words, at: Int) -> Bool {
+  starts_condition(words, at)
+    or (remarks.is_mention(words, at) and not phrases.ends_clause(words.at(at)))
 }
 
 // Reads the text before a marker: `lead_in` is on the marker's line, and `above` runs into that.
 // It's mostly about the code, so it states a condition only if it opens with one on that line.
 pub fn parse_preamble(above: Str, lead_in: Str, written_by: Date) -> List<Reading> {
   parser = Parser { words: Words("{above} {lead_in}"), written_by }
-  if above.is_empty() and parser.starts_condition(0) { return parse(lead_in, written_by) }
+  if above.is_empty() and starts_condition(parser.words, 0) { return parse(lead_in, written_by) }
 
   (words, count) = (parser.words, parser.words.count())
   for at in 0..count {
-    if parser.starts_condition(at)
+    if starts_condition(parser.words, at)
         or remarks.is_mention(words, at)
         or phrases.is_hedge(words.at(at))
         or (at == count - 1 and words.at(at) == ",") {
@@ -67,10 +116,27 @@ pub fn parse_preamble(above: Str, lead_in: Str, written_by: Date) -> List<Readin
 }
 
 fn Parser.passages(self) -> List<Passage> {
+  // No word is passed over, and none that matters is taken for a remark.
+  claim every at in 0..@words.count() {
+    any passage in result { passage.start <= at < passage.end }
+  }
+
+  claim every passage in result {
+    if passage.reading is :remark {
+      every at in passage.start..passage.end { not matters(@words, at) }
+    }
+  }
+
   var passages = List<Passage>(), start = 0, is_first = true, follows_condition = false
   while start < @words.count() {
     end = @clause_end(start)
-    clause = Clause { start, end, is_lead: @starts_condition(end), is_first, follows_condition }
+    clause = Clause {
+      start,
+      end,
+      is_lead: starts_condition(@words, end),
+      is_first,
+      follows_condition,
+    }
 
     // In "after March, because …, or once #1 closes", it's unknown how much the "or" covers.
     if follows_condition and (@words.at(start) == "or" or @words.at(end - 1) == "or") {
@@ -100,13 +166,17 @@ fn Parser.passages(self) -> List<Passage> {
   passages
 }
 
-fn Parser.starts_condition(self, at: Int) -> Bool {
-  phrases.trigger_at(@words, at) is not none or phrases.is_exception(@words.at(at))
+fn starts_condition(words: Words, at: Int) -> Bool {
+  phrases.trigger_at(words, at) is not none or phrases.is_exception(words.at(at))
 }
 
 fn Parser.clause_end(self, start: Int) -> Int {
+  claim result >= start
+    and (starts_condition(@words, result) or phrases.ends_clause(@words.at(result)))
+  claim every at in start..result { not starts_condition(@words, at) }
+
   var at = start
-  while not (@starts_condition(at) or phrases.ends_clause(@words.at(at))) { at += 1 }
+  while not (starts_condition(@words, at) or phrases.ends_clause(@words.at(at))) { at += 1 }
   at
 }
 
@@ -136,7 +206,7 @@ fn Parser.changes_meaning(self, lead: Clause) -> Bool {
   may_be_history = word == "after" or trigger.edge == :starts
   (may_be_shifted and amounts.may_be_delay(@words, lead.start, lead.end))
     or (may_be_history and @is_in_past_tense(lead))
-    or (@words.at(lead.end - 1) == "not" and word is "in" | "on")
+    or @words.at(lead.end - 1) == "not"
     or amounts.may_be_quantity(@words, lead.start, lead.end, trigger.end)
 }
 
@@ -150,6 +220,12 @@ fn Parser.is_in_past_tense(self, clause: Clause) -> Bool {
 
 fn join(joiner: Joiner, take parts: List<Condition>) -> Condition {
   require parts.size > 0
+  claim every facts: Facts {
+    conditions.is_known_true(result, facts) == match joiner {
+      :all => every part in old parts { conditions.is_known_true(part, facts) }
+      :any => any part in old parts { conditions.is_known_true(part, facts) }
+    }
+  }
 
   if parts is [only] { return only }
   match joiner {

@@ -170,6 +170,11 @@ test "a date in the past tense, or with an offset, is unread" {
   expect read(text) == "\"{text}\""
 }
 
+test "a condition that's negated is unread, but not until isn't negated" {
+  expect read("after 2026. Not if #1 closes") == `2027-01-01 arrives and "Not if #1 closes"`
+  expect read("after 2026. Not until #1 closes") == "2027-01-01 arrives and ticket 1 closes"
+}
+
 test "a delay makes the condition after it unread, whatever it counts" {
   delay =
     each("90d", "3 deploys", "~2 canaries", "two audits", "a canary", "the Monday", "Foo 3 pushes")

@@ -9,9 +9,9 @@ pub type Joiner = all | any
 
 // These always introduce a condition. A longer phrase comes before one that it starts with.
 const waiting_phrases: List<Str> = [
-  "until after", "after", "once", "when", "whenever", "if", "until", "till", "as soon as",
-  "provided that", "provided", "assuming", "as long as", "so long as", "pending", "blocked on",
-  "blocked by", "depends on", "wait for", "waiting for", "waiting on",
+  "until after", "not until", "after", "once", "when", "whenever", "if", "until", "till",
+  "as soon as", "provided that", "provided", "assuming", "as long as", "so long as", "pending",
+  "blocked on", "blocked by", "depends on", "wait for", "waiting for", "waiting on",
 ]
 
 // These introduce a condition only when a date follows. "As of" isn't one, since comments use it to
@@ -109,7 +109,7 @@ pub fn is_filler(word: Str) -> Bool {
 
 // These can lead from one condition to the next, and add nothing to either.
 pub fn is_connective(word: Str) -> Bool {
-  is_filler(word) or is_pause(word) or word is "but" | "not" | "wait" | "keep" | "it" | "this"
+  is_filler(word) or is_pause(word) or word is "but" | "wait" | "keep" | "it" | "this"
 }
 
 // Whether these words plainly say what to do, or describe the code. Once a reminder has a task,

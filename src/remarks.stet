@@ -16,6 +16,10 @@ pub data Clause {
 }
 
 pub fn is_remark(words: Words, clause: Clause) -> Bool {
+  claim if result {
+    every at in clause.start..clause.end { not is_mention(words, at) }
+  }
+
   for at in clause.start..clause.end {
     if is_mention(words, at) { return false }
   }

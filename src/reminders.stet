@@ -1,9 +1,9 @@
 // Turns a source file into its reminders.
 import time { Date }
 import ./comment_lines { Line }
-import ./conditions { Condition }
+import ./conditions { Condition, Facts }
 import ./extents { Extent }
-import ./labels
+import ./labels { Label }
 import ./languages { Language }
 import ./parser
 import ./scanner
@@ -90,13 +90,27 @@ fn Reminder.new(file: Str, all_lines: [Line], extent: Extent, written_by: Date) 
   above = all_lines[extent.above..extent.first]
   label = labels.parse(joined(lines)[start..].utf8_lossy())
 
-  var readings = parser.parse_preamble(joined(above).utf8_lossy(), lead_in.utf8_lossy(), written_by)
+  condition = condition_of(joined(above).utf8_lossy(), lead_in.utf8_lossy(), label, written_by)
+  Reminder { file, lines, owners: label.owners, condition }
+}
+
+fn condition_of(above: Str, lead_in: Str, label: Label, written_by: Date) -> Condition {
+  // It's due only if what's before the marker, the label and the text all allow that.
+  claim every facts: Facts {
+    if conditions.is_known_true(result, facts) {
+      parser.all_hold(parser.parse_preamble(above, lead_in, written_by), facts)
+        and parser.all_hold(parser.parse(label.body, written_by), facts)
+        and (label.condition.is_empty()
+          or conditions.is_known_true(parser.parse_bare(label.condition, written_by), facts))
+    }
+  }
+
+  var readings = parser.parse_preamble(above, lead_in, written_by)
   if not label.condition.is_empty() {
     readings.push(:condition(parser.parse_bare(label.condition, written_by)))
   }
 
-  readings.append(parser.parse(label.body, written_by))
-  Reminder { file, lines, owners: label.owners, condition: parser.whole_condition(readings) }
+  parser.whole_condition(readings + parser.parse(label.body, written_by))
 }
 
 fn joined(lines: [Line]) -> List<u8> { lines.map(line => line.text).join("\n") }

@@ -1,5 +1,7 @@
 import time { Date }
+import ./conditions { Facts }
 import ./languages
+import ./tickets
 
 fn find_in(source: [u8]) -> Found {
   built_in = languages.built_in()
@@ -45,7 +47,8 @@ test "a condition can come before the marker" {
 }
 
 test "other words before the marker may add to the condition, but never make one" {
-  before = each("Keep for #57.", "Fails in 2020.", "With Bob's blessing,", "Needs a nod.")
+  before =
+    each("Keep for #57.", "#57 too.", "Fails in 2020.", "With Bob's blessing,", "Needs a nod.")
   expect read("{before} TODO: remove after 2026") == "|2027-01-01 arrives and \"{before}\""
   expect read("{before} TODO: tidy") == "|none"
 }
@@ -88,4 +91,58 @@ test "any label is read" (label: Text, body: Text) {
 test "one reminder's last line doesn't run into the next reminder" {
   found = find_in("// TODO: a after 2026 and\n// once #1 closes\n// TODO: b after 2026")
   expect found.reminders[1].condition.describe() == "2027-01-01 arrives"
+}
+
+// Ticket 42 is closed, 57 is open, and PAY-9 isn't listed.
+fn status_of(comment: Str) -> conditions.Status {
+  today = Date.parse("2027-01-09") else panic("not a date")
+  [reminder] = find_in("// {comment}").reminders else panic("expected one reminder")
+  reminder.condition.status(Facts { today, tickets: tickets.parse("42 closed\n57 open") })
+}
+
+test "reminders that were once due too early" {
+  expect status_of("Once #57 closes, TODO: remove after 2026") == :waiting
+  comment = each(
+    "TODO: remove once #42 closes; PAY-9 too",
+    "TODO: remove after 2026. Keep it for #57.",
+    "TODO: remove 90d after 2027-01-01",
+    "TODO: remove 3 deploys after #42 closes",
+    "TODO: remove after 2026-03-01. The client has to sign off too.",
+    "TODO: raise the limit by 2000",
+  )
+  expect status_of(comment) == :unclear
+}
+
+// Each is due. The | comes before its first condition.
+const due_comments: List<Str> = [
+  "Slow . TODO: remove the shim | after March 2026 , once ticket 42 is closed .",
+  "TODO( ann , #42 ): drop it | by the end of Q2 2026 and when issue 42 has been fixed",
+  "TODO: | after ( 1 March 2026 and #42 ) ; wait till 2026-05-01 has passed",
+  "TODO: | once both #42 and #42 close , but only if 2026 is over",
+]
+
+// Returns the comment with one more word, at each place from `first` on.
+fn with_word(comment: Str, word: Str, first: Int) -> List<Text> {
+  words = comment.words().filter(each_word => each_word != "|")
+  var variants = List<Text>()
+  for at in first..=words.size {
+    variants.push((words[..at] + [word] + words[at..]).join(" "))
+  }
+
+  variants
+}
+
+test "wherever something that hasn't happened is named, a reminder isn't due" {
+  comment = each(due_comments)
+  expect status_of(comment.replace("| ", "")) == :due
+  word = each("#57", "PAY-9", "ticket 57", "2030-01-01", "March 2030", "90d", "v3 unless")
+  for variant in with_word(comment, word, 0) { expect status_of(variant) != :due }
+}
+
+test "an unknown word in a condition, or right after it, keeps a reminder from being due" {
+  comment = each(due_comments)
+  first = try comment.words().list().find("|")
+  for variant in with_word(comment, each("not", "perhaps", "QA", "7x"), first + 1) {
+    expect status_of(variant) != :due
+  }
 }
