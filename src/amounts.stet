@@ -6,13 +6,14 @@ import ./words { Words }
 const number_words: List<Str> = [
   "one", "two", "three", "four", "five", "six", "seven", "eight", "nine", "ten", "eleven", "twelve",
   "fifteen", "twenty", "thirty", "forty", "fifty", "sixty", "ninety", "hundred", "thousand",
-  "dozen", "half", "few", "several", "couple", "some", "many", "enough", "second", "third", "next",
+  "dozen", "half", "few", "several", "couple", "some", "many", "enough", "second", "third", "n",
 ]
 
 const digits = ascii_set("0123456789.")
 
 fn is_amount(word: Str) -> Bool {
   word.trim_chars(ascii_set("~+<>=*_`\"'")).bytes is ['0'..='9', ..]
+    or word.bytes is ['p', '0'..='9', .., 'd' | 'w' | 'm' | 'y'] | ['t', '+', ..]  // P90D or T+90
     or number_words.has(word.cut('-').0)
 }
 
@@ -24,7 +25,8 @@ pub fn starts_duration(words: Words, at: Int) -> Bool {
   suffix = word.trim_chars(ascii_set("0123456789.~+-"))
   is_amount(word)
     and words.at(at - 1) != "to"
-    and (suffix is "h" | "d" | "w" | "wk" | "wks" | "mo" | "y" | "yr" | "yrs"
+    and (words.at(at - 1) == "wait"
+      or suffix is "h" | "d" | "w" | "wk" | "wks" | "mo" | "y" | "yr" | "yrs"
       or phrases.is_offset(suffix)
       or phrases.is_offset(words.at(at + 1)))
 }

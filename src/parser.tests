@@ -117,6 +117,9 @@ test "after a condition, a clause is unread unless it's known to be a remark" {
     "Remove it - legal gets a say",
     "See the wiki and get a nod",
     "Delete it with PR 57",
+    "See that legal is happy",
+    "Use of it has ended",
+    "Replace it as the client allows",
   )
   expect read("remove once #42 closes{each("; ", ". ", ".\n")}{doubt}.")
     == "ticket 42 closes and \"{doubt}\""
@@ -176,8 +179,19 @@ test "a condition that's negated is unread, but not until isn't negated" {
 }
 
 test "a delay makes the condition after it unread, whatever it counts" {
-  delay =
-    each("90d", "3 deploys", "~2 canaries", "two audits", "a canary", "the Monday", "Foo 3 pushes")
+  delay = each(
+    "90d",
+    "3 deploys",
+    "~2 canaries",
+    "two audits",
+    "a canary",
+    "the Monday",
+    "Foo 3 pushes",
+    "T+90",
+    "P90D",
+    "shortly",
+    "N audits",
+  )
   text = "remove {delay} {each("after 2027-01-01", "after #42 closes", "only after #42", "from 2026-03")}"
   expect read(text) == "\"{text}\""
 }
@@ -185,6 +199,11 @@ test "a delay makes the condition after it unread, whatever it counts" {
 test "a length of time anywhere else is a doubt" {
   lead = each("remove in 90d", "remove +2w", "remove three deploys on")
   expect read("{lead}{each(",", "")} once #1 closes") == "ticket 1 closes and \"{lead}\""
+}
+
+test "so is any other time in the task" {
+  lead = "remove {each("tomorrow", "later", "next spring", "in the summer", "in Q3", "on Monday", "3/4/2030", "2030", "post-launch", "and wait 3 audits")}"
+  expect read("{lead} once #1 closes") == "ticket 1 closes and \"{lead}\""
 }
 
 test "a version or a new setting isn't a delay" {

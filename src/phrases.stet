@@ -100,6 +100,7 @@ pub fn starts_remark(words: Words, start: Int) -> Bool {
 // Whether a reason, a reference or an owner's name starts here.
 pub fn starts_reason(words: Words, at: Int) -> Bool {
   words.after_any(at, ["because", "since", "so that", "so we", "see", "cf", "owner :"]) is not none
+    and words.after_any(at, ["see that", "see to"]) is none
 }
 
 // These can come before a remark, and add nothing to it.
@@ -135,7 +136,7 @@ pub fn starts_task(words: Words, start: Int, is_first: Bool) -> Bool {
 fn is_action(words: Words, at: Int, is_first: Bool) -> Bool {
   word = words.at(at)
   actions.has(word)
-    and words.at(at + 1) is not ("not" | "nothing" | "is" | "are" | "has")
+    and words.at(at + 1) is not ("not" | "nothing" | "is" | "are" | "has" | "of")
     and (is_first or word is not ("check" | "consider" | "do" | "get" | "make" | "review"))
 }
 
@@ -151,14 +152,14 @@ pub fn is_exception(word: Str) -> Bool { word is "unless" | "except" | "whicheve
 
 // These often add a condition, as in "Needs Bob's approval first".
 const hedges: List<Str> = [
-  "agree", "agrees", "approval", "approve", "approved", "approves", "before", "blocked", "but",
-  "confirm", "confirms", "depending", "depends", "first", "following", "given", "however", "ok",
-  "okay", "only", "permitting", "ready", "sign", "sign-off", "signoff", "signs", "subject", "sure",
-  "while", "yet",
+  "agree", "agrees", "allows", "approval", "approve", "approved", "approves", "before", "blessing",
+  "blocked", "but", "confirm", "confirms", "consent", "depending", "depends", "first", "following",
+  "given", "however", "ok", "okay", "only", "permission", "permitting", "ready", "sign", "sign-off",
+  "signoff", "signs", "subject", "sure", "while", "yet",
 ]
 
 const needs: List<Str> = [
-  "has to", "have to", "must", "need", "needs", "require", "requires", "wait", "waiting",
+  "has to", "have to", "keep", "must", "need", "needs", "require", "requires", "wait", "waiting",
 ]
 
 pub fn is_hedge(word: Str) -> Bool { hedges.has(word) or needs.has(word) }
@@ -167,24 +168,27 @@ pub fn is_need(words: Words, at: Int) -> Bool { words.after_any(at, needs) is no
 const offsets: List<Str> = [
   "minute", "hour", "day", "night", "week", "weekend", "fortnight", "month", "quarter", "year",
   "monday", "tuesday", "wednesday", "thursday", "friday", "saturday", "sunday", "sprint", "release",
-  "version", "deploy", "deployment", "rollout", "cycle", "time", "sometime", "while", "long",
-  "well",
+  "version", "deploy", "deployment", "rollout", "cycle", "time", "sometime", "while", "ages",
+  "shortly", "long", "well",
 ]
 
 // Whether this word shifts the condition after it, as in "two weeks after #42 closes".
-pub fn is_offset(word: Str) -> Bool { offsets.has(word.trim_suffix("s")) }
+pub fn is_offset(word: Str) -> Bool { offsets.has(word) or offsets.has(word.trim_suffix("s")) }
 
 // Whether these words name a time that the program can't check, such as "next year" or "in v3".
 pub fn starts_other_time(words: Words, at: Int) -> Bool {
   next = words.at(at + 1)
-  match words.at(at) {
-    "upon" | "tomorrow" => true
-    "next" => is_offset(next) or is_offset(words.at(at + 2))
-    "later" => is_offset(words.at(at - 1))
-    "in" | "by" | "at" | "with" => is_offset(next)
+  word = words.at(at)
+  match word {
+    "upon" | "tomorrow" | "later" | "next" | "q1" | "q2" | "q3" | "q4" => true
+    // Spring is a library.
+    "spring" | "summer" | "autumn" | "winter" => not words.is_capitalized(at)
+    "in" | "by" | "at" | "with" | "on" => is_offset(next)
       or next.bytes is ['v', '0'..='9', ..]
       or next.bytes is ['0'..='9', ..] and (next.has('.') or is_offset(words.at(at + 2)))
-    else => false
+    else => word.starts_with("post-")
+      or (word.bytes is ['0'..='9', ..] and word.count("/") == 2)
+      or (word.bytes is ['2', '0', '0'..='9', '0'..='9'] and words.at(at - 1) is not ("to" | "the"))
   }
 }
 

@@ -35,6 +35,11 @@ test "both the label and the text have to hold" {
   expect read("TODO(pay-7): needs a review") == `|ticket PAY-7 closes and "needs a review"`
 }
 
+test "a label doesn't settle how long something is kept for" {
+  expect read("TODO(#42): keep for the client") == `|ticket 42 closes and "keep for the client"`
+  expect read("TODO(#42): keep it until 2026") == "|ticket 42 closes and 2027-01-01 arrives"
+}
+
 test "what a label has besides owners is never dropped" {
   label = each("v2.0", "next release", "March", "2026-02-30", "#1 because #2", ";", "later")
   expect read("TODO({label}): once #9 closes") == "|\"{label}\" and ticket 9 closes"
