@@ -112,7 +112,8 @@ fn parse_month_and_day(words: Words, start: Int) -> (Int, Int?, Int)? {
 fn parse_month(words: Words, at: Int) -> (Int, Int)? {
   word = words.at(at)
   if word.size < 3 { return none }
-  index = try time.month_names.find_where(name => name.lower_ascii().starts_with(word))
+  index =
+    try time.month_names.find_where(name => name.first_bytes(word.size).equals_no_case_ascii(word))
   is_full = word.size == time.month_names[index].size
   if not (is_full or word.size == 3 or word == "sept") { return none }
 

@@ -42,7 +42,9 @@ pub fn Words.at(self, position: Int) -> Str {
 
 // If one of the lower-case phrases starts here, returns the position after the first that does.
 pub fn Words.after_any(self, position: Int, phrases: [Str]) -> Int? {
+  first = @at(position).get(0)
   for phrase in phrases {
+    if phrase.get(0) != first { continue }  // This is only for speed.
     if @after(position, phrase) is some(end) { return end }
   }
 
