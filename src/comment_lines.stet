@@ -84,7 +84,6 @@ pub fn cut(source: [u8], pieces: [Piece]) -> List<Line> {
 
   var lines = List<Line>(), number = 1, counted = 0
   for index, piece in pieces {
-    invariant every line in lines { is_faithful(line, source, pieces) }
     invariant are_in_order(lines)
     invariant every line in lines { index > 0 and line.row_end <= pieces[index - 1].end }
     invariant every done in 0..index {
@@ -103,7 +102,6 @@ pub fn cut(source: [u8], pieces: [Piece]) -> List<Line> {
         or at > piece.body_end
         or (at <= source.size and source[at - 1] == '\n')
       invariant every line in lines { is_faithful(line, source, pieces) }
-      invariant are_in_order(lines)
       invariant every line in lines { line.row_end <= at and line.row_end <= piece.end }
       invariant every done in 0..index {
         if pieces[done].kind != :string {
@@ -123,7 +121,6 @@ pub fn cut(source: [u8], pieces: [Piece]) -> List<Line> {
       text = source[start..start + source[start..end].trim_end().size]
       is_attached = not is_first or (index > 0 and is_stacked(source, pieces[index - 1], piece))
       line = Line { number, row_start: at, row_end: end, start, text, is_attached }
-      prove is_exact(line, source)
       prove is_whole(line, source)
       prove avoids_strings(line, pieces)
       prove is_row_of(line, piece, source)

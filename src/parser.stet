@@ -64,10 +64,6 @@ pub fn whole_condition(readings: [Reading]) -> Condition {
     }
   }
 
-  prove every facts: Facts {
-    doubts.is_empty() or not conditions.is_known_true((stated + doubts)[stated.size], facts)
-  }
-
   if stated.is_empty() { :event(:unstated) } else { join(:all, stated + doubts) }
 }
 

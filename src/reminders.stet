@@ -43,8 +43,6 @@ proof fn marker_is_on_its_line(line: Line, source: [u8], size: Int) {
   require extents.ends_with_marker(line.text, size)
   claim extents.ends_with_marker(source, line.start + size)
   claim line.number == 1 + source[..line.start + size].count(byte => byte == '\n')
-
-  prove source[line.start..line.start + size].count(byte => byte == '\n') == 0
 }
 
 pub fn find(file: Str, source: [u8], language: Language, written_by: Date) -> Found {

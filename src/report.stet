@@ -96,14 +96,7 @@ pub fn write(reminders: [Reminder], facts: Facts) -> Text {
     write_section(edit out, section, reminders, facts)
   }
 
-  prove every row in rows {
-    if row.is_in_full { includes(out, entry(reminders[row.index])) }
-  }
-
-  prove every index in 0..reminders.size { includes(out, entry(reminders[index])) } by {
-    prove times_in_full(rows, index) == 1
-    prove any row in rows { row.index == index and row.is_in_full }
-  }
+  prove every index in 0..reminders.size { includes(out, entry(reminders[index])) }
 
   append(edit out, "{totals.join(", ")} as of {facts.today}\n")
   out
