@@ -7,6 +7,10 @@
   the first such date after DATE has come.
 - **Is the date in `TODO(ann, 2026-03-01)` a deadline, or the day of writing?** It's read as a
   deadline. Any condition in the text has to hold as well.
+- **Is a sentence beside the condition part of it?** "Remove after 2026. The client gets a say." can't
+  be told from a harmless aside without understanding it. Rule 2 comes before rule 3, so it's unclear
+  unless it's a known kind of remark. That also makes "Remove after 2026. Thanks!" unclear.
+- **Is the number in `TODO(2026)` a year, or a ticket?** It's read as a year. A ticket needs its #.
 - **Who supplies the delimiters?** Common languages are built in, and `--languages FILE` comes first.
 
 ## Rules that must always hold
@@ -26,6 +30,8 @@
   counts as an unknown condition, unless it starts as a known action, reason or reference does.
 - A ticket or a time that's named outside the condition counts as an unknown one. That doesn't apply
   to background, as in "see #3", "workaround for #3" or "added in v2", or to names such as UTF-8.
+- "Keep it for the client" is an unknown condition, and so is one that follows "not", as in "not if
+  #1 closes". "Not until" and "not before" are read as usual.
 - A condition is unclear as a whole if it mixes "and" with "or" and neither parentheses nor a shared
   verb groups them, or if an "or" joins it to words that can't be read.
 - A count before "after", as in "90d after" or "3 deploys after", makes that condition unknown. A

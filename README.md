@@ -68,9 +68,11 @@ reminder or the end of the comment.
 | once a ticket closes | `once ticket 42 closes`, `when PAY-7 is fixed`, `TODO(#42)` |
 | several of these | `after 2026, once #1 and #2 close`, `after (2026 or #1) and #2` |
 
-Anything else in a condition, such as "and QA agrees", "unless…" or "two weeks after", keeps the
-reminder from being due. So do words nearby that look like one more condition, such as "Needs Bob's
-approval". That goes by lists of words, so read a due reminder before you act on it.
+Anything else in a condition, such as "and QA agrees", "unless…" or "90d after", keeps the reminder
+from being due. So does any further clause, such as "The client has to sign off too", unless it
+starts as a known remark does: "delete the tests", "because…" or "see #3". The task itself can be in
+any words, so there, and inside a remark, a condition is noticed only by lists of words. Read a due
+reminder before you act on it.
 
 ## Languages
 C, C++, C#, CSS, Go, Java, JavaScript, Kotlin, Lua, Python, Rust, shell, standard SQL, TOML and
@@ -91,15 +93,18 @@ A generic `<T>(…) =>` in a JSX or TSX file that also has a `</T>` tag is taken
 `\'` needs delimiters of its own.
 
 ## What's proved, and what's tested
-Proved, for every input:
-- A condition, as it was read, is due exactly when the date and the ticket states show it to be true.
-  However its unknown parts turn out, a due one is true and a waiting one is false.
-- No line of a reminder overlaps a string literal that the scanner found.
-- Each line of a reminder is a run of the source's own bytes, and has the right line number.
-- Each comment line in which a marker was found starts a reminder, and no line is in two.
-- The report's plan has each reminder in full exactly once, under its own status.
-- The program can only read files.
+Proved, for every input on which the code returns:
 
-Only tested: where strings and comments begin and end, what counts as a marker, where a reminder
-ends, reading English into a condition, working out the day that a date means, reading the ticket
-file, searching folders, and printing the report.
+| Rule | What's proved | Where the proof stops, and tests take over |
+|-|-|-|
+| No string becomes a reminder | Each line of a reminder lies in a comment that the scanner found, and overlaps no string that it found. | Finding where comments and strings begin and end. |
+| Due only when known, and always then | A condition, as it was read, is due exactly when the date and the ticket states show it to be true. However its unknown parts turn out, a due one is true and a waiting one is false. | Reading English into a condition, working out the day that a date means, and reading the ticket file. |
+| No part of a condition is skipped | In the text after the label, each word that's recognized as naming a ticket or a time, or as starting a condition, is in a passage that's kept as a condition or a doubt. The reminder is due only if all of those conditions hold and there's no doubt, and the same goes for what was read from the label and from before the marker. | Recognizing those words, judging that other words are a remark, reading the words inside one condition, and cutting the reminder into its label, its text and what's before the marker. |
+| The wording is kept | Every line of every comment that was found is cut out whole, as the source's own bytes, less only decoration before it and white space after it. A reminder has all the lines that carry it on, and no others. Its entry in the report has each of them, in order. | The rule for whether a line carries a reminder on, and replacing what isn't safe to print. |
+| The place is exact | An entry starts with the name that its file was read under, and the number of the line that its marker is on. | Forming that name from the path, and reading a file with only CR line ends. |
+| None is lost or repeated | Each comment line in which a marker was found starts exactly one reminder. Each reminder that's found in any file is given to the report, and is in full in its text, and a run that succeeds prints just that text. The report's plan has each in full once, under its own status. A file whose read fails is recorded as a problem. | What counts as a marker, searching folders, reading a file with several names once, printing the plan under its headings and nothing twice, and printing the problems. |
+| Files aren't changed | The program can only read files. | |
+
+The tests include generated source files in every built-in language, whose reminders are known. Those
+run the whole command, with varied dates, owners, comment layouts and line ends. The scripts in test/
+run the built program on real files, links and large inputs.
