@@ -148,7 +148,11 @@ fn place(reminder: Reminder) -> Text {
   "    {printable(reminder.file)}:{reminder.line_number()}"
 }
 
-fn quoted(line: Line) -> Text { "      | {printable(line.text.utf8_lossy())}\n" }
+fn quoted(line: Line) -> Text {
+  claim result == "      | " + printable(line.text.utf8_lossy()) + "\n"
+
+  "      | {printable(line.text.utf8_lossy())}\n"
+}
 
 // A reminder in full: its place, its owners, every line of its wording and how it was read.
 pub fn entry(reminder: Reminder) -> Text {

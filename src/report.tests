@@ -97,3 +97,10 @@ test "a comment can't control the terminal" {
   report = report_on("// TODO(a\u{1b}): once\t\u{1b}[2J")
   expect report.contains("| TODO(a\u{fffd}): once\t\u{fffd}[2J\n") and not report.has('\u{1b}')
 }
+
+test "printing changes only the characters that aren't safe" (text: Text) {
+  safe = text.char_list()
+    .map(char => if char.is_unsafe_to_print() and char != '\t' { '\u{fffd}' } else { char })
+  expect printable(text).char_list() == safe
+  expect printable("é\t ".repeat(5000)) == "é\t ".repeat(5000)
+}
