@@ -10,10 +10,25 @@ pub spec fn ends_with_marker(line: [u8], end: Int) -> Bool {
   }
 }
 
+// Whether a marker in capitals and a colon start here, and aren't the end of a word or in quotes.
+spec fn is_plain_marker(line: [u8], at: Int) -> Bool {
+  (at == 0 or line[at - 1] is not ('A'..='Z' | 'a'..='z' | '0'..='9' | '_' | '"' | '\'' | '`'))
+    and any marker in markers {
+      at + marker.size < line.size
+        and line[at..at + marker.size] == marker.bytes
+        and line[at + marker.size] == ':'
+    }
+}
+
 // Returns the position after the line's first marker. Prose that only mentions "the TODO list", or
 // "a hack", has none.
 pub fn after_marker(line: [u8]) -> Int? {
   claim if result is some(end) { ends_with_marker(line, end) }
+
+  // Whatever else is on its line, a "TODO:" is never missed.
+  claim every at in 0..line.size {
+    if is_plain_marker(line, at) { result is not none }
+  }
 
   for at in 0..line.size {
     if at > 0 and not before_marker.has(line[at - 1]) { continue }
