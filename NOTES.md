@@ -45,7 +45,9 @@
 - Ticket ids ignore case and a leading #, but `PAY-42` and `acme/shop#42` aren't ticket 42.
 - The ticket file may have blank lines, and comments that start with "# ". Two different states for
   one ticket are an error.
-- A marker in lower case counts only at the start of a line before `:` or `(`, or as `@todo`.
+- A marker in capitals counts at the start of a line or after punctuation, and after a word only
+  before `:` or `(`. One in lower case counts only as a line's first word before `:` or `(`, or as
+  `@todo` or `\todo`. Part of a name, such as docs/TODO.md, isn't one, nor is one that opens a quote.
 - A line starts at most one reminder. Text before its marker is shown, and a condition that opens it
   counts. Anything else there that looks like a condition counts as an unknown one. So does a
   sentence that runs into the marker from the lines above, though those aren't part of the reminder.

@@ -2,7 +2,8 @@
 import ./comment_lines { Line }
 
 const markers: List<Str> = ["TODO", "FIXME", "HACK", "XXX", "REMINDER"]
-const before_marker = ascii_set(" \t@/#*([")
+const before_marker = ascii_set(" \t@\\/#*([")
+const before_clause = ascii_set(".,;:!?-/#*()[]")
 
 pub spec fn ends_with_marker(line: [u8], end: Int) -> Bool {
   0 < end <= line.size and any marker in markers {
@@ -31,7 +32,7 @@ pub fn after_marker(line: [u8]) -> Int? {
   }
 
   for at in 0..line.size {
-    if at > 0 and not before_marker.has(line[at - 1]) { continue }
+    if at > 0 and (is_in_word(line[at - 1]) or is_quote(line[at - 1])) { continue }
     for marker in markers {
       end = at + marker.size
       word = line.slice(at, end) else continue
@@ -50,17 +51,25 @@ pub fn lead_in(line: [u8], marker_end: Int) -> [u8] {
   line[..(line[..start].find_last_where(byte => not before_marker.has(byte)) else -1) + 1]
 }
 
+fn is_in_word(byte: u8) -> Bool { byte.is_letter() or byte.is_digit() or byte == '_' }
+fn is_quote(byte: u8) -> Bool { byte is '"' | '\'' | '`' }
+
 fn is_marker(before: [u8], word: [u8], after: [u8]) -> Bool {
-  if after.first() is some(next) and (next.is_letter() or next.is_digit() or next == '_') {
+  // The word may go on, as TODOS and TODO.md do.
+  if (after.strip_prefix(".") else after).first() is some(next) and is_in_word(next) {
     return false
   }
 
   is_upper = word.all(byte => byte is 'A'..='Z')
   is_labeled = after.first() is some(':' | '(')
-  match before.trim_end().last() {
-    none => is_upper or is_labeled
-    some('@') => true
-    some('.' | ',' | ';' | ':' | '-' | '/' | '#' | '*') => is_upper
+  match before {
+    // It may end a longer name, as in docs/TODO or context.TODO().
+    [.., last, '.' | '/' | '\\' | '-' | '@' | '(' | '['] if is_in_word(last) => {
+      is_upper and is_labeled and not after.starts_with("()")
+    }
+    [.., '@' | '\\'] => true
+    _ if before.find_last_where(is_in_word) is none => is_upper or is_labeled
+    _ if before.trim_end().last() is some(last) and before_clause.has(last) => is_upper
     else => is_upper and is_labeled
   }
 }
