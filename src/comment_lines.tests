@@ -19,6 +19,12 @@ test "decoration is left off, and inner spacing is kept" {
   expect show("{each("///", "//!", "//")} *a*") == "1 *a*"
 }
 
+test "a mark that's part of the first word is kept" {
+  wording = each("#57 too", "-1 from legal", "!ready", "<b> is gone", "%d", "*p")
+  expect show("//{wording}") == "1 {wording}"
+  expect show("/*\n{wording}*/") == "1 |+2 {wording}"
+}
+
 test "comments are attached unless there's code between them" {
   expect show("// a\n  // b\nx\n// c") == "1 a|+2 b|4 c"
   expect show("/* a */\n/* b */") == "1 a|+2 b"

@@ -151,3 +151,8 @@ test "an unknown word in a condition, or right after it, keeps a reminder from b
     expect status_of(variant) != :due
   }
 }
+
+test "a ticket keeps its # right after a delimiter" {
+  expect status_of("TODO: remove after\n//#2020") == :unclear
+  expect status_of("\n//#57 too. TODO: remove after 2026") == :unclear
+}
