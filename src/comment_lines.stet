@@ -42,6 +42,17 @@ pub spec fn is_whole(line: Line, source: [u8]) -> Bool {
     and (every at in line.row_start..line.row_end { source[at] != '\n' })
 }
 
+// What's left off before the line's text isn't part of its first word. It ends in white space, or
+// else in the delimiter's own last character, as /// does, and that isn't a number's # or sign.
+pub spec fn keeps_first_word(line: Line, source: [u8]) -> Bool {
+  line.start == line.row_start
+    or line.text.is_empty()
+    or is_blank(source[line.start - 1])
+    or (line.row_start > 0
+      and source[line.start - 1] == source[line.row_start - 1]
+      and line.text[0] is not '0'..='9')
+}
+
 // The line's row is in this comment, and runs from a line break or a delimiter to the next.
 pub spec fn is_row_of(line: Line, piece: Piece, source: [u8]) -> Bool {
   piece.kind != :string
@@ -55,6 +66,7 @@ pub spec fn is_row_of(line: Line, piece: Piece, source: [u8]) -> Bool {
 pub spec fn is_faithful(line: Line, source: [u8], pieces: [Piece]) -> Bool {
   is_exact(line, source)
     and is_whole(line, source)
+    and keeps_first_word(line, source)
     and avoids_strings(line, pieces)
     and any piece in pieces { is_row_of(line, piece, source) }
 }
@@ -122,6 +134,7 @@ pub fn cut(source: [u8], pieces: [Piece]) -> List<Line> {
       is_attached = not is_first or (index > 0 and is_stacked(source, pieces[index - 1], piece))
       line = Line { number, row_start: at, row_end: end, start, text, is_attached }
       prove is_whole(line, source)
+      prove keeps_first_word(line, source)
       prove avoids_strings(line, pieces)
       prove is_row_of(line, piece, source)
       prove is_faithful(line, source, pieces)
