@@ -53,8 +53,9 @@
   sentence that runs into the marker from the lines above, though those aren't part of the reminder.
 - A row of dashes or a tag such as `@param` ends a reminder. A reminder beside code goes on in the
   next line only if that comment is aligned with it, or the sentence plainly runs on.
-- Wording is shown without delimiters, leading stars or indentation. Control characters other than
-  tab, and bytes that aren't UTF-8, are shown as U+FFFD.
+- Wording is shown without delimiters, leading stars or indentation, but a mark that touches a word
+  is kept, as in `//#57`. Control characters other than tab, and bytes that aren't UTF-8, are shown
+  as U+FFFD.
 - A reminder with several events is shown in full under the first, and referred to under the others.
 - Docstrings and JSX text are strings, and so is all the code that's interpolated in a string. A
   comment in JSX's braces is a comment.

@@ -127,7 +127,7 @@ pub fn cut(source: [u8], pieces: [Piece]) -> List<Line> {
 
       end = at + source[at..piece.body_end].find_or_end('\n')
       is_first = at == piece.body_start
-      start = at + decoration_size(source[at..end], is_first)
+      start = at + decoration_size(source[at..end], source.get(at - 1))
       number += source[counted..start].count(byte => byte == '\n')
       counted = start
       text = source[start..start + source[start..end].trim_end().size]
@@ -147,14 +147,21 @@ pub fn cut(source: [u8], pieces: [Piece]) -> List<Line> {
 }
 
 const spaces = ascii_set(" \t")
+const stars = ascii_set("*")
 const after_opening = ascii_set("/*#!<-;%")  // as in ///, /**, //! and ##
 
-fn decoration_size(line: [u8], is_first: Bool) -> Size {
-  claim result <= line.size
-  claim every at in 0..result { is_decoration(line[at]) }
+// `previous` is the byte before the row: the last of the delimiter, or a line break.
+fn decoration_size(row: [u8], previous: u8?) -> Size {
+  claim result <= row.size
+  claim every at in 0..result { is_decoration(row[at]) }
 
-  end = if is_first { line.skip(0, after_opening) } else { line.skip(line.skip(0, spaces), "*") }
-  line.skip(end, spaces)
+  (indent, marks) = if previous == '\n' { (row.skip(0, spaces), stars) } else { (0, after_opening) }
+  end = row.skip(indent, marks)
+  if row[end..].trim_end().is_empty() or spaces.has(row[end]) { return row.skip(end, spaces) }
+
+  // These marks touch a word, and may be part of it, as in "#57" or "*pointer".
+  repeats = row[..end].find_where(byte => previous != byte) else end
+  if repeats == 0 or row[repeats].is_digit() { indent } else { repeats }
 }
 
 // Whether only white space separates two comments. Below a comment that follows code, the second
