@@ -99,10 +99,15 @@ test "one reminder's last line doesn't run into the next reminder" {
 }
 
 // Ticket 42 is closed, 57 is open, and PAY-9 isn't listed.
-fn status_of(comment: Str) -> conditions.Status {
+fn statuses_in(source: Str) -> List<conditions.Status> {
   today = Date.parse("2027-01-09") else panic("not a date")
-  [reminder] = find_in("// {comment}").reminders else panic("expected one reminder")
-  reminder.condition.status(Facts { today, tickets: tickets.parse("42 closed\n57 open") })
+  facts = Facts { today, tickets: tickets.parse("42 closed\n57 open") }
+  find_in(source).reminders.map(reminder => reminder.condition.status(facts))
+}
+
+fn status_of(comment: Str) -> conditions.Status {
+  [status] = statuses_in("// {comment}") else panic("expected one reminder")
+  status
 }
 
 test "reminders that were once due too early" {
@@ -155,4 +160,35 @@ test "an unknown word in a condition, or right after it, keeps a reminder from b
 test "a ticket keeps its # right after a delimiter" {
   expect status_of("TODO: remove after\n//#2020") == :unclear
   expect status_of("\n//#57 too. TODO: remove after 2026") == :unclear
+}
+
+test "a line that only looks like the end of a reminder doesn't end it" {
+  expect status_of("TODO: remove after 2026\n// @seema has to agree") == :unclear
+  expect status_of("TODO: remove after 2026\n// &&\n// #57 closes") == :waiting
+  expect status_of("TODO: remove after 2026. See f :)\n// Keep it for #57") == :unclear
+}
+
+test "a line beside a reminder may add to its condition" {
+  source = each(
+    "x // TODO: remove once #42 closes\n// in production",
+    "x // TODO: remove after 2026\n// And only when QA agrees",
+    "x // TODO: remove after 2026\ny // (once #57 closes)",
+    "// TODO: remove after 2026:\n//\n// - QA agrees",
+    "// TODO: remove after 2026.\n//\n// Only if QA agrees.",
+    "// TODO: remove after 2026\n// and once the TODO: in b.go is done",
+    "// When #57 closes\n// TODO: remove after 2026",
+  )
+  expect statuses_in(source)[0] == :unclear
+}
+
+test "a line that's about something else doesn't" {
+  source = each(
+    "x // TODO: remove after 2026\n// Count them",
+    "x // TODO: remove after 2026\ny // the count",
+    "// TODO: remove after 2026\n//\n// If it's empty, this returns 0.",
+    "// TODO: remove after 2026\n// @returns the count",
+    "// TODO: remove after 2026\n\n// Once a day, it's reset.",
+    "// If it's empty, return 0\n// TODO: remove after 2026",
+  )
+  expect statuses_in(source) == [:due]
 }
