@@ -192,3 +192,51 @@ test "a line that's about something else doesn't" {
   )
   expect statuses_in(source) == [:due]
 }
+
+// None is due, but each has a part that would be.
+const early_comments: List<Str> = [
+  "TODO: remove after 2026 and only once #57 closes",
+  "TODO: remove once #42 closes in production",
+  "TODO: remove after 2026 && #57 closes",
+  "TODO: remove after 2026, as soon as @seema agrees",
+  "TODO: remove after 2026 @author-team permitting",
+  "TODO: remove after 2026 ( once #57 closes )",
+  "TODO: remove after 2026. Only if #57 closes.",
+  "TODO: remove after 2026; #57 too",
+  "TODO(#42): remove in March 2030",
+  "When #57 closes TODO: remove after 2026",
+]
+
+// What comes before a comment's first line, between its lines, and after its last.
+table Layout | open: Str | between: Str | close: Str {
+  own_lines  | "// "     | "\n// "      | ""
+  no_spaces  | "//"      | "\n//"       | ""
+  aligned    | "x // "   | "\n  // "    | ""
+  unaligned  | "x // "   | "\n// "      | ""
+  block      | "/* "     | "\n   "      | " */"
+  starred    | "/*\n * " | "\n * "      | "\n */"
+  blocks     | "/* "     | " */\n/* "   | " */"
+}
+
+// Starts a new line at each space whose bit is set in `breaks`.
+fn Layout.wrap(self, comment: Str, breaks: Int) -> Text {
+  var source = "{@open}", bits = breaks
+  for index, word in comment.words().list() {
+    if index > 0 {
+      source.add(if bits % 2 == 1 { @between } else { " " })
+      bits /= 2
+    }
+
+    source.add(word)
+  }
+
+  source + @close
+}
+
+test "however a comment is wrapped, that doesn't make it due" {
+  (comment, layout) = (each(early_comments), each(Layout.all))
+  for breaks in 0..2.pow(comment.count(" ")) {
+    source = layout.wrap(comment, breaks)
+    expect (source, statuses_in(source)) is (_, [:waiting | :unclear])
+  }
+}
