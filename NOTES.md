@@ -53,6 +53,8 @@
   sentence that runs into the marker from the lines above, though those aren't part of the reminder.
 - A row of dashes or a tag such as `@param` ends a reminder. A reminder beside code goes on in the
   next line only if that comment is aligned with it, or the sentence plainly runs on.
+- The comment line below a reminder, even past a blank one, counts as an unknown condition if it may
+  go on with the sentence, or opens as a condition does. It isn't part of the reminder's wording.
 - Wording is shown without delimiters, leading stars or indentation, but a mark that touches a word
   is kept, as in `//#57`. Control characters other than tab, and bytes that aren't UTF-8, are shown
   as U+FFFD.

@@ -9,7 +9,8 @@ pub data Line {
   row_end: Size,
   start: Size,
   text: List<u8>,
-  is_attached: Bool,  // whether it's laid out as part of the same comment as the line before
+  follows_comment: Bool,  // whether there's no code between it and the line before
+  is_attached: Bool,      // whether it's also laid out as part of the same comment
 }
 
 const tab_width = 8
@@ -131,8 +132,11 @@ pub fn cut(source: [u8], pieces: [Piece]) -> List<Line> {
       number += source[counted..start].count(byte => byte == '\n')
       counted = start
       text = source[start..start + source[start..end].trim_end().size]
-      is_attached = not is_first or (index > 0 and is_stacked(source, pieces[index - 1], piece))
-      line = Line { number, row_start: at, row_end: end, start, text, is_attached }
+      follows_comment =
+        not is_first or (index > 0 and are_adjacent(source, pieces[index - 1], piece))
+      is_attached =
+        not is_first or (follows_comment and is_aligned(source, pieces[index - 1], piece))
+      line = Line { number, row_start: at, row_end: end, start, text, follows_comment, is_attached }
       prove is_whole(line, source)
       prove keeps_first_word(line, source)
       prove avoids_strings(line, pieces)
@@ -145,6 +149,8 @@ pub fn cut(source: [u8], pieces: [Piece]) -> List<Line> {
 
   lines
 }
+
+pub fn joined(lines: [Line]) -> List<u8> { lines.map(line => line.text).join("\n") }
 
 const spaces = ascii_set(" \t")
 const stars = ascii_set("*")
@@ -164,12 +170,15 @@ fn decoration_size(row: [u8], previous: u8?) -> Size {
   if repeats == 0 or row[repeats].is_digit() { indent } else { repeats }
 }
 
-// Whether only white space separates two comments. Below a comment that follows code, the second
-// has to be indented as far, or it's taken to be about the next statement.
-fn is_stacked(source: [u8], above: Piece, below: Piece) -> Bool {
-  gap = source[above.end..below.start]
-  if above.kind == :string or not gap.trim().is_empty() { return false }
-  if not gap.has('\n') { return true }
+// Whether only white space separates two comments.
+fn are_adjacent(source: [u8], above: Piece, below: Piece) -> Bool {
+  above.kind != :string and source[above.end..below.start].trim().is_empty()
+}
+
+// Below a comment that follows code, the next has to be indented as far, or it's taken to be about
+// the next statement.
+fn is_aligned(source: [u8], above: Piece, below: Piece) -> Bool {
+  if not source[above.end..below.start].has('\n') { return true }
 
   before_above = line_before(source, above.start)
   before_above.trim().is_empty() or width(line_before(source, below.start)) >= width(before_above)

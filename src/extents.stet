@@ -1,5 +1,6 @@
 // Works out which comment lines start a reminder, and where each reminder ends.
 import ./comment_lines { Line }
+import ./parser
 
 const markers: List<Str> = ["TODO", "FIXME", "HACK", "XXX", "REMINDER"]
 const before_marker = ascii_set(" \t@\\/#*([")
@@ -127,20 +128,67 @@ pub fn find(lines: [Line]) -> List<Extent> {
   extents
 }
 
+// Returns the line below the reminder that ends at `end`, if that may be more of its condition.
+pub fn running_on(lines: [Line], end: Int) -> [u8]? {
+  var at = end
+  while lines.get(at) is some(line) and is_gap(lines[at - 1], line) { at += 1 }
+
+  (last, next) = (lines[end - 1], try lines.get(at))
+  if next.number > lines[at - 1].number + 1 or not has_words(next.text) { return none }
+  if after_marker(next.text) is some(marker_end) {
+    text = lead_in(next.text, marker_end)
+    return if not text.is_empty() and runs_on(last.text, text) { text } else { none }
+  }
+
+  is_unaligned = at == end and next.follows_comment and not next.is_attached
+  may_go_on = runs_on(last.text, next.text)
+    or last.text.ends_with(":")
+    or (is_unaligned and not is_finished(last.text) and next.text[0] is not 'A'..='Z')
+    or parser.opens_condition(comment_lines.joined(paragraph_at(lines, at)).utf8_lossy())
+  if may_go_on { next.text } else { none }
+}
+
+fn paragraph_at(lines: [Line], start: Int) -> [Line] {
+  var end = start + 1
+  while lines.get(end) is some(line)
+      and after_marker(line.text) is none
+      and continues(lines[end - 1], line) {
+    end += 1
+  }
+
+  lines[start..end]
+}
+
+// Whether this is a blank line or a rule, in the same comment as the line before.
+fn is_gap(previous: Line, line: Line) -> Bool {
+  line.follows_comment and line.number <= previous.number + 1 and not has_words(line.text)
+}
+
 const documentation_tags: List<Str> = [
-  "@param", "@return", "@throws", "@see", "@author", "@since", "@deprecated", "@example", "@type",
+  "@param", "@return", "@returns", "@throws", "@see", "@author", "@since", "@deprecated",
+  "@example", "@type", "@typedef", "@typeParam",
 ]
+
+// The word has to end there, or it's somebody's name, such as @seema.
+fn starts_with_tag(line: [u8]) -> Bool {
+  end = line.find_where(byte => not (is_in_word(byte) or byte is '@' | '-')) else line.size
+  documentation_tags.any(tag => tag.bytes == line[..end])
+}
 
 fn continues(previous: Line, line: Line) -> Bool {
   line.number <= previous.number + 1
     and has_words(line.text)
-    and not documentation_tags.any(tag => line.text.starts_with(tag))
+    and not starts_with_tag(line.text)
     and ((line.is_attached and not is_aside(previous.text)) or runs_on(previous.text, line.text))
 }
 
+// The marks that join or group conditions count as words.
 fn has_words(line: [u8]) -> Bool {
-  line.any(byte => byte.is_letter() or byte.is_digit() or byte >= 128)
+  line.any(byte => byte.is_letter() or byte.is_digit() or byte >= 128 or byte is '&' | '(' | ')')
+    or line == "||".bytes
 }
+
+fn is_finished(line: [u8]) -> Bool { line.last() is some('.' | '!' | '?') }
 
 // Counts the lines at the end of `above` that run into the marker's line, as "Once #1 closes,"
 // does.
@@ -151,27 +199,27 @@ fn count_running_in(above: [Line], marked: Line, has_lead_in: Bool) -> Int {
   }
 
   last = above[start..].last() else return 0
-  opening = (above[start].text.words().first() else "").lower_ascii()
   runs_in = has_lead_in
     or last.text.ends_with(":")
     or runs_on(last.text, marked.text)
-    or opening == "once"
-    or opening == "after"
+    or parser.opens_condition(comment_lines.joined(above[start..]).utf8_lossy())
   if runs_in { above.size - start } else { 0 }
 }
 
 fn is_unfinished_above(above: Line, line: Line) -> Bool {
-  line.is_attached
+  line.follows_comment
     and line.number <= above.number + 1
     and has_words(above.text)
-    and above.text.last() is not some('.' | '!' | '?')
+    and not is_finished(above.text)
 }
 
 // Whether the line ends with a whole reminder in parentheses, as in "Slow (TODO: cache it)".
 fn is_aside(line: [u8]) -> Bool {
   at = after_marker(line) else return false
   rest = line[at..]
-  rest.ends_with(")") and rest.count(byte => byte == ')') > rest.count(byte => byte == '(')
+  line[..at].has('(')
+    and rest.ends_with(")")
+    and rest.count(byte => byte == ')') > rest.count(byte => byte == '(')
 }
 
 const linking_words: List<Str> = [

@@ -111,6 +111,26 @@ pub fn parse_preamble(above: Str, lead_in: Str, written_by: Date) -> List<Readin
   []
 }
 
+// Whether text that's next to a reminder starts as a part of its condition might. An "if" or a
+// "when" is usually about the code, so that also has to name a ticket or a time.
+pub fn opens_condition(text: Str) -> Bool {
+  words = Words(text)
+  var start = 0
+  while words.at(start) is "(" | "[" | "-" | "*" { start += 1 }
+
+  if words.at(start) is "if" | "when" | "whenever" {
+    for at in start..words.count() {
+      if remarks.is_mention(words, at) { return true }
+    }
+
+    return false
+  }
+
+  starts_condition(words, start)
+    or remarks.is_mention(words, start)
+    or phrases.joiner(words.at(start)) is not none
+}
+
 fn Parser.passages(self) -> List<Passage> {
   // No word is passed over, and none that matters is taken for a remark.
   claim every at in 0..@words.count() {

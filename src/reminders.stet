@@ -1,6 +1,6 @@
 // Turns a source file into its reminders.
 import time { Date }
-import ./comment_lines { Line }
+import ./comment_lines { Line, joined }
 import ./conditions { Condition, Facts }
 import ./extents { Extent }
 import ./labels { Label }
@@ -85,19 +85,27 @@ fn Reminder.new(file: Str, all_lines: [Line], extent: Extent, written_by: Date) 
   lines = all_lines[extent.first..extent.end]
   start = extents.after_marker(lines[0].text) else panic("a reminder starts with a marker")
   lead_in = extents.lead_in(lines[0].text, start)
-  above = all_lines[extent.above..extent.first]
+  above = joined(all_lines[extent.above..extent.first]).utf8_lossy()
+  below = extents.running_on(all_lines, extent.end).map(text => text.utf8_lossy())
   label = labels.parse(joined(lines)[start..].utf8_lossy())
 
-  condition = condition_of(joined(above).utf8_lossy(), lead_in.utf8_lossy(), label, written_by)
+  condition = condition_of(above, lead_in.utf8_lossy(), label, below, written_by)
   Reminder { file, lines, owners: label.owners, condition }
 }
 
-fn condition_of(above: Str, lead_in: Str, label: Label, written_by: Date) -> Condition {
-  // It's due only if what's before the marker, the label and the text all allow that.
+fn condition_of(
+  above: Str,
+  lead_in: Str,
+  label: Label,
+  below: Text?,
+  written_by: Date,
+) -> Condition {
+  // It's due only if what's before the marker, the label, the text and what's below all allow that.
   claim every facts: Facts {
     if conditions.is_known_true(result, facts) {
       parser.all_hold(parser.parse_preamble(above, lead_in, written_by), facts)
         and parser.all_hold(parser.parse(label.body, written_by), facts)
+        and below is none
         and (label.condition.is_empty()
           or conditions.is_known_true(parser.parse_bare(label.condition, written_by), facts))
     }
@@ -108,7 +116,7 @@ fn condition_of(above: Str, lead_in: Str, label: Label, written_by: Date) -> Con
     readings.push(:condition(parser.parse_bare(label.condition, written_by)))
   }
 
-  parser.whole_condition(readings + parser.parse(label.body, written_by))
+  readings.append(parser.parse(label.body, written_by))
+  if below is some(text) { readings.push(:doubt(text)) }
+  parser.whole_condition(readings)
 }
-
-fn joined(lines: [Line]) -> List<u8> { lines.map(line => line.text).join("\n") }
