@@ -240,3 +240,8 @@ test "however a comment is wrapped, that doesn't make it due" {
     expect (source, statuses_in(source)) is (_, [:waiting | :unclear])
   }
 }
+
+test "the stars that close a comment, or border it, aren't part of its condition" {
+  source = each("/** TODO: remove after 2026 **/", "/*****\n * TODO: once #42 closes  *\n *****/")
+  expect statuses_in(source) == [:due]
+}
