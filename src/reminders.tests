@@ -208,14 +208,16 @@ const early_comments: List<Str> = [
 ]
 
 // What comes before a comment's first line, between its lines, and after its last.
-table Layout | open: Str | between: Str | close: Str {
-  own_lines  | "// "     | "\n// "      | ""
-  no_spaces  | "//"      | "\n//"       | ""
-  aligned    | "x // "   | "\n  // "    | ""
-  unaligned  | "x // "   | "\n// "      | ""
-  block      | "/* "     | "\n   "      | " */"
-  starred    | "/*\n * " | "\n * "      | "\n */"
-  blocks     | "/* "     | " */\n/* "   | " */"
+table Layout | open: Str     | between: Str | close: Str {
+  own_lines  | "// "         | "\n// "      | ""
+  no_spaces  | "//"          | "\n//"       | ""
+  aligned    | "x // "       | "\n  // "    | ""
+  unaligned  | "x // "       | "\n// "      | ""
+  block      | "/* "         | "\n   "      | " */"
+  starred    | "/*\n * "     | "\n * "      | "\n */"
+  boxed      | "/*****\n * " | "  *\n * "   | " *\n *****/"
+  double     | "/** "        | " **\n ** "  | " **/"
+  blocks     | "/* "         | " */\n/* "   | " */"
 }
 
 // Starts a new line at each space whose bit is set in `breaks`.
@@ -244,4 +246,14 @@ test "however a comment is wrapped, that doesn't make it due" {
 test "the stars that close a comment, or border it, aren't part of its condition" {
   source = each("/** TODO: remove after 2026 **/", "/*****\n * TODO: once #42 closes  *\n *****/")
   expect statuses_in(source) == [:due]
+}
+
+test "however a due comment is wrapped, it's still due" {
+  comment =
+    each("TODO(ann): remove after March 2026, once #42 closes", "Slow. XXX by 2026. See #3.")
+  layout = each(Layout.all.filter(layout => layout != :unaligned))
+  for breaks in 0..2.pow(comment.count(" ")) {
+    source = layout.wrap(comment, breaks)
+    expect (source, statuses_in(source)) == (source, [:due])
+  }
 }
