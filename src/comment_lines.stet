@@ -150,7 +150,13 @@ pub fn cut(source: [u8], pieces: [Piece]) -> List<Line> {
   lines
 }
 
-pub fn joined(lines: [Line]) -> List<u8> { lines.map(line => line.text).join("\n") }
+// The lines as one text to be read, without the stars that border them on the right.
+pub fn joined(lines: [Line]) -> List<u8> { lines.map(line => without_border(line.text)).join("\n") }
+
+fn without_border(text: [u8]) -> [u8] {
+  last = text.find_last_where(byte => byte != '*') else return text
+  if spaces.has(text[last]) { text[..last] } else { text }
+}
 
 const spaces = ascii_set(" \t")
 const stars = ascii_set("*")
