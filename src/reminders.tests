@@ -257,3 +257,17 @@ test "however a due comment is wrapped, it's still due" {
     expect (source, statuses_in(source)) == (source, [:due])
   }
 }
+
+test "part of a date, or a ticket, isn't taken for an owner" {
+  expect read("TODO(Dec, 2027): x") == "|2027-12-01 arrives"
+  expect read("TODO(ann, late 2027): x") == `ann|"late 2027"`
+  label =
+    each("summer 2027", "H2 2027", "mid January 2027", "2027, Dec", "ann;#57", "@ann#57", "Monday")
+  expect status_of("TODO({label}): remove after 2026") != :due
+}
+
+test "a name can come before a whole date" {
+  expect read("TODO({each("Jan 2026-03-01", "Jan, March 2026", "Jan March 2026")})")
+    == "Jan|2026-03-01 arrives"
+  expect read(each("TODO(ann, 2026)", "TODO(@ann 2026)")) == "ann|2026-01-01 arrives"
+}
