@@ -271,3 +271,34 @@ test "a name can come before a whole date" {
     == "Jan|2026-03-01 arrives"
   expect read(each("TODO(ann, 2026)", "TODO(@ann 2026)")) == "ann|2026-01-01 arrives"
 }
+
+test "however a label sets it beside an owner, what hasn't happened keeps a reminder from being due" {
+  pending = each(
+    "#57",
+    "PAY-9",
+    "ticket 57",
+    "2027-06-01",
+    "2027/6",
+    "June 2027",
+    "Jun 2027",
+    "Jun, 2027",
+    "2027, Jun",
+    "1 Jun, 2027",
+    "Q2 2027",
+    "Q2, 2027",
+    "H2 2027",
+    "Fall 2027",
+    "summer, 2027",
+    "late 2027",
+    "mid-2027",
+    "end Jan 2027",
+    "Friday",
+    "90d",
+  )
+  owner = each("ann", "@ann", "Ann Lee")
+  for between in [" ", ", ", ",", ";", "; ", ":", ": ", "/", " / ", "|", " - ", "="] {
+    for label in [pending, "{owner}{between}{pending}", "{pending}{between}{owner}"] {
+      expect (label, status_of("TODO({label}): remove after 2026")) is (_, :waiting | :unclear)
+    }
+  }
+}
