@@ -38,6 +38,8 @@
   version, as in "Python 2 support", or a setting, as in "to 30", doesn't.
 - A lone number after "by", "at", "from" or "on", or a round one such as 2000, is a year only if the
   task is known to take no amount, as "remove" is. Otherwise it's unknown.
+- In a label, a word right before a lone year isn't an owner, since it may narrow the year, as in
+  `TODO(late 2027)`. Nor is a month beside one, a weekday, or a name run together with a ticket.
 - A numeric date has to start with its year, which is 1970 or later. Quarters are the calendar's.
 - A ticket is closed if its state is closed, done, fixed, resolved or merged. It's open if that's
   open, reopened, new, todo, in progress, in review or blocked. Any other state is unknown.

@@ -36,6 +36,9 @@ pub fn surely_starts_at(words: Words, start: Int) -> Bool {
   end > start + 1 or (word.size > 3 and parse_year(word) is none)
 }
 
+// Whether this word is a year with no month, which could also be a count or a ticket's number.
+pub fn is_year(word: Str) -> Bool { parse_year(word) is not none }
+
 fn Period.due_day(self, edge: Edge) -> Date? {
   match edge {
     :starts => @first

@@ -1,6 +1,7 @@
 // Reads the label that may follow a marker, as in "TODO(ann, 2026-03-01):" or "TODO @ann #42:".
 import ./dates
 import ./phrases
+import ./remarks
 import ./tickets
 import ./words { Words }
 
@@ -12,7 +13,13 @@ pub fn parse(text: Str) -> Label {
   (label, after_label) = cut_bracketed(text) else cut_before_colon(text) else ("", text)
   body = after_label.trim_start().trim_prefix(":")
   var owners = List<Text>(), others = List<Text>()
-  for item in label.split(',') {
+  items = label.split(',').list()
+  for at, item in items {
+    if has_month_of_year(items, at) {
+      others.push(item.trim())
+      continue
+    }
+
     (names, rest) = cut_owners(item.words().list())
     owners.append(names)
     if not rest.is_empty() { others.push(rest) }
@@ -58,15 +65,28 @@ fn named_owner(words: [Str]) -> Text? {
   handle("@{(try words.get(at + 1)).trim_prefix("@")}")
 }
 
+// "Dec" can be a name, but not in "Dec, 2027".
+fn has_month_of_year(items: [Str], at: Int) -> Bool {
+  (before, words, after) =
+    (parts_of(items.get(at - 1) else ""), parts_of(items[at]), parts_of(items.get(at + 1) else ""))
+
+  (dates.is_year(before.at(before.count() - 1)) and dates.starts_at(words, 0))
+    or (dates.starts_at(words, words.count() - 1) and dates.is_year(after.at(0)))
+}
+
 // Splits "ann 2026-03-01" into its owners and the rest.
 fn cut_owners(item: [Str]) -> (List<Text>, Text) {
+  if hides_mention(item) { return ([], item.join(" ")) }
+
   var owners = item.filter_map(handle)
   others = item.filter(word => handle(word) is none)
   var count = 0
   while count < others.size and starts_with_name(others[count..]) { count += 1 }
 
-  // "Ann Lee" is a name, but "next release" isn't.
-  if count == 0 or (count > 1 and others[..count].any(word => word[0] is 'a'..='z')) {
+  // "Ann Lee" is a name, but "next release" isn't. Any word may narrow a year, as in "H2 2027".
+  if count == 0
+      or (count > 1 and others[..count].any(word => word[0] is 'a'..='z'))
+      or dates.is_year(Words(others.get(count) else "").at(0)) {
     return (owners, others.join(" "))
   }
 
@@ -83,5 +103,29 @@ fn starts_with_name(item: [Str]) -> Bool {
     and tickets.parse_id(lower) is none
     and not dates.surely_starts_at(words, 0)
     and not phrases.is_keyword(lower)
-    and lower is not ("later" | "tomorrow" | "someday" | "eventually" | "never")
+    and not has_mention(Words(word))
+}
+
+fn has_mention(words: Words) -> Bool {
+  for at in 0..words.count() {
+    if remarks.is_mention(words, at) or phrases.is_vague_time(words.at(at)) { return true }
+  }
+
+  false
+}
+
+const separators = ascii_set(";:/|=#")
+
+fn parts_of(text: Str) -> Words { Words(text.split_in(separators).join(" ")) }
+
+// Whether a ticket or a time may be run together with a name, as in "ann;#57" or "@ann/Jun 2027".
+fn hides_mention(item: [Str]) -> Bool {
+  compounds = item.filter(word => {
+    word.trim_chars(separators).find_in(separators) is not none
+      and not word[0].is_digit()
+      and tickets.parse_id(Words(word).at(0)) is none
+  })
+
+  compounds.any(word => word.has('#'))
+    or (not compounds.is_empty() and has_mention(parts_of(item.join(" "))))
 }

@@ -119,11 +119,7 @@ pub fn opens_condition(text: Str) -> Bool {
   while words.at(start) is "(" | "[" | "-" | "*" { start += 1 }
 
   if words.at(start) is "if" | "when" | "whenever" {
-    for at in start..words.count() {
-      if remarks.is_mention(words, at) { return true }
-    }
-
-    return false
+    return remarks.has_mention(words, start, words.count())
   }
 
   starts_condition(words, start)

@@ -192,6 +192,13 @@ pub fn starts_other_time(words: Words, at: Int) -> Bool {
   }
 }
 
+// Whether this word is a time or a part of one, and so isn't somebody's name.
+pub fn is_vague_time(word: Str) -> Bool {
+  word is "later" | "tomorrow" | "someday" | "eventually" | "never" | "mid" | "late" | "end"
+      | "post"
+    or (word != "day" and word.ends_with("day") and is_offset(word))
+}
+
 // Whether a date after this word tells what happened, as in "added in March 2020".
 pub fn is_past_tense(word: Str) -> Bool {
   word is "was" | "were" | "added" | "written" | "created" | "introduced" | "broke" | "noted"

@@ -20,11 +20,16 @@ pub fn is_remark(words: Words, clause: Clause) -> Bool {
     every at in clause.start..clause.end { not is_mention(words, at) }
   }
 
-  for at in clause.start..clause.end {
-    if is_mention(words, at) { return false }
+  if has_mention(words, clause.start, clause.end) { return false }
+  only_connects(words, clause) or (not has_hedge(words, clause) and has_known_form(words, clause))
+}
+
+pub fn has_mention(words: Words, start: Int, end: Int) -> Bool {
+  for at in start..end {
+    if is_mention(words, at) { return true }
   }
 
-  only_connects(words, clause) or (not has_hedge(words, clause) and has_known_form(words, clause))
+  false
 }
 
 // Whether a time or a ticket is named here, other than as background.

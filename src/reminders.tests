@@ -269,6 +269,7 @@ test "part of a date, or a ticket, isn't taken for an owner" {
 test "a name can come before a whole date" {
   expect read("TODO({each("Jan 2026-03-01", "Jan, March 2026", "Jan March 2026")})")
     == "Jan|2026-03-01 arrives"
+  expect read("TODO(ann/bo, cy 2026/3/1)") == "ann/bo+cy|2026-03-01 arrives"
   expect read(each("TODO(ann, 2026)", "TODO(@ann 2026)")) == "ann|2026-01-01 arrives"
 }
 
