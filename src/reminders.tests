@@ -303,3 +303,21 @@ test "however a label sets it beside an owner, what hasn't happened keeps a remi
     }
   }
 }
+
+test "quotes don't hide a ticket or a condition" {
+  comment = each(
+    "TODO: remove with `PAY-9` after 2026",
+    `TODO: "once legal nods" remove after 2026`,
+    "TODO: remove—once legal nods—it all after 2026",
+  )
+  expect status_of(comment) == :unclear
+}
+
+test "quotes in a remark are still a remark" {
+  comment = each(
+    "TODO: remove this `if` after 2026",
+    "TODO: remove the \"old\" *shim* after 2026. See `PAY-9`.",
+    "TODO: don't use the users' old_next_if after\u{a0}2026",
+  )
+  expect status_of(comment) == :due
+}
