@@ -321,3 +321,29 @@ test "quotes in a remark are still a remark" {
   )
   expect status_of(comment) == :due
 }
+
+test "no marks around it hide something that hasn't happened" {
+  (open, close) = each(
+    ("`", "`"),
+    ("\"", "\""),
+    ("'", "'"),
+    ("“", "”"),
+    ("‘", "’"),
+    ("*", "*"),
+    ("**", "**"),
+    ("_", "_"),
+    ("<", ">"),
+    ("\{", "}"),
+    ("it—", "—it"),
+    ("it…", "…"),
+    ("it\u{a0}", "\u{a0}it"),
+    ("(`", "`)."),
+  )
+  pending =
+    each("#57", "PAY-9", "ticket 57", "2030-01-01", "May 2030", "once legal nods", "unless sold")
+  for comment in due_comments {
+    for variant in with_word(comment, "{open}{pending}{close}", 1) {
+      expect (variant, status_of(variant)) is (_, :waiting | :unclear)
+    }
+  }
+}
