@@ -30,6 +30,7 @@
   counts as an unknown condition, unless it starts as a known action, reason or reference does.
 - A ticket or a time that's named outside the condition counts as an unknown one. That doesn't apply
   to background, as in "see #3", "workaround for #3" or "added in v2", or to names such as UTF-8.
+- A ticket, a time or a condition in quotes or emphasis is unknown. One word in backticks is code.
 - "Keep it for the client" is an unknown condition, and so is one that follows "not", as in "not if
   #1 closes". "Not until" and "not before" are read as usual.
 - A condition is unclear as a whole if it mixes "and" with "or" and neither parentheses nor a shared

@@ -7,7 +7,7 @@ import ./dates { Edge }
 import ./phrases { Joiner }
 import ./remarks { Clause }
 import ./tickets
-import ./words { Words }
+import ./words { Words, is_quote }
 
 // Parentheses that nest deeper than this are left unread, so that they can't overflow the stack.
 const max_nesting = 16
@@ -116,7 +116,7 @@ pub fn parse_preamble(above: Str, lead_in: Str, written_by: Date) -> List<Readin
 pub fn opens_condition(text: Str) -> Bool {
   words = Words(text)
   var start = 0
-  while words.at(start) is "(" | "[" | "-" | "*" { start += 1 }
+  while words.at(start) is "(" | "[" | "-" or is_quote(words.at(start)) { start += 1 }
 
   if words.at(start) is "if" | "when" | "whenever" {
     return remarks.has_mention(words, start, words.count())
@@ -218,7 +218,7 @@ fn Parser.changes_meaning(self, lead: Clause) -> Bool {
   may_be_history = word == "after" or trigger.edge == :starts
   (may_be_shifted and amounts.may_be_delay(@words, lead.start, lead.end))
     or (may_be_history and @is_in_past_tense(lead))
-    or @words.at(lead.end - 1) == "not"
+    or @words.at(@words.beside(lead.end, -1)) == "not"
     or amounts.may_be_quantity(@words, lead.start, lead.end, trigger.end)
 }
 
@@ -306,6 +306,8 @@ fn Parser.operand(self, start: Int, edge: Edge, depth: Int) -> Operand? {
 }
 
 fn Parser.can_follow_operand(self, at: Int) -> Bool {
+  if @words.is_closing_quote(at + 1) { return false }  // It's only quoted, as in "Ends in 2020."
+
   word = @words.at(at)
   phrases.ends_sentence(word)
     or phrases.is_pause(word)

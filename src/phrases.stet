@@ -1,6 +1,6 @@
 // The English that the program knows. The parser treats any other words in a condition as unread.
 import ./dates { Edge }
-import ./words { Words }
+import ./words { Words, is_quote }
 
 // Words that introduce a condition, such as "once". `edge` applies to the dates that follow.
 pub data Trigger { edge: Edge, end: Int }
@@ -105,7 +105,7 @@ pub fn starts_reason(words: Words, at: Int) -> Bool {
 
 // These can come before a remark, and add nothing to it.
 pub fn is_filler(word: Str) -> Bool {
-  word is "(" | ")" | "[" | "]" | "*" | "and" | "also" | "then" | "please"
+  is_quote(word) or word is "(" | ")" | "[" | "]" | "and" | "also" | "then" | "please"
 }
 
 // These can lead from one condition to the next, and add nothing to either.
@@ -207,8 +207,9 @@ pub fn is_past_tense(word: Str) -> Bool {
 
 // Whether the ticket that's named here is only background, as in "see #42".
 pub fn is_cited(words: Words, at: Int) -> Bool {
-  before = words.at(at - 2)
-  match words.at(at - 1) {
+  previous = words.beside(at, -1)
+  before = words.at(previous - 1)
+  match words.at(previous) {
     "see" | "cf" | "per" => true
     ":" | "also" => before == "see"
     "for" | "in" => is_past_tense(before) or before is "workaround" | "hack"

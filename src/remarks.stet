@@ -4,7 +4,7 @@ import ./amounts
 import ./dates
 import ./phrases
 import ./tickets
-import ./words { Words }
+import ./words { Words, is_quote }
 
 // The words up to a comma, the end of a sentence or the start of a condition.
 pub data Clause {
@@ -42,9 +42,12 @@ pub fn is_mention(words: Words, at: Int) -> Bool {
 
 fn names_ticket(words: Words, at: Int) -> Bool {
   word = words.at(at)
-  if phrases.is_ticket_noun(words.at(at - 1)) { return false }  // The noun stands for both words.
+  if is_quote(word) { return false }
+
+  // The noun stands for both words.
+  if phrases.is_ticket_noun(words.at(words.beside(at, -1))) { return false }
   if phrases.is_ticket_noun(word) or word is "pr" | "mr" {
-    return tickets.parse_id(words.at(at + 1)) is not none
+    return tickets.parse_id(words.at(words.beside(at, 1))) is not none
   }
 
   if word.cut_last('#').1 is some(number) { return number.bytes is ['0'..='9', ..] }

@@ -313,6 +313,10 @@ test "quotes don't hide a ticket or a condition" {
   expect status_of(comment) == :unclear
 }
 
+test "a condition that's only quoted isn't read" {
+  expect status_of("TODO: reword \"it ends after 2020{each("", ".", ",")}\"") == :unclear
+}
+
 test "quotes in a remark are still a remark" {
   comment = each(
     "TODO: remove this `if` after 2026",

@@ -5,32 +5,71 @@ data Word { lower: Text, start: Size, end: Size }
 pub type Words { text: Text, items: List<Word> }
 
 const spaces = ascii_set(" \t\r\n")
-const marks_anywhere = ascii_set(",;()[]")
+const no_break_space = "\u{a0}"
 
-// Inside a word, as in a URL or a version, these belong to it.
-const marks_at_end = ascii_set(".:!?")
+fn is_mark_anywhere(char: Char) -> Bool {
+  char is ',' | ';' | '(' | ')' | '[' | ']' | '"' | '“' | '”' | '—' | '…'
+}
 
-pub fn Words.new(text: Str) -> Words {
+// Inside a word, as in a URL, a name or a version, these belong to it.
+const marks_at_start: List<Str> = ["`", "'", "‘", "*", "_", "<", "\{"]
+const marks_at_end: List<Str> = [".", ":", "!", "?", "`", "'", "’", "*", "_", ">", "}"]
+
+// These quote or stress the words between them.
+pub fn is_quote(word: Str) -> Bool {
+  word is "\"" | "“" | "”" | "`" | "'" | "‘" | "’" | "*" | "_" | "<" | ">" | "\{" | "}"
+}
+
+pub fn Words.new(written: Str) -> Words {
+  text = written.replace(no_break_space, " ")
   var items = List<Word>(), start = text.bytes.skip(0, spaces)
   while start < text.size {
-    var end = start + 1
-    if not marks_anywhere.has(text[start]) {
-      while end < text.size and not spaces.has(text[end]) and not marks_anywhere.has(text[end]) {
-        end += 1
-      }
+    for part in split_edges(first_run(text[start..])) {
+      items.push(Word { lower: part.lower_ascii(), start, end: start + part.size })
+      start += part.size
     }
 
-    var stem_end = end
-    while stem_end > start + 1 and marks_at_end.has(text[stem_end - 1]) { stem_end -= 1 }
-    items.push(Word { lower: text[start..stem_end].lower_ascii(), start, end: stem_end })
-    for at in stem_end..end {
-      items.push(Word { lower: text[at..at + 1], start: at, end: at + 1 })
-    }
-
-    start = text.bytes.skip(end, spaces)
+    start = text.bytes.skip(start, spaces)
   }
 
   Words { text, items }
+}
+
+// Returns the mark that the text starts with, or else all of it up to a space or a mark.
+fn first_run(text: Str) -> Str {
+  var size = 0
+  for char in text.chars {
+    if size == 0 and is_mark_anywhere(char) { return text[..char.utf8_size()] }
+    if spaces.has(text[size]) or is_mark_anywhere(char) { break }
+    size += char.utf8_size()
+  }
+
+  text[..size]
+}
+
+// Splits off the marks at each end. An arrow stays whole, and so does a name from the code, such as
+// `if`.
+fn split_edges(run: Str) -> List<Str> {
+  var opening = List<Str>(), closing = List<Str>(), stem = run
+  while stem != "->" and not is_code_name(stem) {
+    if marks_at_end.first_where(mark => stem != mark and stem.ends_with(mark)) is some(mark) {
+      closing.push(mark)
+      stem = stem[..stem.size - mark.size]
+    } else if marks_at_start.first_where(mark => stem != mark and stem.starts_with(mark))
+        is some(mark) {
+      opening.push(mark)
+      stem = stem[mark.size..]
+    } else {
+      break
+    }
+  }
+
+  opening + [stem] + closing.reversed()
+}
+
+fn is_code_name(word: Str) -> Bool {
+  word.bytes is ['`', .., 'a'..='z', '`']
+    and word.bytes[1..word.size - 1].all(byte => byte.is_letter())
 }
 
 pub fn Words.count(self) -> Size { @items.size }
@@ -38,6 +77,13 @@ pub fn Words.count(self) -> Size { @items.size }
 // Returns the word in lower case, or "" if the position is before or after the text.
 pub fn Words.at(self, position: Int) -> Str {
   if 0 <= position < @items.size { @items[position].lower } else { "" }
+}
+
+// Returns the position of the next word, or of the one before for a `step` of -1, past any quotes.
+pub fn Words.beside(self, position: Int, step: Int) -> Int {
+  var at = position + step
+  while is_quote(@at(at)) { at += step }
+  at
 }
 
 // If one of the lower-case phrases starts here, returns the position after the first that does.
@@ -67,6 +113,11 @@ pub fn Words.wording(self, start: Int, end: Int) -> Text {
   @text[@items[start].start..@items[end - 1].end].words().list().join(" ")
 }
 
+// Whether this word is a quote that has no space before it.
+pub fn Words.is_closing_quote(self, position: Int) -> Bool {
+  position > 0 and is_quote(@at(position)) and @items[position - 1].end == @items[position].start
+}
+
 pub fn Words.is_capitalized(self, position: Int) -> Bool {
   0 <= position < @items.size and @text[@items[position].start] is 'A'..='Z'
 }
@@ -88,9 +139,10 @@ fn split(text: Str) -> Text { Words(text).items.map(word => word.lower).join("|"
 
 expect split("Once #1,#2 (or V1.2) close...") == "once|#1|,|#2|(|or|v1.2|)|close|.|.|."
 expect split("see: https://a.example/7.\n Été") == "see|:|https://a.example/7|.|Été"
+expect split("**a_b's** `if`. `PAY-9` c—d ->") == "*|*|a_b's|*|*|`if`|.|`|pay-9|`|c|—|d|->"
 expect Words("a B,\n  c d").wording(1, 4) == "B, c"
 
 test "splitting drops nothing but spaces" (text: Text) {
   expect Words(text).items.map(word => word.lower).join("")
-    == text.split_in(spaces).join("").lower_ascii()
+    == text.replace(no_break_space, " ").split_in(spaces).join("").lower_ascii()
 }
