@@ -272,3 +272,11 @@ test "any run of known words is parsed" (choices: List<u8>) {
 test "whatever comes first, an unknown condition at the end is never dropped" (choices: List<u8>) {
   expect read("{sentence(choices)} once the moon is full").contains("the moon is full")
 }
+
+test "a number that may be a ticket's, or a count, isn't a year" {
+  expect read("after tickets 42 and 2020") == "ticket 42 closes and ticket 2020 closes"
+  expect read("once issues 2019, 2020 close") == "ticket 2019 closes and ticket 2020 closes"
+  expect read("after ticket 42 and 2020") == `"ticket 42 and 2020"`
+  expect read("blocked on 2019") == `"blocked on 2019"`
+  expect read("retry after 2020") == `"retry after 2020"`
+}
