@@ -351,3 +351,26 @@ test "no marks around it hide something that hasn't happened" {
     }
   }
 }
+
+test "whatever its number, a ticket that isn't listed is never taken for a date" {
+  number = each(1960..2110)
+  for form in [
+    "after tickets 42 and N",
+    "after ticket 42 and N",
+    "until issues 42, N",
+    "after bugs N and 42",
+    "once tickets 42 and N close",
+    "after ticket N",
+    "after #N",
+    "blocked on N",
+    "blocked by #42 and N",
+    "depends on N",
+    "pending N",
+    "waiting for N",
+    "once N",
+    "when N",
+  ] {
+    comment = "TODO: remove {form.replace("N", "{number}")}"
+    expect (comment, status_of(comment)) == (comment, :unclear)
+  }
+}
