@@ -38,7 +38,8 @@
 - A count before "after", as in "90d after" or "3 deploys after", makes that condition unknown. A
   version, as in "Python 2 support", or a setting, as in "to 30", doesn't.
 - A lone number after "by", "at", "from" or "on", or a round one such as 2000, is a year only if the
-  task is known to take no amount, as "remove" is. Otherwise it's unknown.
+  task is known to take no amount, as "remove" is. Otherwise it's unknown. So is one that may be a
+  count or a ticket, as in "retry after 2020", "blocked on 2019" or "after ticket 42 and 2020".
 - In a label, a word right before a lone year isn't an owner, since it may narrow the year, as in
   `TODO(late 2027)`. Nor is a month beside one, a weekday, or a name run together with a ticket.
 - A numeric date has to start with its year, which is 1970 or later. Quarters are the calendar's.

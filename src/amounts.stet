@@ -55,6 +55,11 @@ const dated_actions: List<Str> = [
   "refactor", "remove", "removed", "renew", "revert", "review", "revisit", "rewrite",
 ]
 
+// These verbs take an amount after "after" too, as in "retry after 2020".
+const counted_actions: List<Str> = [
+  "abort", "bail", "evict", "flush", "poll", "retry", "sleep", "stop", "truncate", "wrap",
+]
+
 const quantities: List<Str> = [
   "count", "delay", "index", "length", "limit", "offset", "price", "rate", "size", "threshold",
   "timeout", "total", "value", "width",
@@ -65,6 +70,8 @@ const quantities: List<Str> = [
 pub fn may_be_quantity(words: Words, start: Int, end: Int, date_at: Int) -> Bool {
   number = words.at(date_at)
   if number.size != 4 or not is_plain_number(number) { return false }
+
+  if counted_actions.has(words.at(end - 1)) and words.at(date_at - 1) == "after" { return true }
 
   is_round = number.ends_with("00") or number == "2048"
   if not is_round and words.at(date_at - 1) is not ("by" | "at" | "from" | "on") { return false }

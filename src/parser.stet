@@ -3,8 +3,8 @@
 import time { Date }
 import ./amounts
 import ./conditions { Condition, Facts }
-import ./dates { Edge }
-import ./phrases { Joiner }
+import ./dates
+import ./phrases { Joiner, Trigger }
 import ./remarks { Clause }
 import ./tickets
 import ./words { Words, is_quote }
@@ -157,7 +157,7 @@ fn Parser.passages(self) -> List<Passage> {
     }
 
     if clause.is_lead {
-      chain = @chain(end, :is_over, 0)
+      chain = @chain(end, none, 0)
       if @changes_meaning(clause) {
         unread = @unread(start, chain.end).condition
         passages.push(Passage { start, end: chain.end, reading: :condition(unread) })
@@ -205,7 +205,7 @@ pub fn parse_bare(text: Str, written_by: Date) -> Condition {
   require not text.trim().is_empty()
 
   parser = Parser { words: Words(text), written_by }
-  chain = parser.chain(0, :starts, 0)
+  chain = parser.chain(0, Trigger { edge: :starts, names_time: true, end: 0 }, 0)
   count = parser.words.count()
   if chain.end == count { chain.condition } else { parser.unread(0, count).condition }
 }
@@ -248,12 +248,12 @@ fn join(joiner: Joiner, take parts: List<Condition>) -> Condition {
 
 // Reads operands that are joined by "and", or by "or". A mix of the two can be grouped in more than
 // one way, and so can an "or" beside unknown words, so then the whole chain is unread.
-fn Parser.chain(self, start: Int, first_edge: Edge, depth: Int) -> Parsed {
-  var parts = List<Condition>(), joiners = Set<Joiner>(), edge = first_edge, at = start
+fn Parser.chain(self, start: Int, outer: Trigger?, depth: Int) -> Parsed {
+  var parts = List<Condition>(), joiners = Set<Joiner>(), trigger = outer, at = start
   loop {
-    trigger = phrases.trigger_at(@words, at)
-    edge = trigger?.edge else edge
-    operand = @operand(trigger?.end else at, edge, depth) else {
+    own_trigger = phrases.trigger_at(@words, at)
+    trigger = own_trigger else trigger
+    operand = @operand(own_trigger?.end else at, trigger, depth) else {
       end = @unread_end(at)
       if joiners.has(:any) or @has_or(at, end) { return @unread(start, end) }
       parts.push(@unread(at, end).condition)
@@ -297,9 +297,9 @@ fn Parser.after_whichever(self, at: Int) -> Int? {
   @words.after_any(verb_at, ["comes first", "happens first", "is first", "is sooner", "is earlier"])
 }
 
-fn Parser.operand(self, start: Int, edge: Edge, depth: Int) -> Operand? {
+fn Parser.operand(self, start: Int, trigger: Trigger?, depth: Int) -> Operand? {
   at = @words.after_any(start, ["both", "either"]) else start
-  operand = try (@group(at, edge, depth) else @date(at, edge) else @ticket_list(at))
+  operand = try (@group(at, trigger, depth) else @date(at, try trigger) else @ticket_list(at))
 
   // In "once #42 closes in production", the last words change what the first ones mean.
   if @can_follow_operand(operand.end) { operand } else { none }
@@ -319,17 +319,19 @@ fn Parser.can_follow_operand(self, at: Int) -> Bool {
     or @words.starts_capitalized_line(at)
 }
 
-fn Parser.group(self, at: Int, edge: Edge, depth: Int) -> Operand? {
+fn Parser.group(self, at: Int, trigger: Trigger?, depth: Int) -> Operand? {
   if @words.at(at) != "(" or depth == max_nesting { return none }
-  inner = @chain(at + 1, edge, depth + 1)
+  inner = @chain(at + 1, trigger, depth + 1)
   Operand { condition: inner.condition, end: try @words.after(inner.end, ")") }
 }
 
-fn Parser.date(self, start: Int, edge: Edge) -> Operand? {
+fn Parser.date(self, start: Int, trigger: Trigger) -> Operand? {
   end_of = phrases.after_end_of(@words, start)
   at = end_of else start
   (_, date_end) = try dates.parse(@words, at, :starts, @written_by)
-  (verb_edge, end) = phrases.date_verb_at(@words, date_end) else (edge, date_end)
+  (verb_edge, end) = phrases.date_verb_at(@words, date_end) else (trigger.edge, date_end)
+  if end == start + 1 and dates.is_year(@words.at(at)) and not trigger.names_time { return none }
+
   (event, _) =
     try dates.parse(@words, at, if end_of is none { verb_edge } else { :is_over }, @written_by)
   Operand { condition: :event(event), end }
@@ -345,8 +347,12 @@ fn Parser.ticket_list(self, start: Int) -> Operand? {
     next_joiner = phrases.joiner(@words.at(joiner_at))
     next_at = if next_joiner is none { joiner_at } else { joiner_at + 1 }
     if next_at == end { break }
-    (next, next_end) =
-      @ticket(next_at, has_noun and not dates.starts_at(@words, next_at)) else break
+    is_date = dates.surely_starts_at(@words, next_at)
+      or phrases.date_verb_at(@words, next_at + 1) is not none
+    (next, next_end) = @ticket(next_at, has_noun and not is_date) else break
+
+    // In "after ticket 42 and 2020", the second number could be either.
+    if dates.is_year(@words.at(next_at)) and not @words.at(start).ends_with("s") { return none }
     if joiner is not none and next_joiner != joiner { return none }
     joiner = next_joiner
     parts.push(next)

@@ -2,8 +2,9 @@
 import ./dates { Edge }
 import ./words { Words, is_quote }
 
-// Words that introduce a condition, such as "once". `edge` applies to the dates that follow.
-pub data Trigger { edge: Edge, end: Int }
+// Words that introduce a condition, such as "once". `edge` applies to the dates that follow. After
+// one that `names_time`, a lone number can be a year. After "blocked on", it may be a ticket's.
+pub data Trigger { edge: Edge, names_time: Bool, end: Int }
 
 pub type Joiner = all | any
 
@@ -32,10 +33,11 @@ const actions: List<Str> = [
 pub fn trigger_at(words: Words, start: Int) -> Trigger? {
   at = words.after(start, "only") else start
   if words.after_any(at, date_phrases) is some(end) and looks_like_date(words, end) {
-    return Trigger { edge: :starts, end }
+    return Trigger { edge: :starts, names_time: true, end }
   }
 
-  Trigger { edge: :is_over, end: try words.after_any(at, waiting_phrases) }
+  end = try words.after_any(at, waiting_phrases)
+  Trigger { edge: :is_over, names_time: words.at(end - 1) is "after" | "until" | "till", end }
 }
 
 // This includes dates that can't be read, such as 3/4/2026, so that they're reported.
