@@ -280,3 +280,29 @@ test "a number that may be a ticket's, or a count, isn't a year" {
   expect read("blocked on 2019") == `"blocked on 2019"`
   expect read("retry after 2020") == `"retry after 2020"`
 }
+
+test "what's joined to a condition is part of it, even if it starts as a task does" {
+  expect read("remove once #1 closes and we can drop IE") == `ticket 1 closes and "we can drop IE"`
+  expect read("remove once #1 closes, fix lands") == `ticket 1 closes and "fix lands"`
+}
+
+test "an opening clause that comes before the task may be a condition" {
+  opening = each("With a nod from legal", "Should the client go for it", "Get a nod from legal")
+  expect read("{opening}, remove once #1 closes") == "ticket 1 closes and \"{opening}\""
+}
+
+test "what's so even after an event doesn't wait for it" {
+  text = each("keep this even after #1 closes", "don't remove even if #1 closes")
+  expect read(text) == "\"{text}\""
+}
+
+test "the same words can still start a task" {
+  text = each(
+    "get rid of this, once #1 closes",
+    "should be gone once #1 closes",
+    "once #1 closes, we can drop IE",
+    "once #1 closes, remove this and we can drop IE",
+    "once #1 closes, fix tests",
+  )
+  expect read(text) == "ticket 1 closes"
+}
