@@ -374,3 +374,37 @@ test "whatever its number, a ticket that isn't listed is never taken for a date"
     expect (comment, status_of(comment)) == (comment, :unclear)
   }
 }
+
+// None of these names a ticket or a time, or has a word that's listed as starting a condition.
+test "a statement that's joined to a condition keeps a reminder from being due" {
+  statement = each(
+    "{each("we", "it", "this", "these")} {each("can", "could", "will", "should")} {each("use generics", "be removed", "go")}",
+    "{each("fix", "merge", "update", "upgrade", "switch")} {each("lands", "ships", "done", "completes")}",
+  )
+  for condition in ["once #42 closes", "after 2026", "when #42 is fixed and 2026 is over"] {
+    for joiner in [" and", ", and", " &&", ", but", "\n// and"] {
+      expect status_of("TODO: remove {condition}{joiner} {statement}") == :unclear
+      expect status_of("TODO: {condition}{joiner} {statement}, remove this") == :unclear
+    }
+  }
+}
+
+test "a proviso keeps a reminder from being due, wherever it stands" {
+  proviso = each(
+    "with a nod from legal",
+    "without a veto",
+    "barring a veto",
+    "in case legal objects",
+    "supposing legal nods",
+    "should the client go for it",
+    "were we to sell it",
+    "on condition that legal nods",
+    "ask legal",
+    "get a nod",
+    "verify that nobody calls it",
+  )
+  for form in ["P, T C", "P. T C", "P; C, T", "T, P, C", "T C, P", "T C. P.", "C, P, T"] {
+    text = form.replace("T", "remove this").replace("C", "once #42 closes").replace("P", proviso)
+    expect (text, status_of("TODO: {text}")) == (text, :unclear)
+  }
+}
