@@ -31,8 +31,10 @@
 - A ticket or a time that's named outside the condition counts as an unknown one. That doesn't apply
   to background, as in "see #3", "workaround for #3" or "added in v2", or to names such as UTF-8.
 - A ticket, a time or a condition in quotes or emphasis is unknown. One word in backticks is code.
-- "Keep it for the client" is an unknown condition, and so is one that follows "not", as in "not if
-  #1 closes". "Not until" and "not before" are read as usual.
+- "Keep it for the client" is an unknown condition, and so is one that follows "not" or "even", as in
+  "not if #1 closes". "Not until" and "not before" are read as usual.
+- So is "and we can…" right after a condition, a clause that starts as "with…", "in case…" or "should
+  the…" does, and one such as "ask…" or "check…" that comes before the task.
 - A condition is unclear as a whole if it mixes "and" with "or" and neither parentheses nor a shared
   verb groups them, or if an "or" joins it to words that can't be read.
 - A count before "after", as in "90d after" or "3 deploys after", makes that condition unknown. A

@@ -218,7 +218,7 @@ fn Parser.changes_meaning(self, lead: Clause) -> Bool {
   may_be_history = word == "after" or trigger.edge == :starts
   (may_be_shifted and amounts.may_be_delay(@words, lead.start, lead.end))
     or (may_be_history and @is_in_past_tense(lead))
-    or @words.at(@words.beside(lead.end, -1)) == "not"
+    or @words.at(@words.beside(lead.end, -1)) is "not" | "even"
     or amounts.may_be_quantity(@words, lead.start, lead.end, trigger.end)
 }
 

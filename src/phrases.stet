@@ -91,12 +91,24 @@ pub fn starts_remark(words: Words, start: Int) -> Bool {
   at = words.after_any(start, ["then", "please"]) else start
   word = words.at(at)
   next = words.at(at + 1)
-  if word is "we" | "this" | "it" | "these" { return next is "can" | "should" | "will" | "could" }
+  if word is "we" | "this" | "it" | "these" {
+    // In "once #1 closes and we can drop IE", both have to be so.
+    return next is "can" | "should" | "will" | "could" and joiner(words.at(at - 1)) is none
+  }
 
   // Many of these verbs are also nouns, as in "after March 2026 and upgrade testing".
   actions.has(word)
+    and not is_subject(words, at)
     and (is_pause(words.at(start - 1))
       or next is "the" | "this" | "these" | "it" | "them" | "me" | "a")
+}
+
+// Whether this word is all that comes before a clause's verb, as in "fix lands".
+fn is_subject(words: Words, at: Int) -> Bool {
+  end = after_closing_verb(words, at + 1)
+    else words.after_any(at + 1, ["completes", "ends", "finishes", "passes", "ships", "works"])
+    else return false
+  ends_clause(words.at(end)) or joiner(words.at(end)) is not none
 }
 
 // Whether a reason, a reference or an owner's name starts here.
@@ -138,6 +150,7 @@ pub fn starts_task(words: Words, start: Int, is_first: Bool) -> Bool {
 fn is_action(words: Words, at: Int, is_first: Bool) -> Bool {
   word = words.at(at)
   actions.has(word)
+    and not is_subject(words, at)
     and words.at(at + 1) is not ("not" | "nothing" | "is" | "are" | "has" | "of")
     and (is_first or word is not ("check" | "consider" | "do" | "get" | "make" | "review"))
 }
@@ -151,6 +164,21 @@ fn is_description(words: Words, at: Int) -> Bool { words.after_any(at, descripti
 
 // These put a condition on the reminder, in a way that the program never understands.
 pub fn is_exception(word: Str) -> Bool { word is "unless" | "except" | "whichever" }
+
+// A clause that starts with one of these is a condition, in a form that the program can't read.
+const provisos: List<Str> = [
+  "absent", "barring", "conditional", "contingent", "had", "in case", "in the event",
+  "on condition", "should a", "should it", "should the", "should they", "should we", "supposing",
+  "were", "with", "without",
+]
+
+pub fn starts_proviso(words: Words, at: Int) -> Bool { words.after_any(at, provisos) is not none }
+
+// Before another task, these say what has to be done first.
+pub fn is_preparation(word: Str) -> Bool {
+  word is "ask" | "check" | "consult" | "discuss" | "ensure" | "get" | "notify" | "obtain" | "talk"
+    | "verify"
+}
 
 // These often add a condition, as in "Needs Bob's approval first".
 const hedges: List<Str> = [

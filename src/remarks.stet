@@ -21,7 +21,10 @@ pub fn is_remark(words: Words, clause: Clause) -> Bool {
   }
 
   if has_mention(words, clause.start, clause.end) { return false }
-  only_connects(words, clause) or (not has_hedge(words, clause) and has_known_form(words, clause))
+  only_connects(words, clause)
+    or (not has_hedge(words, clause)
+      and not is_precondition(words, clause)
+      and has_known_form(words, clause))
 }
 
 pub fn has_mention(words: Words, start: Int, end: Int) -> Bool {
@@ -79,6 +82,20 @@ fn has_hedge(words: Words, clause: Clause) -> Bool {
   }
 
   has_need and not clause.is_lead
+}
+
+// As in "With a nod from legal, remove it" or "Ask legal. Remove it".
+fn is_precondition(words: Words, clause: Clause) -> Bool {
+  var start = clause.start
+  while start < clause.end and phrases.is_connective(words.at(start)) { start += 1 }
+  if phrases.starts_proviso(words, start) { return true }
+
+  next = clause.end + 1
+  is_last_task = clause.is_lead
+    or next >= words.count()
+    or phrases.starts_reason(words, next)
+    or (words.at(clause.end) == "," and phrases.trigger_at(words, next) is not none)
+  phrases.is_preparation(words.at(start)) and not is_last_task
 }
 
 // A task can be anything, so the opening words and those that lead to the first condition may have
