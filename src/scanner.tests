@@ -146,6 +146,12 @@ test "a comparison or a type isn't an element" {
   expect closed_comments("a.ts", `x = <b>a // yes </b>`) == "yes </b>"
 }
 
+test "a type parameter isn't an element, even if an element has its name" {
+  source = "const f = <T extends U>(a: T) => a // yes\ns = \"</T> // no\"\ne = <T>a</T>"
+  expect closed_comments("a.tsx", source) == "yes"
+  expect closed_comments("a.tsx", "type F = <T>(a: T) => T // yes\ne = <T>a</T>") == "yes"
+}
+
 test "an element that never closes is noticed" {
   expect closed_comments("a.jsx", each("<p><p></p>\n", `<p a="`)) is none
 }
