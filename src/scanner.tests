@@ -152,6 +152,20 @@ test "a type parameter isn't an element, even if an element has its name" {
   expect closed_comments("a.tsx", "type F = <T>(a: T) => T // yes\ne = <T>a</T>") == "yes"
 }
 
+test "every form of generic is code, and every element that looks like one is an element" {
+  parameters = each("<T>", "<T,>", "<T, U>", "<T extends U>", "<T\n  extends V<U>>", "<const T>")
+  arguments =
+    each("()", "(a: T)", "(a?: V<T>, ...b)", "(\{a}: P<T>)", "(f: (a: T) => U)", "(\n a: T\n)")
+  element = each("<T>(it's // no)</T>", "<T>(note): it's // no</T>", "<T extends='// no'>(a)</T>")
+  for code in [
+    "type F = {parameters}{arguments} => T",
+    "type G = \{ {parameters}{arguments}: T }",
+  ] {
+    source = "{code} // a\ns = \"</T> // no\"\ne = {element} // b"
+    expect (source, closed_comments("a.tsx", source)) == (source, "a|b")
+  }
+}
+
 test "an element that never closes is noticed" {
   expect closed_comments("a.jsx", each("<p><p></p>\n", `<p a="`)) is none
 }
