@@ -89,8 +89,7 @@ TypeScript are built in. [example/languages.json](example/languages.json) shows 
 
 `<tag>` in a delimiter stands for a run of the characters in `tag`, which the close has to repeat.
 
-A generic `<T>(…) =>` in a JSX or TSX file that also has a `</T>` tag is taken for an element. MySQL's
-`\'` needs delimiters of its own.
+MySQL's `\'` needs delimiters of its own.
 
 ## What's proved, and what's tested
 Proved, for every input on which the code returns:

@@ -82,8 +82,7 @@ fn name_at(text: [u8]) -> [u8] {
   rest[..rest.find_where(byte => not is_name_byte(byte)) else rest.size]
 }
 
-// The names that have a closing tag somewhere. The <T> of a generic function has none, which is how
-// it's told from an element.
+// The names that have a closing tag somewhere. The <T> of a generic function usually has none.
 pub fn closed_names(source: [u8]) -> Set<List<u8>> {
   var names = Set<List<u8>>(), at = 0
   while source[at..].find_bytes("</") is some(offset) {
@@ -108,7 +107,38 @@ pub fn Nesting.pass_angle(edit self, code: [u8], rest: [u8], closed: Set<List<u8
 }
 
 fn Nesting.open_tag(edit self, rest: [u8], closed: Set<List<u8>>) {
-  @frames.push(:tag(closed.has(name_at(rest[1..]))))
+  is_generic = not @is_in_element() and starts_generic(rest[1..])
+  @frames.push(:tag(closed.has(name_at(rest[1..])) and not is_generic))
+}
+
+// Whether what follows a < is a type parameter, as in "<T extends U>" or "<T>(a: T) => T".
+fn starts_generic(text: [u8]) -> Bool {
+  rest = text.trim_start()[name_at(text).size..].trim_start()
+  if name_at(rest) == "extends".bytes {
+    return rest["extends".size..].trim_start().first() is not some('=' | '>' | '/')
+  }
+
+  arguments = (rest.strip_prefix(">") else return false).trim_start()
+  size = size_of_parentheses(arguments) else return false
+  after = arguments[size..].trim_start()
+  after.starts_with("=>") or (after.starts_with(":") and (size == 2 or arguments[..size].has(':')))
+}
+
+// This gives up at the next tag that could start a search of its own, so that no text is searched
+// twice.
+fn size_of_parentheses(text: [u8]) -> Int? {
+  if not text.starts_with("(") { return none }
+  var depth = 0
+  for at, byte in text {
+    if byte == '(' { depth += 1 }
+    if byte == ')' { depth -= 1 }
+    if depth == 0 { return at + 1 }
+    if byte == '>' and text[at - 1] != '=' and text[at + 1..].trim_start().starts_with("(") {
+      break
+    }
+  }
+
+  none
 }
 
 pub fn Nesting.is_in_element(self) -> Bool { @frames.last() is some(:tag(_) | :children) }

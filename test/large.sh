@@ -33,6 +33,9 @@ expect_totals wordy.c '0 due, 0 waiting, 1 unclear'
 { repeat_in_line 100000 "<a>it's{("; printf '/* TODO: by 2020-01-01 */'; repeat_in_line 100000 ')}</a>'; } > deep.jsx
 expect_totals deep.jsx '1 due, 0 waiting, 0 unclear'
 
+{ repeat_in_line 200000 'a=<T>('; printf '/* TODO: by 2020-01-01 */'; } > generic.tsx
+expect_totals generic.tsx '1 due, 0 waiting, 0 unclear'
+
 mkdir tree
 for folder in $(seq 50); do
   mkdir "tree/$folder"
