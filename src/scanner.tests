@@ -206,6 +206,16 @@ test "a shift or a here-string isn't a heredoc" {
   expect comments("a.sh", "{code}\n# yes") == "yes"
 }
 
+test "a heredoc ends only where the shell ends it" {
+  expect comments("a.sh", "cat <<404\n# no\n404\n# yes") == "yes"
+  expect comments("a.sh", "cat <<-A\n  A\n# no\n\tA\n# yes") == "yes"
+}
+
+test "a shift or a pattern doesn't hide the rest of a script" {
+  code = each("((a=1<<n))", "a[1<<n]=3", `a="${b/<</c}"`)
+  expect comments("a.sh", "{code}\n# yes") == "yes"
+}
+
 test "two parentheses in a shell aren't always arithmetic" {
   expect comments("a.sh", "((a) | b '\n# no') # yes") == "yes"
 }
