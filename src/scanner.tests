@@ -216,6 +216,40 @@ test "a shift or a pattern doesn't hide the rest of a script" {
   expect comments("a.sh", "{code}\n# yes") == "yes"
 }
 
+// Bash accepts each of these, and none has a comment.
+fn shell_commands() -> List<Text> {
+  var commands = List<Text>()
+  for (word, last_line) in [("A", "A"), ("404", "404"), ("'1 B'", "1 B"), (`\A`, "A"), (`""`, "")] {
+    for open in ["<<", "<< ", "<<-", "<<- "] {
+      commands.push("cat {open}{word}\n {last_line}\n# no'\n{last_line}")
+    }
+  }
+
+  for sum in ["1<<n", "1 << 2", "(1)<<n", "1 <<\n n", "16#f"] {
+    for form in ["((a=S))", "(( S ))", "a=$((S))", `a="$((S))"`, "for ((a=S;0;)); do :; done"] {
+      commands.push(form.replace("S", sum))
+    }
+  }
+
+  commands + [
+    "a[1<<n]=3",
+    "a=$[1<<2]",
+    `a="${b/<</c}"`,
+    "((:) | : ' # no')",
+    "a=$((:) | : ' # no')",
+    ": a\\;#b '\n# no'",
+    ": a\\|#b '\n# no'",
+    ": \\(#b '\n# no'",
+    ": \\&#b '\n# no'",
+    `a="$(if case a in b) : " # no";; esac; then :; fi)"`,
+  ]
+}
+
+test "whichever commands a comment is between, it's the only one" {
+  (first, second) = (each(shell_commands()), each(shell_commands()))
+  expect closed_comments("a.sh", "{first}\n# yes\n{second}\n") == "yes"
+}
+
 test "two parentheses in a shell aren't always arithmetic" {
   expect comments("a.sh", "((a) | b '\n# no') # yes") == "yes"
 }
