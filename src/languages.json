@@ -188,7 +188,10 @@
       {"open": ["'"], "close": "'", "multiline": true},
       {"open": ["$'"], "close": "'", "escape": "\\", "multiline": true},
       {"open": ["`"], "close": "`", "escape": "\\", "multiline": true},
-      {"open": ["$((", "(( "], "close": "))", "holes": [{"open": "(", "ends": ")", "brackets": "()"}]},
+      {
+        "kind": "arithmetic", "open": ["$((", "(("], "close": "))", "multiline": true,
+        "holes": [{"open": "(", "ends": ")", "brackets": "()", "comments": false}]
+      },
       {
         "open": ["\""], "close": "\"", "escape": "\\", "multiline": true,
         "holes": [
@@ -205,7 +208,10 @@
         ]
       }
     ],
-    "heredocs": [{"open": "<<"}, {"open": "<<-", "indented": true}],
-    "code": ["<<<", "$$", "\\\\", "\\\"", "\\'", "\\`", "\\$", "\\(", "\\)", "\\<", "\\ #"]
+    "heredocs": [{"open": "<<", "posix": true}, {"open": "<<-", "indented": true, "posix": true}],
+    "code": [
+      "\\ #", "\\;#", "\\&#", "\\|#", "\\(#",
+      "<<<", "$$", "\\\\", "\\\"", "\\'", "\\`", "\\$", "\\(", "\\)", "\\<"
+    ]
   }
 ]

@@ -17,8 +17,9 @@ pub data CommentSyntax {
 
 pub type StringKind =
   | quoted
-  | character  // only if it closes after one character, so that Rust's 'a and C's 1'000 are code
-  | regex      // only where a value can start, so that a division is code
+  | character   // only if it closes after one character, so that Rust's 'a and C's 1'000 are code
+  | regex       // only where a value can start, so that a division is code
+  | arithmetic  // only if the parentheses in it balance up to its close, so that ((a) | b) is code
 
 // Code inside a string, such as ${…}. It stops at any character in `ends` that's outside the pairs
 // in `brackets`, and outside any `block`.
@@ -69,8 +70,9 @@ pub fn is_word_byte(byte: u8) -> Bool {
 }
 
 // `open` is followed by a word. The string runs from the next line to a line that has only that
-// word, which may be `indented`.
-pub data HeredocSyntax { open: Delimiter, indented: Bool = false }
+// word, which may be `indented`. By the rules of `posix`, the word may be a number, and only tabs
+// indent it.
+pub data HeredocSyntax { open: Delimiter, indented: Bool = false, posix: Bool = false }
 
 pub data Language {
   name: Text,

@@ -42,7 +42,7 @@ data Cursor {
   nesting: Nesting = Nesting(),
 }
 
-data Heredoc { last_line: List<u8>, is_indented: Bool }
+data Heredoc { last_line: List<u8>, indent: AsciiSet? }
 
 // Below this many strings, the rest of the file counts as unclosed, so that the stack is safe.
 const max_depth_of_strings = 200
@@ -114,7 +114,7 @@ fn Scanner.step(self, edit cursor: Cursor) -> Piece? {
   } else if @can_open[byte] {
     if @language.code.first_where(code => @has_at(cursor.at, code)) is some(code) {
       code_size = code.size
-    } else if @heredoc_at(cursor.at) is some((heredoc, size)) {
+    } else if cursor.sees_comments and @heredoc_at(cursor.at) is some((heredoc, size)) {
       cursor.heredocs.push_back(heredoc)
       code_size = size
     } else if @opening_at(cursor) is some(opening) {
@@ -234,7 +234,21 @@ fn Scanner.can_start(self, string: StringSyntax, cursor: Cursor, body_start: Int
     :character => (string.escape is some(escape) and @has_at(body_start, escape))
       or (@source.decode_char(body_start) is some((_, size))
         and @has_at(body_start + size, string.close))
+    :arithmetic => @after_balanced(body_start) is some(end) and @has_at(end, string.close)
   }
+}
+
+// Returns the position of the first ) that has no ( from `start` on.
+fn Scanner.after_balanced(self, start: Int) -> Int? {
+  var depth = 0
+  for offset, byte in @source[start..] {
+    if byte == '(' { depth += 1 }
+    if byte == ')' { depth -= 1 }
+    if depth < 0 { return start + offset }
+    if depth > max_depth_of_strings { break }  // Each level would search the rest again.
+  }
+
+  none
 }
 
 fn Opening.fill_in(self, delimiter: Str) -> List<u8> {
@@ -341,10 +355,11 @@ fn Scanner.has_command(self, cursor: Cursor, code_start: Int, name: Str) -> Bool
   code = @source[code_start..cursor.code_end]
   code.last() is none | some(';' | '&' | '|' | '(' | ')' | '{')
     or @source[cursor.code_end..cursor.at].has('\n')
-    or nesting.ends_with_word(code, ["then", "do", "else"])
+    or nesting.ends_with_word(code, ["if", "elif", "while", "until", "then", "do", "else"])
 }
 
 const blanks = ascii_set(" \t")
+const tabs = ascii_set("\t")
 const ends_heredoc_word = ascii_set(" \t\r\n;&|()<>,")
 
 // Reads <<EOF or << 'END OF TEXT', and returns its size too.
@@ -352,11 +367,13 @@ fn Scanner.heredoc_at(self, at: Int) -> (Heredoc, Size)? {
   syntax = try @language.heredocs
     .filter(heredoc => @has_at(at, heredoc.open))
     .max_by(heredoc => heredoc.open.size)
-  var last_line = List<u8>(), end = @source.skip(at + syntax.open.size, blanks), quote: u8? = none
-  if (try @source.get(end)).is_digit() { return none }  // This is a shift, as in 1 << 4.
+  start = @source.skip(at + syntax.open.size, blanks)
+  if (try @source.get(start)).is_digit() and not syntax.posix { return none }  // as in 1 << 4
 
+  var last_line = List<u8>(), end: Int = start, quote: u8? = none
   while @source.get(end) is some(byte) and byte != '\n' {
     if quote is none and ends_heredoc_word.has(byte) { break }
+    if quote is none and byte == ']' { return none }  // as in a[1<<n]
     if quote == byte {
       quote = none
     } else if quote is none and byte is '"' | '\'' {
@@ -368,11 +385,9 @@ fn Scanner.heredoc_at(self, at: Int) -> (Heredoc, Size)? {
     end += 1
   }
 
-  if last_line.is_empty() {
-    none
-  } else {
-    (Heredoc { last_line, is_indented: syntax.indented }, end - at)
-  }
+  if end == start { return none }
+  indent: AsciiSet? = if not syntax.indented { none } else if syntax.posix { tabs } else { blanks }
+  (Heredoc { last_line, indent }, end - at)
 }
 
 // `start` is the line break before the heredoc's first line.
@@ -381,7 +396,12 @@ fn Scanner.heredoc_body(self, start: Int, heredoc: Heredoc) -> Piece {
 
   var end = start, is_closed = false
   while end < @source.size and not is_closed {
-    line_start = if heredoc.is_indented { @source.skip(end + 1, blanks) } else { end + 1 }
+    line_start = if heredoc.indent is some(indent) {
+      @source.skip(end + 1, indent)
+    } else {
+      end + 1
+    }
+
     end = @line_end(line_start)
     line = @source[line_start..end]
     is_closed = (line.strip_suffix("\r") else line) == heredoc.last_line
