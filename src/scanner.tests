@@ -76,6 +76,14 @@ test "a string goes on after code that's inside it" {
   expect comments("a.py", "{literal} # yes") == "yes"
 }
 
+test "a quote that opens nothing doesn't turn the next string inside out" {
+  expect comments("a.css", `.content-\[\'\] { a: '/* no */' } /* yes */`) == "yes"
+  expect comments("a.c", `f('a"', "// no"); // yes`) == "yes"
+  expect comments("a.py", `rf"\{a["# no"]}" # yes`) == "yes"
+  expect comments("a.sql", "select `it's`, '-- no' -- yes") == "yes"
+  expect comments("a.sql", "select a$b$c, '$b$ -- no' -- yes") == "yes"
+}
+
 test "C# has several kinds of string" {
   literal = each(`@"a\"" // no\"`, `$"{f("// no")}{{"`, `$$"""" """ // no """"`, `""`)
   expect comments("a.cs", "{literal} // yes") == "yes"
