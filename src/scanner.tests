@@ -84,6 +84,51 @@ test "a quote that opens nothing doesn't turn the next string inside out" {
   expect comments("a.sql", "select a$b$c, '$b$ -- no' -- yes") == "yes"
 }
 
+// The spellings in each language that have a quote, a brace or a comment's delimiter in them.
+fn spellings(file: Str) -> List<Text> {
+  var tokens = List<Text>()
+  match file {
+    "a.c" => {
+      for prefix in ["", "L", "u8"] {
+        for body in [`"`, `\'`, `\\`] { tokens.push("{prefix}'{body}'") }
+      }
+
+      tokens.extend([`'a"'`, `'"a'`, "'//'", "'/*'", "1'000", "0xf'f'f", `"// no"`, `"' // no"`])
+    }
+    "a.css" => {
+      for mark in [`"`, "'", `\`, "/*"] { tokens.push(".a\\{mark}") }
+      for open in ["url(", "URL(", "url( "] {
+        for body in ["a/*b", `")/* no */"`, `')/* no */'`] { tokens.push("{open}{body})") }
+      }
+
+      tokens.extend([`"/* no */"`, `'/* no */'`])
+    }
+    "a.py" => for prefix in ["f", "F", "rf", "fR", "t", "T", "Rt", "tR"] {
+      for quote in [`"`, "'", `"""`] {
+        for before in ["", `\`, `\\`, `{{`, `\{{`] {
+          tokens.push("{prefix}{quote}{before}\{a[{quote}# no{quote}]}{quote}")
+        }
+      }
+    }
+    else => tokens.extend(["`it's`", `"it's"`, "a$b$c", "$1", "'$b$ -- no'", "$b$ ' -- no $b$"])
+  }
+
+  tokens
+}
+
+test "no spelling changes how the next one is read" {
+  (file, comment) =
+    each(("a.c", "// yes"), ("a.css", "/* yes */"), ("a.py", "# yes"), ("a.sql", "-- yes"))
+  built_in = languages.built_in()
+  language = try languages.for_file(built_in, file)
+  for first in spellings(file) {
+    for second in spellings(file) {
+      source = "{first} {second} {comment}"
+      expect (source, comments_in(language, source)) == (source, "yes")
+    }
+  }
+}
+
 test "C# has several kinds of string" {
   literal = each(`@"a\"" // no\"`, `$"{f("// no")}{{"`, `$$"""" """ // no """"`, `""`)
   expect comments("a.cs", "{literal} // yes") == "yes"
