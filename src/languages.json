@@ -36,6 +36,7 @@
     "comments": [{"open": "//"}, {"open": "/*", "close": "*/"}],
     "strings": [
       {"open": ["\""], "close": "\"", "escape": "\\"},
+      {"open": ["'"], "close": "'", "escape": "\\", "after_word": false},
       {"kind": "character", "open": ["'"], "close": "'", "escape": "\\"},
       {
         "open": ["R\"<tag>(", "LR\"<tag>(", "uR\"<tag>(", "UR\"<tag>(", "u8R\"<tag>("],
@@ -70,8 +71,9 @@
     "strings": [
       {"open": ["'"], "close": "'", "multiline": true},
       {"open": ["\""], "close": "\"", "multiline": true},
+      {"open": ["`"], "close": "`"},
       {"open": ["E'", "e'"], "close": "'", "escape": "\\", "plain": ["''"], "multiline": true},
-      {"open": ["$<tag>$"], "close": "$<tag>$", "tag": "A-Za-z0-9_", "multiline": true}
+      {"open": ["$<tag>$"], "close": "$<tag>$", "tag": "A-Za-z0-9_", "multiline": true, "after_word": false}
     ]
   },
   {
@@ -79,10 +81,11 @@
     "files": ["*.css"],
     "comments": [{"open": "/*", "close": "*/"}],
     "strings": [
-      {"open": ["\"", "url(\""], "close": "\"", "escape": "\\"},
-      {"open": ["'", "url('"], "close": "'", "escape": "\\"},
-      {"open": ["url("], "close": ")", "escape": "\\", "multiline": true}
-    ]
+      {"open": ["\""], "close": "\"", "escape": "\\"},
+      {"open": ["'"], "close": "'", "escape": "\\"},
+      {"open": ["url(", "URL("], "close": ")", "escape": "\\", "multiline": true, "quotes": "\"'"}
+    ],
+    "code": ["\\\\", "\\\"", "\\'", "\\/"]
   },
   {
     "name": "JavaScript or TSX",
@@ -159,24 +162,36 @@
       {"open": ["\"\"\""], "close": "\"\"\"", "escape": "\\", "multiline": true},
       {"open": ["'''"], "close": "'''", "escape": "\\", "multiline": true},
       {
-        "open": ["f\"", "F\"", "rf\"", "fr\"", "Rf\"", "fR\"", "rF\"", "Fr\"", "RF\"", "FR\"", "t\"", "rt\"", "tr\""],
+        "open": [
+          "f\"", "F\"", "rf\"", "fr\"", "Rf\"", "fR\"", "rF\"", "Fr\"", "RF\"", "FR\"",
+          "t\"", "T\"", "rt\"", "tr\"", "Rt\"", "tR\"", "rT\"", "Tr\"", "RT\"", "TR\""
+        ],
         "close": "\"", "escape": "\\", "plain": ["{{", "\\{{"],
-        "holes": [{"open": "{", "ends": "}:", "brackets": "()[]{}"}]
+        "holes": [{"open": "{", "ends": "}:", "brackets": "()[]{}"}, {"open": "\\{", "ends": "}:", "brackets": "()[]{}"}]
       },
       {
-        "open": ["f'", "F'", "rf'", "fr'", "Rf'", "fR'", "rF'", "Fr'", "RF'", "FR'", "t'", "rt'", "tr'"],
+        "open": [
+          "f'", "F'", "rf'", "fr'", "Rf'", "fR'", "rF'", "Fr'", "RF'", "FR'",
+          "t'", "T'", "rt'", "tr'", "Rt'", "tR'", "rT'", "Tr'", "RT'", "TR'"
+        ],
         "close": "'", "escape": "\\", "plain": ["{{", "\\{{"],
-        "holes": [{"open": "{", "ends": "}:", "brackets": "()[]{}"}]
+        "holes": [{"open": "{", "ends": "}:", "brackets": "()[]{}"}, {"open": "\\{", "ends": "}:", "brackets": "()[]{}"}]
       },
       {
-        "open": ["f\"\"\"", "F\"\"\"", "rf\"\"\"", "fr\"\"\"", "Rf\"\"\"", "fR\"\"\"", "rF\"\"\"", "Fr\"\"\"", "RF\"\"\"", "FR\"\"\"", "t\"\"\"", "rt\"\"\"", "tr\"\"\""],
+        "open": [
+          "f\"\"\"", "F\"\"\"", "rf\"\"\"", "fr\"\"\"", "Rf\"\"\"", "fR\"\"\"", "rF\"\"\"", "Fr\"\"\"", "RF\"\"\"", "FR\"\"\"",
+          "t\"\"\"", "T\"\"\"", "rt\"\"\"", "tr\"\"\"", "Rt\"\"\"", "tR\"\"\"", "rT\"\"\"", "Tr\"\"\"", "RT\"\"\"", "TR\"\"\""
+        ],
         "close": "\"\"\"", "escape": "\\", "multiline": true, "plain": ["{{", "\\{{"],
-        "holes": [{"open": "{", "ends": "}:", "brackets": "()[]{}"}]
+        "holes": [{"open": "{", "ends": "}:", "brackets": "()[]{}"}, {"open": "\\{", "ends": "}:", "brackets": "()[]{}"}]
       },
       {
-        "open": ["f'''", "F'''", "rf'''", "fr'''", "Rf'''", "fR'''", "rF'''", "Fr'''", "RF'''", "FR'''", "t'''", "rt'''", "tr'''"],
+        "open": [
+          "f'''", "F'''", "rf'''", "fr'''", "Rf'''", "fR'''", "rF'''", "Fr'''", "RF'''", "FR'''",
+          "t'''", "T'''", "rt'''", "tr'''", "Rt'''", "tR'''", "rT'''", "Tr'''", "RT'''", "TR'''"
+        ],
         "close": "'''", "escape": "\\", "multiline": true, "plain": ["{{", "\\{{"],
-        "holes": [{"open": "{", "ends": "}:", "brackets": "()[]{}"}]
+        "holes": [{"open": "{", "ends": "}:", "brackets": "()[]{}"}, {"open": "\\{", "ends": "}:", "brackets": "()[]{}"}]
       }
     ]
   },

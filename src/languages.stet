@@ -45,6 +45,7 @@ pub data StringSyntax {
   tag: Text = "",
   plain: List<Delimiter> = [],  // sequences that are only text, such as a doubled quote
   greedy: Bool = false,         // whether """" is a quote and then the close
+  after_word: Bool = true,      // whether it can open right after a letter or a digit
   quotes: Text = "",            // characters that open a string inside it, as in ${a:-"}"}
   holes: List<Hole> = [],
 }

@@ -195,6 +195,7 @@ fn Scanner.opening_at(self, cursor: Cursor) -> Opening? {
   }
 
   for string in @language.strings {
+    if not string.after_word and at > 0 and is_word_byte(@source[at - 1]) { continue }
     for open in string.open {
       (end, tag) = @after_open(at, open, string.tag) else continue
       if end > (longest?.end else at) and @can_start(string, cursor, end) {
@@ -292,10 +293,10 @@ fn Scanner.string_ending(self, string: StringSyntax, opening: Opening, depth: In
         and not is_in_class
         and not (string.greedy and @has_at(at + 1, close)) {
       return Ending { body_end: at, end: at + close.size }
-    } else if string.escape is some(escape) and @has_at(at, escape) {
-      at = @after_escaped(at + escape.size)
     } else if string.holes.first_where(hole => @has_at(at, hole.open)) is some(hole) {
       at = @after_hole(hole, at + hole.open.size, depth + 1)
+    } else if string.escape is some(escape) and @has_at(at, escape) {
+      at = @after_escaped(at + escape.size)
     } else if string.quotes.bytes.has(@source[at]) {
       at = @after_inner_string(at, depth + 1)
     } else {

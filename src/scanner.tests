@@ -89,7 +89,7 @@ fn spellings(file: Str) -> List<Text> {
   var tokens = List<Text>()
   match file {
     "a.c" => {
-      for prefix in ["", "L", "u8"] {
+      for prefix in ["", "L", "u8", "case"] {
         for body in [`"`, `\'`, `\\`] { tokens.push("{prefix}'{body}'") }
       }
 
