@@ -39,6 +39,9 @@ expect_totals generic.tsx '1 due, 0 waiting, 0 unclear'
 { repeat_in_line 200000 '((a]<<'; printf '] # TODO: by 2020-01-01'; } > sums.sh
 expect_totals sums.sh '1 due, 0 waiting, 0 unclear'
 
+{ repeat_in_line 500000 'R"'; printf '\n// TODO: by 2020-01-01'; } > raw.cc
+expect_totals raw.cc '1 due, 0 waiting, 0 unclear'
+
 mkdir tree
 for folder in $(seq 50); do
   mkdir "tree/$folder"
