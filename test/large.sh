@@ -42,6 +42,18 @@ expect_totals sums.sh '1 due, 0 waiting, 0 unclear'
 { repeat_in_line 500000 'R"'; printf '\n// TODO: by 2020-01-01'; } > raw.cc
 expect_totals raw.cc '1 due, 0 waiting, 0 unclear'
 
+# Every language meets a long run of each thing that starts a search for a close or a tag.
+mkdir runs
+number=0
+for opener in 'R"' 'r#' '[=' '--[' '$a' '"' "'" '/[' '/*' '${' '((' '<<' '<a' '</' '<T>(' 'f"{'; do
+  number=$((number + 1))
+  repeat_in_line 300000 "$opener" > "runs/$number.cc"
+  for type in cs css go java js kt lua py rs sh sql toml ts; do
+    cp "runs/$number.cc" "runs/$number.$type"
+  done
+done
+expect_totals runs '0 due, 0 waiting, 0 unclear' 2> err
+
 mkdir tree
 for folder in $(seq 50); do
   mkdir "tree/$folder"
