@@ -83,7 +83,7 @@ TypeScript are built in. [example/languages.json](example/languages.json) shows 
 |-|-|
 | a language | `name`, `files` (patterns for a file's name), `comments` and `strings`. Optionally `heredocs`, `jsx`, and `code` for sequences that open nothing |
 | a comment | `open`. Optionally `close` (or else it ends with the line), `nests`, `starts_word` and `tag` |
-| a string | `open` (a list) and `close`. Optionally `escape`, `multiline`, `tag`, `plain` for sequences that are only text, `greedy` if `""""` is a quote and then the close, `after_word: false` if it can't open inside a word, `quotes` that open strings inside it, `holes` for interpolated code, and a `kind` of `character`, `regex` or `arithmetic` |
+| a string | `open` (a list) and `close`. Optionally `escape`, `multiline`, `tag`, `max_tag` for its greatest length, `plain` for sequences that are only text, `greedy` if `""""` is a quote and then the close, `after_word: false` if it can't open inside a word, `quotes` that open strings inside it, `holes` for interpolated code, and a `kind` of `character`, `regex` or `arithmetic` |
 | a hole | `open`, and `ends`, the characters that end it. Optionally `brackets` that nest in it, a `block` with the `open` and `close` commands that hide brackets, and `comments: false` |
 | a heredoc | `open`. Optionally `indented`, if its last line may be, and `posix`, if only tabs indent it and its word may be a number |
 

@@ -40,7 +40,7 @@
       {"kind": "character", "open": ["'"], "close": "'", "escape": "\\"},
       {
         "open": ["R\"<tag>(", "LR\"<tag>(", "uR\"<tag>(", "UR\"<tag>(", "u8R\"<tag>("],
-        "close": ")<tag>\"", "tag": "!-'*-~", "multiline": true
+        "close": ")<tag>\"", "tag": "!-'*-~", "max_tag": 16, "multiline": true
       }
     ]
   },

@@ -43,6 +43,7 @@ pub data StringSyntax {
   escape: Delimiter? = none,
   multiline: Bool = false,
   tag: Text = "",
+  max_tag: Size? = none,        // the longest tag that the language allows
   plain: List<Delimiter> = [],  // sequences that are only text, such as a doubled quote
   greedy: Bool = false,         // whether """" is a quote and then the close
   after_word: Bool = true,      // whether it can open right after a letter or a digit

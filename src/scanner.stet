@@ -197,7 +197,7 @@ fn Scanner.opening_at(self, cursor: Cursor) -> Opening? {
   for string in @language.strings {
     if not string.after_word and at > 0 and is_word_byte(@source[at - 1]) { continue }
     for open in string.open {
-      (end, tag) = @after_open(at, open, string.tag) else continue
+      (end, tag) = @after_open(at, open, string.tag, string.max_tag) else continue
       if end > (longest?.end else at) and @can_start(string, cursor, end) {
         longest = Opening { syntax: :string(string), end, tag }
       }
@@ -208,7 +208,13 @@ fn Scanner.opening_at(self, cursor: Cursor) -> Opening? {
 }
 
 // Returns the end of the opening delimiter that's here, and its tag.
-fn Scanner.after_open(self, at: Int, open: Str, tag_characters: Str) -> (Int, [u8])? {
+fn Scanner.after_open(
+  self,
+  at: Int,
+  open: Str,
+  tag_characters: Str,
+  max_tag: Size? = none,
+) -> (Int, [u8])? {
   from self
 
   // A prefix, such as the r of a raw string, isn't one at the end of a longer word.
@@ -222,7 +228,8 @@ fn Scanner.after_open(self, at: Int, open: Str, tag_characters: Str) -> (Int, [u
   start = at + before.size
   rest = after else return (start, @source[start..start])
   var end = start
-  while end < @source.size and languages.is_in_tag(tag_characters, @source[end]) { end += 1 }
+  limit = min(@source.size, start + (max_tag else @source.size))
+  while end < limit and languages.is_in_tag(tag_characters, @source[end]) { end += 1 }
   if rest.is_empty() or @has_at(end, rest) { (end + rest.size, @source[start..end]) } else { none }
 }
 

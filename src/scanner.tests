@@ -50,6 +50,7 @@ test "a raw string ends only at its own tag" {
   expect comments("a.rs", `r##"a"# // no "## // yes`) == "yes"
   expect comments("a.rs", `br"\" // yes`) == "yes"
   expect comments("a.cc", `u8R"x-y()" // no )x-y" // yes`) == "yes"
+  expect comments("a.cc", `R"sixteen_letters!()" // no )sixteen_letters!" // yes`) == "yes"
   expect comments("a.lua", "[==[ ]] -- no ]==] --[=[ a ]] b ]=]") == "a ]] b"
   expect comments("a.sql", "$1 $f$ $$ -- no $f$ -- yes") == "yes"
 }
