@@ -28,6 +28,8 @@ pub fn is_remark(words: Words, clause: Clause) -> Bool {
 }
 
 pub fn has_mention(words: Words, start: Int, end: Int) -> Bool {
+  claim result or every at in start..end { not is_mention(words, at) }
+
   for at in start..end {
     if is_mention(words, at) { return true }
   }
