@@ -408,3 +408,8 @@ test "a proviso keeps a reminder from being due, wherever it stands" {
     expect (text, status_of("TODO: {text}")) == (text, :unclear)
   }
 }
+
+test "so does one before the marker" {
+  proviso = each("With a nod from legal", "Barring a veto", "In case legal objects")
+  expect status_of("{proviso}{each(": ", " - ", ":\n// ")}TODO: remove after 2026") == :unclear
+}
