@@ -103,6 +103,7 @@ pub fn parse_preamble(above: Str, lead_in: Str, written_by: Date) -> List<Readin
     if starts_condition(parser.words, at)
         or remarks.is_mention(words, at)
         or phrases.is_hedge(words.at(at))
+        or (at == 0 and phrases.starts_proviso(words, at))
         or (at == count - 1 and words.at(at) == ",") {
       return [:doubt(words.wording(0, count))]
     }
