@@ -81,6 +81,7 @@ pub fn find(file: Str, source: [u8], language: Language, written_by: Date) -> Fo
 
 fn Reminder.new(file: Str, all_lines: [Line], extent: Extent, written_by: Date) -> Reminder {
   claim result.file == file and result.lines == all_lines[extent.first..extent.end]
+  claim any condition_of returned condition { result.condition == condition }
 
   lines = all_lines[extent.first..extent.end]
   start = extents.after_marker(lines[0].text) else panic("a reminder starts with a marker")
