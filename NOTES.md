@@ -10,6 +10,19 @@
 - **Is a sentence beside the condition part of it?** "Remove after 2026. The client gets a say." can't
   be told from a harmless aside without understanding it. Rule 2 comes before rule 3, so it's unclear
   unless it's a known kind of remark. That also makes "Remove after 2026. Thanks!" unclear.
+- **Should a task in unknown words be able to come due?** It can, so a date or a count that's only
+  part of the task is taken for its condition: "fix orders placed after 2020-01-01" and "this used to
+  work in 2019" are due, and so is "remove 3 audits, after #42 closes" once it has. The alternative is
+  to accept only listed verbs, which would leave many plain reminders unclear for good.
+- **Does a finished sentence above a reminder, or a heading over several, bind it?** Only one that
+  runs into the marker does. Below "Don't touch until #57 closes.", "TODO: remove after 2026" is due,
+  and so is the second TODO under "When #57 closes:". The alternative is that any ticket or date in the
+  same comment makes a reminder unclear.
+- **Is one word in a label an owner?** Yes, unless it's a known time or ticket. So `TODO(Dec)` and
+  `TODO(postponed)` hold nothing back, and `TODO(upstream #42)` waits for our own ticket 42.
+- **Which SQL is in a .sql file?** Standard SQL, with Postgres's strings. In MySQL's `'it\'s'`, Oracle's
+  `q'[it's]'` or SQL Server's `[it's]`, the quote is misread and string text can become a reminder,
+  unless `--languages` gives that dialect. No one set of delimiters fits them all.
 - **Is the number in `TODO(2026)` a year, or a ticket?** It's read as a year. A ticket needs its #.
 - **Who supplies the delimiters?** Common languages are built in, and `--languages FILE` comes first.
 

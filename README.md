@@ -89,7 +89,14 @@ TypeScript are built in. [example/languages.json](example/languages.json) shows 
 
 `<tag>` in a delimiter stands for a run of the characters in `tag`, which the close has to repeat.
 
-MySQL's `\'` needs delimiters of its own.
+Delimiters can't settle everything. After any of these, text in a string can be taken for a comment,
+or a comment can be missed:
+- a quote in a SQL dialect, such as MySQL's `\'`, which needs delimiters of its own
+- in JavaScript, a regex right after `/` or `<`, or a division after `>` or a variable named `of`
+- in a shell, a comment that touches a `case` pattern's `)`, a `#` in a `=~` pattern, or a backslash
+  that ends a line in a heredoc or inside a word
+- Kotlin's `$$"…"` strings
+- a lone CR as a line end, in a file that also has an LF
 
 ## What's proved, and what's tested
 Proved, for every input on which the code returns:
@@ -98,12 +105,14 @@ Proved, for every input on which the code returns:
 |-|-|-|
 | No string becomes a reminder | Each line of a reminder lies in a comment that the scanner found, and overlaps no string that it found. | Finding where comments and strings begin and end. |
 | Due only when known, and always then | A condition, as it was read, is due exactly when the date and the ticket states show it to be true. However its unknown parts turn out, a due one is true and a waiting one is false. | Reading English into a condition, working out the day that a date means, and reading the ticket file. |
-| No part of a condition is skipped | In the text after the label, each word that's recognized as naming a ticket or a time, or as starting a condition, is in a passage that's kept as a condition or a doubt. The reminder is due only if all of those conditions hold and there's no doubt, and the same goes for what was read from the label and from before the marker. | Recognizing those words, judging that other words are a remark, reading the words inside one condition, and cutting the reminder into its label, its text and what's before the marker. |
-| The wording is kept | Every line of every comment that was found is cut out whole, as the source's own bytes, less only decoration before it and white space after it. A reminder has all the lines that carry it on, and no others. Its entry in the report has each of them, in order. | The rule for whether a line carries a reminder on, and replacing what isn't safe to print. |
+| No part of a condition is skipped | In the text after the label, each word that's recognized as naming a ticket or a time, or as starting a condition, is in a passage that's kept as a condition or a doubt. The reminder is due only if all of those conditions hold and there's no doubt, and the same goes for what was read from the label, from before the marker and from the line below. | Splitting the text into words and recognizing those, judging that other words are a remark, reading the words inside one condition, telling owners from conditions in the label, cutting the reminder into its parts, and judging whether a line above or below bears on it. |
+| The wording is kept | Every line of every comment that was found is cut out whole, as the source's own bytes, less only decoration before it and white space after it. A mark that touches the first word is kept, unless it repeats the delimiter's last character and no digit follows. A reminder has all the lines that carry it on, and no others. Its entry in the report has each of them, in order. | The rule for whether a line carries a reminder on, and replacing what isn't safe to print. |
 | The place is exact | An entry starts with the name that its file was read under, and the number of the line that its marker is on. | Forming that name from the path, and reading a file with only CR line ends. |
-| None is lost or repeated | Each comment line in which a marker was found starts exactly one reminder. Each reminder that's found in any file is given to the report, and is in full in its text, and a run that succeeds prints just that text. The report's plan has each in full once, under its own status. A file whose read fails is recorded as a problem. | What counts as a marker, searching folders, reading a file with several names once, printing the plan under its headings and nothing twice, and printing the problems. |
+| None is lost or repeated | A marker in capitals that's followed by a colon is always found, unless it ends a longer word or opens a quote. Each comment line in which a marker was found starts exactly one reminder. Each reminder that's found in any file is given to the report, and is in full in its text, and a run that succeeds prints just that text. The report's plan has each in full once, under its own status. A file whose read fails is recorded as a problem. | What else counts as a marker, searching folders, reading a file with several names once, printing the plan under its headings and nothing twice, and printing the problems. |
 | Files aren't changed | The program can only read files. | |
 
 The tests include generated source files in every built-in language, whose reminders are known. Those
-run the whole command, with varied dates, owners, comment layouts and line ends. The scripts in test/
-run the built program on real files, links and large inputs.
+run the whole command, with varied dates, owners, comment layouts and line ends. Others wrap a comment
+at every place, and hide what hasn't happened in its label, in quotes and in provisos. The scripts in
+test/ run the built program on real files, links and large inputs. JSX is tested only on written
+cases, and not on a real project.
