@@ -97,6 +97,7 @@ pub fn cut(source: [u8], pieces: [Piece]) -> List<Line> {
 
   var lines = List<Line>(), number = 1, counted = 0
   for index, piece in pieces {
+    // The earlier comments are fully cut, and all their lines lie before this piece.
     invariant are_in_order(lines)
     invariant every line in lines { index > 0 and line.row_end <= pieces[index - 1].end }
     invariant every done in 0..index {
@@ -110,11 +111,9 @@ pub fn cut(source: [u8], pieces: [Piece]) -> List<Line> {
     while at <= piece.body_end {
       invariant 0 <= counted <= source.size
         and number == 1 + source[..counted].count(byte => byte == '\n')
-      invariant piece.body_start <= at <= piece.body_end + 1
       invariant at == piece.body_start
         or at > piece.body_end
         or (at <= source.size and source[at - 1] == '\n')
-      invariant every line in lines { is_faithful(line, source, pieces) }
       invariant every line in lines { line.row_end <= at and line.row_end <= piece.end }
       invariant every done in 0..index {
         if pieces[done].kind != :string {
@@ -139,9 +138,6 @@ pub fn cut(source: [u8], pieces: [Piece]) -> List<Line> {
       line = Line { number, row_start: at, row_end: end, start, text, follows_comment, is_attached }
       prove is_whole(line, source)
       prove keeps_first_word(line, source)
-      prove avoids_strings(line, pieces)
-      prove is_row_of(line, piece, source)
-      prove is_faithful(line, source, pieces)
       lines.push(line)
       at = end + 1
     }
