@@ -176,6 +176,7 @@ test "a line beside a reminder may add to its condition" {
     "// TODO: remove after 2026:\n//\n// - QA agrees",
     "// TODO: remove after 2026.\n//\n// Only if QA agrees.",
     "// TODO: remove after 2026\n// and once the TODO: in b.go is done",
+    "// TODO: remove once #42 closes\n// in production (TODO check which)",
     "// When #57 closes\n// TODO: remove after 2026",
   )
   expect statuses_in(source)[0] == :unclear
