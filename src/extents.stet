@@ -135,15 +135,20 @@ pub fn running_on(lines: [Line], end: Int) -> [u8]? {
 
   (last, next) = (lines[end - 1], try lines.get(at))
   if next.number > lines[at - 1].number + 1 or not has_words(next.text) { return none }
+
+  is_mid_sentence = at == end
+    and next.follows_comment
+    and not is_finished(last.text)
+    and next.text[0] is not 'A'..='Z'
   if after_marker(next.text) is some(marker_end) {
     text = lead_in(next.text, marker_end)
-    return if not text.is_empty() and runs_on(last.text, text) { text } else { none }
+    has_lead_in = text.any(byte => byte.is_letter())
+    return if has_lead_in and (is_mid_sentence or runs_on(last.text, text)) { text } else { none }
   }
 
-  is_unaligned = at == end and next.follows_comment and not next.is_attached
   may_go_on = runs_on(last.text, next.text)
     or last.text.ends_with(":")
-    or (is_unaligned and not is_finished(last.text) and next.text[0] is not 'A'..='Z')
+    or (is_mid_sentence and not next.is_attached)
     or parser.opens_condition(comment_lines.joined(paragraph_at(lines, at)).utf8_lossy())
   if may_go_on { next.text } else { none }
 }

@@ -182,6 +182,11 @@ test "a line beside a reminder may add to its condition" {
   expect statuses_in(source)[0] == :unclear
 }
 
+test "the next reminder in a list doesn't" {
+  bullet = each("- ", "2. ", "[ ] ", "@")
+  expect statuses_in("// TODO: a after 2026\n// {bullet}TODO: b after 2026") == [:due, :due]
+}
+
 test "a line that's about something else doesn't" {
   source = each(
     "x // TODO: remove after 2026\n// Count them",
