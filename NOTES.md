@@ -7,24 +7,26 @@
   the first such date after DATE has come.
 - **Is the date in `TODO(ann, 2026-03-01)` a deadline, or the day of writing?** It's read as a
   deadline. Any condition in the text has to hold as well.
-- **Is a sentence beside the condition part of it?** "Remove after 2026. The client gets a say." can't
-  be told from a harmless aside without understanding it. Rule 2 comes before rule 3, so it's unclear
-  unless it's a known kind of remark. That also makes "Remove after 2026. Thanks!" unclear.
+- **Is a sentence beside the condition part of it?** "Remove after 2026. The client gets a say."
+  can't be told from a harmless aside without understanding it. Rule 2 comes before rule 3, so it's
+  unclear unless it's a known kind of remark. That also makes "Remove after 2026. Thanks!" unclear.
 - **Should a task in unknown words be able to come due?** It can, so a date or a count that's only
-  part of the task is taken for its condition: "fix orders placed after 2020-01-01" and "this used to
-  work in 2019" are due, and so is "remove 3 audits, after #42 closes" once it has. The alternative is
-  to accept only listed verbs, which would leave many plain reminders unclear for good.
+  part of the task is taken for its condition: "fix orders placed after 2020-01-01" and "this used
+  to work in 2019" are due, and so is "remove 3 audits, after #42 closes" once it has. The
+  alternative is to accept only listed verbs, which would leave many plain reminders unclear for
+  good.
 - **Does a finished sentence above a reminder, or a heading over several, bind it?** Only one that
-  runs into the marker does. Below "Don't touch until #57 closes.", "TODO: remove after 2026" is due,
-  and so is the second TODO under "When #57 closes:". The alternative is that any ticket or date in the
-  same comment makes a reminder unclear.
+  runs into the marker does. Below "Don't touch until #57 closes.", "TODO: remove after 2026" is
+  due, and so is the second TODO under "When #57 closes:". The alternative is that any ticket or
+  date in the same comment makes a reminder unclear.
 - **Is one word in a label an owner?** Yes, unless it's a known time or ticket. So `TODO(Dec)` and
   `TODO(postponed)` hold nothing back, and `TODO(upstream #42)` waits for our own ticket 42.
-- **Which SQL is in a .sql file?** Standard SQL, with Postgres's strings. In MySQL's `'it\'s'`, Oracle's
-  `q'[it's]'` or SQL Server's `[it's]`, the quote is misread and string text can become a reminder,
-  unless `--languages` gives that dialect. No one set of delimiters fits them all.
+- **Which SQL is in a .sql file?** Standard SQL, with Postgres's strings. In MySQL's `'it\'s'`,
+  Oracle's `q'[it's]'` or SQL Server's `[it's]`, the quote is misread and string text can become a
+  reminder, unless `--languages` gives that dialect. No one set of delimiters fits them all.
 - **Is the number in `TODO(2026)` a year, or a ticket?** It's read as a year. A ticket needs its #.
-- **Who supplies the delimiters?** Common languages are built in, and `--languages FILE` comes first.
+- **Who supplies the delimiters?** Common languages are built in, and `--languages FILE` comes
+  first.
 
 ## Rules that must always hold
 1. Text inside a string literal never becomes a reminder.
@@ -44,10 +46,10 @@
 - A ticket or a time that's named outside the condition counts as an unknown one. That doesn't apply
   to background, as in "see #3", "workaround for #3" or "added in v2", or to names such as UTF-8.
 - A ticket, a time or a condition in quotes or emphasis is unknown. One word in backticks is code.
-- "Keep it for the client" is an unknown condition, and so is one that follows "not" or "even", as in
-  "not if #1 closes". "Not until" and "not before" are read as usual.
-- So is "and we can…" right after a condition, a clause that starts as "with…", "in case…" or "should
-  the…" does, and one such as "ask…" or "check…" that comes before the task.
+- "Keep it for the client" is an unknown condition, and so is one that follows "not" or "even", as
+  in "not if #1 closes". "Not until" and "not before" are read as usual.
+- So is "and we can…" right after a condition, a clause that starts as "with…", "in case…" or
+  "should the…" does, and one such as "ask…" or "check…" that comes before the task.
 - A condition is unclear as a whole if it mixes "and" with "or" and neither parentheses nor a shared
   verb groups them, or if an "or" joins it to words that can't be read.
 - A count before "after", as in "90d after" or "3 deploys after", makes that condition unknown. A
@@ -66,7 +68,8 @@
   one ticket are an error.
 - A marker in capitals counts at the start of a line or after punctuation, and after a word only
   before `:` or `(`. One in lower case counts only as a line's first word before `:` or `(`, or as
-  `@todo` or `\todo`. Part of a name, such as docs/TODO.md, isn't one, nor is one that opens a quote.
+  `@todo` or `\todo`. Part of a name, such as docs/TODO.md, isn't one, nor is one that opens a
+  quote.
 - A line starts at most one reminder. Text before its marker is shown, and a condition that opens it
   counts. Anything else there that looks like a condition counts as an unknown one. So does a
   sentence that runs into the marker from the lines above, though those aren't part of the reminder.

@@ -19,7 +19,7 @@ pub type StringKind =
   | quoted
   | character   // only if it closes after one character, so that Rust's 'a and C's 1'000 are code
   | regex       // only where a value can start, so that a division is code
-  | arithmetic  // only if the parentheses in it balance up to its close, so that ((a) | b) is code
+  | arithmetic  // only if its parentheses balance up to its close, so that ((a) | b) is code
 
 // Code inside a string, such as ${…}. It stops at any character in `ends` that's outside the pairs
 // in `brackets`, and outside any `block`.
