@@ -140,3 +140,72 @@ test "a reader that goes away ends the tool with 141" with scenarios {
     expect process.wait_for_exit(1m) == 141
   })
 }
+
+// Runs the command on these files. Ticket 42 is closed, and 57 is open.
+fn report_on(files: [(Str, Str)], options: Str = "") -> CommandResult {
+  for (name, source) in files { write_file(name, source) }
+  write_file("tickets.txt", "42 closed\n57 open\n")
+  names = files.map(file => file.0).join(" ")
+  run_command("{names} --tickets tickets.txt --today 2027-01-09 {options}")
+}
+
+// The whole report, if its one reminder is due because 2026 is over.
+fn one_due(place: Str, wording: Str) -> Text {
+  """
+    DUE (1)
+
+      2027-01-01 has arrived
+        {place}
+          | {wording}
+
+    1 due, 0 waiting, 0 unclear as of 2027-01-09
+
+    """
+}
+
+test "a MySQL string goes on after an escaped quote" with scenarios {
+  with_project(() => {
+    source = """
+      INSERT INTO notes VALUES ('Ann\\'s list -- TODO: remove after 2020
+      more'); -- TODO: drop this row after 2026
+
+      """
+    expect report_on([("dump.sql", source)])
+      == CommandResult { stdout: one_due("dump.sql:2", "TODO: drop this row after 2026") }
+  })
+}
+
+test "SQL is read if only one way closes its strings, or if both agree" with scenarios {
+  with_project(() => {
+    like = "SELECT 1 WHERE a LIKE b ESCAPE '\\'; -- TODO: remove after 2026\n"
+    same = "SELECT 'Ann\\'s and Bob\\'s';\n-- TODO: drop the view after 2026\n"
+    stdout = """
+      DUE (2)
+
+        2027-01-01 has arrived
+          like.sql:1
+            | TODO: remove after 2026
+          same.sql:2
+            | TODO: drop the view after 2026
+
+      2 due, 0 waiting, 0 unclear as of 2027-01-09
+
+      """
+    expect report_on([("like.sql", like), ("same.sql", same)]) == CommandResult { stdout }
+  })
+}
+
+const two_way_sql =
+  "-- TODO: drop the view after 2026\nSELECT 'a\\' -- TODO: remove after 2020 \\'b';\n"
+
+test "SQL whose reminders depend on what a backslash means can't be read" with scenarios {
+  with_project(() => {
+    expect report_on([("both.sql", two_way_sql), ("ok.py", "# TODO: remove after 2026\n")])
+      == CommandResult {
+        exit_code: 1,
+        stdout: one_due("ok.py:1", "TODO: remove after 2026"),
+        stderr: "reminders: both.sql: its reminders depend on whether a backslash escapes a quote, "
+          + "so none is listed (see --languages)\n",
+      }
+  })
+}
