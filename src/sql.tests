@@ -1,0 +1,89 @@
+// Writes SQL files whose strings and reminders are known, and checks what the command finds in
+// them.
+import server/scenarios { CommandResult, run_command }
+import ./main
+
+// How a file writes its strings. No other way can close the one that's in `giveaway`.
+table Way  | giveaway: Str {
+  standard | `SELECT '\';`
+  mysql    | `SELECT '/* \' /* ';`
+}
+
+// What a string can hold.
+table Content | text: Str {
+  apostrophe  | "'"
+  quote       | "\""
+  backslash   | "\\"
+  line_break  | "\n"
+  line_decoy  | " -- TODO: decoy after 2020 "
+  block_decoy | " /* TODO: decoy after 2020 */ "
+}
+
+fn Way.literal(self, quote: Str, contents: [Content]) -> Text {
+  text = contents.map(content => content.text).join("")
+  body = match self {
+    :standard => text.replace(quote, quote + quote)
+    :mysql => text.replace("\\", "\\\\").replace(quote, "\\{quote}")
+  }
+
+  "{quote}{body}{quote}"
+}
+
+type Statement =
+  | single_quoted(List<Content>)
+  | double_quoted(List<Content>)
+  | reminder(is_block: Bool)
+
+// Returns the source, and the place and wording of each of its reminders.
+fn Way.write(self, statements: [Statement]) -> (Text, Text) {
+  var source = "", entries = ""
+  for statement in statements {
+    match statement {
+      :single_quoted(contents) => source.add("SELECT {@literal("'", contents)}; ")
+      :double_quoted(contents) => source.add("SELECT {@literal("\"", contents)}; ")
+      :reminder(is_block) => {
+        wording = "TODO: drop Ann's row after 2026"
+        entries.add("    a.sql:{source.count("\n") + 1}\n      | {wording}\n")
+        source.add(if is_block { "/* {wording} */\n" } else { "-- {wording}\n" })
+      }
+    }
+  }
+
+  (source, entries)
+}
+
+// Runs the command, and keeps only the entries of its report.
+fn entries_for(source: Str) -> CommandResult {
+  scenarios.write_file("a.sql", source)
+  result = run_command("a.sql --today 2027-01-09")
+  entries = result.stdout.lines().filter(line => line.starts_with("    "))
+  CommandResult { ..result, stdout: entries.map(line => "{line}\n").join("") }
+}
+
+fn check(way: Way, statements: [Statement]) {
+  (source, entries) = way.write(statements)
+  scenarios.run(main.main, autostart: false, () => {
+    expect entries_for(source + way.giveaway) == CommandResult { stdout: entries }
+
+    // With nothing to give the way away, the file may be refused, but it's never misread.
+    result = entries_for(source)
+    if result.exit_code == 1 and source.has('\\') {
+      expect result.stdout.is_empty() and result.stderr.starts_with("reminders: a.sql: ")
+    } else {
+      expect result == CommandResult { stdout: entries }
+    }
+  })
+}
+
+test "whichever way a SQL file writes its strings, it's never misread" (
+  way: Way,
+  statements: List<Statement>,
+) with scenarios {
+  check(way, statements)
+}
+
+test "nor is one that has any two things in a string, before a decoy" with scenarios {
+  contents = [each(Content.all), each(Content.all), :line_decoy]
+  string: Statement = each(:single_quoted(contents), :double_quoted(contents))
+  check(each(Way.all), [string, :reminder(false), string, :reminder(true)])
+}
