@@ -21,9 +21,6 @@
   date in the same comment makes a reminder unclear.
 - **Is one word in a label an owner?** Yes, unless it's a known time or ticket. So `TODO(Dec)` and
   `TODO(postponed)` hold nothing back, and `TODO(upstream #42)` waits for our own ticket 42.
-- **Which SQL is in a .sql file?** Standard SQL, with Postgres's strings. In MySQL's `'it\'s'`,
-  Oracle's `q'[it's]'` or SQL Server's `[it's]`, the quote is misread and string text can become a
-  reminder, unless `--languages` gives that dialect. No one set of delimiters fits them all.
 - **Is the number in `TODO(2026)` a year, or a ticket?** It's read as a year. A ticket needs its #.
 - **Who supplies the delimiters?** Common languages are built in, and `--languages FILE` comes
   first.
@@ -87,4 +84,7 @@
   and counted on standard error. Naming a file in no known language is an error.
 - A file that has several names, through links or `..`, is reported under the first that's reached.
 - A source file with a zero byte near its start, as UTF-16 has, counts as one that can't be read.
+- The two ways to read a SQL file give the same reminders if each has the same lines, wording, owners
+  and condition. If neither way closes everything, the warning is about the standard way. Postgres's
+  `E'…'` has escapes either way.
 - A string or a comment that never closes gets a warning, which doesn't change the exit code.

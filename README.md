@@ -75,7 +75,7 @@ any words, so there, and inside a remark, a condition is noticed only by lists o
 reminder before you act on it.
 
 ## Languages
-C, C++, C#, CSS, Go, Java, JavaScript, Kotlin, Lua, Python, Rust, shell, standard SQL, TOML and
+C, C++, C#, CSS, Go, Java, JavaScript, Kotlin, Lua, Python, Rust, shell, SQL, TOML and
 TypeScript are built in. [example/languages.json](example/languages.json) shows how to add one, and
 [src/languages.json](src/languages.json) uses every field. Where two delimiters match, the longer wins.
 
@@ -83,15 +83,24 @@ TypeScript are built in. [example/languages.json](example/languages.json) shows 
 |-|-|
 | a language | `name`, `files` (patterns for a file's name), `comments` and `strings`. Optionally `heredocs`, `jsx`, and `code` for sequences that open nothing |
 | a comment | `open`. Optionally `close` (or else it ends with the line), `nests`, `starts_word` and `tag` |
-| a string | `open` (a list) and `close`. Optionally `escape`, `multiline`, `tag`, `max_tag` for its greatest length, `plain` for sequences that are only text, `greedy` if `""""` is a quote and then the close, `after_word: false` if it can't open inside a word, `quotes` that open strings inside it, `holes` for interpolated code, and a `kind` of `character`, `regex` or `arithmetic` |
+| a string | `open` (a list) and `close`. Optionally `escape`, `backslash_may_escape` to try each file both ways as SQL does, `multiline`, `tag`, `max_tag` for its greatest length, `plain` for sequences that are only text, `greedy` if `""""` is a quote and then the close, `after_word: false` if it can't open inside a word, `quotes` that open strings inside it, `holes` for interpolated code, and a `kind` of `character`, `regex` or `arithmetic` |
 | a hole | `open`, and `ends`, the characters that end it. Optionally `brackets` that nest in it, a `block` with the `open` and `close` commands that hide brackets, and `comments: false` |
 | a heredoc | `open`. Optionally `indented`, if its last line may be, and `posix`, if only tabs indent it and its word may be a number |
 
 `<tag>` in a delimiter stands for a run of the characters in `tag`, which the close has to repeat.
 
+In a single- or double-quoted SQL string, a backslash is an escape for MySQL, and plain text in the
+standard. So a .sql file is tried both ways. If just one way leaves nothing unclosed, that's used.
+Otherwise both have to give the same reminders, or else the file counts as one that can't be read.
+To say which way yours are written, supply its delimiters, which are used as given:
+
+    tmp/reminders db --languages example/mysql.json         # its quotes have "escape": "\\"
+    tmp/reminders db --languages example/standard-sql.json  # its quotes have no "escape"
+
 Delimiters can't settle everything. After any of these, text in a string can be taken for a comment,
 or a comment can be missed:
-- a quote in a SQL dialect, such as MySQL's `\'`, which needs delimiters of its own
+- in SQL, Oracle's `q'[it's]'`, SQL Server's `[it's]`, a `#` comment or a `/*` inside a comment in
+  MySQL, or a file that uses a backslash both ways. These dialects need delimiters of their own.
 - in JavaScript, a regex right after `/` or `<`, or a division after `>` or a variable named `of`
 - in a shell, a comment that touches a `case` pattern's `)`, a `#` in a `=~` pattern, or a backslash
   that ends a line in a heredoc or inside a word

@@ -49,6 +49,7 @@ pub data StringSyntax {
   after_word: Bool = true,      // whether it can open right after a letter or a digit
   quotes: Text = "",            // characters that open a string inside it, as in ${a:-"}"}
   holes: List<Hole> = [],
+  backslash_may_escape: Bool = false,  // whether some files have it as the escape, and others don't
 }
 
 // In a delimiter, this stands for any run of the characters that `tag` lists. The run in the close
@@ -87,6 +88,16 @@ pub data Language {
 }
 
 pub Language is Json
+
+// The language as it's written where a backslash that may escape does.
+pub fn Language.with_escapes(self) -> Language {
+  var language = copy self
+  for edit string in language.strings {
+    if string.backslash_may_escape { string.escape = "\\" }
+  }
+
+  language
+}
 
 pub fn parse(text: [u8]) -> List<Language> { json.decode_strict<List<Language>>(text) }
 

@@ -5,8 +5,8 @@ import system
 import time { Date }
 import zone
 import ./conditions { Facts, TicketState }
+import ./escapes
 import ./languages { Language }
-import ./reminders
 import ./report
 import ./sources { Search }
 import ./tickets
@@ -56,7 +56,7 @@ fn warn(message: Str) { io.print_error("reminders: {system.unquoted_line(message
 fn run(options: Options) -> Bool {
   // Every reminder that was found in any file goes into the report.
   claim before report.write(reported, _) {
-    every reminders.find returned found {
+    every escapes.find_reminders returned found {
       every reminder in found.reminders { reported.has(reminder) }
     }
   }

@@ -209,3 +209,51 @@ test "SQL whose reminders depend on what a backslash means can't be read" with s
       }
   })
 }
+
+const standard_sql: [u8] = embed "../example/standard-sql.json"
+const mysql: [u8] = embed "../example/mysql.json"
+
+test "supplied SQL delimiters are used as given" with scenarios {
+  with_project(() => {
+    write_file("standard.json", standard_sql)
+    write_file("mysql.json", mysql)
+    write_file("both.sql", two_way_sql)
+    expect totals("both.sql --languages standard.json")
+      == CommandResult { stdout: "1 due, 0 waiting, 1 unclear" }
+    expect totals("both.sql --languages mysql.json")
+      == CommandResult { stdout: "1 due, 0 waiting, 0 unclear" }
+
+    write_file("like.sql", "SELECT '\\'; -- TODO: remove after 2026\n")
+    expect totals("like.sql --languages mysql.json") == CommandResult {
+      stdout: "0 due, 0 waiting, 0 unclear",
+      stderr: "reminders: like.sql:1: a string or comment isn't closed, if this file is MySQL\n",
+    }
+  })
+}
+
+test "SQL that neither way closes is read with a warning, if both agree" with scenarios {
+  with_project(() => {
+    expect report_on([("a.sql", "-- TODO: remove after 2026\nSELECT 'a\\b")]) == CommandResult {
+      stdout: one_due("a.sql:1", "TODO: remove after 2026"),
+      stderr: "reminders: a.sql:2: a string or comment isn't closed, if this file is standard SQL\n",
+    }
+
+    expect report_on([("a.sql", two_way_sql + "/*")]).exit_code == 1
+  })
+}
+
+test "two ways to read SQL agree only if all that's reported is the same" with scenarios {
+  with_project(() => {
+    comment = "-- TODO: remove after 2026"
+    expect report_on([("a.sql", "SELECT 'a\\' -- Ann'\n{comment}")])
+      == CommandResult { stdout: one_due("a.sql:2", "TODO: remove after 2026") }
+
+    for source in [
+      "SELECT 'a\\' -- Ann' {comment}",                    // The wording differs.
+      "SELECT 'a\\' -- Ann' once #57 closes,\n{comment}",  // The condition does.
+      "SELECT 'a\\'\n{comment}\n'\n{comment}\n-- '",       // The line does.
+    ] {
+      expect (source, report_on([("a.sql", source)]).exit_code) == (source, 1)
+    }
+  })
+}

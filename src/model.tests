@@ -225,6 +225,9 @@ fn check(dialect: Dialect, statements: [Statement], setting: Setting, line_end: 
     }
   }
 
+  // Only standard SQL closes this string, so the file can't be taken for MySQL's.
+  if dialect == :sql and source.has('\\') { source.add(`x = '\'`) }
+
   var arguments = "{dialect.file} --tickets tickets --today {setting.today.iso()}"
   if setting.written_by is some(day) { arguments.add(" --written-by {day.iso()}") }
   scenarios.run(main.main, autostart: false, () => {

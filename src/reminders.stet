@@ -16,6 +16,8 @@ pub fn Reminder.line_number(self) -> Int { @lines[0].number }
 // that the delimiters don't fit the file.
 pub data Found { reminders: List<Reminder>, unclosed_line: Int? }
 
+pub fn Found.is_closed(self) -> Bool { @unclosed_line is none }
+
 // The lines of all the source's comments.
 pub spec fn lines_of(source: [u8], language: Language) -> [Line] {
   comment_lines.cut(source, scanner.scan(source, language))

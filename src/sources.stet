@@ -4,6 +4,7 @@ import glob
 import io
 import system
 import time { Date }
+import ./escapes
 import ./languages { Language }
 import ./reminders { Reminder }
 
@@ -30,7 +31,7 @@ pub fn Search.new(take languages: List<Language>, excluded: [Text], written_by: 
 // `name` is the path as the user wrote it.
 pub fn Search.visit(edit self, path: Path, name: Str) {
   claim (old @reminders).is_prefix_of(@reminders)
-  claim every reminders.find returned found {
+  claim every escapes.find_reminders returned found {
     every reminder in found.reminders { @reminders.has(reminder) }
   }
 
@@ -75,19 +76,22 @@ fn Search.visit_folder(edit self, folder: Path, folder_name: Str) {
 
 fn Search.visit_file(edit self, path: Path, name: Str) {
   // All that's found in the file is kept, under the file's name, and nothing else is added.
-  claim reminders.find.calls.size <= 1
-  claim before reminders.find(file, source, _, _) {
+  claim escapes.find_reminders.calls.size <= 1
+  claim before escapes.find_reminders(file, source, _, _) {
     file == name and any io.read(from, _) returned contents {
       from == path and source == with_line_feeds(contents)
     }
   }
 
-  claim every reminders.find returned found { @reminders == old @reminders + found.reminders }
-  claim reminders.find called or @reminders == old @reminders
+  claim every escapes.find_reminders returned found {
+    @reminders == old @reminders + found.reminders
+  }
+
+  claim escapes.find_reminders returned _ or @reminders == old @reminders
 
   // A file that was opened is either searched or named as a problem.
   claim (io.read never called and io.stat never failed)
-    or reminders.find called
+    or escapes.find_reminders returned _
     or @problems.size == old @problems.size + 1
 
   if @seen.has(name) { return }
@@ -108,7 +112,13 @@ fn Search.visit_file(edit self, path: Path, name: Str) {
     return @problems.push("{name}: it's binary or UTF-16, so it wasn't read")
   }
 
-  var found = reminders.find(name, with_line_feeds(source), language, @written_by)
+  var found = escapes.find_reminders(name, with_line_feeds(source), language, @written_by) catch _ {
+    return @problems.push(
+      "{name}: its reminders depend on whether a backslash escapes a quote, so none is listed "
+        + "(see --languages)"
+    )
+  }
+
   if found.unclosed_line is some(line) {
     @warnings.push(
       "{name}:{line}: a string or comment isn't closed, if this file is {language.name}"

@@ -1,0 +1,14 @@
+[
+  {
+    "name": "standard SQL",
+    "files": ["*.sql"],
+    "comments": [{"open": "--"}, {"open": "/*", "close": "*/", "nests": true}],
+    "strings": [
+      {"open": ["'"], "close": "'", "multiline": true},
+      {"open": ["\""], "close": "\"", "multiline": true},
+      {"open": ["`"], "close": "`"},
+      {"open": ["E'", "e'"], "close": "'", "escape": "\\", "plain": ["''"], "multiline": true},
+      {"open": ["$<tag>$"], "close": "$<tag>$", "tag": "A-Za-z0-9_", "multiline": true, "after_word": false}
+    ]
+  }
+]

@@ -1,0 +1,55 @@
+// Settles whether a backslash is an escape, in a language such as SQL whose dialects disagree.
+import time { Date }
+import ./conditions { Condition }
+import ./languages { Language }
+import ./reminders { Found, Reminder }
+
+// The file's reminders depend on that, and nothing in the file settles it.
+pub data Unsettled {}
+
+pub fn find_reminders(file: Str, source: [u8], language: Language, written_by: Date) -> Found {
+  spec as_text = reminders.find(file, source, language, written_by)
+  spec as_escape = reminders.find(file, source, language.with_escapes(), written_by)
+
+  claim if succeeds {
+    result == as_text or (has_two_ways(source, language) and result == as_escape)
+  }
+
+  claim fails
+    == (has_two_ways(source, language)
+      and as_text.is_closed() == as_escape.is_closed()
+      and not are_same(as_text, as_escape))
+
+  // A valid file leaves nothing unclosed when it's read the way that it was written. So whichever
+  // way that was, it gets those reminders and no warning, or else it's refused.
+  claim if has_two_ways(source, language) and succeeds {
+    (not as_text.is_closed() or (result.is_closed() and are_same(result, as_text)))
+      and (not as_escape.is_closed() or (result.is_closed() and are_same(result, as_escape)))
+  }
+
+  plain = reminders.find(file, source, language, written_by)
+  if not has_two_ways(source, language) { return plain }
+
+  escaped = reminders.find(file, source, language.with_escapes(), written_by)
+  if plain.is_closed() != escaped.is_closed() {
+    return if plain.is_closed() { plain } else { escaped }
+  }
+
+  if not are_same(plain, escaped) { fail Unsettled {} }
+  plain
+}
+
+fn has_two_ways(source: [u8], language: Language) -> Bool {
+  language.strings.any(string => string.backslash_may_escape) and source.has('\\')
+}
+
+// All that a report says of a reminder. Its lines also record the layout around them, which can
+// differ between two ways that agree on it.
+data Reported { lines: List<(Int, List<u8>)>, owners: List<Text>, condition: Condition }
+
+fn reported(reminder: Reminder) -> Reported {
+  lines = reminder.lines.map(line => (line.number, line.text))
+  Reported { lines, owners: reminder.owners, condition: reminder.condition }
+}
+
+fn are_same(a: Found, b: Found) -> Bool { a.reminders.map(reported) == b.reminders.map(reported) }
