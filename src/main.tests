@@ -257,3 +257,11 @@ test "two ways to read SQL agree only if all that's reported is the same" with s
     }
   })
 }
+
+test "an Oracle string goes on after a quote" with scenarios {
+  with_project(() => {
+    source = "SELECT q'[it's -- TODO: remove after 2020\n]' FROM dual; -- TODO: remove after 2026\n"
+    expect report_on([("oracle.sql", source)])
+      == CommandResult { stdout: one_due("oracle.sql:2", "TODO: remove after 2026") }
+  })
+}
