@@ -130,6 +130,25 @@ test "no spelling changes how the next one is read" {
   }
 }
 
+test "an Oracle string ends only at its own bracket and a quote" {
+  prefix = each("q", "Q", "nq", "nQ", "Nq", "NQ")
+  brackets = ["[]", "()", "\{}", "<>"]
+  pair = each(brackets)
+  (open, close) = (pair[..1], pair[1..])
+  other_closes = brackets.filter(other => other != pair).map(other => "{other[1..]}'")
+  contents: List<Text> = ["", "'", "\"", "\\", "\n", "/*", open, "{close} "] + other_closes
+  for first in contents {
+    for last in contents {
+      source = "select {prefix}'{open}{first} -- no {last}{close}', '-- no' -- yes"
+      expect (source, closed_comments("a.sql", source)) == (source, "yes")
+    }
+  }
+}
+
+test "a word that ends in q doesn't open one" {
+  expect closed_comments("a.sql", "select seq'[a', 'q'[1], ']' -- yes") == "yes"
+}
+
 test "C# has several kinds of string" {
   literal = each(`@"a\"" // no\"`, `$"{f("// no")}{{"`, `$$"""" """ // no """"`, `""`)
   expect comments("a.cs", "{literal} // yes") == "yes"
