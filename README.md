@@ -89,6 +89,9 @@ TypeScript are built in. [example/languages.json](example/languages.json) shows 
 
 `<tag>` in a delimiter stands for a run of the characters in `tag`, which the close has to repeat.
 
+SQL has Postgres's `E'…'` and `$$…$$` strings, and Oracle's `q'[…]'`, also with `Q` or `nq`, and
+with `()`, `{}` or `<>`.
+
 In a single- or double-quoted SQL string, a backslash is an escape for MySQL, and plain text in the
 standard. So a .sql file is tried both ways. If just one way leaves nothing unclosed, that's used.
 Otherwise both have to give the same reminders, or else the file counts as one that can't be read.
@@ -99,8 +102,9 @@ To say which way yours are written, supply its delimiters, which are used as giv
 
 Delimiters can't settle everything. After any of these, text in a string can be taken for a comment,
 or a comment can be missed:
-- in SQL, Oracle's `q'[it's]'`, SQL Server's `[it's]`, a `#` comment or a `/*` inside a comment in
-  MySQL, or a file that uses a backslash both ways. These dialects need delimiters of their own.
+- in SQL, SQL Server's `[it's]`, Oracle's `q'!it's!'` with no brackets, MySQL's `#` comments and its
+  `1--1`, or a `/*` inside a comment where those don't nest. These need delimiters of their own.
+- a SQL file that has backslashes as escapes in some strings, and as plain text in others
 - in JavaScript, a regex right after `/` or `<`, or a division after `>` or a variable named `of`
 - in a shell, a comment that touches a `case` pattern's `)`, a `#` in a `=~` pattern, or a backslash
   that ends a line in a heredoc or inside a word

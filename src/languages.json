@@ -73,6 +73,10 @@
       {"open": ["\""], "close": "\"", "multiline": true, "backslash_may_escape": true},
       {"open": ["`"], "close": "`"},
       {"open": ["E'", "e'"], "close": "'", "escape": "\\", "plain": ["''"], "multiline": true},
+      {"open": ["q'[", "Q'[", "nq'[", "nQ'[", "Nq'[", "NQ'["], "close": "]'", "multiline": true},
+      {"open": ["q'(", "Q'(", "nq'(", "nQ'(", "Nq'(", "NQ'("], "close": ")'", "multiline": true},
+      {"open": ["q'{", "Q'{", "nq'{", "nQ'{", "Nq'{", "NQ'{"], "close": "}'", "multiline": true},
+      {"open": ["q'<", "Q'<", "nq'<", "nQ'<", "Nq'<", "NQ'<"], "close": ">'", "multiline": true},
       {"open": ["$<tag>$"], "close": "$<tag>$", "tag": "A-Za-z0-9_", "multiline": true, "after_word": false}
     ]
   },

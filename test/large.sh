@@ -45,7 +45,7 @@ expect_totals raw.cc '1 due, 0 waiting, 0 unclear'
 # Every language meets a long run of each thing that starts a search for a close or a tag.
 mkdir runs
 number=0
-for opener in 'R"' 'r#' '[=' '--[' '$a' '"' "'" '/[' '/*' '${' '((' '<<' '<a' '</' '<T>(' 'f"{'; do
+for opener in 'R"' 'r#' '[=' '--[' '$a' '"' "'" '/[' '/*' '${' '((' '<<' '<a' '</' '<T>(' 'f"{' "q'[" "'\\"; do
   number=$((number + 1))
   repeat_in_line 300000 "$opener" > "runs/$number.cc"
   for type in cs css go java js kt lua py rs sh sql toml ts; do
