@@ -265,3 +265,79 @@ test "an Oracle string goes on after a quote" with scenarios {
       == CommandResult { stdout: one_due("oracle.sql:2", "TODO: remove after 2026") }
   })
 }
+
+test "a heading holds back every reminder below it" with scenarios {
+  with_project(() => {
+    source = """
+      # When #57 closes:
+      # TODO: remove the shim after 2026
+      # TODO: remove the flag after 2026
+      #
+      # TODO: remove the test after 2026
+      x = 1
+      # TODO: remove the log after 2026
+
+      """
+    stdout = """
+      DUE (1)
+
+        2027-01-01 has arrived
+          a.py:7
+            | TODO: remove the log after 2026
+
+      UNCLEAR (3)
+
+        Can't check "When #57 closes:"
+          a.py:2
+            | TODO: remove the shim after 2026
+            read as: 2027-01-01 arrives and "When #57 closes:"
+          a.py:3
+            | TODO: remove the flag after 2026
+            read as: 2027-01-01 arrives and "When #57 closes:"
+          a.py:5
+            | TODO: remove the test after 2026
+            read as: 2027-01-01 arrives and "When #57 closes:"
+
+      1 due, 0 waiting, 3 unclear as of 2027-01-09
+
+      """
+    expect report_on([("a.py", source)]) == CommandResult { stdout }
+  })
+}
+
+test "a heading reaches past a blank line, and a plain title isn't one" with scenarios {
+  with_project(() => {
+    source = """
+      /*
+       * When #57 closes:
+       *
+       * TODO: remove the shim after 2026
+       */
+      x = 1
+      // Cleanup:
+      // TODO: remove the flag after 2026
+      // TODO: remove the log after 2026
+
+      """
+    stdout = """
+      DUE (2)
+
+        2027-01-01 has arrived
+          a.js:8
+            | TODO: remove the flag after 2026
+          a.js:9
+            | TODO: remove the log after 2026
+
+      UNCLEAR (1)
+
+        Can't check "When #57 closes:"
+          a.js:4
+            | TODO: remove the shim after 2026
+            read as: 2027-01-01 arrives and "When #57 closes:"
+
+      2 due, 0 waiting, 1 unclear as of 2027-01-09
+
+      """
+    expect report_on([("a.js", source)]) == CommandResult { stdout }
+  })
+}
