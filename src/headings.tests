@@ -1,0 +1,148 @@
+import time { Date }
+import ./conditions { Condition, Facts }
+import ./languages
+import ./reminders { Reminder }
+
+fn today() -> Date { Date.parse("2027-01-09") else panic("not a date") }
+
+fn reminders_in(source: Str) -> List<Reminder> {
+  built_in = languages.built_in()
+  go = languages.for_file(built_in, "a.go") else panic("no such language")
+  reminders.find("a.go", source, go, today()).reminders
+}
+
+fn is_due(reminder: Reminder) -> Bool {
+  reminder.condition.status(Facts { today: today(), tickets: Map() }) == :due
+}
+
+// What comes before a comment's first line, between its lines, and after its last.
+table Layout | open: Str | between: Str | close: Str {
+  own_lines  | "// "     | "\n// "      | ""
+  indented   | "\t//"    | "\r\n\t//"   | ""
+  block      | "/*\n"    | "\n"         | "\n*/"
+  starred    | "/*\n * " | "\n * "      | "\n */"
+  boxed      | "/*\n * " | "  *\n * "   | "  *\n *****/"
+}
+
+fn Layout.comment(self, text: Str) -> Text { "{@open}{text.replace("\n", @between)}{@close}" }
+
+// The last two end a comment, and start another.
+type Row = heading | wrapped_heading | title | prose | blank | reminder | code | empty_line
+
+// Each heading names another ticket, so that they can be told apart.
+fn Row.text(self, ticket: Int) -> Text {
+  match self {
+    :heading => "When #{ticket} closes:"
+    :wrapped_heading => "Not until #{ticket}\nis done, at\nthe earliest:"
+    :title => "Cleanup:"
+    :prose => "Some shims."
+    :reminder => "TODO: remove it after 2026."
+    :blank | :code | :empty_line => ""
+  }
+}
+
+fn write(rows: [Row], layout: Layout) -> Text {
+  var source = "", lines = List<Text>()
+  for index, row in rows {
+    if row is :code | :empty_line {
+      source.add(layout.comment(lines.join("\n")) + if row == :code { "\nx\n" } else { "\n\n" })
+      lines.clear()
+    } else {
+      lines.push(row.text(index))
+    }
+  }
+
+  source + layout.comment(lines.join("\n"))
+}
+
+fn times_unread(condition: Condition, wording: Str) -> Int {
+  match condition {
+    :event(event) => if event == :unread(wording) { 1 } else { 0 }
+    :all(parts) | :any(parts) => parts.sum(part => times_unread(part, wording))
+  }
+}
+
+fn check(rows: [Row], layout: Layout) {
+  found = reminders_in(write(rows, layout))
+  expect found.size == rows.count(row => row == :reminder)
+
+  var headings = List<Text>(), current: Text? = none, seen = 0
+  for index, row in rows {
+    match row {
+      :heading | :wrapped_heading => {
+        wording = row.text(index).replace("\n", " ")
+        headings.push(wording)
+        current = wording
+      }
+      :code | :empty_line => current = none
+      :title | :prose | :blank => {}
+      :reminder => {
+        reminder = found[seen]
+        seen += 1
+        for heading in headings {
+          expect times_unread(reminder.condition, heading) == if current == heading { 1 } else { 0 }
+        }
+
+        // The text below a reminder can hold it back too.
+        if current is not none or rows.get(index + 1) is none | some(:reminder | :code) {
+          expect is_due(reminder) == (current is none)
+        }
+      }
+    }
+  }
+}
+
+test "a reminder is held back by the last heading in its comment, and by no other" (
+  rows: List<Row>,
+  layout: Layout,
+) {
+  check(rows, layout)
+}
+
+test "that's so whichever three rows come between a heading and a reminder" {
+  check(
+    [:heading, each(Row.all), each(Row.all), each(Row.all), :reminder],
+    each(:own_lines, :boxed),
+  )
+}
+
+const two_reminders = "TODO: remove the shim after 2026\nTODO: remove the flag after 2026"
+
+test "however a heading is worded and wrapped, nothing below it is due" {
+  heading = each(
+    "Once ticket 57 is done:",
+    "Workaround for #57:",
+    "For PAY-9 (the new API):",
+    "June 2030:",
+    "For Dec:",
+    "Added in v2:",
+    "Next release:",
+    "Friday or so:",
+    "If legal nods, i.e. soon:",
+    "Unless it's sold:",
+    "Needs Bob's approval:",
+    "Shims. With a nod from legal:",
+    "=== When #57 closes: ===",
+  )
+  (layout, above) = (each(Layout.all), each("", "TODO: tidy\n"))
+  words = heading.words().list()
+  for at in 0..words.size {
+    wrapped = "{words[..at].join(" ")}\n{words[at..].join(" ")}".trim_start()
+    source = layout.comment("{above}{wrapped}\n\n{two_reminders}")
+    expect (source, reminders_in(source).count(is_due)) == (source, 0)
+  }
+}
+
+test "other text isn't a heading" {
+  text = each(
+    "Cleanup:",
+    "Front end:",
+    "These may be slow:",
+    "Remove the following:",
+    "Don't touch until #57 closes.",
+    "Don't touch until #57 closes.\nCleanup:",
+    "TODO: when #57 closes:",
+  )
+  source = each(Layout.all).comment("{text}\n\n{two_reminders}")
+  expect reminders_in(source).last_items(2).all(is_due)
+}
