@@ -15,10 +15,9 @@
   to work in 2019" are due, and so is "remove 3 audits, after #42 closes" once it has. The
   alternative is to accept only listed verbs, which would leave many plain reminders unclear for
   good.
-- **Does a finished sentence above a reminder, or a heading over several, bind it?** Only one that
-  runs into the marker does. Below "Don't touch until #57 closes.", "TODO: remove after 2026" is
-  due, and so is the second TODO under "When #57 closes:". The alternative is that any ticket or
-  date in the same comment makes a reminder unclear.
+- **Does a finished sentence above a reminder bind it?** Only one that runs into the marker does.
+  Below "Don't touch until #57 closes.", "TODO: remove after 2026" is due. The alternative is that
+  any ticket or date in the same comment makes a reminder unclear.
 - **Is one word in a label an owner?** Yes, unless it's a known time or ticket. So `TODO(Dec)` and
   `TODO(postponed)` hold nothing back, and `TODO(upstream #42)` waits for our own ticket 42.
 - **Is the number in `TODO(2026)` a year, or a ticket?** It's read as a year. A ticket needs its #.
@@ -70,6 +69,12 @@
 - A line starts at most one reminder. Text before its marker is shown, and a condition that opens it
   counts. Anything else there that looks like a condition counts as an unknown one. So does a
   sentence that runs into the marker from the lines above, though those aren't part of the reminder.
+- A wrapped heading starts below the nearest blank line, marker, line that ends with a colon, or
+  finished sentence that a capital follows. A border may follow its colon, as in "== Later: ==".
+- In a heading, background counts too, as in "Workaround for #57:". A heading is never read, so
+  "When #42 closes:" stays unknown once it has. A reminder that states no condition is listed under
+  its heading, and a heading that's the last line of a reminder is also read as part of that one.
+- Each block comment is a comment of its own, so a heading's reach ends with its block.
 - A row of dashes or a tag such as `@param` ends a reminder. A reminder beside code goes on in the
   next line only if that comment is aligned with it, or the sentence plainly runs on.
 - The comment line below a reminder, even past a blank one, counts as an unknown condition if it may

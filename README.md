@@ -74,6 +74,11 @@ starts as a known remark does: "delete the tests", "because…" or "see #3". The
 any words, so there, and inside a remark, a condition is noticed only by lists of words. Read a due
 reminder before you act on it.
 
+A heading, such as "When #57 closes:", is comment text with no marker that ends with a colon and
+names a ticket, a time or a condition. "Cleanup:" isn't one. It counts as an unknown condition of
+every reminder below it, up to the next heading or the end of the comment, past blank comment lines
+too. Line comments on consecutive lines, with no code between them, are one comment.
+
 ## Languages
 C, C++, C#, CSS, Go, Java, JavaScript, Kotlin, Lua, Python, Rust, shell, SQL, TOML and
 TypeScript are built in. [example/languages.json](example/languages.json) shows how to add one, and

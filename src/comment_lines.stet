@@ -11,6 +11,7 @@ pub data Line {
   text: List<u8>,
   follows_comment: Bool,  // whether there's no code between it and the line before
   is_attached: Bool,      // whether it's also laid out as part of the same comment
+  is_same_comment: Bool,  // whether the two are in one block, or are consecutive line comments
 }
 
 const tab_width = 8
@@ -135,7 +136,19 @@ pub fn cut(source: [u8], pieces: [Piece]) -> List<Line> {
         not is_first or (index > 0 and are_adjacent(source, pieces[index - 1], piece))
       is_attached =
         not is_first or (follows_comment and is_aligned(source, pieces[index - 1], piece))
-      line = Line { number, row_start: at, row_end: end, start, text, follows_comment, is_attached }
+      is_same_comment =
+        not is_first or (follows_comment and are_one_comment(source, pieces[index - 1], piece))
+      line = Line {
+        number,
+        row_start: at,
+        row_end: end,
+        start,
+        text,
+        follows_comment,
+        is_attached,
+        is_same_comment,
+      }
+
       prove is_whole(line, source)
       prove keeps_first_word(line, source)
       lines.push(line)
@@ -175,6 +188,13 @@ fn decoration_size(row: [u8], previous: u8?) -> Size {
 // Whether only white space separates two comments.
 fn are_adjacent(source: [u8], above: Piece, below: Piece) -> Bool {
   above.kind != :string and source[above.end..below.start].trim().is_empty()
+}
+
+// Whether two adjacent comments are line comments, with no empty line between them.
+fn are_one_comment(source: [u8], above: Piece, below: Piece) -> Bool {
+  above.kind == :line_comment
+    and below.kind == :line_comment
+    and source[above.end..below.start].count(byte => byte == '\n') == 1
 }
 
 // Below a comment that follows code, the next has to be indented as far, or it's taken to be about

@@ -188,12 +188,12 @@ fn continues(previous: Line, line: Line) -> Bool {
 }
 
 // The marks that join or group conditions count as words.
-fn has_words(line: [u8]) -> Bool {
+pub fn has_words(line: [u8]) -> Bool {
   line.any(byte => byte.is_letter() or byte.is_digit() or byte >= 128 or byte is '&' | '(' | ')')
     or line == "||".bytes
 }
 
-fn is_finished(line: [u8]) -> Bool { line.last() is some('.' | '!' | '?') }
+pub fn is_finished(line: [u8]) -> Bool { line.last() is some('.' | '!' | '?') }
 
 // Counts the lines at the end of `above` that run into the marker's line, as "Once #1 closes,"
 // does.

@@ -146,3 +146,30 @@ test "other text isn't a heading" {
   source = each(Layout.all).comment("{text}\n\n{two_reminders}")
   expect reminders_in(source).last_items(2).all(is_due)
 }
+
+fn conditions_in(source: Str) -> Text {
+  reminders_in(source).map(reminder => reminder.condition.describe()).join("|")
+}
+
+test "a heading can be the last line of an earlier reminder, which keeps it" {
+  source = "// TODO: remove the log\n// When #57 closes:\n// TODO: remove the shim after 2026"
+  expect reminders_in(source).map(reminder => reminder.lines.map(line => line.number))
+    == [[1, 2], [3]]
+  expect conditions_in(source) == `ticket 57 closes|2027-01-01 arrives and "When #57 closes:"`
+}
+
+test "a heading is a condition even of a reminder that has no other, and is never true" {
+  expect conditions_in("// After 2020:\n// - TODO: tidy. It's a mess.\n// - TODO(#1): tidy")
+    == `"After 2020:"|ticket 1 closes and "After 2020:"`
+}
+
+test "a heading's comment ends with its block, or at code" {
+  source = each(
+    "/* When #57 closes:\n   TODO: tidy */\n/* TODO: remove after 2026 */",
+    "/* When #57 closes:\n   TODO: tidy */\n// TODO: remove after 2026",
+    "// When #57 closes:\n// TODO: tidy\n/* TODO: remove after 2026 */",
+    "// When #57 closes:\n// TODO: tidy\nx // TODO: remove after 2026",
+    "x // When #57 closes:\n// TODO: tidy\n\n// TODO: remove after 2026",
+  )
+  expect conditions_in(source) == `"When #57 closes:"|2027-01-01 arrives`
+}

@@ -100,9 +100,7 @@ pub fn parse_preamble(above: Str, lead_in: Str, written_by: Date) -> List<Readin
 
   (words, count) = (parser.words, parser.words.count())
   for at in 0..count {
-    if starts_condition(parser.words, at)
-        or remarks.is_mention(words, at)
-        or phrases.is_hedge(words.at(at))
+    if may_add_condition(words, at)
         or (at == 0 and phrases.starts_proviso(words, at))
         or (at == count - 1 and words.at(at) == ",") {
       return [:doubt(words.wording(0, count))]
@@ -110,6 +108,26 @@ pub fn parse_preamble(above: Str, lead_in: Str, written_by: Date) -> List<Readin
   }
 
   []
+}
+
+fn may_add_condition(words: Words, at: Int) -> Bool {
+  starts_condition(words, at) or remarks.is_mention(words, at) or phrases.is_hedge(words.at(at))
+}
+
+// Whether the words name a ticket, a time or a condition, as a heading has to.
+pub fn names_condition(words: Words) -> Bool {
+  for at in 0..words.count() {
+    if words.after(at - 1, "the following :") is not none { continue }
+
+    starts_clause = phrases.ends_clause(words.at(at - 1)) or words.starts_line_with_capital(at)
+    if may_add_condition(words, at)
+        or remarks.may_name_event(words, at)
+        or (starts_clause and phrases.starts_proviso(words, at)) {
+      return true
+    }
+  }
+
+  false
 }
 
 // Whether text that's next to a reminder starts as a part of its condition might. An "if" or a

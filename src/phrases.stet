@@ -224,8 +224,11 @@ pub fn starts_other_time(words: Words, at: Int) -> Bool {
 
 // Whether this word is a time or a part of one, and so isn't somebody's name.
 pub fn is_vague_time(word: Str) -> Bool {
-  word is "later" | "tomorrow" | "someday" | "eventually" | "never" | "mid" | "late" | "end"
-      | "post"
+  is_vague_day(word) or word is "never" | "mid" | "late" | "end" | "post"
+}
+
+pub fn is_vague_day(word: Str) -> Bool {
+  word is "later" | "tomorrow" | "someday" | "eventually"
     or (word != "day" and word.ends_with("day") and is_offset(word))
 }
 

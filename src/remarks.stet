@@ -45,6 +45,14 @@ pub fn is_mention(words: Words, at: Int) -> Bool {
     or (names_ticket(words, at) and not phrases.is_cited(words, at))
 }
 
+// Like `is_mention`, but background counts too, and so does a time as vague as "Dec" or "Friday".
+pub fn may_name_event(words: Words, at: Int) -> Bool {
+  names_ticket(words, at)
+    or phrases.starts_other_time(words, at)
+    or phrases.is_vague_day(words.at(at))
+    or (dates.starts_at(words, at) and words.is_capitalized(at))
+}
+
 fn names_ticket(words: Words, at: Int) -> Bool {
   word = words.at(at)
   if is_quote(word) { return false }

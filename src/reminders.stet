@@ -3,6 +3,7 @@ import time { Date }
 import ./comment_lines { Line, joined }
 import ./conditions { Condition, Facts }
 import ./extents { Extent }
+import ./headings { Heading }
 import ./labels { Label }
 import ./languages { Language }
 import ./parser
@@ -40,6 +41,10 @@ pub spec fn is_complete(reminder: Reminder, lines: [Line], first: Int) -> Bool {
     and every index in first + 1..end { extents.carries_on(lines, index) }
 }
 
+pub spec fn is_never_due(condition: Condition) -> Bool {
+  every facts: Facts { not conditions.is_known_true(condition, facts) }
+}
+
 proof fn marker_is_on_its_line(line: Line, source: [u8], size: Int) {
   require comment_lines.is_exact(line, source) and comment_lines.is_whole(line, source)
   require extents.ends_with_marker(line.text, size)
@@ -58,9 +63,13 @@ pub fn find(file: Str, source: [u8], language: Language, written_by: Date) -> Fo
   claim result.reminders.map(reminder => reminder.lines[0])
     == lines_of(source, language).filter(line => extents.after_marker(line.text) is not none)
 
+  // A reminder has all of its lines, and is never due if there's a heading above it in its comment.
   claim every reminder in result.reminders {
     lines = lines_of(source, language)
-    any first in 0..lines.size { is_complete(reminder, lines, first) }
+    any first in 0..lines.size {
+      is_complete(reminder, lines, first)
+        and (not headings.is_below_heading(lines, first) or is_never_due(reminder.condition))
+    }
   }
 
   claim every reminder in result.reminders {
@@ -69,7 +78,9 @@ pub fn find(file: Str, source: [u8], language: Language, written_by: Date) -> Fo
 
   pieces = scanner.scan(source, language)
   lines = comment_lines.cut(source, pieces)
-  reminders = extents.find(lines).map(extent => Reminder(file, lines, extent, written_by))
+  over = headings.over(lines)
+  reminders =
+    extents.find(lines).map(extent => Reminder(file, lines, extent, over[extent.first], written_by))
   prove every reminder in reminders { has_marker_on(reminder, source, reminder.line_number()) } by {
     first = reminder.lines[0]
     if extents.after_marker(first.text) is some(size) { marker_is_on_its_line(first, source, size) }
@@ -81,45 +92,67 @@ pub fn find(file: Str, source: [u8], language: Language, written_by: Date) -> Fo
   Found { reminders, unclosed_line }
 }
 
-fn Reminder.new(file: Str, all_lines: [Line], extent: Extent, written_by: Date) -> Reminder {
+fn Reminder.new(
+  file: Str,
+  all_lines: [Line],
+  extent: Extent,
+  heading: Heading?,
+  written_by: Date,
+) -> Reminder {
   claim result.file == file and result.lines == all_lines[extent.first..extent.end]
   claim any condition_of returned condition { result.condition == condition }
+  claim heading is none or is_never_due(result.condition)
 
   lines = all_lines[extent.first..extent.end]
   start = extents.after_marker(lines[0].text) else panic("a reminder starts with a marker")
   lead_in = extents.lead_in(lines[0].text, start)
-  above = joined(all_lines[extent.above..extent.first]).utf8_lossy()
+
+  // The heading may also run into the marker, and counts only once.
+  above = joined(all_lines[max(extent.above, heading?.end else 0)..extent.first]).utf8_lossy()
   below = extents.running_on(all_lines, extent.end).map(text => text.utf8_lossy())
   label = labels.parse(joined(lines)[start..].utf8_lossy())
 
-  condition = condition_of(above, lead_in.utf8_lossy(), label, below, written_by)
+  wording = heading.map(found => found.wording(all_lines))
+  condition = condition_of(wording, above, lead_in.utf8_lossy(), label, below, written_by)
   Reminder { file, lines, owners: label.owners, condition }
 }
 
 fn condition_of(
+  heading: Text?,
   above: Str,
   lead_in: Str,
   label: Label,
   below: Text?,
   written_by: Date,
 ) -> Condition {
-  // It's due only if what's before the marker, the label, the text and what's below all allow that.
+  // It's due only if there's no heading, and if what's before the marker, the label, the text and
+  // what's below all allow that.
   claim every facts: Facts {
     if conditions.is_known_true(result, facts) {
       parser.all_hold(parser.parse_preamble(above, lead_in, written_by), facts)
         and parser.all_hold(parser.parse(label.body, written_by), facts)
+        and heading is none
         and below is none
         and (label.condition.is_empty()
           or conditions.is_known_true(parser.parse_bare(label.condition, written_by), facts))
     }
   }
 
-  var readings = parser.parse_preamble(above, lead_in, written_by)
+  var readings = List<parser.Reading>()
+  if heading is some(text) { readings.push(:doubt(text)) }
+  readings.append(parser.parse_preamble(above, lead_in, written_by))
   if not label.condition.is_empty() {
     readings.push(:condition(parser.parse_bare(label.condition, written_by)))
   }
 
   readings.append(parser.parse(label.body, written_by))
   if below is some(text) { readings.push(:doubt(text)) }
-  parser.whole_condition(readings)
+
+  // Unlike other doubts, a heading is a condition even of a reminder that states none.
+  condition = parser.whole_condition(readings)
+  if condition is :event(:unstated) and heading is some(text) {
+    :event(:unread(text))
+  } else {
+    condition
+  }
 }

@@ -30,6 +30,9 @@ expect_totals odd.c '0 due, 0 waiting, 1 unclear'
 { repeat 100000 '// Once a'; printf '// TODO: after 2020. '; repeat_in_line 100000 'Remove 3 - '; } > wordy.c
 expect_totals wordy.c '0 due, 0 waiting, 1 unclear'
 
+{ repeat 100000 '// a'; repeat 100000 '// Cleanup:'; echo '// When #1 closes:'; repeat 100000 '// TODO: by 2020-01-01'; } > headed.c
+expect_totals headed.c '0 due, 0 waiting, 100000 unclear'
+
 { repeat_in_line 100000 "<a>it's{("; printf '/* TODO: by 2020-01-01 */'; repeat_in_line 100000 ')}</a>'; } > deep.jsx
 expect_totals deep.jsx '1 due, 0 waiting, 0 unclear'
 

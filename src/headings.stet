@@ -1,0 +1,71 @@
+// Finds the headings in comments, such as "When #57 closes:", and the lines that each is over.
+import ./comment_lines { Line, joined }
+import ./extents
+import ./parser
+import ./words { Words }
+
+// A heading's lines, as positions in the file's list of comment lines.
+pub data Heading { first: Int, end: Int }
+
+// Whether a heading ends above this line, in the same comment.
+pub spec fn is_below_heading(lines: [Line], index: Int) -> Bool {
+  0 < index < lines.size
+    and lines[index].is_same_comment
+    and (ending_at(lines, index - 1) is not none or is_below_heading(lines, index - 1))
+}
+
+// Returns the heading that each line is under.
+pub fn over(lines: [Line]) -> List<Heading?> {
+  claim result.size == lines.size
+  claim every index, heading in result { (heading is not none) == is_below_heading(lines, index) }
+
+  var headings = List<Heading?>(), current: Heading? = none
+  for index, line in lines {
+    invariant (current is not none)
+      == (index > 0
+        and (ending_at(lines, index - 1) is not none or is_below_heading(lines, index - 1)))
+
+    if not line.is_same_comment { current = none }
+    headings.push(current)
+    current = ending_at(lines, index) else current
+  }
+
+  headings
+}
+
+// Returns the heading as it was written, on one line.
+pub fn Heading.wording(self, lines: [Line]) -> Text {
+  words = @words(lines)
+  words.wording(0, words.count())
+}
+
+fn Heading.words(self, lines: [Line]) -> Words { Words(joined(lines[@first..@end]).utf8_lossy()) }
+
+fn ending_at(lines: [Line], last: Int) -> Heading? {
+  if not ends_with_colon(lines[last]) or has_marker(lines[last]) { return none }
+
+  var first = last
+  while first > 0 and wraps(lines[first - 1], lines[first]) { first -= 1 }
+  heading = Heading { first, end: last + 1 }
+  if parser.names_condition(heading.words(lines)) { heading } else { none }
+}
+
+const borders = ascii_set(" \t*#=-_/")  // as in "== When #57 closes: =="
+
+fn before_border(line: Line) -> [u8] {
+  line.text[..(line.text.find_last_where(byte => not borders.has(byte)) else -1) + 1]
+}
+
+fn ends_with_colon(line: Line) -> Bool { before_border(line).ends_with(":") }
+
+fn has_marker(line: Line) -> Bool { extents.after_marker(line.text) is not none }
+
+// Whether the text above goes on in this line. A full stop may only end a short form, as in "i.e.",
+// so a new sentence needs its capital.
+fn wraps(above: Line, line: Line) -> Bool {
+  line.is_same_comment
+    and extents.has_words(above.text)
+    and not ends_with_colon(above)
+    and not (extents.is_finished(before_border(above)) and line.text.first() is some('A'..='Z'))
+    and not has_marker(above)
+}
