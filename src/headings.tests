@@ -113,6 +113,7 @@ test "however a heading is worded and wrapped, nothing below it is due" {
     "Once ticket 57 is done:",
     "Workaround for #57:",
     "For PAY-9 (the new API):",
+    "For issue57:",
     "June 2030:",
     "For Dec:",
     "Added in v2:",

@@ -310,6 +310,50 @@ test "however a label sets it beside an owner, what hasn't happened keeps a remi
   }
 }
 
+// Returns labels that have `part` among other things, which are all owners or have all happened.
+fn labels_with(part: Str) -> List<Text> {
+  forms = [
+    "(P)", "[P]", " (P)", "(@cy P)", "(P @cy)", "(cy, P)", "(P, cy)", "(2020-01-01, P)", "(P, #42)",
+  ]
+  forms.map(form => "TODO{form.replace("P", part)}")
+}
+
+// Whether the reminder is unclear, and has no owner but cy.
+fn is_unknown_label(label: Str) -> Bool {
+  comment = "{label}: remove after 2026"
+  status_of(comment) == :unclear and read(comment).cut('|').0 is "" | "cy"
+}
+
+test "our closed ticket says nothing about one that a label puts after a bare word" {
+  word = each("upstream", "ann", "Ann Lee", "LLVM", "gh", "PR", "ann2", "Zoë", "acme/shop", "go:")
+  for between in [" ", "\t", "\n// ", "\u{a0}"] {
+    for label in labels_with("{word}{between}{each("#42", "#42 closes")}") {
+      expect (label, is_unknown_label(label)) == (label, true)
+    }
+  }
+}
+
+test "a ticket that's joined to its number is unknown, however it's spelled and placed" {
+  noun = each("issue", "ticket", "bug", "gh", "pr")
+  for spelled in [noun.lower_ascii(), noun.upper_ascii(), noun[..1].upper_ascii() + noun[1..]] {
+    for ticket in ["{spelled}42", "{spelled}_42", "{spelled}5", "{spelled}_2020"] {
+      others = ["TODO P", "TODO @cy P", "TODO(cy P)", "TODO(bo/P)", "TODO(bo-P)", "TODO(P_fix)"]
+      for label in labels_with(ticket) + others.map(form => form.replace("P", ticket)) {
+        expect (label, is_unknown_label(label)) == (label, true)
+      }
+    }
+  }
+}
+
+test "other labels keep their owners and their ticket" {
+  expect read(each("TODO(ann, #42)", "TODO(@ann #42)", "TODO(#42, ann)", "TODO(ann after #42)"))
+    == "ann|ticket 42 closes"
+  expect read(each("TODO(issue #42)", "TODO(Bug #42)")) == "|ticket 42 closes"
+  expect read("TODO(bo @ann #42)") == "ann+bo|ticket 42 closes"
+  owner = each("ann2", "hugh57", "gh0st", "pr", "priya_2", "debug1")
+  expect read("TODO({owner}): after 2026") == "{owner}|2027-01-01 arrives"
+}
+
 test "quotes don't hide a ticket or a condition" {
   comment = each(
     "TODO: remove with `PAY-9` after 2026",
