@@ -19,7 +19,7 @@
   Below "Don't touch until #57 closes.", "TODO: remove after 2026" is due. The alternative is that
   any ticket or date in the same comment makes a reminder unclear.
 - **Is one word in a label an owner?** Yes, unless it's a known time or ticket. So `TODO(Dec)` and
-  `TODO(postponed)` hold nothing back, and `TODO(upstream #42)` waits for our own ticket 42.
+  `TODO(postponed)` hold nothing back.
 - **Is the number in `TODO(2026)` a year, or a ticket?** It's read as a year. A ticket needs its #.
 - **Who supplies the delimiters?** Common languages are built in, and `--languages FILE` comes
   first.
@@ -55,6 +55,10 @@
   count or a ticket, as in "retry after 2020", "blocked on 2019" or "after ticket 42 and 2020".
 - In a label, a word right before a lone year isn't an owner, since it may narrow the year, as in
   `TODO(late 2027)`. Nor is a month beside one, a weekday, or a name run together with a ticket.
+- In a label, the whole name before `#42` is no owner, as in `TODO(Ann Lee #42)`, even if a colon
+  follows it. A ticket such as `issue57` counts as part of a longer word too, as in `bo/issue57`,
+  and in a label with no brackets, as in `TODO issue57:`. `gh0st` and `@gh57` are owners. Tickets
+  and dates after such an unknown one are unknown with it, as in `TODO(upstream #42, #57)`.
 - A numeric date has to start with its year, which is 1970 or later. Quarters are the calendar's.
 - A ticket is closed if its state is closed, done, fixed, resolved or merged. It's open if that's
   open, reopened, new, todo, in progress, in review or blocked. Any other state is unknown.

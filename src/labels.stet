@@ -47,7 +47,10 @@ fn cut_bracketed(text: Str) -> (Str, Str)? {
 fn cut_before_colon(text: Str) -> (Str, Str)? {
   (label, some(body)) = text.cut(':') else return none
   is_label = label.words().all(word => {
-    word.starts_with("@") or word[0].is_digit() or tickets.parse_id(word) is not none
+    word.starts_with("@")
+      or word[0].is_digit()
+      or tickets.parse_id(word) is not none
+      or tickets.has_joined_number(word)
   })
 
   if is_label { (label, body) } else { none }
@@ -86,12 +89,22 @@ fn cut_owners(item: [Str]) -> (List<Text>, Text) {
   // "Ann Lee" is a name, but "next release" isn't. Any word may narrow a year, as in "H2 2027".
   if count == 0
       or (count > 1 and others[..count].any(word => word[0] is 'a'..='z'))
-      or dates.is_year(Words(others.get(count) else "").at(0)) {
+      or dates.is_year(Words(others.get(count) else "").at(0))
+      or may_name_tracker(item, others[count - 1]) {
     return (owners, others.join(" "))
   }
 
   owners.push(others[..count].join(" "))
   (owners, others[count..].join(" "))
+}
+
+// Whether a ticket's number comes right after this word, as in "upstream #42".
+fn may_name_tracker(item: [Str], word: Str) -> Bool {
+  for at in 1..item.size {
+    if item[at - 1] == word and item[at].bytes is ['#', '0'..='9', ..] { return true }
+  }
+
+  false
 }
 
 fn starts_with_name(item: [Str]) -> Bool {
@@ -108,7 +121,12 @@ fn starts_with_name(item: [Str]) -> Bool {
 
 fn has_mention(words: Words) -> Bool {
   for at in 0..words.count() {
-    if remarks.is_mention(words, at) or phrases.is_vague_time(words.at(at)) { return true }
+    word = words.at(at)
+    if remarks.is_mention(words, at)
+        or phrases.is_vague_time(word)
+        or tickets.has_joined_number(word) {
+      return true
+    }
   }
 
   false

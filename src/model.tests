@@ -106,7 +106,9 @@ table Opening | text: Str               | owners: Str  | truth: Truth {
   owner       | "FIXME(ann):"           | " [ann]"     | :yes
   handles     | "TODO @ann @bo:"        | " [ann, bo]" | :yes
   closed      | "HACK(Zoë Lee, #1):"    | " [Zoë Lee]" | :yes
-  open        | "XXX[bo #2]"            | " [bo]"      | :no
+  open        | "XXX[bo, #2]"           | " [bo]"      | :no
+  tracker     | "XXX[bo #1]"            | ""           | :unknown
+  joined      | "TODO(ann, Bug_1):"     | " [ann]"     | :unknown
   lead_in     | "Once #2 closes, TODO:" | ""           | :no
   described   | "Slow. REMINDER:"       | ""           | :yes
 }

@@ -48,6 +48,7 @@ pub fn is_mention(words: Words, at: Int) -> Bool {
 // Like `is_mention`, but background counts too, and so does a time as vague as "Dec" or "Friday".
 pub fn may_name_event(words: Words, at: Int) -> Bool {
   names_ticket(words, at)
+    or tickets.has_joined_number(words.at(at))
     or phrases.starts_other_time(words, at)
     or phrases.is_vague_day(words.at(at))
     or (dates.starts_at(words, at) and words.is_capitalized(at))

@@ -19,6 +19,28 @@ pub fn parse_id(word: Str) -> Text? {
   if word[0].is_letter() and word[last] is '-' | '#' | '/' { word.upper_ascii() } else { none }
 }
 
+const joined_nouns: List<Str> = ["issue", "ticket", "bug", "gh", "pr"]
+
+// Whether a part of this word names a ticket in a way that gives no id, as issue57 or GH_57 does.
+pub fn has_joined_number(word: Str) -> Bool {
+  lower = word.bytes.lower_ascii()
+  for at in 0..lower.size {
+    if at > 0 and (lower[at - 1].is_letter() or lower[at - 1].is_digit()) { continue }
+    for noun in joined_nouns {
+      rest = lower[at..].strip_prefix(noun) else continue
+      if starts_with_number(rest.strip_prefix("_") else rest) { return true }
+    }
+  }
+
+  false
+}
+
+// The number has to end its part of the word, since gh0st is a name.
+fn starts_with_number(text: [u8]) -> Bool {
+  end = text.find_where(byte => not byte.is_digit()) else text.size
+  end > 0 and (end == text.size or not text[end].is_letter())
+}
+
 fn parse_state(text: Str) -> TicketState {
   match text.lower_ascii() {
     "closed" | "done" | "fixed" | "resolved" | "merged" => :closed
