@@ -1,28 +1,11 @@
 # Notes
 
 ## Open questions
-- **Which March is "after March"?** The spec's example gives no year, and a comment doesn't say when
-  it was written. Taking this year's would make a comment from November due at once. So a date with
-  no year is unknown, unless `--written-by DATE` says how old the comments are. It's then true once
-  the first such date after DATE has come.
-- **Is the date in `TODO(ann, 2026-03-01)` a deadline, or the day of writing?** It's read as a
-  deadline. Any condition in the text has to hold as well.
-- **Is a sentence beside the condition part of it?** "Remove after 2026. The client gets a say."
-  can't be told from a harmless aside without understanding it. Rule 2 comes before rule 3, so it's
-  unclear unless it's a known kind of remark. That also makes "Remove after 2026. Thanks!" unclear.
-- **Should a task in unknown words be able to come due?** It can, so a date or a count that's only
-  part of the task is taken for its condition: "fix orders placed after 2020-01-01" and "this used
-  to work in 2019" are due, and so is "remove 3 audits, after #42 closes" once it has. The
-  alternative is to accept only listed verbs, which would leave many plain reminders unclear for
-  good.
-- **Does a finished sentence above a reminder bind it?** Only one that runs into the marker does.
-  Below "Don't touch until #57 closes.", "TODO: remove after 2026" is due. The alternative is that
-  any ticket or date in the same comment makes a reminder unclear.
-- **Is one word in a label an owner?** Yes, unless it's a known time or ticket. So `TODO(Dec)` and
-  `TODO(postponed)` hold nothing back.
-- **Is the number in `TODO(2026)` a year, or a ticket?** It's read as a year. A ticket needs its #.
-- **Who supplies the delimiters?** Common languages are built in, and `--languages FILE` comes
-  first.
+- **Is "upstream" an owner in `TODO(upstream issue #42)`?** It is, since it isn't right before the
+  `#42`. So that's due once our own ticket 42 closes. The alternative makes `TODO(ann issue #42)`
+  unclear too.
+- **Does `issue57` name a ticket outside a label or a heading?** It doesn't, so "remove with issue57
+  after 2026" comes due. The alternative makes "rename pr2 after 2026" unclear too.
 
 ## Rules that must always hold
 1. Text inside a string literal never becomes a reminder.
@@ -34,6 +17,19 @@
 6. My files are never changed.
 
 ## Other rules
+- A date with no year is unknown, unless `--written-by DATE` says how old the comments are. It's
+  then true once the first such date after DATE has come.
+- A date in a label, as in `TODO(ann, 2026-03-01)`, is a deadline, and not the day of writing. Any
+  condition in the text has to hold as well.
+- The number in `TODO(2026)` is a year. A ticket needs its #.
+- Any other lone word in a label is an owner, unless it's a known time or ticket, or comes right
+  before a `#42`. So `TODO(Dec)` and `TODO(postponed)` hold nothing back.
+- A sentence beside the condition is an unknown part of it, unless it's a known kind of remark. So
+  "Remove after 2026. Thanks!" is unclear.
+- A task can be in any words, and still come due. So a date that's only part of the task can be
+  taken for its condition, and a count in it can be missed.
+- A finished sentence above a reminder doesn't bind it.
+- Common languages have built-in delimiters, and those in `--languages FILE` come first.
 - A reminder with no condition is unclear. One with a part that's known to be false is waiting, even
   if an "and" joins that to something unknown.
 - Conditions in separate clauses or sentences all have to hold, unless an "or" joins them.

@@ -70,9 +70,7 @@ reminder or the end of the comment.
 
 Anything else in a condition, such as "and QA agrees", "unless…" or "90d after", keeps the reminder
 from being due. So does any further clause, such as "The client has to sign off too", unless it
-starts as a known remark does: "delete the tests", "because…" or "see #3". The task itself can be in
-any words, so there, and inside a remark, a condition is noticed only by lists of words. Read a due
-reminder before you act on it.
+starts as a known remark does: "delete the tests", "because…" or "see #3".
 
 In a label, a bare word right before `#42` may name another tracker, so `TODO(upstream #42)` and
 `TODO(ann #42)` have an unknown condition and no owner. For your own ticket, write `TODO(ann, #42)`,
@@ -83,6 +81,18 @@ A heading, such as "When #57 closes:", is comment text with no marker that ends 
 names a ticket, a time or a condition. "Cleanup:" isn't one. It counts as an unknown condition of
 every reminder below it, up to the next heading or the end of the comment, past blank comment lines
 too. Line comments on consecutive lines, with no code between them, are one comment.
+
+Read a due reminder before you act on it, since these can come due too early:
+- **A task in any words.** There, and inside a remark, a condition is noticed only by lists of
+  words, and a date that only describes the task is taken for its condition. This is due:
+
+      # TODO: fix orders placed after 2020-01-01
+
+- **A finished sentence above a reminder.** It doesn't bind the reminder, so this is due in 2027
+  even if ticket 57 is open. End the first line with a colon, and it's a heading.
+
+      # Don't touch until #57 closes.
+      # TODO: remove after 2026
 
 ## Languages
 C, C++, C#, CSS, Go, Java, JavaScript, Kotlin, Lua, Python, Rust, shell, SQL, TOML and
@@ -128,14 +138,17 @@ Proved, for every input on which the code returns:
 |-|-|-|
 | No string becomes a reminder | Each line of a reminder lies in a comment that the scanner found, and overlaps no string that it found. | Finding where comments and strings begin and end. |
 | Due only when known, and always then | A condition, as it was read, is due exactly when the date and the ticket states show it to be true. However its unknown parts turn out, a due one is true and a waiting one is false. | Reading English into a condition, working out the day that a date means, and reading the ticket file. |
+| A heading holds | A reminder is never due if a heading was recognized above it in its comment. | Recognizing a heading, telling where a comment ends, and which heading is shown. |
+| A SQL file isn't guessed at | A file with a backslash is refused exactly when its two ways give different reminders, and both or neither leave something unclosed. Otherwise it gets the reminders of each way that leaves nothing unclosed, if there is one, with nothing left to warn of. | Forming the delimiters of each way, which languages are tried both ways, and what counts as the same reminders. |
 | No part of a condition is skipped | In the text after the label, each word that's recognized as naming a ticket or a time, or as starting a condition, is in a passage that's kept as a condition or a doubt. The reminder is due only if all of those conditions hold and there's no doubt, and the same goes for what was read from the label, from before the marker and from the line below. | Splitting the text into words and recognizing those, judging that other words are a remark, reading the words inside one condition, telling owners from conditions in the label, cutting the reminder into its parts, and judging whether a line above or below bears on it. |
 | The wording is kept | Every line of every comment that was found is cut out whole, as the source's own bytes, less only decoration before it and white space after it. A mark that touches the first word is kept, unless it repeats the delimiter's last character and no digit follows. A reminder has all the lines that carry it on, and no others. Its entry in the report has each of them, in order. | The rule for whether a line carries a reminder on, and replacing what isn't safe to print. |
 | The place is exact | An entry starts with the name that its file was read under, and the number of the line that its marker is on. | Forming that name from the path, and reading a file with only CR line ends. |
-| None is lost or repeated | A marker in capitals that's followed by a colon is always found, unless it ends a longer word or opens a quote. Each comment line in which a marker was found starts exactly one reminder. Each reminder that's found in any file is given to the report, and is in full in its text, and a run that succeeds prints just that text. The report's plan has each in full once, under its own status. A file whose read fails is recorded as a problem. | What else counts as a marker, searching folders, reading a file with several names once, printing the plan under its headings and nothing twice, and printing the problems. |
+| None is lost or repeated | A marker in capitals that's followed by a colon is always found, unless it ends a longer word or opens a quote. Each comment line in which a marker was found starts exactly one reminder. Each reminder that's found in a file, in the way that's chosen to read it, is given to the report, and is in full in its text, and a run that succeeds prints just that text. The report's plan has each in full once, under its own status. A file whose read fails, or that's refused for its backslashes, is recorded as a problem. | What else counts as a marker, searching folders, reading a file with several names once, printing the plan under its headings and nothing twice, and printing the problems. |
 | Files aren't changed | The program can only read files. | |
 
 The tests include generated source files in every built-in language, whose reminders are known. Those
 run the whole command, with varied dates, owners, comment layouts and line ends. Others wrap a comment
-at every place, and hide what hasn't happened in its label, in quotes and in provisos. The scripts in
-test/ run the built program on real files, links and large inputs. JSX is tested only on written
-cases, and not on a real project.
+at every place, and hide what hasn't happened in its label, in quotes and in provisos. Others write
+SQL strings both ways, and draw comments of headings and reminders. The scripts in test/ run the
+built program on real files, links and large inputs. JSX and the SQL dialects are tested only on
+written and generated cases, and not on a real project.

@@ -123,6 +123,14 @@ test "reminders that were once due too early" {
   expect status_of(comment) == :unclear
 }
 
+test "the two that README.md says come due too early" {
+  comment = each(
+    "TODO: fix orders placed after 2020-01-01",
+    "Don't touch until #57 closes.\n// TODO: remove after 2026",
+  )
+  expect status_of(comment) == :due
+}
+
 // Each is due. The | comes before its first condition.
 const due_comments: List<Str> = [
   "Slow . TODO: remove the shim | after March 2026 , once ticket 42 is closed .",
