@@ -1,5 +1,6 @@
 // Works out which comment lines start a reminder, and where each reminder ends.
 import ./comment_lines { Line }
+import ./headings { Heading }
 import ./parser
 
 const markers: List<Str> = ["TODO", "FIXME", "HACK", "XXX", "REMINDER"]
@@ -78,7 +79,7 @@ fn is_marker(before: [u8], word: [u8], after: [u8]) -> Bool {
 // A reminder's lines, as positions in the file's list of comment lines. Those from `above` to
 // `first` aren't part of it, but their sentence runs into its marker, so they can put a condition
 // on it.
-pub data Extent { above: Int, first: Int, end: Int }
+pub data Extent { above: Int, first: Int, end: Int, heading: Heading? }
 
 // Whether this line belongs to the same reminder as the one before it.
 pub spec fn carries_on(lines: [Line], index: Int) -> Bool {
@@ -102,6 +103,7 @@ pub fn find(lines: [Line]) -> List<Extent> {
       and every index in extent.first + 1..extent.end { carries_on(lines, index) }
   }
 
+  claim every extent in result { headings.is_known_for(extent, lines) }
   claim every extent in result { 0 <= extent.first < extent.end <= lines.size }
   claim every i in 0..result.size {
     every j in 0..i { result[j].end <= result[i].first }
@@ -119,7 +121,9 @@ pub fn find(lines: [Line]) -> List<Extent> {
     if after_marker(line.text) is some(marker_end) {
       has_lead_in = not lead_in(line.text, marker_end).is_empty()
       count = count_running_in(lines[(extents.last()?.end else 0)..index], line, has_lead_in)
-      extents.push(Extent { above: index - count, first: index, end: index + 1 })
+      heading = headings.over(lines, index, extents.last())
+      above = max(index - count, heading?.end else 0)  // A heading counts only once.
+      extents.push(Extent { above, first: index, end: index + 1, heading })
     } else if edit extents.last() is some(open) and open.end == index {
       if continues(lines[index - 1], line) { open.end = index + 1 }
     }

@@ -1,6 +1,6 @@
-// Finds the headings in comments, such as "When #57 closes:", and the lines that each is over.
+// Finds the heading that a reminder is under, such as "When #57 closes:".
 import ./comment_lines { Line, joined }
-import ./extents
+import ./extents { Extent }
 import ./parser
 import ./words { Words }
 
@@ -14,23 +14,27 @@ pub spec fn is_below_heading(lines: [Line], index: Int) -> Bool {
     and (ending_at(lines, index - 1) is not none or is_below_heading(lines, index - 1))
 }
 
-// Returns the heading that each line is under.
-pub fn over(lines: [Line]) -> List<Heading?> {
-  claim result.size == lines.size
-  claim every index, heading in result { (heading is not none) == is_below_heading(lines, index) }
+pub spec fn is_known_for(extent: Extent, lines: [Line]) -> Bool {
+  (extent.heading is not none) == is_below_heading(lines, extent.first)
+}
 
-  var headings = List<Heading?>(), current: Heading? = none
-  for index, line in lines {
-    invariant (current is not none)
-      == (index > 0
-        and (ending_at(lines, index - 1) is not none or is_below_heading(lines, index - 1)))
+// Returns the heading that the line at `index` is under. The search stops at the reminder before
+// it, so that no line is searched twice.
+pub fn over(lines: [Line], index: Int, previous: Extent?) -> Heading? {
+  require 0 <= index < lines.size
+  proved require if previous is some(extent) { is_known_for(extent, lines) }
+  claim (result is not none) == is_below_heading(lines, index)
 
-    if not line.is_same_comment { current = none }
-    headings.push(current)
-    current = ending_at(lines, index) else current
+  var at = index
+  while at > 0 and lines[at].is_same_comment {
+    invariant is_below_heading(lines, at) == is_below_heading(lines, index)
+
+    if previous is some(extent) and extent.first == at { return extent.heading }
+    at -= 1
+    if ending_at(lines, at) is some(heading) { return heading }
   }
 
-  headings
+  none
 }
 
 // Returns the heading as it was written, on one line.

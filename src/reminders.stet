@@ -3,7 +3,7 @@ import time { Date }
 import ./comment_lines { Line, joined }
 import ./conditions { Condition, Facts }
 import ./extents { Extent }
-import ./headings { Heading }
+import ./headings
 import ./labels { Label }
 import ./languages { Language }
 import ./parser
@@ -78,9 +78,7 @@ pub fn find(file: Str, source: [u8], language: Language, written_by: Date) -> Fo
 
   pieces = scanner.scan(source, language)
   lines = comment_lines.cut(source, pieces)
-  over = headings.over(lines)
-  reminders =
-    extents.find(lines).map(extent => Reminder(file, lines, extent, over[extent.first], written_by))
+  reminders = extents.find(lines).map(extent => Reminder(file, lines, extent, written_by))
   prove every reminder in reminders { has_marker_on(reminder, source, reminder.line_number()) } by {
     first = reminder.lines[0]
     if extents.after_marker(first.text) is some(size) { marker_is_on_its_line(first, source, size) }
@@ -92,28 +90,20 @@ pub fn find(file: Str, source: [u8], language: Language, written_by: Date) -> Fo
   Found { reminders, unclosed_line }
 }
 
-fn Reminder.new(
-  file: Str,
-  all_lines: [Line],
-  extent: Extent,
-  heading: Heading?,
-  written_by: Date,
-) -> Reminder {
+fn Reminder.new(file: Str, all_lines: [Line], extent: Extent, written_by: Date) -> Reminder {
   claim result.file == file and result.lines == all_lines[extent.first..extent.end]
   claim any condition_of returned condition { result.condition == condition }
-  claim heading is none or is_never_due(result.condition)
+  claim extent.heading is none or is_never_due(result.condition)
 
   lines = all_lines[extent.first..extent.end]
   start = extents.after_marker(lines[0].text) else panic("a reminder starts with a marker")
   lead_in = extents.lead_in(lines[0].text, start)
-
-  // The heading may also run into the marker, and counts only once.
-  above = joined(all_lines[max(extent.above, heading?.end else 0)..extent.first]).utf8_lossy()
+  heading = extent.heading.map(found => found.wording(all_lines))
+  above = joined(all_lines[extent.above..extent.first]).utf8_lossy()
   below = extents.running_on(all_lines, extent.end).map(text => text.utf8_lossy())
   label = labels.parse(joined(lines)[start..].utf8_lossy())
 
-  wording = heading.map(found => found.wording(all_lines))
-  condition = condition_of(wording, above, lead_in.utf8_lossy(), label, below, written_by)
+  condition = condition_of(heading, above, lead_in.utf8_lossy(), label, below, written_by)
   Reminder { file, lines, owners: label.owners, condition }
 }
 
