@@ -185,7 +185,11 @@ const word_breaks = ascii_set(" \t\r\n;&|(")
 fn Scanner.opening_at(self, cursor: Cursor) -> Opening? {
   from self
 
+  // A prefix, such as the r of a raw string, isn't one at the end of a longer word.
   at = cursor.at
+  is_after_word = at > 0 and is_word_byte(@source[at - 1])
+  if is_after_word and is_word_byte(@source[at]) { return none }
+
   var longest: Opening? = none
   starts_word = at == 0 or word_breaks.has(@source[at - 1])
   for comment in @language.comments {
@@ -195,7 +199,7 @@ fn Scanner.opening_at(self, cursor: Cursor) -> Opening? {
   }
 
   for string in @language.strings {
-    if not string.after_word and at > 0 and is_word_byte(@source[at - 1]) { continue }
+    if is_after_word and not string.after_word { continue }
     for open in string.open {
       (end, tag) = @after_open(at, open, string.tag, string.max_tag) else continue
       if end > (longest?.end else at) and @can_start(string, cursor, end) {
@@ -217,11 +221,7 @@ fn Scanner.after_open(
 ) -> (Int, [u8])? {
   from self
 
-  // A prefix, such as the r of a raw string, isn't one at the end of a longer word.
-  if @source[at] != open[0]
-      or (is_word_byte(open[0]) and at > 0 and is_word_byte(@source[at - 1])) {
-    return none
-  }
+  if @source[at] != open[0] { return none }
 
   (before, after) = open.cut_text(languages.tag_placeholder)
   if not @has_at(at, before) { return none }
