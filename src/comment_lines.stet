@@ -98,9 +98,12 @@ pub fn cut(source: [u8], pieces: [Piece]) -> List<Line> {
 
   var lines = List<Line>(), number = 1, counted = 0
   for index, piece in pieces {
-    // The earlier comments are fully cut, and all their lines lie before this piece.
     invariant are_in_order(lines)
+
+    // All the lines so far lie before this piece.
     invariant every line in lines { index > 0 and line.row_end <= pieces[index - 1].end }
+
+    // The earlier comments are fully cut.
     invariant every done in 0..index {
       if pieces[done].kind != :string {
         every at in pieces[done].body_start..pieces[done].body_end + 1 { has_row_at(lines, at) }
