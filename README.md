@@ -124,7 +124,8 @@ Delimiters can't settle everything. After any of these, text in a string can be 
 or a comment can be missed:
 - in SQL, SQL Server's `[it's]`, Oracle's `q'!it's!'` with no brackets, MySQL's `#` comments and its
   `1--1`, or a `/*` inside a comment where those don't nest. These need delimiters of their own.
-- a SQL file that has backslashes as escapes in some strings, and as plain text in others
+- a SQL file that has backslashes as escapes in some strings and as plain text in others, or one
+  with a backslash that's cut off inside a string, since the wrong way may then close everything
 - in JavaScript, a regex right after `/` or `<`, or a division after `>` or a variable named `of`
 - in a shell, a comment that touches a `case` pattern's `)`, a `#` in a `=~` pattern, or a backslash
   that ends a line in a heredoc or inside a word
