@@ -63,7 +63,8 @@ fn entries_for(source: Str) -> CommandResult {
 fn check(way: Way, statements: [Statement]) {
   (source, entries) = way.write(statements)
   scenarios.run(main.main, autostart: false, () => {
-    expect entries_for(source + way.giveaway) == CommandResult { stdout: entries }
+    // It needs a line of its own, since the wrong way may see a line comment before it.
+    expect entries_for("{source}\n{way.giveaway}") == CommandResult { stdout: entries }
 
     // With nothing to give the way away, the file may be refused, but it's never misread.
     result = entries_for(source)
@@ -86,4 +87,8 @@ test "nor is one that has any two things in a string, before a decoy" with scena
   contents = [each(Content.all), each(Content.all), :line_decoy]
   string: Statement = each(:single_quoted(contents), :double_quoted(contents))
   check(each(Way.all), [string, :reminder(false), string, :reminder(true)])
+}
+
+test "nor is one whose last line ends in a comment, if it's read the wrong way" with scenarios {
+  check(:mysql, [:single_quoted([:apostrophe, :quote, :quote, :line_decoy])])
 }
