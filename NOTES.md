@@ -1,20 +1,22 @@
 # Notes
 
 ## Open questions
-- **Is "upstream" an owner in `TODO(upstream issue #42)`?** It is, since it isn't right before the
-  `#42`. So that's due once our own ticket 42 closes. The alternative makes `TODO(ann issue #42)`
-  unclear too.
-- **Does `issue57` name a ticket outside a label or a heading?** It doesn't, so "remove with issue57
-  after 2026" comes due. The alternative makes "rename pr2 after 2026" unclear too.
+- **Does answering a reminder's whole wording settle the comment lines beside it too?** It does. With
+  "Once #57 closes," on the line above, "TODO: remove this" states no condition, and a `yes` to those
+  words makes it due. The alternative then asks about that line as well, and about a heading that
+  only follows the reminder.
 
 ## Rules that must always hold
 1. Text inside a string literal never becomes a reminder.
-2. A reminder is due only when its whole condition is known to be true. A ticket that isn't listed,
-   or a part of the condition that can't be read, never counts as true.
-3. A reminder whose condition is known to be true is reported as due.
+2. A reminder is due only when its whole condition is known to be true, counting my answers. A ticket
+   that isn't listed, or a part that can't be read and isn't answered, never counts as true.
+3. A reminder whose condition is known to be true, counting my answers, is reported as due.
 4. Each report has the comment's own wording, its exact file and the line that it starts on.
 5. No reminder is lost or reported twice. If a file can't be read, I'm told.
 6. My files are never changed.
+7. An answer affects only the words that it quotes, in its place, and never overrides a known date or
+   ticket state.
+8. Replacing the `?` of a question with an answer always works.
 
 ## Other rules
 - A date with no year is unknown, unless `--written-by DATE` says how old the comments are. It's
@@ -52,9 +54,12 @@
 - In a label, a word right before a lone year isn't an owner, since it may narrow the year, as in
   `TODO(late 2027)`. Nor is a month beside one, a weekday, or a name run together with a ticket.
 - In a label, the whole name before `#42` is no owner, as in `TODO(Ann Lee #42)`, even if a colon
-  follows it. A ticket such as `issue57` counts as part of a longer word too, as in `bo/issue57`,
-  and in a label with no brackets, as in `TODO issue57:`. `gh0st` and `@gh57` are owners. Tickets
-  and dates after such an unknown one are unknown with it, as in `TODO(upstream #42, #57)`.
+  follows it. Nor is one before "issue", "ticket" or "bug" and a number, as in
+  `TODO(upstream issue #42)` or `TODO(ann ticket 42)`.
+- A ticket such as `issue57` counts as part of a longer word too, as in `bo/issue57`, and in a label
+  with no brackets, as in `TODO issue57:`. `gh0st` and `@gh57` are owners. Tickets and dates after
+  such an unknown one are unknown with it, as in `TODO(upstream #42, #57)`. Outside a label or a
+  heading it names no ticket, so "remove with issue57 after 2026" comes due.
 - A numeric date has to start with its year, which is 1970 or later. Quarters are the calendar's.
 - A ticket is closed if its state is closed, done, fixed, resolved or merged. It's open if that's
   open, reopened, new, todo, in progress, in review or blocked. Any other state is unknown.
@@ -72,8 +77,8 @@
 - A wrapped heading starts below the nearest blank line, marker, line that ends with a colon, or
   finished sentence that a capital follows. A border may follow its colon, as in "== Later: ==".
 - In a heading, background counts too, as in "Workaround for #57:". A heading is never read, so
-  "When #42 closes:" stays unknown once it has. A reminder that states no condition is listed under
-  its heading, and a heading that's the last line of a reminder is also read as part of that one.
+  "When #42 closes:" stays unknown until it's answered. A reminder that states no condition is listed
+  under its heading, and a heading that's the last line of a reminder is also read as part of that one.
 - Each block comment is a comment of its own, so a heading's reach ends with its block.
 - A row of dashes or a tag such as `@param` ends a reminder. A reminder beside code goes on in the
   next line only if that comment is aligned with it, or the sentence plainly runs on.
@@ -90,6 +95,20 @@
 - A file that has several names, through links or `..`, is reported under the first that's reached.
 - A source file with a zero byte near its start, as UTF-16 has, counts as one that can't be read.
 - The two ways to read a SQL file give the same reminders if each has the same lines, wording, owners
-  and condition. If neither way closes everything, the warning is about the standard way. Postgres's
-  `E'…'` has escapes either way.
+  and condition, and a true heading would do the same for it. If neither way closes everything, the
+  warning is about the standard way. Postgres's `E'…'` has escapes either way.
 - A string or a comment that never closes gets a warning, which doesn't change the exit code.
+- An answer is `yes`, `no` or `remark` in lower case, or a date as YYYY-MM-DD. Nothing may follow the
+  last quote. An answer that's repeated counts once, at its first line. Every bad line is named.
+- A place may have spaces in it, and a folder may end with a slash. `./lib` and `.` aren't how the
+  report spells a folder, so they match nothing, and `lib` doesn't hold `lib/../a.py`.
+- In a place, U+FFFD stands for a double quote in a file's name, or a blank at either end of it.
+  Names or words that differ only where U+FFFD is shown take the same answers.
+- A part takes its answer even if other parts settle the reminder. An answer that always loses to a
+  narrower one still matches, so it isn't named on standard error.
+- A date with no year stops taking its answer once it has arrived whichever year was meant.
+- A reminder whose every part is answered `remark` can then be answered by its whole wording.
+- Below a true heading, a reminder with no condition is also held back by a line above or below it
+  that would be unknown beside a date. Answering its whole wording with `remark` leaves just the heading.
+- A question spells its words as its group does. Two groups with the same words share one question in
+  a file, since one answer settles both. A part that's answered as true counts as already true.
