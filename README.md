@@ -72,10 +72,10 @@ Anything else in a condition, such as "and QA agrees", "unless…" or "90d after
 from being due. So does any further clause, such as "The client has to sign off too", unless it
 starts as a known remark does: "delete the tests", "because…" or "see #3".
 
-In a label, a bare word right before `#42` may name another tracker, so `TODO(upstream #42)` and
-`TODO(ann #42)` have an unknown condition and no owner. For your own ticket, write `TODO(ann, #42)`,
-`TODO(@ann #42)` or `TODO(issue #42)`. "issue", "ticket", "bug", "gh" or "pr" joined to a number, as
-in `TODO(issue57)` or `TODO(GH_57)`, is an unknown condition too.
+In a label, a bare word before a ticket's number may name another tracker, so `TODO(upstream #42)`,
+`TODO(upstream issue #42)` and `TODO(ann #42)` have an unknown condition and no owner. For your own
+ticket, write `TODO(ann, #42)`, `TODO(@ann #42)` or `TODO(issue #42)`. "issue", "ticket", "bug", "gh"
+or "pr" joined to a number, as in `TODO(issue57)` or `TODO(GH_57)`, is an unknown condition too.
 
 A heading, such as "When #57 closes:", is comment text with no marker that ends with a colon and
 names a ticket, a time or a condition. "Cleanup:" isn't one. It counts as an unknown condition of

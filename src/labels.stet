@@ -98,13 +98,21 @@ fn cut_owners(item: [Str]) -> (List<Text>, Text) {
   (owners, others[count..].join(" "))
 }
 
-// Whether a ticket's number comes right after this word, as in "upstream #42".
+// Whether a ticket's number comes after this word, as in "upstream #42" or "upstream issue 42".
 fn may_name_tracker(item: [Str], word: Str) -> Bool {
   for at in 1..item.size {
-    if item[at - 1] == word and item[at].bytes is ['#', '0'..='9', ..] { return true }
+    if item[at - 1] == word and starts_with_ticket_number(item[at..]) { return true }
   }
 
   false
+}
+
+fn starts_with_ticket_number(item: [Str]) -> Bool {
+  if item is [noun, number, ..] and phrases.is_ticket_noun(noun.lower_ascii()) {
+    number.trim_prefix("#").bytes is ['0'..='9', ..]
+  } else {
+    item[0].bytes is ['#', '0'..='9', ..]
+  }
 }
 
 fn starts_with_name(item: [Str]) -> Bool {

@@ -341,6 +341,18 @@ test "our closed ticket says nothing about one that a label puts after a bare wo
   }
 }
 
+test "nor about one that has its noun after the bare word" {
+  expect read("TODO(upstream issue #42): remove this") == `|"upstream issue #42"`
+  word = each("upstream", "ann", "Ann Lee", "LLVM", "go:")
+  for ticket in [
+    "issue #42", "Bug #42 closes", "ticket 42", "issues #42 and #42", "issue\n// #42",
+  ] {
+    for label in labels_with("{word} {ticket}") {
+      expect (label, is_unknown_label(label)) == (label, true)
+    }
+  }
+}
+
 test "a ticket that's joined to its number is unknown, however it's spelled and placed" {
   noun = each("issue", "ticket", "bug", "gh", "pr")
   for spelled in [noun.lower_ascii(), noun.upper_ascii(), noun[..1].upper_ascii() + noun[1..]] {
@@ -357,6 +369,8 @@ test "other labels keep their owners and their ticket" {
   expect read(each("TODO(ann, #42)", "TODO(@ann #42)", "TODO(#42, ann)", "TODO(ann after #42)"))
     == "ann|ticket 42 closes"
   expect read(each("TODO(issue #42)", "TODO(Bug #42)")) == "|ticket 42 closes"
+  expect read(each("TODO(ann, issue #42)", "TODO(@ann issue #42)")) == "ann|ticket 42 closes"
+  expect read("TODO(ann issue PAY-7)") == "ann|ticket PAY-7 closes"
   expect read("TODO(bo @ann #42)") == "ann+bo|ticket 42 closes"
   owner = each("ann2", "hugh57", "gh0st", "pr", "priya_2", "debug1")
   expect read("TODO({owner}): after 2026") == "{owner}|2027-01-01 arrives"
