@@ -6,6 +6,7 @@ pub type Event =
   | day(Date)                                  // this day arrives
   | yearless_day(wording: Text, latest: Date)  // a day whose year isn't stated arrives
   | unread(Text)                               // something that the program can't read
+  | answered(wording: Text, is_yes: Bool)      // something that the user has said yes or no to
   | unstated                                   // the reminder doesn't say
 
 pub type Condition = event(Event) | all(Parts) | any(Parts)
@@ -35,6 +36,7 @@ pub spec fn is_true(condition: Condition, today: Date, world: World) -> Bool {
     :event(:day(day)) => day <= today
     :event(:yearless_day(wording, latest)) => latest <= today or world.true_wordings.has(wording)
     :event(:unread(wording)) => world.true_wordings.has(wording)
+    :event(:answered(_, is_yes)) => is_yes
     :event(:unstated) => world.is_unstated_true
     :all(parts) => every part in parts { is_true(part, today, world) }
     :any(parts) => any part in parts { is_true(part, today, world) }
@@ -46,6 +48,7 @@ pub spec fn is_known_true(condition: Condition, facts: Facts) -> Bool {
   match condition {
     :event(:ticket(id)) => facts.tickets.get(id) is some(:closed)
     :event(:day(day) | :yearless_day(_, day)) => day <= facts.today
+    :event(:answered(_, is_yes)) => is_yes
     :event(:unread(_) | :unstated) => false
     :all(parts) => every part in parts { is_known_true(part, facts) }
     :any(parts) => any part in parts { is_known_true(part, facts) }
@@ -62,6 +65,7 @@ fn Event.status(self, facts: Facts) -> Status {
     :day(day) => if day <= facts.today { :due } else { :waiting }
     // An earlier year may have been meant, so this is never known to be still ahead.
     :yearless_day(_, latest) => if latest <= facts.today { :due } else { :unclear }
+    :answered(_, is_yes) => if is_yes { :due } else { :waiting }
     :unread(_) | :unstated => :unclear
   }
 }
@@ -129,7 +133,7 @@ pub Event is Shown {
     match self {
       :ticket(id) => "ticket {id} closes"
       :day(day) => "{day} arrives"
-      :yearless_day(wording, _) | :unread(wording) => "\"{wording}\""
+      :yearless_day(wording, _) | :unread(wording) | :answered(wording, _) => "\"{wording}\""
       :unstated => "none"
     }
   }

@@ -15,6 +15,7 @@ fn key_of(event: Event) -> Key {
     :yearless_day(wording, latest) => (2, "{latest}", 0, wording.lower_ascii())
     :unread(wording) => (3, wording.lower_ascii(), 0, "")
     :unstated => (4, "", 0, "")
+    :answered(wording, _) => (5, wording.lower_ascii(), 0, "")
   }
 }
 
@@ -138,6 +139,8 @@ fn heading(event: Event, status: Status, facts: Facts) -> Text {
     :yearless_day(_, _) if status == :due => "{event} has arrived, whichever year was meant"
     :yearless_day(_, latest) => "{event} has no year, and may be as late as {latest}"
     :unread(_) => "Can't check {event}"
+    :answered(_, true) => "{event} is answered yes"
+    :answered(_, false) => "Until {event}"
     :unstated => "No date or condition"
   }
 }
