@@ -184,6 +184,6 @@ fn reading(reminder: Reminder) -> Text {
 }
 
 // Other people wrote this text, so it mustn't be able to control the terminal or forge a line.
-fn printable(text: Str) -> Text {
+pub fn printable(text: Str) -> Text {
   text.split('\t').map(part => printf.replace_control_chars(part)).join("\t")
 }

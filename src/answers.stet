@@ -1,0 +1,82 @@
+// The answer file, and which of its answers are for given words in a given place.
+import ./replies { Reply }
+import ./report { printable }
+import ./tickets { BadLine }
+
+// An answer with no place has this one.
+const everywhere = ""
+
+pub data Answer { line_number: Int, reply: Reply, place: Text, words: Text }
+
+// `first` has the first answer for each place and folded words.
+pub type Answers { first: Map<(Text, Text), Answer> = Map() }
+
+pub data BadLines { lines: List<BadLine> }
+
+// Reads lines such as `no lib "we drop Python 3.8"`.
+pub fn parse(text: Str) -> Answers {
+  var first = Map<(Text, Text), Answer>(), bad = List<BadLine>()
+  for index, untrimmed in text.lines() {
+    line = untrimmed.trim()
+    line_number = index + 1
+    if line.bytes is [] | ['?' | '#', ..] { continue }
+
+    answer = parse_line(line, line_number) else {
+      problem = `expected yes, no, remark or a date, any place, and then "words in quotes"`
+      bad.push(BadLine { line_number, problem })
+      continue
+    }
+
+    earlier = first.get_or_insert((answer.place, folded(answer.words)), answer)
+    if earlier.reply != answer.reply {
+      problem = "line {earlier.line_number} has another answer for the same place and words"
+      bad.push(BadLine { line_number, problem })
+    }
+  }
+
+  if not bad.is_empty() { fail BadLines { lines: bad } }
+  Answers { first }
+}
+
+fn parse_line(line: Str, line_number: Int) -> Answer? {
+  (start, some(rest)) = line.cut('"') else return none
+  word = try start.words().first()
+  place = start[word.size..].trim()
+  Answer {
+    line_number,
+    reply: try replies.parse(word),
+    place: if place == "/" { place } else { printable(place.trim_suffix("/")) },
+    words: try rest.strip_suffix("\""),
+  }
+}
+
+// Words match if the report shows them alike, apart from the case of A to Z.
+pub fn folded(words: Str) -> Text { printable(words).lower_ascii() }
+
+// Spells a file's name as the report does, but without what a line couldn't give back: a double
+// quote would start the words, and a blank at either end would be trimmed.
+pub fn place_of_file(file: Str) -> Text {
+  name = printable(file).replace("\"", "\u{fffd}")
+  leading = name.size - name.trim_start().size
+  trailing = name.trim_start().size - name.trim().size
+  "\u{fffd}".repeat(leading) + name.trim() + "\u{fffd}".repeat(trailing)
+}
+
+// Returns the places that a reminder is in, from the narrowest to the widest.
+pub fn places_of(file: Str, line_number: Int) -> List<Text> {
+  name = place_of_file(file)
+  var places: List<Text> = ["{name}:{line_number}", name], path: Str = name
+  while path.cut_last('/') is (folder, some(last)) and last != ".." {
+    places.push(if folder.is_empty() { "/" } else { folder })
+    path = folder
+  }
+
+  places.push(everywhere)
+  places
+}
+
+// Returns the answers for these words, in the order of their places.
+pub fn Answers.matching(self, wording: Str, places: [Text]) -> List<Answer> {
+  words = folded(wording)
+  places.filter_map(place => @first.get((place, words)))
+}
