@@ -9,7 +9,10 @@ const everywhere = ""
 pub data Answer { line_number: Int, reply: Reply, place: Text, words: Text }
 
 // `first` has the first answer for each place and folded words.
-pub type Answers { first: Map<(Text, Text), Answer> = Map() }
+pub type Answers { first: Map<(Text, Text), Answer> }
+
+pub fn Answers.new() -> Answers { Answers { first: Map() } }
+pub fn Answers.is_empty(self) -> Bool { @first.is_empty() }
 
 pub data BadLines { lines: List<BadLine> }
 

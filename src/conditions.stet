@@ -112,6 +112,13 @@ pub fn Condition.status(self, facts: Facts) -> Status {
   }
 }
 
+pub fn Condition.events(self) -> List<Event> {
+  match self {
+    :event(event) => [event]
+    :all(parts) | :any(parts) => parts.flat_map(part => part.events())
+  }
+}
+
 // Returns the events that give the condition its status: those that made it due, those that it
 // still waits for, or those that leave it unclear.
 pub fn Condition.deciding_events(self, facts: Facts) -> List<Event> {

@@ -4,6 +4,7 @@ import io
 import system
 import time { Date }
 import zone
+import ./answers { Answers }
 import ./conditions { Facts, TicketState }
 import ./escapes
 import ./languages { Language }
@@ -15,6 +16,7 @@ import ./tickets
 data Options {
   paths: Paths,          // source files, or folders to search
   tickets: cli.File?,    // ticket states, with lines such as "42 closed"
+  answers: cli.File?,    // answers to what can't be checked, with lines such as: yes "QA agrees"
   languages: cli.File?,  // comment and string delimiters, tried before the built-in ones
   today: Date?,          // use this date in place of today's
   written_by: Date?,     // no comment is newer than this, which settles dates that have no year
@@ -38,6 +40,17 @@ fn load_tickets(file: cli.File?) -> Map<Text, TicketState> {
   tickets.parse(text) catch e { fail BadInput { message: "{named.text()}: {e}" } }
 }
 
+fn load_answers(file: cli.File?) -> Answers {
+  named = file else return Answers()
+  text = io.read_text(named.path()) catch e { fail BadInput { message: e.unquoted() } }
+  answers.parse(text) catch e {
+    for line in e.lines { warn("{named.text()}: {line}") }
+    fail BadInput {
+      message: "{named.text()} has {e.lines.size.with_noun("bad line", "bad lines")}",
+    }
+  }
+}
+
 fn load_languages(file: cli.File?) -> List<Language> {
   named = file else return languages.built_in()
   text = io.read(named.path()) catch e { fail BadInput { message: e.unquoted() } }
@@ -55,7 +68,7 @@ fn warn(message: Str) { io.print_error("reminders: {system.unquoted_line(message
 // Returns whether every source file could be read.
 fn run(options: Options) -> Bool {
   // Every reminder that was found in any file goes into the report.
-  claim before report.write(reported, _) {
+  claim before report.write(reported, _, _) {
     every escapes.find_reminders returned found {
       every reminder in found.reminders { reported.has(reminder) }
     }
@@ -66,11 +79,12 @@ fn run(options: Options) -> Bool {
   }
 
   facts = Facts { today: options.today else local_today(), tickets: load_tickets(options.tickets) }
+  given = load_answers(options.answers)
   written_by = options.written_by else facts.today
   var search = Search(load_languages(options.languages), options.exclude, written_by)
   for path in options.paths { search.visit(path.path(), path.text()) }
 
-  io.with_stdout(add => add(report.write(search.reminders, facts)))
+  io.with_stdout(add => add(report.write(search.reminders, given, facts)))
   if search.describe_skipped() is some(message) { warn(message) }
   for message in search.warnings + search.problems { warn(message) }
   search.problems.is_empty()

@@ -397,3 +397,222 @@ test "a ticket that's written as one word in a label isn't an owner" with scenar
     expect report_on([("a.py", source)]) == CommandResult { stdout }
   })
 }
+
+fn answered(files: [(Str, Str)], answer_file: Str, options: Str = "") -> CommandResult {
+  write_file("answers.txt", answer_file)
+  report_on(files, "--answers answers.txt {options}")
+}
+
+test "each kind of answer settles its part" with scenarios {
+  with_project(() => {
+    source = """
+      # TODO(ann): remove this after March, once ticket 42 closes.
+      x = 1
+      # TODO: remove once the client signs off
+      x = 1
+      # TODO: remove once we drop Python 3.8
+      x = 1
+      # TODO: remove once #42 closes. The old API is slow.
+      x = 1
+      # TODO: remove after launch
+      x = 1
+
+      """
+    answer_file = """
+      # January
+
+      2026-04-01 a.py:1 "after March"
+      yes "The Client signs off"
+      no "we drop Python 3.8"
+      remark a.py "The old API is slow"
+      2027-01-10 "launch"
+
+      """
+    stdout = """
+      DUE (3)
+
+        Ticket 42 is closed
+          a.py:1 [ann]
+            | TODO(ann): remove this after March, once ticket 42 closes.
+            read as: "after March" and ticket 42 closes
+            answered: 2026-04-01 "after March"
+          a.py:7
+            | TODO: remove once #42 closes. The old API is slow.
+            read as: ticket 42 closes and "The old API is slow"
+            answered: remark "The old API is slow"
+
+        2026-04-01 has arrived
+          a.py:1 (shown above)
+
+        "the client signs off" is answered yes
+          a.py:3
+            | TODO: remove once the client signs off
+            answered: yes "the client signs off"
+
+      WAITING (2)
+
+        Until 2027-01-10, in 1 day
+          a.py:9
+            | TODO: remove after launch
+            answered: 2027-01-10 "launch"
+
+        Until "we drop Python 3.8"
+          a.py:5
+            | TODO: remove once we drop Python 3.8
+            answered: no "we drop Python 3.8"
+
+      3 due, 2 waiting, 0 unclear as of 2027-01-09
+
+      """
+    expect answered([("a.py", source)], answer_file) == CommandResult { stdout }
+  })
+}
+
+test "the narrowest place wins" with scenarios {
+  with_project(() => {
+    a = """
+      # TODO: remove once this is fixed
+      x = 1
+      # TODO: remove once this is fixed
+      x = 1
+
+      """
+    b = """
+      # TODO: remove once this is fixed
+      x = 1
+      # TODO: remove once this is fixed
+      x = 1
+
+      """
+    c = """
+      # TODO: remove once this is fixed
+      x = 1
+      # TODO: remove once this is fixed upstream
+      x = 1
+
+      """
+    answer_file = """
+      no lib/b.py:3 "this is fixed"
+      yes lib "this is fixed"
+      2027-02-01 lib/b.py "this is fixed"
+      no "this is fixed"
+
+      """
+    stdout = """
+      DUE (2)
+
+        "this is fixed" is answered yes
+          lib/a.py:1
+            | TODO: remove once this is fixed
+            answered: yes "this is fixed"
+          lib/a.py:3
+            | TODO: remove once this is fixed
+            answered: yes "this is fixed"
+
+      WAITING (3)
+
+        Until 2027-02-01, in 23 days
+          lib/b.py:1
+            | TODO: remove once this is fixed
+            answered: 2027-02-01 "this is fixed"
+
+        Until "this is fixed"
+          lib/b.py:3
+            | TODO: remove once this is fixed
+            answered: no "this is fixed"
+          library/c.py:1
+            | TODO: remove once this is fixed
+            answered: no "this is fixed"
+
+      UNCLEAR (1)
+
+        Can't check "this is fixed upstream"
+          library/c.py:3
+            | TODO: remove once this is fixed upstream
+
+      2 due, 3 waiting, 1 unclear as of 2027-01-09
+
+      """
+    expect answered([("lib/a.py", a), ("lib/b.py", b), ("library/c.py", c)], answer_file)
+      == CommandResult { stdout }
+  })
+}
+
+test "a question that's left open changes nothing" with scenarios {
+  with_project(() => {
+    source = """
+      # TODO: remove after launch
+      x = 1
+      # TODO(upstream issue #42): remove this
+      x = 1
+      # TODO(issue #42): remove this
+      x = 1
+
+      """
+    answer_file = """
+      # a.py:1 TODO: remove after launch
+      ? a.py "launch"
+
+
+      """
+    stdout = """
+      DUE (1)
+
+        Ticket 42 is closed
+          a.py:5
+            | TODO(issue #42): remove this
+
+      UNCLEAR (2)
+
+        Can't check "launch"
+          a.py:1
+            | TODO: remove after launch
+
+        Can't check "upstream issue #42"
+          a.py:3
+            | TODO(upstream issue #42): remove this
+
+      1 due, 0 waiting, 2 unclear as of 2027-01-09
+
+      """
+    expect answered([("a.py", source)], answer_file) == CommandResult { stdout }
+  })
+}
+
+test "two different answers for the same place and words give no report" with scenarios {
+  with_project(() => {
+    source = """
+      # TODO: remove after launch
+      x = 1
+
+      """
+    answer_file = """
+      yes a.py "launch"
+
+      no a.py "Launch"
+
+      """
+    stderr = """
+      reminders: answers.txt: line 3: line 1 has another answer for the same place and words
+      reminders: answers.txt has 1 bad line
+
+      """
+    expect answered([("a.py", source)], answer_file) == CommandResult { exit_code: 2, stderr }
+  })
+}
+
+test "nor does an answer file that's malformed or can't be read" with scenarios {
+  with_project(() => {
+    problem = `expected yes, no, remark or a date, any place, and then "words in quotes"`
+    stderr = """
+      reminders: answers.txt: line 1: {problem}
+      reminders: answers.txt: line 3: {problem}
+      reminders: answers.txt has 2 bad lines
+
+      """
+    expect answered([("a.py", "")], "yes a\nyes \"a\"\nsoon \"a\"")
+      == CommandResult { exit_code: 2, stderr }
+    expect totals("app --answers x")
+      == CommandResult { exit_code: 2, stderr: "reminders: x: no such file or folder\n" }
+  })
+}

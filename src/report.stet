@@ -1,8 +1,10 @@
 // Sorts reminders by status, groups them by event, and writes the report.
 import printf
 import time
+import ./answers { Answers }
 import ./comment_lines { Line }
 import ./conditions { Event, Facts, Status }
+import ./outcomes { Outcome, Taken }
 import ./reminders { Reminder }
 
 // Events with the same key are the same to a reader. Groups appear in the order of their keys.
@@ -27,22 +29,22 @@ spec fn times_in_full(rows: [Row], index: Int) -> Int {
   rows.count(row => row.index == index and row.is_in_full)
 }
 
-fn arrange(reminders: [Reminder], facts: Facts) -> List<Row> {
+fn arrange(answered: [Outcome], facts: Facts) -> List<Row> {
   // Each reminder is shown in full exactly once, and appears only under its own status.
-  claim every index in 0..reminders.size { times_in_full(result, index) == 1 }
+  claim every index in 0..answered.size { times_in_full(result, index) == 1 }
 
   claim every row in result {
-    0 <= row.index < reminders.size and row.status == reminders[row.index].condition.status(facts)
+    0 <= row.index < answered.size and row.status == answered[row.index].condition.status(facts)
   }
 
   var rows = List<Row>()
-  for index, reminder in reminders {
-    status = reminder.condition.status(facts)
-    var events = reminder.condition.deciding_events(facts)
+  for index, outcome in answered {
+    status = outcome.condition.status(facts)
+    var events = outcome.condition.deciding_events(facts)
     events.sort_by(key_of)
     events.dedup_by(key_of)
     for event in events[1..] {
-      invariant every other in 0..reminders.size {
+      invariant every other in 0..answered.size {
         times_in_full(rows, other) == if other < index { 1 } else { 0 }
       }
 
@@ -77,14 +79,19 @@ fn append(edit out: Text, part: Str) {
   prove appears_at(out, part, at)
 }
 
-pub fn write(reminders: [Reminder], facts: Facts) -> Text {
-  claim every reminder in reminders { includes(result, entry(reminder)) }
+pub fn write(reminders: [Reminder], given: Answers, facts: Facts) -> Text {
+  claim every reminder in reminders {
+    includes(result, entry(reminder, outcomes.of(reminder, given, facts)))
+  }
 
-  rows = arrange(reminders, facts)
+  answered = reminders.map(reminder => outcomes.of(reminder, given, facts))
+  rows = arrange(answered, facts)
   var out = "", totals = List<Text>()
   for done, status in Status.all {
     invariant every row in rows {
-      if row.is_in_full and Int(row.status) < done { includes(out, entry(reminders[row.index])) }
+      if row.is_in_full and Int(row.status) < done {
+        includes(out, entry(reminders[row.index], answered[row.index]))
+      }
     }
 
     section = rows.filter(row => row.status == status)
@@ -94,22 +101,30 @@ pub fn write(reminders: [Reminder], facts: Facts) -> Text {
       append(edit out, "{status.name.upper_ascii()} ({count})\n\n")
     }
 
-    write_section(edit out, section, reminders, facts)
+    write_section(edit out, section, reminders, answered, facts)
   }
 
-  prove every index in 0..reminders.size { includes(out, entry(reminders[index])) }
+  prove every index in 0..reminders.size { includes(out, entry(reminders[index], answered[index])) }
 
   append(edit out, "{totals.join(", ")} as of {facts.today}\n")
   out
 }
 
-fn write_section(edit out: Text, section: [Row], reminders: [Reminder], facts: Facts) {
+fn write_section(
+  edit out: Text,
+  section: [Row],
+  reminders: [Reminder],
+  answered: [Outcome],
+  facts: Facts,
+) {
   claim every earlier: List<u8> {
     if includes(old out, earlier) { includes(out, earlier) }
   }
 
   claim every row in section {
-    if row.is_in_full { includes(out, entry(reminders[row.index])) }
+    if row.is_in_full {
+      includes(out, entry(reminders[row.index], answered[row.index]))
+    }
   }
 
   for at, row in section {
@@ -120,7 +135,11 @@ fn write_section(edit out: Text, section: [Row], reminders: [Reminder], facts: F
     reminder = reminders[row.index]
     append(
       edit out,
-      if row.is_in_full { entry(reminder) } else { "{place(reminder)} (shown above)\n" },
+      if row.is_in_full {
+        entry(reminder, answered[row.index])
+      } else {
+        "{place(reminder)} (shown above)\n"
+      },
     )
     if section.get(at + 1)?.key != row.key { append(edit out, "\n") }
   }
@@ -157,18 +176,20 @@ fn quoted(line: Line) -> Text {
   "      | {printable(line.text.utf8_lossy())}\n"
 }
 
-// A reminder in full: its place, its owners, every line of its wording and how it was read.
-pub fn entry(reminder: Reminder) -> Text {
+// A reminder in full: its place, its owners, every line of its wording, how it was read and the
+// answers that it takes.
+pub fn entry(reminder: Reminder, outcome: Outcome) -> Text {
   claim result
     == place(reminder)
       + owners(reminder)
       + "\n"
       + reminder.lines.flat_map(line => quoted(line).bytes)
       + reading(reminder)
+      + answer_lines(outcome.taken)
 
   var out = "{place(reminder)}{owners(reminder)}\n"
   for line in reminder.lines { out.add(quoted(line)) }
-  out + reading(reminder)
+  out + reading(reminder) + answer_lines(outcome.taken)
 }
 
 fn owners(reminder: Reminder) -> Text {
@@ -181,6 +202,10 @@ fn owners(reminder: Reminder) -> Text {
 fn reading(reminder: Reminder) -> Text {
   if reminder.condition is :event(_) { return "" }
   "      read as: {printable(reminder.condition.describe())}\n"
+}
+
+fn answer_lines(taken: [Taken]) -> Text {
+  taken.map(answer => "      answered: {answer.reply} \"{printable(answer.wording)}\"\n").join("")
 }
 
 // Other people wrote this text, so it mustn't be able to control the terminal or forge a line.

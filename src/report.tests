@@ -1,15 +1,16 @@
 import time { Date }
+import ./answers
 import ./conditions { Facts }
 import ./languages
 import ./reminders
 import ./tickets
 
-fn report_on(source: Str) -> Text {
+fn report_on(source: Str, answer_file: Str = "") -> Text {
   built_in = languages.built_in()
   go = languages.for_file(built_in, "a.go") else panic("no such language")
   today = Date.parse("2027-01-09") else panic("not a date")
   facts = Facts { today, tickets: tickets.parse("1 closed\n9 open\n10 open\n3 wontfix") }
-  write(reminders.find("a.go", source, go, today).reminders, facts)
+  write(reminders.find("a.go", source, go, today).reminders, answers.parse(answer_file), facts)
 }
 
 test "with no reminders, there are only totals" {
@@ -93,9 +94,54 @@ test "unclear reminders are grouped by the reason" {
     """
 }
 
+test "words that are answered yes or no are grouped last, and a date is grouped under its day" {
+  source = """
+    // TODO: once QA agrees
+    // TODO: after March, once qa agrees, once Qa agrees
+    // TODO: after launch
+    // TODO: after 2026
+    """
+  answer_file = """
+    yes "qa AGREES"
+    2027-01-01 "Launch"
+    yes "after march"
+    """
+  expect report_on(source, answer_file) == """
+    DUE (4)
+
+      2027-01-01 has arrived
+        a.go:3
+          | TODO: after launch
+          answered: 2027-01-01 "launch"
+        a.go:4
+          | TODO: after 2026
+
+      "after March" is answered yes
+        a.go:2
+          | TODO: after March, once qa agrees, once Qa agrees
+          read as: "after March" and "qa agrees" and "Qa agrees"
+          answered: yes "qa agrees"
+          answered: yes "after March"
+
+      "QA agrees" is answered yes
+        a.go:1
+          | TODO: once QA agrees
+          answered: yes "QA agrees"
+        a.go:2 (shown above)
+
+    4 due, 0 waiting, 0 unclear as of 2027-01-09
+
+    """
+}
+
 test "a comment can't control the terminal" {
   report = report_on("// TODO(a\u{1b}): once\t\u{1b}[2J")
   expect report.contains("| TODO(a\u{fffd}): once\t\u{fffd}[2J\n") and not report.has('\u{1b}')
+}
+
+test "nor can its words in an answer" {
+  report = report_on("// TODO: once \u{1b}c", "no \"\u{fffd}c\"")
+  expect report.contains("answered: no \"\u{fffd}c\"\n") and not report.has('\u{1b}')
 }
 
 test "printing changes only the characters that aren't safe" (text: Text) {
