@@ -2,7 +2,7 @@
 import time { Date }
 import ./conditions { Condition }
 import ./languages { Language }
-import ./reminders { Found, Reminder }
+import ./reminders { Basis, Found, Reminder }
 
 // The file's reminders depend on that, and nothing in the file settles it.
 pub data Unsettled {}
@@ -45,11 +45,16 @@ fn has_two_ways(source: [u8], language: Language) -> Bool {
 
 // All that a report says of a reminder. Its lines also record the layout around them, which can
 // differ between two ways that agree on it.
-data Reported { lines: List<(Int, List<u8>)>, owners: List<Text>, condition: Condition }
+data Reported {
+  lines: List<(Int, List<u8>)>,
+  owners: List<Text>,
+  condition: Condition,
+  basis: Basis,
+}
 
 fn reported(reminder: Reminder) -> Reported {
   lines = reminder.lines.map(line => (line.number, line.text))
-  Reported { lines, owners: reminder.owners, condition: reminder.condition }
+  Reported { lines, owners: reminder.owners, condition: reminder.condition, basis: reminder.basis }
 }
 
 fn are_same(a: Found, b: Found) -> Bool { a.reminders.map(reported) == b.reminders.map(reported) }

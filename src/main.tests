@@ -258,6 +258,16 @@ test "two ways to read SQL agree only if all that's reported is the same" with s
   })
 }
 
+test "nor do they agree if a true heading would make a reminder due in only one" with scenarios {
+  with_project(() => {
+    source = "-- When #57 closes:\n-- TODO: tidy\nSELECT 'a\\' -- Ann'"
+    expect report_on([("a.sql", source)]).exit_code == 0
+    expect report_on([
+      ("a.sql", "-- When #57 closes:\n-- TODO: tidy\n'a\\' -- only in v2'"),
+    ]).exit_code == 1
+  })
+}
+
 test "an Oracle string goes on after a quote" with scenarios {
   with_project(() => {
     source = "SELECT q'[it's -- TODO: remove after 2020\n]' FROM dual; -- TODO: remove after 2026\n"
@@ -614,5 +624,127 @@ test "nor does an answer file that's malformed or can't be read" with scenarios 
       == CommandResult { exit_code: 2, stderr }
     expect totals("app --answers x")
       == CommandResult { exit_code: 2, stderr: "reminders: x: no such file or folder\n" }
+  })
+}
+
+test "a remark is dropped, and a whole wording can be answered" with scenarios {
+  with_project(() => {
+    source = """
+      # TODO: remove after March or once #57 closes
+      x = 1
+      # TODO: remove after launch
+      x = 1
+      # TODO: remove the "old" flag
+      # in v2.0
+      x = 1
+      # TODO: remove once the client signs off. The old API is slow.
+      x = 1
+      # TODO: remove once legal agrees. The old API is slow.
+      x = 1
+
+      """
+    answer_file = """
+      remark "after March"
+      remark "launch"
+      2027-01-09 "TODO: remove the "old" flag in v2.0"
+      remark a.py:10 "The old API is slow"
+      yes "the client signs off"
+      yes "legal agrees"
+
+      """
+    stdout = """
+      DUE (2)
+
+        2027-01-09 has arrived
+          a.py:5
+            | TODO: remove the "old" flag
+            | in v2.0
+            answered: 2027-01-09 "TODO: remove the "old" flag in v2.0"
+
+        "legal agrees" is answered yes
+          a.py:10
+            | TODO: remove once legal agrees. The old API is slow.
+            read as: "legal agrees" and "The old API is slow"
+            answered: remark "The old API is slow"
+            answered: yes "legal agrees"
+
+      WAITING (1)
+
+        Until ticket 57 closes
+          a.py:1
+            | TODO: remove after March or once #57 closes
+            read as: "after March" or ticket 57 closes
+            answered: remark "after March"
+
+      UNCLEAR (2)
+
+        Can't check "The old API is slow"
+          a.py:8
+            | TODO: remove once the client signs off. The old API is slow.
+            read as: "the client signs off" and "The old API is slow"
+            answered: yes "the client signs off"
+
+        No date or condition
+          a.py:3
+            | TODO: remove after launch
+            answered: remark "launch"
+
+      2 due, 1 waiting, 2 unclear as of 2027-01-09
+
+      """
+    expect answered([("a.py", source)], answer_file) == CommandResult { stdout }
+  })
+}
+
+test "a heading can be answered" with scenarios {
+  with_project(() => {
+    source = """
+      # When #42 closes:
+      # TODO: remove the shim
+      # TODO: remove in v2.0
+      # TODO: remove after 2030
+      x = 1
+      # When #57 closes:
+      # TODO: remove the flag
+      x = 1
+
+      """
+    answer_file = """
+      yes "When #42 closes:"
+      yes "TODO: remove the flag"
+
+      """
+    stdout = """
+      DUE (1)
+
+        "When #42 closes:" is answered yes
+          a.py:2
+            | TODO: remove the shim
+            answered: yes "When #42 closes:"
+
+      WAITING (1)
+
+        Until 2031-01-01, in 1,453 days
+          a.py:4
+            | TODO: remove after 2030
+            read as: 2031-01-01 arrives and "When #42 closes:"
+            answered: yes "When #42 closes:"
+
+      UNCLEAR (2)
+
+        Can't check "When #57 closes:"
+          a.py:7
+            | TODO: remove the flag
+            answered: yes "TODO: remove the flag"
+
+        No date or condition
+          a.py:3
+            | TODO: remove in v2.0
+            answered: yes "When #42 closes:"
+
+      1 due, 1 waiting, 2 unclear as of 2027-01-09
+
+      """
+    expect answered([("a.py", source)], answer_file) == CommandResult { stdout }
   })
 }

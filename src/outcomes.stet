@@ -1,6 +1,6 @@
 // What a reminder waits for, counting the user's answers.
 import ./answers { Answers }
-import ./conditions { Condition, Facts }
+import ./conditions { Condition, Event, Facts }
 import ./reminders { Reminder }
 import ./replies { Reply }
 
@@ -17,11 +17,26 @@ pub fn of(reminder: Reminder, given: Answers, facts: Facts) -> Outcome {
   places = answers.places_of(reminder.file, reminder.line_number())
   var taken = unknown_parts(reminder, facts).filter_map(part => narrowest(given, part, places))
   by_wording = Map.of(taken, answer => (answer.wording, answer.reply))
-  condition = replies.apply(reminder.condition, by_wording, facts) else :event(:unstated)
+  left = replies.apply(reminder.condition, by_wording, facts)
+
+  // Its whole wording stands for the condition that it doesn't state.
+  var own: Event? = none
+  if (reminder.basis != :stated or left is none)
+      and narrowest(given, reminder.wording(), places) is some(answer) {
+    own = answer.reply.event(answer.wording)
+    taken.push(answer)
+  } else if reminder.basis == :heading_and_doubts and left?.status(facts) == :due {
+    own = :unstated
+  }
 
   taken.sort_by(answer => answer.line_number)
   taken.dedup_by(answer => answer.line_number)
-  Outcome { condition, taken }
+  Outcome { condition: both(left, own), taken }
+}
+
+fn both(left: Condition?, own: Event?) -> Condition {
+  condition = left else return :event(own else :unstated)
+  if own is some(event) { :all([condition, :event(event)]) } else { condition }
 }
 
 fn unknown_parts(reminder: Reminder, facts: Facts) -> List<Text> {

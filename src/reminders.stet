@@ -9,9 +9,25 @@ import ./languages { Language }
 import ./parser
 import ./scanner
 
-pub data Reminder { file: Text, lines: List<Line>, owners: List<Text>, condition: Condition }
+pub data Reminder {
+  file: Text,
+  lines: List<Line>,
+  owners: List<Text>,
+  condition: Condition,
+  basis: Basis,
+}
+
+// Where a reminder's condition comes from.
+pub type Basis =
+  | stated              // It states one, and may have a heading too.
+  | heading             // It has only its heading.
+  | heading_and_doubts  // The same, but it has words that would be unknown beside a date.
+  | nothing
 
 pub fn Reminder.line_number(self) -> Int { @lines[0].number }
+
+// Returns all of its lines, joined by a space.
+pub fn Reminder.wording(self) -> Text { @lines.map(line => line.text).join(" ").utf8_lossy() }
 
 // `unclosed_line` is where the first comment or string starts that never ends. That often means
 // that the delimiters don't fit the file.
@@ -92,7 +108,7 @@ pub fn find(file: Str, source: [u8], language: Language, written_by: Date) -> Fo
 
 fn Reminder.new(file: Str, all_lines: [Line], extent: Extent, written_by: Date) -> Reminder {
   claim result.file == file and result.lines == all_lines[extent.first..extent.end]
-  claim any condition_of returned condition { result.condition == condition }
+  claim any condition_of returned read { result.condition == read.0 }
   claim extent.heading is none or is_never_due(result.condition)
 
   lines = all_lines[extent.first..extent.end]
@@ -103,8 +119,8 @@ fn Reminder.new(file: Str, all_lines: [Line], extent: Extent, written_by: Date) 
   below = extents.running_on(all_lines, extent.end).map(text => text.utf8_lossy())
   label = labels.parse(joined(lines)[start..].utf8_lossy())
 
-  condition = condition_of(heading, above, lead_in.utf8_lossy(), label, below, written_by)
-  Reminder { file, lines, owners: label.owners, condition }
+  (condition, basis) = condition_of(heading, above, lead_in.utf8_lossy(), label, below, written_by)
+  Reminder { file, lines, owners: label.owners, condition, basis }
 }
 
 fn condition_of(
@@ -114,11 +130,11 @@ fn condition_of(
   label: Label,
   below: Text?,
   written_by: Date,
-) -> Condition {
+) -> (Condition, Basis) {
   // It's due only if there's no heading, and if what's before the marker, the label, the text and
   // what's below all allow that.
   claim every facts: Facts {
-    if conditions.is_known_true(result, facts) {
+    if conditions.is_known_true(result.0, facts) {
       parser.all_hold(parser.parse_preamble(above, lead_in, written_by), facts)
         and parser.all_hold(parser.parse(label.body, written_by), facts)
         and heading is none
@@ -140,9 +156,8 @@ fn condition_of(
 
   // Unlike other doubts, a heading is a condition even of a reminder that states none.
   condition = parser.whole_condition(readings)
-  if condition is :event(:unstated) and heading is some(text) {
-    :event(:unread(text))
-  } else {
-    condition
-  }
+  if condition is not :event(:unstated) { return (condition, :stated) }
+  text = heading else return (condition, :nothing)
+  has_doubts = readings[1..].any(reading => reading is :doubt(_))  // The first is the heading.
+  (:event(:unread(text)), if has_doubts { :heading_and_doubts } else { :heading })
 }

@@ -1,0 +1,64 @@
+import time { Date }
+import ./answers
+import ./conditions { Facts }
+import ./languages
+import ./reminders
+import ./tickets
+
+// Shows the status of a comment's first reminder, and the events that decide it.
+fn outcome_of(comment: Str, answer_lines: [Str]) -> Text {
+  built_in = languages.built_in()
+  go = languages.for_file(built_in, "a.go") else panic("no such language")
+  today = Date.parse("2027-01-09") else panic("not a date")
+  facts = Facts { today, tickets: tickets.parse("42 closed\n57 open") }
+  found = reminders.find("a.go", "// {comment.replace("\n", "\n// ")}", go, today)
+  condition = of(found.reminders[0], answers.parse(answer_lines.join("\n")), facts).condition
+  events = condition.deciding_events(facts).map(event => "{event}")
+  "{condition.status(facts).name}: {events.join(", ")}"
+}
+
+test "a reminder that states no condition is answered by its whole wording" {
+  comment = "Slow. TODO(ann): tidy\nthis"
+  wording = `"Slow. TODO(ann): tidy this"`
+  expect outcome_of(comment, ["yes {wording}"]) == "due: {wording}"
+  expect outcome_of(comment, ["no {wording}"]) == "waiting: {wording}"
+  expect outcome_of(comment, ["2027-01-10 {wording}"]) == "waiting: 2027-01-10 arrives"
+  expect outcome_of(comment, ["remark {wording}"]) == "unclear: none"
+  expect outcome_of(comment, [`yes "tidy this"`, `yes "TODO(ann): tidy this"`]) == "unclear: none"
+}
+
+test "one that states a condition isn't, unless all of that is a remark" {
+  whole = `yes "TODO: after launch"`
+  expect outcome_of("TODO: after launch", [whole]) == `unclear: "launch"`
+  expect outcome_of("TODO: after launch", [whole, `remark "launch"`]) == `due: "TODO: after launch"`
+  expect outcome_of("TODO(#57)", [`yes "TODO(#57)"`]) == "waiting: ticket 57 closes"
+}
+
+test "a heading that isn't true holds back a reminder, whatever its own answer" {
+  wording = each("TODO: tidy", "TODO: remove in v2.0")
+  (comment, own) = ("Later:\n{wording}", "{each("yes", "remark", "?")} \"{wording}\"")
+  expect outcome_of(comment, [own]) == `unclear: "Later:"`
+  expect outcome_of(comment, [own, `no "Later:"`]) == `waiting: "Later:"`
+  expect outcome_of(comment, [own, `2027-01-10 "Later:"`]) == "waiting: 2027-01-10 arrives"
+}
+
+test "below a true heading, words that would be unknown beside a date have to be answered" {
+  wording = each("TODO: remove in v2.0", "TODO: tidy. Thanks!", "Keep for #57. TODO: tidy")
+  (comment, heading) = ("Later:\n{wording}", `2027-01-09 "Later:"`)
+  expect outcome_of(comment, [heading]) == "unclear: none"
+  expect outcome_of(comment, [heading, "no \"{wording}\""]) == "waiting: \"{wording}\""
+  expect outcome_of(comment, [heading, "remark \"{wording}\""]) == "due: 2027-01-09 arrives"
+  expect outcome_of(comment, [heading, "yes \"{wording}\""])
+    == "due: 2027-01-09 arrives, \"{wording}\""
+}
+
+test "so do such words on a line beside the reminder" {
+  expect outcome_of("Later:\nTODO: tidy", [`yes "Later:"`]) == `due: "Later:"`
+  comment = each("Later:\nOnce #57 closes,\nTODO: tidy", "Later:\nTODO: tidy\n\nOnly if QA agrees.")
+  expect outcome_of(comment, [`yes "Later:"`]) == "unclear: none"
+}
+
+test "a heading that's a remark makes nothing due by itself" {
+  expect outcome_of("Later:\nTODO: tidy", [`remark "Later:"`]) == "unclear: none"
+  expect outcome_of("Later:\nTODO(#42)", [`remark "Later:"`]) == "due: ticket 42 closes"
+}
