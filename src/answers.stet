@@ -8,17 +8,19 @@ const everywhere = ""
 
 pub data Answer { line_number: Int, reply: Reply, place: Text, words: Text }
 
-// `first` has the first answer for each place and folded words.
-pub type Answers { first: Map<(Text, Text), Answer> }
+fn Answer.subject(self) -> (Text, Text) { (@place, folded(@words)) }
 
-pub fn Answers.new() -> Answers { Answers { first: Map() } }
+// `first` has the first answer for each place and folded words.
+pub type Answers { all: List<Answer>, first: Map<(Text, Text), Answer> }
+
+pub fn Answers.new() -> Answers { Answers { all: [], first: Map() } }
 pub fn Answers.is_empty(self) -> Bool { @first.is_empty() }
 
 pub data BadLines { lines: List<BadLine> }
 
 // Reads lines such as `no lib "we drop Python 3.8"`.
 pub fn parse(text: Str) -> Answers {
-  var first = Map<(Text, Text), Answer>(), bad = List<BadLine>()
+  var all = List<Answer>(), first = Map<(Text, Text), Answer>(), bad = List<BadLine>()
   for index, untrimmed in text.lines() {
     line = untrimmed.trim()
     line_number = index + 1
@@ -30,7 +32,8 @@ pub fn parse(text: Str) -> Answers {
       continue
     }
 
-    earlier = first.get_or_insert((answer.place, folded(answer.words)), answer)
+    all.push(answer)
+    earlier = first.get_or_insert(answer.subject(), answer)
     if earlier.reply != answer.reply {
       problem = "line {earlier.line_number} has another answer for the same place and words"
       bad.push(BadLine { line_number, problem })
@@ -38,7 +41,7 @@ pub fn parse(text: Str) -> Answers {
   }
 
   if not bad.is_empty() { fail BadLines { lines: bad } }
-  Answers { first }
+  Answers { all, first }
 }
 
 fn parse_line(line: Str, line_number: Int) -> Answer? {
@@ -82,4 +85,12 @@ pub fn places_of(file: Str, line_number: Int) -> List<Text> {
 pub fn Answers.matching(self, wording: Str, places: [Text]) -> List<Answer> {
   words = folded(wording)
   places.filter_map(place => @first.get((place, words)))
+}
+
+// Returns the answers on other lines than these, apart from those that only repeat one of them.
+pub fn Answers.other_than(self, line_numbers: Set<Int>) -> List<Answer> {
+  @all.filter(answer => {
+    original = @first.get(answer.subject()) else panic("each answer's subject is listed")
+    not line_numbers.has(original.line_number)
+  })
 }

@@ -8,6 +8,7 @@ import ./answers { Answers }
 import ./conditions { Facts, TicketState }
 import ./escapes
 import ./languages { Language }
+import ./outcomes
 import ./report
 import ./sources { Search }
 import ./tickets
@@ -87,6 +88,12 @@ fn run(options: Options) -> Bool {
   io.with_stdout(add => add(report.write(search.reminders, given, facts)))
   if search.describe_skipped() is some(message) { warn(message) }
   for message in search.warnings + search.problems { warn(message) }
+  if options.answers is some(file) {
+    for answer in outcomes.unmatched(search.reminders, given, facts) {
+      warn("{file.text()}: line {answer.line_number}: \"{answer.words}\" matches no unknown part")
+    }
+  }
+
   search.problems.is_empty()
 }
 

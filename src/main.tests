@@ -748,3 +748,75 @@ test "a heading can be answered" with scenarios {
     expect answered([("a.py", source)], answer_file) == CommandResult { stdout }
   })
 }
+
+test "an answer never overrides what is known, and is then named" with scenarios {
+  with_project(() => {
+    source = """
+      # TODO: remove after March
+      x = 1
+      # TODO: remove once #57 closes, once the client signs off
+      x = 1
+      # TODO: remove after 2027-01-09
+      x = 1
+
+      """
+    answer_file = """
+      no "after March"
+      yes "#57 closes"
+      yes "the client signs off"
+      yes "TODO: remove after 2027-01-09"
+
+      """
+    stdout = """
+      DUE (1)
+
+        "after March" has arrived, whichever year was meant
+          a.py:1
+            | TODO: remove after March
+
+      WAITING (2)
+
+        Until ticket 57 closes
+          a.py:3
+            | TODO: remove once #57 closes, once the client signs off
+            read as: ticket 57 closes and "the client signs off"
+            answered: yes "the client signs off"
+
+        Until 2027-01-10, in 1 day
+          a.py:5
+            | TODO: remove after 2027-01-09
+
+      1 due, 2 waiting, 0 unclear as of 2027-01-09
+
+      """
+    stderr = """
+      reminders: answers.txt: line 1: "after March" matches no unknown part
+      reminders: answers.txt: line 2: "#57 closes" matches no unknown part
+      reminders: answers.txt: line 4: "TODO: remove after 2027-01-09" matches no unknown part
+
+      """
+    expect answered([("a.py", source)], answer_file, "--written-by 2026-01-01")
+      == CommandResult { stdout, stderr }
+  })
+}
+
+test "an answer that's repeated or overruled still matches, and one in another place doesn't"
+    with scenarios {
+  with_project(() => {
+    answer_file = """
+      no "launch"
+      yes a.py "launch"
+      yes a.py "Launch"
+      yes a.py:2 "launch"
+      yes a.py:2 "Launch"
+      """
+    stderr = """
+      reminders: answers.txt: line 4: "launch" matches no unknown part
+      reminders: answers.txt: line 5: "Launch" matches no unknown part
+
+      """
+    result = answered([("a.py", "# TODO: after launch")], answer_file)
+    expect result.exit_code == 0 and result.stderr == stderr
+    expect result.stdout.starts_with("DUE (1)") and result.stdout.count("answered:") == 1
+  })
+}
