@@ -55,7 +55,7 @@ pub spec fn is_known_true(condition: Condition, facts: Facts) -> Bool {
   }
 }
 
-fn Event.status(self, facts: Facts) -> Status {
+pub fn Event.status(self, facts: Facts) -> Status {
   match self {
     :ticket(id) => match facts.tickets.get(id) {
       some(:closed) => :due

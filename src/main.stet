@@ -9,6 +9,7 @@ import ./conditions { Facts, TicketState }
 import ./escapes
 import ./languages { Language }
 import ./outcomes
+import ./questions
 import ./report
 import ./sources { Search }
 import ./tickets
@@ -18,6 +19,7 @@ data Options {
   paths: Paths,          // source files, or folders to search
   tickets: cli.File?,    // ticket states, with lines such as "42 closed"
   answers: cli.File?,    // answers to what can't be checked, with lines such as: yes "QA agrees"
+  questions: Bool,       // print lines to fill in for --answers, in place of the report
   languages: cli.File?,  // comment and string delimiters, tried before the built-in ones
   today: Date?,          // use this date in place of today's
   written_by: Date?,     // no comment is newer than this, which settles dates that have no year
@@ -75,8 +77,19 @@ fn run(options: Options) -> Bool {
     }
   }
 
-  claim if succeeds {
+  claim if succeeds and not options.questions {
     any report.write returned text { io.printed() == text }
+  }
+
+  // The same goes for the questions.
+  claim before questions.write(asked, _, _) {
+    every escapes.find_reminders returned found {
+      every reminder in found.reminders { asked.has(reminder) }
+    }
+  }
+
+  claim if succeeds and options.questions {
+    any questions.write returned text { io.printed() == text }
   }
 
   facts = Facts { today: options.today else local_today(), tickets: load_tickets(options.tickets) }
@@ -85,7 +98,13 @@ fn run(options: Options) -> Bool {
   var search = Search(load_languages(options.languages), options.exclude, written_by)
   for path in options.paths { search.visit(path.path(), path.text()) }
 
-  io.with_stdout(add => add(report.write(search.reminders, given, facts)))
+  output = if options.questions {
+    questions.write(search.reminders, given, facts)
+  } else {
+    report.write(search.reminders, given, facts)
+  }
+
+  io.with_stdout(add => add(output))
   if search.describe_skipped() is some(message) { warn(message) }
   for message in search.warnings + search.problems { warn(message) }
   if options.answers is some(file) {

@@ -820,3 +820,67 @@ test "an answer that's repeated or overruled still matches, and one in another p
     expect result.stdout.starts_with("DUE (1)") and result.stdout.count("answered:") == 1
   })
 }
+
+test "questions are asked for each file, and those nearest to due come first" with scenarios {
+  with_project(() => {
+    a = """
+      # TODO: remove after launch
+      x = 1
+      # TODO: remove once #42 closes.
+      # The old API is slow.
+      x = 1
+      # TODO: tidy this
+      x = 1
+      # TODO: remove once #57 closes, once legal agrees
+      x = 1
+      # TODO: drop the flag after launch
+      x = 1
+      # TODO: remove once #99 closes
+      x = 1
+
+      """
+    b = """
+      # TODO: remove after launch
+      x = 1
+      # TODO: remove after March
+      x = 1
+      # TODO: remove once the client signs off
+      x = 1
+
+      """
+    answer_file = """
+      yes "the client signs off"
+
+      """
+    stdout = """
+      # a.py:3 TODO: remove once #42 closes. The old API is slow.
+      ? a.py "The old API is slow"
+
+      # b.py:3 TODO: remove after March
+      ? b.py "after March"
+
+      # a.py:1 TODO: remove after launch
+      # a.py:10 TODO: drop the flag after launch
+      ? a.py "launch"
+
+      # b.py:1 TODO: remove after launch
+      ? b.py "launch"
+
+
+      """
+    expect answered([("a.py", a), ("b.py", b)], answer_file, "--questions")
+      == CommandResult { stdout }
+  })
+}
+
+test "questions have the report's exit code, and there may be none" with scenarios {
+  with_project(() => {
+    expect totals("app --tickets open.txt --questions") == CommandResult {}
+    expect run_command("nowhere app --today 2027-01-09 --questions") == CommandResult {
+      exit_code: 1,
+      stdout: "# app/a.go:2 TODO: remove this after March, once ticket 42 closes.\n"
+        + "? app/a.go \"after March\"\n\n",
+      stderr: "reminders: nowhere: no such file or folder\n",
+    }
+  })
+}

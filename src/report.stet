@@ -8,7 +8,7 @@ import ./outcomes { Outcome, Taken }
 import ./reminders { Reminder }
 
 // Events with the same key are the same to a reader. Groups appear in the order of their keys.
-type Key = (Int, Text, Int, Text)
+pub type Key = (Int, Text, Int, Text)
 
 fn key_of(event: Event) -> Key {
   match event {
@@ -23,13 +23,13 @@ fn key_of(event: Event) -> Key {
 
 // A reminder's place in a group. One that has several events is shown in full in the first of their
 // groups, and the others refer back to it.
-data Row { status: Status, key: Key, event: Event, index: Int, is_in_full: Bool }
+pub data Row { status: Status, key: Key, event: Event, index: Int, is_in_full: Bool }
 
 spec fn times_in_full(rows: [Row], index: Int) -> Int {
   rows.count(row => row.index == index and row.is_in_full)
 }
 
-fn arrange(answered: [Outcome], facts: Facts) -> List<Row> {
+pub fn arrange(answered: [Outcome], facts: Facts) -> List<Row> {
   // Each reminder is shown in full exactly once, and appears only under its own status.
   claim every index in 0..answered.size { times_in_full(result, index) == 1 }
 

@@ -1,0 +1,86 @@
+import time { Date }
+import ./answers
+import ./conditions { Facts }
+import ./languages
+import ./outcomes
+import ./reminders { Reminder }
+import ./report
+import ./tickets
+
+fn facts() -> Facts {
+  today = Date.parse("2027-01-09") else panic("not a date")
+  Facts { today, tickets: tickets.parse("42 closed\n57 open") }
+}
+
+fn find(file: Str, source: [u8]) -> List<Reminder> {
+  built_in = languages.built_in()
+  go = languages.for_file(built_in, "a.go") else panic("no such language")
+  reminders.find(file, source, go, facts().today).reminders
+}
+
+test "a question comes first if any of its reminders has a true part, even by an answer" {
+  a = find("a.go", "// TODO: once Ann nods\n// TODO: once Cy nods, once Bo nods")
+  b = find("b.go", "// TODO: once ann nods\n// TODO(#42): once ANN nods")
+  expect write(a + b, answers.parse(`2020-01-01 "Bo nods"`), facts()) == """
+    # b.go:1 TODO: once ann nods
+    # b.go:2 TODO(#42): once ANN nods
+    ? b.go "Ann nods"
+
+    # a.go:2 TODO: once Cy nods, once Bo nods
+    ? a.go "Cy nods"
+
+    # a.go:1 TODO: once Ann nods
+    ? a.go "Ann nods"
+
+
+    """
+}
+
+test "two groups with the same words share a question" {
+  found = find("a.go", "// TODO: in March. March.\n// TODO(#99). March.")
+  expect report.write(found, Answers(), facts()).count("\n  \"March\" has no year") == 1
+  expect write(found, Answers(), facts()) == """
+    # a.go:1 TODO: in March. March.
+    # a.go:2 TODO(#99). March.
+    ? a.go "March"
+
+
+    """
+}
+
+// Answers each question with the next of the replies. All have to match, and settle their question.
+fn check_round(found: [Reminder], first_reply: Int) {
+  asked = write(found, Answers(), facts()).lines()
+  var lines = List<Text>(), count = first_reply
+  for line in asked {
+    rest = line.strip_prefix("?") else {
+      lines.push(line)
+      continue
+    }
+
+    lines.push(["yes", "no", "2027-01-09", "2030-01-01", "remark"][count % 5] + rest)
+    count += 1
+  }
+
+  given = answers.parse(lines.join("\n"))
+  expect count > first_reply
+  expect outcomes.unmatched(found, given, facts()) == []
+  again = write(found, given, facts()).lines().filter(line => line.starts_with("?"))
+  expect again.all(line => not asked.has(line))
+}
+
+test "replacing each ? works, however odd the file's name and the words are" {
+  file = each("a.go", "my lib/a b.go", `a"b".go`, " a.go ", "a\n.go", "?#/a.go:1", "/a.go", "../a")
+  source = concat([
+    "// TODO: once \"Ann\" nods, once \u{1b}a nods, once \u{7}a nods, once ",
+    [0xE9],
+    " nods\n\n// TODO: after 2026. \u{c}. In March. March.\n\n",
+    "// When #57\n// closes:\n// TODO: after 2026\n//\n// Only\tif  \r\"so\"\n",
+  ])
+  check_round(find(file, source), each(0..5))
+}
+
+test "it works for any name and any words" (name: Text, words: List<Text>, first_reply: u8) {
+  comments = words.map(text => "// TODO: once it's {text}\n\n")
+  check_round(find("{name}.go", "// TODO: after launch\n\n" + comments.join("")), first_reply)
+}
