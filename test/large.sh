@@ -6,8 +6,11 @@ set -eu
 repeat() { yes -- "$2" | head -n "$1"; }
 repeat_in_line() { repeat "$1" "$2" | tr -d '\n'; }
 
+run() { timeout 60 "$PROGRAM" --tickets tickets --today 2027-01-09 "$@"; }
+
+# A third argument is an answer file.
 expect_totals() {
-  timeout 60 "$PROGRAM" "$1" --tickets tickets --today 2027-01-09 > out
+  run "$1" ${3:+--answers "$3"} > out
   totals=$(tail -n 1 out)
   [ "$totals" = "$2 as of 2027-01-09" ] || { echo "$1: expected $2, but got $totals"; exit 1; }
 }
@@ -32,6 +35,21 @@ expect_totals wordy.c '0 due, 0 waiting, 1 unclear'
 
 { repeat 100000 '// a'; repeat 100000 '// Cleanup:'; echo '// When #1 closes:'; repeat 100000 '// TODO: by 2020-01-01'; } > headed.c
 expect_totals headed.c '0 due, 0 waiting, 100000 unclear'
+
+echo 'yes "When #1 closes:"' > heading.txt
+expect_totals headed.c '100000 due, 0 waiting, 0 unclear' heading.txt
+
+# Each question is answered, whether there's one for each reminder or one for them all.
+seq 100000 | sed 's|.*|// TODO: once client & nods, once QA agrees|' > asked.c
+run asked.c --questions | sed 's/^?/yes/' > answers.txt
+expect_totals asked.c '100000 due, 0 waiting, 0 unclear' answers.txt
+
+seq 100000 | sed 's|.*|no asked.c:& "QA agrees"|' > lines.txt
+expect_totals asked.c '0 due, 100000 waiting, 0 unclear' lines.txt
+
+# One reminder takes all of those answers.
+{ echo '// TODO: once QA agrees'; seq 100000 | sed 's|.*|// and once client & nods|'; } > asked.c
+expect_totals asked.c '1 due, 0 waiting, 0 unclear' answers.txt
 
 { repeat_in_line 100000 "<a>it's{("; printf '/* TODO: by 2020-01-01 */'; repeat_in_line 100000 ')}</a>'; } > deep.jsx
 expect_totals deep.jsx '1 due, 0 waiting, 0 unclear'
