@@ -6,12 +6,14 @@ import ./tickets { BadLine }
 // An answer with no place has this one.
 const everywhere = ""
 
-pub data Answer { line_number: Int, reply: Reply, place: Text, words: Text }
+pub data Answer { line_number: Int, reply: Reply, place: Text, words: Text, folded_words: Text }
 
-fn Answer.subject(self) -> (Text, Text) { (@place, folded(@words)) }
+fn Answer.subject(self) -> (Text, Text) { (@place, @folded_words) }
 
 // `first` has the first answer for each place and folded words.
 pub type Answers { all: List<Answer>, first: Map<(Text, Text), Answer> }
+  claim every subject, answer in @first { subject == answer.subject() and @all.has(answer) }
+  claim every answer in @all { @first.get(answer.subject())?.reply == answer.reply }
 
 pub fn Answers.new() -> Answers { Answers { all: [], first: Map() } }
 pub fn Answers.is_empty(self) -> Bool { @first.is_empty() }
@@ -47,12 +49,14 @@ pub fn parse(text: Str) -> Answers {
 fn parse_line(line: Str, line_number: Int) -> Answer? {
   (start, some(rest)) = line.cut('"') else return none
   word = try start.words().first()
+  words = try rest.strip_suffix("\"")
   place = start[word.size..].trim()
   Answer {
     line_number,
     reply: try replies.parse(word),
     place: if place == "/" { place } else { printable(place.trim_suffix("/")) },
-    words: try rest.strip_suffix("\""),
+    words,
+    folded_words: folded(words),
   }
 }
 
@@ -69,7 +73,7 @@ pub fn place_of_file(file: Str) -> Text {
 }
 
 // Returns the places that a reminder is in, from the narrowest to the widest.
-pub fn places_of(file: Str, line_number: Int) -> List<Text> {
+fn places_of(file: Str, line_number: Int) -> List<Text> {
   name = place_of_file(file)
   var places: List<Text> = ["{name}:{line_number}", name], path: Str = name
   while path.cut_last('/') is (folder, some(last)) and last != ".." {
@@ -81,10 +85,42 @@ pub fn places_of(file: Str, line_number: Int) -> List<Text> {
   places
 }
 
+// The answers as one reminder sees them. Its places run from the narrowest to the widest.
+pub data Lookup { given: read Answers, places: List<Text> }
+
+pub fn Answers.at(self, file: Str, line_number: Int) -> Lookup {
+  Lookup { given: self, places: places_of(file, line_number) }
+}
+
 // Returns the answers for these words, in the order of their places.
-pub fn Answers.matching(self, wording: Str, places: [Text]) -> List<Answer> {
+pub fn Lookup.matching(self, wording: Str) -> List<Answer> {
   words = folded(wording)
-  places.filter_map(place => @first.get((place, words)))
+  @places.filter_map(place => @given.first.get((place, words)))
+}
+
+pub fn Lookup.narrowest(self, wording: Str) -> Answer? {
+  // It's a line of the file that has these words, in one of the reminder's places.
+  claim if result is some(answer) {
+    @given.all.has(answer) and @places.has(answer.place) and answer.folded_words == folded(wording)
+  }
+
+  // No such line is passed over, unless one in a narrower place, or one that it repeats, is taken.
+  claim every other in @given.all {
+    every at, place in @places {
+      if other.subject() == (place, folded(wording)) {
+        result is some(answer)
+          and (@places[..at].has(answer.place)
+            or (answer.place, answer.reply) == (place, other.reply))
+      }
+    }
+  }
+
+  words = folded(wording)
+  for place in @places {
+    if @given.first.get((place, words)) is some(answer) { return answer }
+  }
+
+  none
 }
 
 // Returns the answers on other lines than these, apart from those that only repeat one of them.

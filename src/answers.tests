@@ -1,6 +1,7 @@
 // Returns the line numbers of the answers for these words, at line 9 of the file.
 fn lines_for(text: Str, file: Str, wording: Str) -> List<Int> {
-  parse(text).matching(wording, places_of(file, 9)).map(answer => answer.line_number)
+  given = parse(text)
+  given.at(file, 9).matching(wording).map(answer => answer.line_number)
 }
 
 fn bad_lines(text: Str) -> List<Int> {
@@ -9,10 +10,15 @@ fn bad_lines(text: Str) -> List<Int> {
 }
 
 test "a line has an answer, an optional place and quoted words" {
-  expect parse_line(`yes "a b"`, 1)
-    == Answer { line_number: 1, reply: :yes, place: "", words: "a b" }
-  expect parse_line("remark\t my lib/a.py:9  \"the \"old\" flag\"", 2)
-    == Answer { line_number: 2, reply: :remark, place: "my lib/a.py:9", words: `the "old" flag` }
+  expect parse_line(`yes "a B"`, 1)
+    == Answer { line_number: 1, reply: :yes, place: "", words: "a B", folded_words: "a b" }
+  expect parse_line("remark\t my lib/a.py:9  \"the \"old\" flag\"", 2) == Answer {
+    line_number: 2,
+    reply: :remark,
+    place: "my lib/a.py:9",
+    words: `the "old" flag`,
+    folded_words: `the "old" flag`,
+  }
 }
 
 test "blank lines, questions and comments are ignored" {

@@ -55,6 +55,26 @@ pub spec fn is_known_true(condition: Condition, facts: Facts) -> Bool {
   }
 }
 
+pub spec fn is_known_false(condition: Condition, facts: Facts) -> Bool {
+  match condition {
+    :event(:ticket(id)) => facts.tickets.get(id) is some(:open)
+    :event(:day(day)) => facts.today < day
+    :event(:answered(_, is_yes)) => not is_yes
+    :event(:yearless_day(..) | :unread(_) | :unstated) => false
+    :all(parts) => any part in parts { is_known_false(part, facts) }
+    :any(parts) => every part in parts { is_known_false(part, facts) }
+  }
+}
+
+// Whether these unread words are the condition, or one of the parts that all have to hold.
+pub spec fn depends_on(condition: Condition, wording: Str) -> Bool {
+  match condition {
+    :event(event) => event is :unread(unread) and unread == wording
+    :all(parts) => any part in parts { part is :event(:unread(unread)) and unread == wording }
+    :any(_) => false
+  }
+}
+
 pub fn Event.status(self, facts: Facts) -> Status {
   match self {
     :ticket(id) => match facts.tickets.get(id) {
@@ -72,6 +92,7 @@ pub fn Event.status(self, facts: Facts) -> Status {
 
 pub fn Condition.status(self, facts: Facts) -> Status {
   claim (result == :due) == is_known_true(self, facts)
+  claim (result == :waiting) == is_known_false(self, facts)
 
   // However the unknown parts turn out, nobody acts too early, and nobody is told to keep waiting
   // for what has already happened.

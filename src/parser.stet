@@ -47,6 +47,12 @@ pub fn whole_condition(readings: [Reading]) -> Condition {
       == (all_hold(readings, facts) and readings.any(reading => reading is :condition(_)))
   }
 
+  claim every reading in readings {
+    if reading is :doubt(wording) {
+      result is :event(:unstated) or conditions.depends_on(result, wording)
+    }
+  }
+
   var stated = List<Condition>(), doubts = List<Condition>()
   for at, reading in readings {
     invariant stated.is_empty() == not readings[..at].any(earlier => earlier is :condition(_))
@@ -56,6 +62,9 @@ pub fn whole_condition(readings: [Reading]) -> Condition {
     }
 
     invariant every doubt in doubts { doubt is :event(:unread(_)) }
+    invariant every earlier in readings[..at] {
+      if earlier is :doubt(wording) { doubts.has(:event(:unread(wording))) }
+    }
 
     match reading {
       :condition(condition) => stated.push(condition)
@@ -256,6 +265,10 @@ fn join(joiner: Joiner, take parts: List<Condition>) -> Condition {
       :all => every part in old parts { conditions.is_known_true(part, facts) }
       :any => any part in old parts { conditions.is_known_true(part, facts) }
     }
+  }
+
+  claim if joiner == :all and (old parts).size > 1 {
+    result is :all(joined) and joined == old parts
   }
 
   if parts is [only] { return only }

@@ -79,7 +79,8 @@ pub fn find(file: Str, source: [u8], language: Language, written_by: Date) -> Fo
   claim result.reminders.map(reminder => reminder.lines[0])
     == lines_of(source, language).filter(line => extents.after_marker(line.text) is not none)
 
-  // A reminder has all of its lines, and is never due if there's a heading above it in its comment.
+  // A reminder has all of its lines. Without answers, it's never due if there's a heading above it
+  // in its comment.
   claim every reminder in result.reminders {
     lines = lines_of(source, language)
     any first in 0..lines.size {
@@ -110,6 +111,9 @@ fn Reminder.new(file: Str, all_lines: [Line], extent: Extent, written_by: Date) 
   claim result.file == file and result.lines == all_lines[extent.first..extent.end]
   claim any condition_of returned read { result.condition == read.0 }
   claim extent.heading is none or is_never_due(result.condition)
+  claim if extent.heading is some(heading) {
+    conditions.depends_on(result.condition, heading.wording(all_lines))
+  }
 
   lines = all_lines[extent.first..extent.end]
   start = extents.after_marker(lines[0].text) else panic("a reminder starts with a marker")
@@ -143,6 +147,8 @@ fn condition_of(
           or conditions.is_known_true(parser.parse_bare(label.condition, written_by), facts))
     }
   }
+
+  claim if heading is some(text) { conditions.depends_on(result.0, text) }
 
   var readings = List<parser.Reading>()
   if heading is some(text) { readings.push(:doubt(text)) }

@@ -1,5 +1,6 @@
 import time { Date }
-import ./conditions { Condition, Facts, Status }
+import ./answers
+import ./conditions { Facts, Status }
 import ./parser
 import ./tickets
 
@@ -9,10 +10,9 @@ fn date(text: Str) -> Date { Date.parse(text) else panic("not a date") }
 // open, and 99 isn't listed.
 fn status_of(text: Str, wording: Str, reply: Str, written_by: Str = "2027-01-09") -> Status? {
   facts = Facts { today: date("2027-01-09"), tickets: tickets.parse("42 closed\n57 open") }
-  var replies = Map<Text, Reply>()
-  replies[wording] = parse(reply) else panic("not a reply")
+  given = answers.parse("{reply} \"{wording}\"")
   condition = parser.whole_condition(parser.parse(text, date(written_by)))
-  (try apply(condition, replies, facts)).status(facts)
+  (try apply(condition, given.at("a.go", 1), facts)).status(facts)
 }
 
 test "a reply is shown as it's written" {
