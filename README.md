@@ -48,13 +48,80 @@ prints
 | Option | |
 |-|-|
 | `--tickets FILE` | Ticket states, one on each line, as in `42 closed` or `PAY-7,open`. |
+| `--answers FILE` | Your answers to what it can't check. See [Answers](#answers). |
+| `--questions` | In place of the report, print lines to fill in for `--answers`. |
 | `--today DATE` | Use this date in place of the local one. |
 | `--written-by DATE` | No comment is newer than this. Without it, "after March" is unclear, since it has no year. Add `--written-by 2026-01-01` above, and that reminder is due. |
 | `--languages FILE` | Delimiters for more languages, tried before the built-in ones. |
 | `--exclude PATTERN` | In folders, skip what matches this gitignore pattern, such as `node_modules`. It can be repeated. |
 
 It exits with 0 whatever is due, with 1 if a source file couldn't be read (the rest are reported),
-with 2 for a bad option, ticket file or language file, and with 3 if the output was lost.
+with 2 for a bad option, ticket file, answer file or language file, and with 3 if the output was lost.
+
+## Answers
+To settle the unclear reminders above without editing them, first ask for the questions:
+
+    tmp/reminders example/app --tickets example/tickets.txt --today 2027-01-09 --questions > tmp/answers.txt
+
+That file now has a question for each "Can't check" or "has no year" group, once for each file in it.
+Those about a reminder that has a part that's already true come first.
+
+    # example/app/billing.py:9 TODO: remove this after March, once ticket 42 closes.
+    ? example/app/billing.py "after March"
+
+    # example/app/cart.js:5 HACK: delete once the client signs off
+    ? example/app/cart.js "the client signs off"
+
+Replace each `?` that you can answer, as [example/answers.txt](example/answers.txt) does:
+
+    2026-04-01 example/app/billing.py "after March"
+    no example/app/cart.js "the client signs off"
+
+Then
+
+    tmp/reminders example/app --tickets example/tickets.txt --today 2027-01-09 --answers example/answers.txt
+
+prints, among the rest,
+
+    DUE (2)
+
+      Ticket 42 is closed
+        …
+        example/app/billing.py:9
+          | TODO: remove this after March, once ticket 42 closes.
+          read as: "after March" and ticket 42 closes
+          answered: 2026-04-01 "after March"
+    …
+      Until "the client signs off"
+        example/app/cart.js:5
+          | HACK: delete once the client signs off
+          answered: no "the client signs off"
+
+    2 due, 3 waiting, 0 unclear as of 2027-01-09
+
+With both options, it asks only what's still open. Add that to your answer file, for the next round.
+
+A line has an answer, an optional place, and words that run from its first double quote to its last.
+Blank lines, and those that start with `?` or `#`, are ignored.
+
+| Answer | The part is |
+|-|-|
+| `yes` | true |
+| `no` | false |
+| a date, as in `2027-04-01` | true from that day on |
+| `remark` | dropped from the condition. With nothing left, the reminder has "No date or condition". |
+
+- **The words** are a whole unknown part, as the report quotes it, ignoring case in A–Z. To answer a
+  reminder that states no condition, quote its whole wording, with its lines joined by a space.
+  A known date or a ticket can't be answered.
+- **The place** is a folder, a file, or a file and a reminder's starting line, spelled as in the report:
+  `lib`, `lib/a.py` or `lib/a.py:9`. With none, the answer applies everywhere. The narrowest wins.
+- **A heading** can be answered. Once it's true, a reminder below it that states no condition is due.
+  But one with words that would be unknown beside a date, such as "remove in v2.0", goes under
+  "No date or condition" until it's answered itself.
+
+An answer that matches no unknown part is named on standard error, and doesn't change the exit code.
+A malformed line, or two different answers for the same place and words, gives 2 and no report.
 
 ## Reminders
 A reminder starts at `TODO`, `FIXME`, `HACK`, `XXX` or `REMINDER`. It ends at a blank line, the next
@@ -69,8 +136,8 @@ reminder or the end of the comment.
 | several of these | `after 2026, once #1 and #2 close`, `after (2026 or #1) and #2` |
 
 Anything else in a condition, such as "and QA agrees", "unless…" or "90d after", keeps the reminder
-from being due. So does any further clause, such as "The client has to sign off too", unless it
-starts as a known remark does: "delete the tests", "because…" or "see #3".
+from being due until you answer it. So does any further clause, such as "The client has to sign off
+too", unless it starts as a known remark does: "delete the tests", "because…" or "see #3".
 
 In a label, a bare word before a ticket's number may name another tracker, so `TODO(upstream #42)`,
 `TODO(upstream issue #42)` and `TODO(ann #42)` have an unknown condition and no owner. For your own
@@ -93,6 +160,9 @@ Read a due reminder before you act on it, since these can come due too early:
 
       # Don't touch until #57 closes.
       # TODO: remove after 2026
+
+- **A whole wording that you've answered.** That's then its whole condition, apart from a heading. The
+  report doesn't show the comment lines around it, so look at those before you answer.
 
 ## Languages
 C, C++, C#, CSS, Go, Java, JavaScript, Kotlin, Lua, Python, Rust, shell, SQL, TOML and
@@ -139,17 +209,19 @@ Proved, for every input on which the code returns:
 |-|-|-|
 | No string becomes a reminder | Each line of a reminder lies in a comment that the scanner found, and overlaps no string that it found. | Finding where comments and strings begin and end. |
 | Due only when known, and always then | A condition, as it was read, is due exactly when the date and the ticket states show it to be true. However its unknown parts turn out, a due one is true and a waiting one is false. | Reading English into a condition, working out the day that a date means, and reading the ticket file. |
-| A heading holds | A reminder is never due if a heading was recognized above it in its comment. | Recognizing a heading, telling where a comment ends, and which heading is shown. |
+| Answers count, and only where they should | With answers, a reminder is due exactly when the date, the ticket states and its answers show it to be true, leaving out remarks. Only an unread part, a date whose year is in doubt, or the wording of a reminder with no condition left takes an answer. That's an answer with the same words, in the first of the reminder's places that has one. No answer changes the status of a stated condition that the date and the ticket states settle. | Reading a line of the answer file, comparing words and ignoring their case, listing a reminder's places from the narrowest, noticing words that would be unknown beside a date, telling waiting from unclear when that rests on answers, the "answered" lines, naming unmatched answers, and all that `--questions` writes. |
+| A heading holds | If a heading was recognized above a reminder in its comment, the reminder is never due until that heading is answered as true, or as a remark. | Recognizing a heading, telling where a comment ends, and which heading is shown. |
 | A SQL file isn't guessed at | A file with a backslash is refused exactly when its two ways give different reminders, and both or neither leave something unclosed. Otherwise it gets the reminders of each way that leaves nothing unclosed, if there is one, with nothing left to warn of. | Forming the delimiters of each way, which languages are tried both ways, and what counts as the same reminders. |
-| No part of a condition is skipped | In the text after the label, each word that's recognized as naming a ticket or a time, or as starting a condition, is in a passage that's kept as a condition or a doubt. The reminder is due only if all of those conditions hold and there's no doubt, and the same goes for what was read from the label, from before the marker and from the line below. | Splitting the text into words and recognizing those, judging that other words are a remark, reading the words inside one condition, telling owners from conditions in the label, cutting the reminder into its parts, and judging whether a line above or below bears on it. |
+| No part of a condition is skipped | In the text after the label, each word that's recognized as naming a ticket or a time, or as starting a condition, is in a passage that's kept as a condition or a doubt. Without answers, the reminder is due only if all of those conditions hold and there's no doubt, and the same goes for what was read from the label, from before the marker and from the line below. | Splitting the text into words and recognizing those, judging that other words are a remark, reading the words inside one condition, telling owners from conditions in the label, cutting the reminder into its parts, and judging whether a line above or below bears on it. |
 | The wording is kept | Every line of every comment that was found is cut out whole, as the source's own bytes, less only decoration before it and white space after it. A mark that touches the first word is kept, unless it repeats the delimiter's last character and no digit follows. A reminder has all the lines that carry it on, and no others. Its entry in the report has each of them, in order. | The rule for whether a line carries a reminder on, and replacing what isn't safe to print. |
 | The place is exact | An entry starts with the name that its file was read under, and the number of the line that its marker is on. | Forming that name from the path, and reading a file with only CR line ends. |
-| None is lost or repeated | A marker in capitals that's followed by a colon is always found, unless it ends a longer word or opens a quote. Each comment line in which a marker was found starts exactly one reminder. Each reminder that's found in a file, in the way that's chosen to read it, is given to the report, and is in full in its text, and a run that succeeds prints just that text. The report's plan has each in full once, under its own status. A file whose read fails, or that's refused for its backslashes, is recorded as a problem. | What else counts as a marker, searching folders, reading a file with several names once, printing the plan under its headings and nothing twice, and printing the problems. |
+| None is lost or repeated | A marker in capitals that's followed by a colon is always found, unless it ends a longer word or opens a quote. Each comment line in which a marker was found starts exactly one reminder. Each reminder that's found in a file, in the way that's chosen to read it, is given to the report, and is in full in its text, and a run that succeeds prints just that text, or with `--questions` just the questions. The report's plan has each in full once, under its own status. A file whose read fails, or that's refused for its backslashes, is recorded as a problem. | What else counts as a marker, searching folders, reading a file with several names once, printing the plan under its headings and nothing twice, and printing the problems. |
 | Files aren't changed | The program can only read files. | |
 
 The tests include generated source files in every built-in language, whose reminders are known. Those
 run the whole command, with varied dates, owners, comment layouts and line ends. Others wrap a comment
 at every place, and hide what hasn't happened in its label, in quotes and in provisos. Others write
-SQL strings both ways, and draw comments of headings and reminders. The scripts in test/ run the
-built program on real files, links and large inputs. JSX and the SQL dialects are tested only on
-written and generated cases, and not on a real project.
+SQL strings both ways, and draw comments of headings and reminders. Generated answers are checked
+against a model of their rules, and questions about any file name and words are answered and read
+back. The scripts in test/ run the built program on real files, links and large inputs. JSX and the
+SQL dialects are tested only on written and generated cases, and not on a real project.
