@@ -209,7 +209,7 @@ Proved, for every input on which the code returns:
 |-|-|-|
 | No string becomes a reminder | Each line of a reminder lies in a comment that the scanner found, and overlaps no string that it found. | Finding where comments and strings begin and end. |
 | Due only when known, and always then | A condition, as it was read, is due exactly when the date and the ticket states show it to be true. However its unknown parts turn out, a due one is true and a waiting one is false. | Reading English into a condition, working out the day that a date means, and reading the ticket file. |
-| Answers count, and only where they should | With answers, a reminder is due exactly when the date, the ticket states and its answers show it to be true, leaving out remarks. Only an unread part, a date whose year is in doubt, or the wording of a reminder with no condition left takes an answer. That's an answer with the same words, in the first of the reminder's places that has one. No answer changes the status of a stated condition that the date and the ticket states settle. | Reading a line of the answer file, comparing words and ignoring their case, listing a reminder's places from the narrowest, noticing words that would be unknown beside a date, telling waiting from unclear when that rests on answers, the "answered" lines, naming unmatched answers, and all that `--questions` writes. |
+| Answers count, and only where they should | With answers, a reminder is due exactly when the date, the ticket states and its answers show it to be true, leaving out remarks. Only an unread part, a date whose year is in doubt, or the wording of a reminder with no condition left takes an answer. That's an answer with the same words, in the first of the reminder's places that has one. No answer changes the status of a stated condition that the date and the ticket states settle. | Reading a line of the answer file, joining a wording's lines, comparing words and ignoring their case, listing a reminder's places from the narrowest, noticing words that would be unknown beside a date, telling waiting from unclear when that rests on answers, the "answered" lines, naming unmatched answers, and all that `--questions` writes. |
 | A heading holds | If a heading was recognized above a reminder in its comment, the reminder is never due until that heading is answered as true, or as a remark. | Recognizing a heading, telling where a comment ends, and which heading is shown. |
 | A SQL file isn't guessed at | A file with a backslash is refused exactly when its two ways give different reminders, and both or neither leave something unclosed. Otherwise it gets the reminders of each way that leaves nothing unclosed, if there is one, with nothing left to warn of. | Forming the delimiters of each way, which languages are tried both ways, and what counts as the same reminders. |
 | No part of a condition is skipped | In the text after the label, each word that's recognized as naming a ticket or a time, or as starting a condition, is in a passage that's kept as a condition or a doubt. Without answers, the reminder is due only if all of those conditions hold and there's no doubt, and the same goes for what was read from the label, from before the marker and from the line below. | Splitting the text into words and recognizing those, judging that other words are a remark, reading the words inside one condition, telling owners from conditions in the label, cutting the reminder into its parts, and judging whether a line above or below bears on it. |

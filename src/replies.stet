@@ -114,10 +114,6 @@ pub fn apply(condition: Condition, here: Lookup, facts: Facts) -> Condition? {
           any left in kept { conditions.is_known_false(left, facts) }
         }
 
-        invariant if every done in parts[..at] { conditions.is_known_false(done, facts) } {
-          every left in kept { conditions.is_known_false(left, facts) }
-        }
-
         if apply(part, here, facts) is some(left) { kept.push(left) }
       }
 
