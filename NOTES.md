@@ -32,8 +32,8 @@
   taken for its condition, and a count in it can be missed.
 - A finished sentence above a reminder doesn't bind it.
 - Common languages have built-in delimiters, and those in `--languages FILE` come first.
-- A reminder with no condition is unclear. One with a part that's known to be false is waiting, even
-  if an "and" joins that to something unknown.
+- A reminder with no condition is unclear until it's answered. One with a part that's known to be
+  false is waiting, even if an "and" joins that to something unknown.
 - Conditions in separate clauses or sentences all have to hold, unless an "or" joins them.
 - The opening clause, and the words that lead to the first condition, are the task. Any other clause
   counts as an unknown condition, unless it starts as a known action, reason or reference does.
