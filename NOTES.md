@@ -1,10 +1,11 @@
 # Notes
 
 ## Open questions
-- **Does answering a reminder's whole wording settle the comment lines beside it too?** It does. With
-  "Once #57 closes," on the line above, "TODO: remove this" states no condition, and a `yes` to those
-  words makes it due. The alternative then asks about that line as well, and about a heading that
-  only follows the reminder.
+- **Should `--quiet` name a file that can't be read?** It does, even when nothing is due, since rule 5
+  outranks "prints nothing at all". So there's mail each morning until the file is mended or excluded.
+- **Should `--quiet` warn of a string or a comment that never closes?** It doesn't, since that's a
+  notice, and one odd file would send mail every day. But a reminder after it can be missed, and only
+  the full report then says so.
 
 ## Rules that must always hold
 1. Text inside a string literal never becomes a reminder.
@@ -17,6 +18,9 @@
 7. An answer affects only the words that it quotes, in its place, and never overrides a known date or
    ticket state.
 8. Replacing the `?` of a question with an answer always works.
+9. A quiet run shows exactly the due reminders that the full report shows.
+10. A quiet morning with nothing for me to do sends no mail. A file that can't be read, a bad option
+    or input file, or lost output is something to do.
 
 ## Other rules
 - A date with no year is unknown, unless `--written-by DATE` says how old the comments are. It's
@@ -95,8 +99,9 @@
 - A file that has several names, through links or `..`, is reported under the first that's reached.
 - A source file with a zero byte near its start, as UTF-16 has, counts as one that can't be read.
 - The two ways to read a SQL file give the same reminders if each has the same lines, wording, owners
-  and condition, and a true heading would do the same for it. If neither way closes everything, the
-  warning is about the standard way. Postgres's `E'…'` has escapes either way.
+  and condition, and a true heading would do the same for it. A line beside an answered wording then
+  counts if either way has it. If neither way closes everything, the warning is about the standard
+  way. Postgres's `E'…'` has escapes either way.
 - A string or a comment that never closes gets a warning, which doesn't change the exit code.
 - An answer is `yes`, `no` or `remark` in lower case, or a date as YYYY-MM-DD. Nothing may follow the
   last quote. An answer that's repeated counts once, at its first line. Every bad line is named.
@@ -109,6 +114,11 @@
 - A date with no year stops taking its answer once it has arrived whichever year was meant.
 - A reminder whose every part is answered `remark` can then be answered by its whole wording.
 - Below a true heading, a reminder with no condition is also held back by a line above or below it
-  that would be unknown beside a date. Answering its whole wording with `remark` leaves just the heading.
+  that would be unknown beside a date. Answering its whole wording with `remark` leaves just the
+  heading and those lines.
+- Once a whole wording has any answer, the lines beside it are unknown parts, in the words that they'd
+  have beside a date. So a sentence that runs into the marker is one part, with any text before the
+  marker, and a heading that only follows the reminder counts too. Until then, an answer to such a
+  line matches nothing there. If the wording is a `remark`, those lines alone can make it due.
 - A question spells its words as its group does. Two groups with the same words share one question in
   a file, since one answer settles both. A part that's answered as true counts as already true.
