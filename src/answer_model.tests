@@ -1,6 +1,6 @@
 // Generates reminders and answers to them, and checks what the command prints. What's expected
 // comes from the rules for answers, and from none of the program's code.
-import server/scenarios { run_command, write_file }
+import server/scenarios { CommandResult, run_command, write_file }
 import ./main
 
 type Truth = no | unknown | yes
@@ -151,6 +151,16 @@ fn entries_in(report: Str) -> List<Text> {
   entries
 }
 
+// Cuts a full report down to what a quiet run should print.
+fn quiet_part_of(report: Str) -> Text {
+  if not report.starts_with("DUE") { return "" }
+
+  lines = report.lines()
+  end = lines[1..].find_where(line => line.bytes is ['A'..='Z' | '0'..='9', ..])
+    else panic("totals")
+  "{lines[..=end].join("\n")}\n{lines[lines.size - 1]}\n"
+}
+
 fn check(notes: [Note], draws: [Draw]) {
   var sources = Map.of(File.all, file => (file.path, Text(""))), placed = List<Placed>()
   for note in notes {
@@ -192,9 +202,12 @@ fn check(notes: [Note], draws: [Draw]) {
     write_file("tickets", "1 closed\n2 open\n")
     write_file("answers", answer_file)
     dates = "--written-by 2026-04-01 --today 2027-01-09"
-    result = run_command("lib library --tickets tickets --answers answers {dates}")
+    arguments = "lib library --tickets tickets --answers answers {dates}"
+    result = run_command(arguments)
     expect entries_in(result.stdout).sorted() == expected.sorted()
     expect (result.exit_code, result.stderr) == (0, stderr)
+    expect run_command("{arguments} --quiet")
+      == CommandResult { stdout: quiet_part_of(result.stdout) }
   })
 }
 

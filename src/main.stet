@@ -20,11 +20,12 @@ data Options {
   tickets: cli.File?,    // ticket states, with lines such as "42 closed"
   answers: cli.File?,    // answers to what can't be checked, with lines such as: yes "QA agrees"
   questions: Bool,       // print lines to fill in for --answers, in place of the report
+  quiet: Bool,           // print only what's due and any errors, or else nothing
   languages: cli.File?,  // comment and string delimiters, tried before the built-in ones
   today: Date?,          // use this date in place of today's
   written_by: Date?,     // no comment is newer than this, which settles dates that have no year
   exclude: List<Text>,   // skip what matches this gitignore pattern
-}
+} where not (quiet and questions), "--quiet can't be used with --questions"
 
 type Paths = List<cli.File> where it.size > 0
 
@@ -71,7 +72,7 @@ fn warn(message: Str) { io.print_error("reminders: {system.unquoted_line(message
 // Returns whether every source file could be read.
 fn run(options: Options) -> Bool {
   // Every reminder that was found in any file goes into the report.
-  claim before report.write(reported, _, _) {
+  claim before report.write(reported, _, _, _) {
     every escapes.find_reminders returned found {
       every reminder in found.reminders { reported.has(reminder) }
     }
@@ -101,13 +102,18 @@ fn run(options: Options) -> Bool {
   output = if options.questions {
     questions.write(search.reminders, given, facts)
   } else {
-    report.write(search.reminders, given, facts)
+    report.write(search.reminders, given, facts, options.quiet)
   }
 
   io.with_stdout(add => add(output))
-  if search.describe_skipped() is some(message) { warn(message) }
-  for message in search.warnings + search.problems { warn(message) }
-  if options.answers is some(file) {
+  if not options.quiet {
+    if search.describe_skipped() is some(message) { warn(message) }
+    for message in search.warnings { warn(message) }
+  }
+
+  // Even a quiet run names a file that it couldn't read, since something in it may be due.
+  for message in search.problems { warn(message) }
+  if not options.quiet and options.answers is some(file) {
     for answer in outcomes.unmatched(search.reminders, given, facts) {
       warn("{file.text()}: line {answer.line_number}: \"{answer.words}\" matches no unknown part")
     }

@@ -79,17 +79,23 @@ fn append(edit out: Text, part: Str) {
   prove appears_at(out, part, at)
 }
 
-pub fn write(reminders: [Reminder], given: Answers, facts: Facts) -> Text {
+// A quiet report has only the due section and the totals, and is empty if nothing is due.
+pub fn write(reminders: [Reminder], given: Answers, facts: Facts, is_quiet: Bool = false) -> Text {
   claim every reminder in reminders {
-    includes(result, entry(reminder, outcomes.of(reminder, given, facts)))
+    outcome = outcomes.of(reminder, given, facts)
+    if not is_quiet or outcome.condition.status(facts) == :due {
+      includes(result, entry(reminder, outcome))
+    }
   }
 
   answered = reminders.map(reminder => outcomes.of(reminder, given, facts))
   rows = arrange(answered, facts)
+  if is_quiet and not rows.any(row => row.status == :due) { return "" }
+
   var out = "", totals = List<Text>()
   for done, status in Status.all {
     invariant every row in rows {
-      if row.is_in_full and Int(row.status) < done {
+      if row.is_in_full and Int(row.status) < done and (not is_quiet or row.status == :due) {
         includes(out, entry(reminders[row.index], answered[row.index]))
       }
     }
@@ -97,6 +103,8 @@ pub fn write(reminders: [Reminder], given: Answers, facts: Facts) -> Text {
     section = rows.filter(row => row.status == status)
     count = section.count(row => row.is_in_full)
     totals.push("{count} {status.name}")
+    if is_quiet and status != :due { continue }
+
     if count > 0 {
       append(edit out, "{status.name.upper_ascii()} ({count})\n\n")
     }
@@ -104,7 +112,11 @@ pub fn write(reminders: [Reminder], given: Answers, facts: Facts) -> Text {
     write_section(edit out, section, reminders, answered, facts)
   }
 
-  prove every index in 0..reminders.size { includes(out, entry(reminders[index], answered[index])) }
+  prove every index in 0..reminders.size {
+    if not is_quiet or answered[index].condition.status(facts) == :due {
+      includes(out, entry(reminders[index], answered[index]))
+    }
+  }
 
   append(edit out, "{totals.join(", ")} as of {facts.today}\n")
   out
