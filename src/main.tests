@@ -1031,3 +1031,99 @@ test "it can't be asked for questions" with scenarios {
     }
   })
 }
+
+const lines_beside = """
+  # Once #57 closes,
+  # TODO: remove this
+  x = 1
+  # TODO: drop the flag
+  #
+  # Only if legal agrees.
+  x = 1
+  # The cache is warm here.
+  # TODO: inline this
+  x = 1
+  # Once #57 closes,
+  # TODO: rename this
+  x = 1
+
+  """
+
+test "answering a whole wording leaves the lines beside it to be asked about" with scenarios {
+  with_project(() => {
+    answer_file = """
+      yes "TODO: remove this"
+      2027-01-01 "TODO: drop the flag"
+      yes "TODO: inline this"
+
+      """
+    report = """
+      DUE (1)
+
+        "TODO: inline this" is answered yes
+          a.py:9
+            | TODO: inline this
+            answered: yes "TODO: inline this"
+
+      UNCLEAR (3)
+
+        Can't check "Once #57 closes,"
+          a.py:2
+            | TODO: remove this
+            answered: yes "TODO: remove this"
+
+        Can't check "Only if legal agrees."
+          a.py:4
+            | TODO: drop the flag
+            answered: 2027-01-01 "TODO: drop the flag"
+
+        No date or condition
+          a.py:12
+            | TODO: rename this
+
+      1 due, 0 waiting, 3 unclear as of 2027-01-09
+
+      """
+    asked = """
+      # a.py:2 TODO: remove this
+      ? a.py "Once #57 closes,"
+
+      # a.py:4 TODO: drop the flag
+      ? a.py "Only if legal agrees."
+
+
+      """
+    expect answered([("a.py", lines_beside)], answer_file) == CommandResult { stdout: report }
+    expect answered([("a.py", lines_beside)], answer_file, "--questions")
+      == CommandResult { stdout: asked }
+  })
+}
+
+test "those lines are then answered like any other part" with scenarios {
+  with_project(() => {
+    answer_file = """
+      yes "TODO: remove this"
+      2027-01-01 "TODO: drop the flag"
+      no a.py "Once #57 closes,"
+      yes a.py "Only if legal agrees."
+
+      """
+    stdout = """
+      DUE (1)
+
+        2027-01-01 has arrived
+          a.py:4
+            | TODO: drop the flag
+            answered: 2027-01-01 "TODO: drop the flag"
+            answered: yes "Only if legal agrees."
+
+        "Only if legal agrees." is answered yes
+          a.py:4 (shown above)
+
+      1 due, 1 waiting, 2 unclear as of 2027-01-09
+
+      """
+    expect answered([("a.py", lines_beside)], answer_file, "--quiet") == CommandResult { stdout }
+    expect answered([("a.py", lines_beside)], answer_file).stderr == ""
+  })
+}

@@ -1,6 +1,6 @@
 // What a reminder waits for, counting the user's answers.
 import ./answers { Answer, Answers, Lookup }
-import ./conditions { Condition, Event, Facts }
+import ./conditions { Condition, Facts }
 import ./reminders { Reminder }
 import ./replies { Reply }
 
@@ -18,9 +18,19 @@ spec fn is_due(reminder: Reminder, here: Lookup, facts: Facts) -> Bool {
 
   match here.narrowest(reminder.wording())?.reply {
     none => holds and reminder.basis != :heading_and_doubts
-    some(:remark) => holds
-    some(reply) => replies.says_true(reply, facts) and (holds or is_empty)
+    some(_) => {
+      own = [reminder.wording()] + reminder.beside
+      (holds or is_empty)
+        and (every wording in own { is_cleared(wording, here, facts) })
+        and (holds or any wording in own { here.narrowest(wording)?.reply != :remark })
+    }
   }
+}
+
+// Whether these words are answered as true, or as a remark.
+spec fn is_cleared(wording: Str, here: Lookup, facts: Facts) -> Bool {
+  here.narrowest(wording) is some(answer)
+    and (answer.reply == :remark or replies.says_true(answer.reply, facts))
 }
 
 pub fn of(reminder: Reminder, given: Answers, facts: Facts) -> Outcome {
@@ -40,8 +50,7 @@ pub fn of(reminder: Reminder, given: Answers, facts: Facts) -> Outcome {
   claim every wording: Text {
     if conditions.depends_on(reminder.condition, wording)
         and result.condition.status(facts) == :due {
-      given.at(reminder.file, reminder.line_number()).narrowest(wording) is some(answer)
-        and (answer.reply == :remark or replies.says_true(answer.reply, facts))
+      is_cleared(wording, given.at(reminder.file, reminder.line_number()), facts)
     }
   }
 
@@ -50,32 +59,37 @@ pub fn of(reminder: Reminder, given: Answers, facts: Facts) -> Outcome {
 
   here = given.at(reminder.file, reminder.line_number())
   left = replies.apply(reminder.condition, here, facts)
-  var taken = unknown_parts(reminder, facts).filter_map(part => taken_for(part, here))
-  var own: Event? = none
-  if states_none(reminder, left) and taken_for(reminder.wording(), here) is some(answer) {
-    own = answer.reply.event(answer.wording)
-    taken.push(answer)
+  var wordings = unknown_parts(reminder.condition, facts), own: Condition? = none
+  if stand_in(reminder, left, here) is some(condition) {
+    own = replies.apply(condition, here, facts)
+    wordings.append(unknown_parts(condition, facts))
   } else if reminder.basis == :heading_and_doubts and left?.status(facts) == :due {
-    own = :unstated
+    own = :event(:unstated)
   }
 
+  var taken = wordings.filter_map(wording => taken_for(wording, here))
   taken.sort_by(answer => answer.line_number)
   taken.dedup_by(answer => answer.line_number)
   Outcome { condition: both(left, own), taken }
 }
 
-// If so, its whole wording stands for its condition.
-fn states_none(reminder: Reminder, left: Condition?) -> Bool {
-  reminder.basis != :stated or left is none
+// If a reminder has no condition of its own left, and its whole wording has an answer, then that
+// wording and the lines beside it stand in for one.
+fn stand_in(reminder: Reminder, left: Condition?, here: Lookup) -> Condition? {
+  if reminder.basis == :stated and left is not none { return none }
+
+  whole = reminder.wording()
+  if here.narrowest(whole) is none { return none }
+  :all(([whole] + reminder.beside).map(wording => Condition.event(:unread(wording))))
 }
 
-fn both(left: Condition?, own: Event?) -> Condition {
-  condition = left else return :event(own else :unstated)
-  if own is some(event) { :all([condition, :event(event)]) } else { condition }
+fn both(left: Condition?, own: Condition?) -> Condition {
+  condition = left else return (own else :event(:unstated))
+  if own is some(other) { :all([condition, other]) } else { condition }
 }
 
-fn unknown_parts(reminder: Reminder, facts: Facts) -> List<Text> {
-  reminder.condition.events().filter_map(event => replies.unknown_wording(event, facts))
+fn unknown_parts(condition: Condition, facts: Facts) -> List<Text> {
+  condition.events().filter_map(event => replies.unknown_wording(event, facts))
 }
 
 fn taken_for(wording: Str, here: Lookup) -> Taken? {
@@ -90,8 +104,11 @@ pub fn unmatched(found: [Reminder], given: Answers, facts: Facts) -> List<Answer
   for reminder in found {
     here = given.at(reminder.file, reminder.line_number())
     left = replies.apply(reminder.condition, here, facts)
-    var wordings = unknown_parts(reminder, facts)
-    if states_none(reminder, left) { wordings.push(reminder.wording()) }
+    var wordings = unknown_parts(reminder.condition, facts)
+    if stand_in(reminder, left, here) is some(condition) {
+      wordings.append(unknown_parts(condition, facts))
+    }
+
     for wording in wordings {
       for answer in here.matching(wording) { matched.add(answer.line_number) }
     }

@@ -62,3 +62,40 @@ test "a heading that's a remark makes nothing due by itself" {
   expect outcome_of("Later:\nTODO: tidy", [`remark "Later:"`]) == "unclear: none"
   expect outcome_of("Later:\nTODO(#42)", [`remark "Later:"`]) == "due: ticket 42 closes"
 }
+
+test "once a wording has any answer, a line beside it is an unknown part" {
+  (comment, words) = each(
+    ("Once #57 closes,\nTODO: tidy", "Once #57 closes,"),
+    ("Not until\n#57 closes,\nTODO: tidy", "Not until #57 closes,"),
+    ("TODO: tidy\n\nOnly if QA agrees.", "Only if QA agrees."),
+    ("TODO: tidy\n\nWhen #57 closes:\nTODO: rename", "When #57 closes:"),
+    ("TODO: tidy\nunless it's sold TODO: rename", "unless it's sold"),
+  )
+  line = "\"{words}\""
+  expect outcome_of(comment.replace("tidy", "tidy after 2026"), []) == "unclear: {line}"
+  expect outcome_of(comment, ["{each("yes", "no", "remark")} {line}"]) == "unclear: none"
+
+  (yes, no, remark) = (`yes "TODO: tidy"`, `no "TODO: tidy"`, `remark "TODO: tidy"`)
+  expect outcome_of(comment, [yes]) == "unclear: {line}"
+  expect outcome_of(comment, [yes, "yes {line}"]) == "due: \"TODO: tidy\", {line}"
+  expect outcome_of(comment, [yes, "no {line}"]) == "waiting: {line}"
+  expect outcome_of(comment, [yes, "2027-01-10 {line}"]) == "waiting: 2027-01-10 arrives"
+  expect outcome_of(comment, [yes, "remark {line}"]) == `due: "TODO: tidy"`
+  expect outcome_of(comment, [no, "yes {line}"]) == `waiting: "TODO: tidy"`
+  expect outcome_of(comment, [remark]) == "unclear: {line}"
+  expect outcome_of(comment, [remark, "yes {line}"]) == "due: {line}"
+  expect outcome_of(comment, [remark, "remark {line}"]) == "unclear: none"
+}
+
+test "that's so below a true heading too" {
+  comment = "Later:\nOnce #57 closes,\nTODO: tidy\n\nOnly if QA agrees."
+  expect outcome_of(comment, [`yes "Later:"`, "{each("yes", "remark")} \"TODO: tidy\""])
+    == `unclear: "Once #57 closes,", "Only if QA agrees."`
+}
+
+test "words before the marker are settled with the wording, unless the line above runs into them" {
+  own = `yes "Keep for #57. TODO: tidy"`
+  expect outcome_of("Keep for #57. TODO: tidy", [own]) == `due: "Keep for #57. TODO: tidy"`
+  expect outcome_of("Unless it's sold,\nKeep for #57. TODO: tidy", [own])
+    == `unclear: "Unless it's sold, Keep for #57."`
+}

@@ -9,12 +9,15 @@ import ./languages { Language }
 import ./parser
 import ./scanner
 
+// If it states no condition, `beside` has the words of the comment lines above and below it that
+// would be unknown parts beside a date.
 pub data Reminder {
   file: Text,
   lines: List<Line>,
   owners: List<Text>,
   condition: Condition,
   basis: Basis,
+  beside: List<Text>,
 }
 
 // Where a reminder's condition comes from.
@@ -123,8 +126,9 @@ fn Reminder.new(file: Str, all_lines: [Line], extent: Extent, written_by: Date) 
   below = extents.running_on(all_lines, extent.end).map(text => text.utf8_lossy())
   label = labels.parse(joined(lines)[start..].utf8_lossy())
 
-  (condition, basis) = condition_of(heading, above, lead_in.utf8_lossy(), label, below, written_by)
-  Reminder { file, lines, owners: label.owners, condition, basis }
+  (condition, basis, beside) =
+    condition_of(heading, above, lead_in.utf8_lossy(), label, below, written_by)
+  Reminder { file, lines, owners: label.owners, condition, basis, beside }
 }
 
 fn condition_of(
@@ -134,7 +138,7 @@ fn condition_of(
   label: Label,
   below: Text?,
   written_by: Date,
-) -> (Condition, Basis) {
+) -> (Condition, Basis, List<Text>) {
   // It's due only if there's no heading, and if what's before the marker, the label, the text and
   // what's below all allow that.
   claim every facts: Facts {
@@ -152,7 +156,8 @@ fn condition_of(
 
   var readings = List<parser.Reading>()
   if heading is some(text) { readings.push(:doubt(text)) }
-  readings.append(parser.parse_preamble(above, lead_in, written_by))
+  preamble = parser.parse_preamble(above, lead_in, written_by)
+  readings.append(preamble)
   if not label.condition.is_empty() {
     readings.push(:condition(parser.parse_bare(label.condition, written_by)))
   }
@@ -160,10 +165,16 @@ fn condition_of(
   readings.append(parser.parse(label.body, written_by))
   if below is some(text) { readings.push(:doubt(text)) }
 
-  // Unlike other doubts, a heading is a condition even of a reminder that states none.
   condition = parser.whole_condition(readings)
-  if condition is not :event(:unstated) { return (condition, :stated) }
-  text = heading else return (condition, :nothing)
+  if condition is not :event(:unstated) { return (condition, :stated, []) }
+
+  // With nothing above, what's before the marker is only part of the reminder's own wording.
+  var beside = List<Text>()
+  if not above.is_empty() and preamble is [:doubt(text)] { beside.push(text) }
+  if below is some(text) { beside.push(text) }
+
+  // Unlike other doubts, a heading is a condition even of a reminder that states none.
+  text = heading else return (condition, :nothing, beside)
   has_doubts = readings[1..].any(reading => reading is :doubt(_))  // The first is the heading.
-  (:event(:unread(text)), if has_doubts { :heading_and_doubts } else { :heading })
+  (:event(:unread(text)), if has_doubts { :heading_and_doubts } else { :heading }, beside)
 }
