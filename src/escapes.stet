@@ -12,7 +12,11 @@ pub fn find_reminders(file: Str, source: [u8], language: Language, written_by: D
   spec as_escape = reminders.find(file, source, language.with_escapes(), written_by)
 
   claim if succeeds {
-    result == as_text or (has_two_ways(source, language) and result == as_escape)
+    if has_two_ways(source, language) {
+      result == as_text or result == as_escape or is_merged(result, as_text, as_escape)
+    } else {
+      result == as_text
+    }
   }
 
   claim fails
@@ -27,7 +31,7 @@ pub fn find_reminders(file: Str, source: [u8], language: Language, written_by: D
       and (not as_escape.is_closed() or (result.is_closed() and are_same(result, as_escape)))
   }
 
-  plain = reminders.find(file, source, language, written_by)
+  var plain = reminders.find(file, source, language, written_by)
   if not has_two_ways(source, language) { return plain }
 
   escaped = reminders.find(file, source, language.with_escapes(), written_by)
@@ -36,7 +40,26 @@ pub fn find_reminders(file: Str, source: [u8], language: Language, written_by: D
   }
 
   if not are_same(plain, escaped) { fail Unsettled {} }
+
+  // The lines beside a reminder matter only once it's answered, so they're no reason to refuse the
+  // file. Either way may be the right one, so the lines of both have to be answered.
+  for index, edit reminder in plain.reminders {
+    for wording in escaped.reminders[index].beside { reminder.beside.push_unique(wording) }
+  }
+
   plain
+}
+
+// Whether it's the first, but with the lines that either has beside each reminder.
+spec fn is_merged(merged: Found, first: Found, second: Found) -> Bool {
+  merged.unclosed_line == first.unclosed_line
+    and merged.reminders.size == first.reminders.size == second.reminders.size
+    and every index, reminder in merged.reminders {
+      (one, other) = (first.reminders[index], second.reminders[index])
+      reminder == Reminder { ..one, beside: reminder.beside } and every wording: Text {
+        reminder.beside.has(wording) == (one.beside.has(wording) or other.beside.has(wording))
+      }
+    }
 }
 
 fn has_two_ways(source: [u8], language: Language) -> Bool {

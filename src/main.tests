@@ -1127,3 +1127,19 @@ test "those lines are then answered like any other part" with scenarios {
     expect answered([("a.py", lines_beside)], answer_file).stderr == ""
   })
 }
+
+test "such a line counts if either way to read SQL has it, and the file is still read"
+    with scenarios {
+  with_project(() => {
+    // The first has the comment if a backslash is plain text, and the second if it's an escape.
+    line = "Only if QA agrees'"
+    source = "-- TODO: tidy\n{each("'a\\'", "'a\\''")} -- {line}"
+    files: List<(Str, Str)> = [("a.sql", source)]
+    expect report_on(files).stdout.ends_with("0 due, 0 waiting, 1 unclear as of 2027-01-09\n")
+    expect answered(files, `yes "TODO: tidy"`, "--questions")
+      == CommandResult { stdout: "# a.sql:1 TODO: tidy\n? a.sql \"{line}\"\n\n" }
+
+    result = answered(files, "yes \"TODO: tidy\"\nremark \"{line}\"")
+    expect result.stdout.starts_with("DUE (1)") and result.stderr == ""
+  })
+}
