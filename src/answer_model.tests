@@ -43,8 +43,17 @@ table File  | path: Str {
 }
 
 const heading = "When #1 closes:"
+const line_above = "Once #2 closes,"
+const line_below = "Only if Bo nods."
 
-data Note { file: File, has_heading: Bool, body: Body }
+data Note {
+  file: File,
+  has_heading: Bool,
+  has_above: Bool = false,
+  body: Body,
+  has_below: Bool = false,
+}
+
 data Placed { note: Note, line: Int }
 
 fn Placed.place(self) -> Text { "{@note.file.path}:{@line}" }
@@ -70,7 +79,7 @@ table Reply | text: Str    | truth: Truth? {
   remark    | "remark"     | none
 }
 
-type Topic = heading | whole | yearless | client | arrived | ticket
+type Topic = heading | above | below | whole | yearless | client | arrived | ticket
 
 // It's made for one of the notes, so that it often matches.
 data Draw { note: u8, topic: Topic, reach: Reach, reply: Reply }
@@ -80,6 +89,8 @@ fn Draw.given(self, notes: [Placed]) -> Given {
   placed = notes[Int(@note) % notes.size]
   words: Text = match @topic {
     :heading => heading
+    :above => line_above
+    :below => line_below
     :whole => placed.note.body.wording()
     :yearless => Part.yearless.words
     :client => Part.client.words
@@ -113,6 +124,13 @@ fn Model.truth(edit self, placed: Placed, words: Str) -> Truth? {
   (@reply(placed, words) else return :unknown).truth
 }
 
+fn Model.truths_beside(edit self, placed: Placed) -> List<Truth> {
+  var truths = List<Truth>()
+  if placed.note.has_above and @truth(placed, line_above) is some(truth) { truths.push(truth) }
+  if placed.note.has_below and @truth(placed, line_below) is some(truth) { truths.push(truth) }
+  truths
+}
+
 fn Model.section(edit self, placed: Placed) -> Str {
   body = placed.note.body
   var truths = List<Truth>()
@@ -126,10 +144,16 @@ fn Model.section(edit self, placed: Placed) -> Str {
   }
 
   if placed.note.has_heading and @truth(placed, heading) is some(truth) { truths.push(truth) }
+  if not body.parts().is_empty() { truths.append(@truths_beside(placed)) }
   if body.parts().is_empty() or truths.is_empty() {
     match @reply(placed, body.wording()) {
-      some(reply) => if reply.truth is some(truth) { truths.push(truth) }
-      none => if body == :doubtful_task { truths.push(:unknown) }
+      some(reply) => {
+        if reply.truth is some(truth) { truths.push(truth) }
+        truths.append(@truths_beside(placed))
+      }
+      none => if body == :doubtful_task or placed.note.has_above or placed.note.has_below {
+        truths.push(:unknown)
+      }
     }
   }
 
@@ -166,8 +190,11 @@ fn check(notes: [Note], draws: [Draw]) {
   for note in notes {
     edit source = sources.get_or_insert(note.file.path, "")
     if note.has_heading { source.add("# {heading}\n") }
+    if note.has_above { source.add("# {line_above}\n") }
     placed.push(Placed { note, line: source.count("\n") + 1 })
-    source.add("# {note.body.wording()}\nx = 1\n")
+    source.add("# {note.body.wording()}\n")
+    if note.has_below { source.add("#\n# {line_below}\n") }
+    source.add("x = 1\n")
   }
 
   // A second answer for the same place and words would be refused, or only repeat the first.
@@ -232,6 +259,37 @@ test "that's so for every pair of answers to a heading and to what's below it" w
     for topic in Topic.all {
       reply = (if topic == :heading { above } else { own }) else continue
       draws.push(Draw { note: u8(at), topic, reach: :line, reply })
+    }
+  }
+
+  check(notes, draws)
+}
+
+test "and for every answer to a wording and to the lines beside it" with scenarios {
+  var notes = List<Note>(), draws = List<Draw>()
+  bodies: List<Body> = [:task, :doubtful_task, :one(:closed), :one(:client)]
+  for body in bodies {
+    for has_heading in [true, false] {
+      for (has_above, has_below) in [(true, false), (false, true), (true, true)] {
+        notes.push(Note { file: :inner, has_heading, has_above, body, has_below })
+      }
+    }
+  }
+
+  replies: List<Reply?> = [none, :yes, :no, :today, :tomorrow, :remark]
+  (own, above, below) = (each(replies), each(replies), each(replies))
+  for at in 0..notes.size {
+    for topic in Topic.all {
+      reply: Reply? = match topic {
+        :heading => :yes
+        :client => :remark
+        :whole => own
+        :above => above
+        :below => below
+        :yearless | :arrived | :ticket => none
+      }
+
+      draws.push(Draw { note: u8(at), topic, reach: :line, reply: reply else continue })
     }
   }
 

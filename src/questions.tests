@@ -49,9 +49,9 @@ test "two groups with the same words share a question" {
 }
 
 // Answers each question with the next of the replies. All have to match, and settle their question.
-fn check_round(found: [Reminder], first_reply: Int) {
-  asked = write(found, Answers(), facts()).lines()
-  var lines = List<Text>(), count = first_reply
+fn check_round(found: [Reminder], first_reply: Int, earlier: Str = "") {
+  asked = write(found, answers.parse(earlier), facts()).lines()
+  var lines: List<Text> = [earlier], count = first_reply
   for line in asked {
     rest = line.strip_prefix("?") else {
       lines.push(line)
@@ -83,4 +83,10 @@ test "replacing each ? works, however odd the file's name and the words are" {
 test "it works for any name and any words" (name: Text, words: List<Text>, first_reply: u8) {
   comments = words.map(text => "// TODO: once it's {text}\n\n")
   check_round(find("{name}.go", "// TODO: after launch\n\n" + comments.join("")), first_reply)
+}
+
+test "and for any line beside an answered wording" (words: Text, first_reply: u8) {
+  line = "Only if {words.replace("\n", " ")} nods,"
+  source = "// TODO: tidy\n//\n// {line}\n\n// {line}\n// TODO: tidy\n\n// Later,\n// TODO: tidy"
+  check_round(find("a.go", source), first_reply, `yes "TODO: tidy"`)
 }
