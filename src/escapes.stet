@@ -31,7 +31,7 @@ pub fn find_reminders(file: Str, source: [u8], language: Language, written_by: D
       and (not as_escape.is_closed() or (result.is_closed() and are_same(result, as_escape)))
   }
 
-  var plain = reminders.find(file, source, language, written_by)
+  plain = reminders.find(file, source, language, written_by)
   if not has_two_ways(source, language) { return plain }
 
   escaped = reminders.find(file, source, language.with_escapes(), written_by)
@@ -40,14 +40,20 @@ pub fn find_reminders(file: Str, source: [u8], language: Language, written_by: D
   }
 
   if not are_same(plain, escaped) { fail Unsettled {} }
+  merge(plain, escaped)
+}
 
-  // The lines beside a reminder matter only once it's answered, so they're no reason to refuse the
-  // file. Either way may be the right one, so the lines of both have to be answered.
-  for index, edit reminder in plain.reminders {
-    for wording in escaped.reminders[index].beside { reminder.beside.push_unique(wording) }
+// The lines beside a reminder matter only once it's answered, so they're no reason to refuse the
+// file. Either way may be the right one, so the lines of both have to be answered.
+fn merge(take found: Found, other: Found) -> Found {
+  require found.reminders.size == other.reminders.size
+  claim is_merged(result, old found, other)
+
+  for index, edit reminder in found.reminders {
+    reminder.beside.extend(other.reminders[index].beside)
   }
 
-  plain
+  found
 }
 
 // Whether it's the first, but with the lines that either has beside each reminder.
@@ -55,10 +61,9 @@ spec fn is_merged(merged: Found, first: Found, second: Found) -> Bool {
   merged.unclosed_line == first.unclosed_line
     and merged.reminders.size == first.reminders.size == second.reminders.size
     and every index, reminder in merged.reminders {
-      (one, other) = (first.reminders[index], second.reminders[index])
-      reminder == Reminder { ..one, beside: reminder.beside } and every wording: Text {
-        reminder.beside.has(wording) == (one.beside.has(wording) or other.beside.has(wording))
-      }
+      one = first.reminders[index]
+      reminder == Reminder { ..one, beside: reminder.beside }
+        and reminder.beside == one.beside + second.reminders[index].beside
     }
 }
 

@@ -79,8 +79,13 @@ fn run(options: Options) -> Bool {
   }
 
   claim if succeeds and not options.questions {
-    any report.write returned text { io.printed() == text }
+    any report.write(_, _, _, is_quiet) returned text {
+      is_quiet == options.quiet and io.printed() == text
+    }
   }
+
+  // A quiet run that has read every file prints no message, and one that hasn't always does.
+  claim if succeeds and options.quiet { result == (io.print_error never called) }
 
   // The same goes for the questions.
   claim before questions.write(asked, _, _) {

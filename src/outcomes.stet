@@ -54,15 +54,23 @@ pub fn of(reminder: Reminder, given: Answers, facts: Facts) -> Outcome {
     }
   }
 
+  // Answering a whole wording never settles a line beside it.
+  claim if not given.is_empty() and reminder.basis != :stated {
+    lookup = given.at(reminder.file, reminder.line_number())
+    if lookup.narrowest(reminder.wording()) is not none and result.condition.status(facts) == :due {
+      every wording in reminder.beside { is_cleared(wording, lookup, facts) }
+    }
+  }
+
   // This is only for speed.
   if given.is_empty() { return Outcome { condition: reminder.condition, taken: [] } }
 
   here = given.at(reminder.file, reminder.line_number())
   left = replies.apply(reminder.condition, here, facts)
-  var wordings = unknown_parts(reminder.condition, facts), own: Condition? = none
-  if stand_in(reminder, left, here) is some(condition) {
-    own = replies.apply(condition, here, facts)
-    wordings.append(unknown_parts(condition, facts))
+  var wordings = unknown_parts(reminder, facts), own: Condition? = none
+  if stand_ins(reminder, left, here) is some(parts) {
+    own = left_of(parts, here, facts)
+    wordings.extend(parts)
   } else if reminder.basis == :heading_and_doubts and left?.status(facts) == :due {
     own = :event(:unstated)
   }
@@ -75,12 +83,24 @@ pub fn of(reminder: Reminder, given: Answers, facts: Facts) -> Outcome {
 
 // If a reminder has no condition of its own left, and its whole wording has an answer, then that
 // wording and the lines beside it stand in for one.
-fn stand_in(reminder: Reminder, left: Condition?, here: Lookup) -> Condition? {
+fn stand_ins(reminder: Reminder, left: Condition?, here: Lookup) -> List<Text>? {
   if reminder.basis == :stated and left is not none { return none }
 
   whole = reminder.wording()
   if here.narrowest(whole) is none { return none }
-  :all(([whole] + reminder.beside).map(wording => Condition.event(:unread(wording))))
+  [whole] + reminder.beside
+}
+
+// Returns what the answers leave of unknown parts that all have to hold.
+fn left_of(wordings: [Text], here: Lookup, facts: Facts) -> Condition? {
+  require wordings.size > 0
+  claim (result is none) == every wording in wordings { here.narrowest(wording)?.reply == :remark }
+  claim if result is some(left) {
+    conditions.is_known_true(left, facts)
+      == every wording in wordings { is_cleared(wording, here, facts) }
+  }
+
+  replies.apply(:all(wordings.map(wording => Condition.event(:unread(wording)))), here, facts)
 }
 
 fn both(left: Condition?, own: Condition?) -> Condition {
@@ -88,8 +108,8 @@ fn both(left: Condition?, own: Condition?) -> Condition {
   if own is some(other) { :all([condition, other]) } else { condition }
 }
 
-fn unknown_parts(condition: Condition, facts: Facts) -> List<Text> {
-  condition.events().filter_map(event => replies.unknown_wording(event, facts))
+fn unknown_parts(reminder: Reminder, facts: Facts) -> List<Text> {
+  reminder.condition.events().filter_map(event => replies.unknown_wording(event, facts))
 }
 
 fn taken_for(wording: Str, here: Lookup) -> Taken? {
@@ -104,11 +124,8 @@ pub fn unmatched(found: [Reminder], given: Answers, facts: Facts) -> List<Answer
   for reminder in found {
     here = given.at(reminder.file, reminder.line_number())
     left = replies.apply(reminder.condition, here, facts)
-    var wordings = unknown_parts(reminder.condition, facts)
-    if stand_in(reminder, left, here) is some(condition) {
-      wordings.append(unknown_parts(condition, facts))
-    }
-
+    var wordings = unknown_parts(reminder, facts)
+    if stand_ins(reminder, left, here) is some(parts) { wordings.extend(parts) }
     for wording in wordings {
       for answer in here.matching(wording) { matched.add(answer.line_number) }
     }

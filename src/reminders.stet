@@ -112,7 +112,7 @@ pub fn find(file: Str, source: [u8], language: Language, written_by: Date) -> Fo
 
 fn Reminder.new(file: Str, all_lines: [Line], extent: Extent, written_by: Date) -> Reminder {
   claim result.file == file and result.lines == all_lines[extent.first..extent.end]
-  claim any condition_of returned read { result.condition == read.0 }
+  claim any condition_of returned read { (result.condition, result.basis, result.beside) == read }
   claim extent.heading is none or is_never_due(result.condition)
   claim if extent.heading is some(heading) {
     conditions.depends_on(result.condition, heading.wording(all_lines))
@@ -153,6 +153,14 @@ fn condition_of(
   }
 
   claim if heading is some(text) { conditions.depends_on(result.0, text) }
+
+  // A line above or below that's in doubt is kept, even if no condition is stated.
+  claim if below is some(text) { conditions.depends_on(result.0, text) or result.2.has(text) }
+  claim every reading in parser.parse_preamble(above, lead_in, written_by) {
+    if reading is :doubt(text) and not above.is_empty() {
+      conditions.depends_on(result.0, text) or result.2.has(text)
+    }
+  }
 
   var readings = List<parser.Reading>()
   if heading is some(text) { readings.push(:doubt(text)) }

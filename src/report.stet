@@ -88,6 +88,15 @@ pub fn write(reminders: [Reminder], given: Answers, facts: Facts, is_quiet: Bool
     }
   }
 
+  // It's empty exactly when it's quiet and nothing is due.
+  claim result.is_empty()
+    == (is_quiet and every reminder in reminders {
+      outcomes.of(reminder, given, facts).condition.status(facts) != :due
+    })
+
+  // A quiet report has no entry for a reminder that isn't due.
+  claim before entry(_, outcome) { not is_quiet or outcome.condition.status(facts) == :due }
+
   answered = reminders.map(reminder => outcomes.of(reminder, given, facts))
   rows = arrange(answered, facts)
   if is_quiet and not rows.any(row => row.status == :due) { return "" }
