@@ -21,6 +21,11 @@ seq 200000 | sed 's|.*|f("// TODO: no") // TODO(ann): drop after 2026, once #& c
 expect_totals many.c '100000 due, 0 waiting, 100000 unclear'
 grep -qxF '    many.c:200000 [ann]' out
 
+# A quiet run prints that report without its unclear section.
+{ sed '/^UNCLEAR/,$d' out; tail -n 1 out; } > due
+run many.c --quiet > out
+cmp due out
+
 { echo '// TODO: once #1'; seq 100000 | sed 's|.*|// and #&|'; } > long.c
 expect_totals long.c '1 due, 0 waiting, 0 unclear'
 
@@ -46,6 +51,14 @@ expect_totals asked.c '100000 due, 0 waiting, 0 unclear' answers.txt
 
 seq 100000 | sed 's|.*|no asked.c:& "QA agrees"|' > lines.txt
 expect_totals asked.c '0 due, 100000 waiting, 0 unclear' lines.txt
+
+# Each answered wording has a line above and a line below to be asked about, in both ways to read SQL.
+seq 100000 | awk '{ print "-- Once client " $1 " nods,\n-- TODO: tidy\n--\n-- Only if QA agrees.\n\\g" }' > beside.sql
+echo 'yes "TODO: tidy"' > whole.txt
+run beside.sql --answers whole.txt --quiet > out 2>&1
+[ ! -s out ] || { echo "expected a quiet run to print nothing, but got: $(head out)"; exit 1; }
+{ cat whole.txt; run beside.sql --answers whole.txt --questions | sed 's/^?/yes/'; } > lines.txt
+expect_totals beside.sql '100000 due, 0 waiting, 0 unclear' lines.txt
 
 # One reminder takes all of those answers.
 { echo '// TODO: once QA agrees'; seq 100000 | sed 's|.*|// and once client & nods|'; } > asked.c

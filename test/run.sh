@@ -32,6 +32,10 @@ status=0
 "$PROGRAM" app/a.go > /dev/full 2> err || status=$?
 [ "$status" = 3 ] || { echo "expected exit code 3 on a full disk, but got $status"; exit 1; }
 
+# A quiet morning writes nothing to either stream, although files were skipped.
+"$PROGRAM" app --quiet --today 2019-12-31 > out 2>&1
+[ ! -s out ] || { echo "expected nothing, but got: $(cat out)"; exit 1; }
+
 # Today is the local date. These zones are over a day apart, so they can't both match UTC.
 for zone in AAA-14 AAA+12; do
   before=$(TZ=$zone date +%F)
