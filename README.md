@@ -50,6 +50,7 @@ prints
 | `--tickets FILE` | Ticket states, one on each line, as in `42 closed` or `PAY-7,open`. |
 | `--answers FILE` | Your answers to what it can't check. See [Answers](#answers). |
 | `--questions` | In place of the report, print lines to fill in for `--answers`. |
+| `--quiet` | Print only what's due, or else nothing. See [A morning run](#a-morning-run). |
 | `--today DATE` | Use this date in place of the local one. |
 | `--written-by DATE` | No comment is newer than this. Without it, "after March" is unclear, since it has no year. Add `--written-by 2026-01-01` above, and that reminder is due. |
 | `--languages FILE` | Delimiters for more languages, tried before the built-in ones. |
@@ -57,6 +58,38 @@ prints
 
 It exits with 0 whatever is due, with 1 if a source file couldn't be read (the rest are reported),
 with 2 for a bad option, ticket file, answer file or language file, and with 3 if the output was lost.
+
+## A morning run
+For a scheduler that mails you whatever a command prints, add `--quiet`. With the program on cron's
+PATH, this crontab line runs it at seven each morning:
+
+    0 7 * * * cd ~/shop && reminders src --tickets tickets.txt --answers answers.txt --quiet
+
+On the example,
+
+    tmp/reminders example/app --tickets example/tickets.txt --today 2027-01-09 --quiet
+
+prints just the DUE section and the last line:
+
+    DUE (1)
+
+      Ticket 42 is closed
+        example/app/billing.py:3 [ann]
+          | TODO(ann): remove this after March 2026,
+          | once ticket 42 closes.
+          read as: 2026-04-01 arrives and ticket 42 closes
+
+      2026-04-01 has arrived
+        example/app/billing.py:3 (shown above)
+
+    1 due, 2 waiting, 2 unclear as of 2027-01-09
+
+With `--today 2026-03-31` nothing is due, so it prints nothing at all, and there's no mail.
+
+It leaves out the notices on standard error: skipped files, answers that match nothing, and strings
+or comments that never close. Run it without `--quiet` now and then to see those. Errors are still
+printed, with their usual exit codes. So a source file that can't be read is named even when nothing
+else is due, until you mend it or `--exclude` it. `--quiet` with `--questions` is a bad option.
 
 ## Answers
 To settle the unclear reminders above without editing them, first ask for the questions:
@@ -114,6 +147,10 @@ Blank lines, and those that start with `?` or `#`, are ignored.
 - **The words** are a whole unknown part, as the report quotes it, ignoring case in A–Z. To answer a
   reminder that states no condition, quote its whole wording, with its lines joined by a space.
   A known date or a ticket can't be answered.
+- **A whole wording** settles only those words. Once it has any answer, a comment line above or below
+  that would be unknown beside a date is an unknown part too. So with "Once #57 closes," on the line
+  above, a `yes` to "TODO: remove this" moves it under `Can't check "Once #57 closes,"`, which the next
+  round of questions asks about.
 - **The place** is a folder, a file, or a file and a reminder's starting line, spelled as in the report:
   `lib`, `lib/a.py` or `lib/a.py:9`. With none, the answer applies everywhere. The narrowest wins.
 - **A heading** can be answered. Once it's true, a reminder below it that states no condition is due.
@@ -161,9 +198,6 @@ Read a due reminder before you act on it, since these can come due too early:
       # Don't touch until #57 closes.
       # TODO: remove after 2026
 
-- **A whole wording that you've answered.** That's then its whole condition, apart from a heading. The
-  report doesn't show the comment lines around it, so look at those before you answer.
-
 ## Languages
 C, C++, C#, CSS, Go, Java, JavaScript, Kotlin, Lua, Python, Rust, shell, SQL, TOML and
 TypeScript are built in. [example/languages.json](example/languages.json) shows how to add one, and
@@ -185,6 +219,7 @@ with `()`, `{}` or `<>`.
 In a single- or double-quoted SQL string, a backslash is an escape for MySQL, and plain text in the
 standard. So a .sql file is tried both ways. If just one way leaves nothing unclosed, that's used.
 Otherwise both have to give the same reminders, or else the file counts as one that can't be read.
+If they agree, a line beside an answered wording counts if either way has it.
 To say which way yours are written, supply its delimiters, which are used as given:
 
     tmp/reminders db --languages example/mysql.json         # its quotes have "escape": "\\"
@@ -209,19 +244,21 @@ Proved, for every input on which the code returns:
 |-|-|-|
 | No string becomes a reminder | Each line of a reminder lies in a comment that the scanner found, and overlaps no string that it found. | Finding where comments and strings begin and end. |
 | Due only when known, and always then | A condition, as it was read, is due exactly when the date and the ticket states show it to be true. However its unknown parts turn out, a due one is true and a waiting one is false. | Reading English into a condition, working out the day that a date means, and reading the ticket file. |
-| Answers count, and only where they should | With answers, a reminder is due exactly when the date, the ticket states and its answers show it to be true, leaving out remarks. Only an unread part, a date whose year is in doubt, or the wording of a reminder with no condition left takes an answer. That's an answer with the same words, in the first of the reminder's places that has one. No answer changes the status of a stated condition that the date and the ticket states settle. | Reading a line of the answer file, joining a wording's lines, comparing words and ignoring their case, listing a reminder's places from the narrowest, noticing words that would be unknown beside a date, telling waiting from unclear when that rests on answers, the "answered" lines, naming unmatched answers, and all that `--questions` writes. |
+| Answers count, and only where they should | With answers, a reminder is due exactly when the date, the ticket states and its answers show it to be true, leaving out remarks. Only an unread part, a date whose year is in doubt, or the wording of a reminder with no condition left takes an answer, and once that wording has one, so do the lines that were found beside it. The reminder is then never due until each of those is answered as true, or as a remark. That's an answer with the same words, in the first of the reminder's places that has one. No answer changes the status of a stated condition that the date and the ticket states settle. | Reading a line of the answer file, joining a wording's lines, comparing words and ignoring their case, listing a reminder's places from the narrowest, noticing words and lines that would be unknown beside a date, telling waiting from unclear when that rests on answers, the "answered" lines, naming unmatched answers, and all that `--questions` writes. |
 | A heading holds | If a heading was recognized above a reminder in its comment, the reminder is never due until that heading is answered as true, or as a remark. | Recognizing a heading, telling where a comment ends, and which heading is shown. |
-| A SQL file isn't guessed at | A file with a backslash is refused exactly when its two ways give different reminders, and both or neither leave something unclosed. Otherwise it gets the reminders of each way that leaves nothing unclosed, if there is one, with nothing left to warn of. | Forming the delimiters of each way, which languages are tried both ways, and what counts as the same reminders. |
+| A SQL file isn't guessed at | A file with a backslash is refused exactly when its two ways give different reminders, and both or neither leave something unclosed. Otherwise it gets the reminders of each way that leaves nothing unclosed, if there is one, with nothing left to warn of. The lines beside them are those of one way, or of both together. | Forming the delimiters of each way, which languages are tried both ways, what counts as the same reminders, and keeping both ways' lines when they agree. |
 | No part of a condition is skipped | In the text after the label, each word that's recognized as naming a ticket or a time, or as starting a condition, is in a passage that's kept as a condition or a doubt. Without answers, the reminder is due only if all of those conditions hold and there's no doubt, and the same goes for what was read from the label, from before the marker and from the line below. | Splitting the text into words and recognizing those, judging that other words are a remark, reading the words inside one condition, telling owners from conditions in the label, cutting the reminder into its parts, and judging whether a line above or below bears on it. |
 | The wording is kept | Every line of every comment that was found is cut out whole, as the source's own bytes, less only decoration before it and white space after it. A mark that touches the first word is kept, unless it repeats the delimiter's last character and no digit follows. A reminder has all the lines that carry it on, and no others. Its entry in the report has each of them, in order. | The rule for whether a line carries a reminder on, and replacing what isn't safe to print. |
 | The place is exact | An entry starts with the name that its file was read under, and the number of the line that its marker is on. | Forming that name from the path, and reading a file with only CR line ends. |
-| None is lost or repeated | A marker in capitals that's followed by a colon is always found, unless it ends a longer word or opens a quote. Each comment line in which a marker was found starts exactly one reminder. Each reminder that's found in a file, in the way that's chosen to read it, is given to the report, and is in full in its text, and a run that succeeds prints just that text, or with `--questions` just the questions. The report's plan has each in full once, under its own status. A file whose read fails, or that's refused for its backslashes, is recorded as a problem. | What else counts as a marker, searching folders, reading a file with several names once, printing the plan under its headings and nothing twice, and printing the problems. |
+| None is lost or repeated | A marker in capitals that's followed by a colon is always found, unless it ends a longer word or opens a quote. Each comment line in which a marker was found starts exactly one reminder. Each reminder that's found in a file, in the way that's chosen to read it, is given to the report, and is in full in its text (with `--quiet`, if it's due), and a run that succeeds prints just that text, or with `--questions` just the questions. The report's plan has each in full once, under its own status. A file whose read fails, or that's refused for its backslashes, is recorded as a problem. | What else counts as a marker, searching folders, reading a file with several names once, printing the plan under its headings and nothing twice, and printing the problems. |
+| A quiet run has just what's due | A quiet report has each due reminder in full, as the full report does, and no entry for any other. It's empty exactly when nothing is due. A quiet run that gets as far as its report prints no message if it recorded no problem with a file, and some message if it did. | The headings, the order and the last line being the same as in the full report, what the messages say, and refusing `--questions`. |
 | Files aren't changed | The program can only read files. | |
 
 The tests include generated source files in every built-in language, whose reminders are known. Those
 run the whole command, with varied dates, owners, comment layouts and line ends. Others wrap a comment
 at every place, and hide what hasn't happened in its label, in quotes and in provisos. Others write
 SQL strings both ways, and draw comments of headings and reminders. Generated answers are checked
-against a model of their rules, and questions about any file name and words are answered and read
-back. The scripts in test/ run the built program on real files, links and large inputs. JSX and the
-SQL dialects are tested only on written and generated cases, and not on a real project.
+against a model of their rules, with each quiet run compared to its full report, and questions about
+any file name and words are answered and read back. The scripts in test/ run the built program on
+real files, links and large inputs. JSX and the SQL dialects are tested only on written and generated
+cases, and not on a real project.
