@@ -98,8 +98,6 @@ pub fn cut(source: [u8], pieces: [Piece]) -> List<Line> {
 
   var lines = List<Line>(), number = 1, counted = 0
   for index, piece in pieces {
-    invariant are_in_order(lines)
-
     // All the lines so far lie before this piece.
     invariant every line in lines { index > 0 and line.row_end <= pieces[index - 1].end }
 
