@@ -251,7 +251,7 @@ Proved, for every input on which the code returns:
 | The wording is kept | Every line of every comment that was found is cut out whole, as the source's own bytes, less only decoration before it and white space after it. A mark that touches the first word is kept, unless it repeats the delimiter's last character and no digit follows. A reminder has all the lines that carry it on, and no others. Its entry in the report has each of them, in order. | The rule for whether a line carries a reminder on, and replacing what isn't safe to print. |
 | The place is exact | An entry starts with the name that its file was read under, and the number of the line that its marker is on. | Forming that name from the path, and reading a file with only CR line ends. |
 | None is lost or repeated | A marker in capitals that's followed by a colon is always found, unless it ends a longer word or opens a quote. Each comment line in which a marker was found starts exactly one reminder. Each reminder that's found in a file, in the way that's chosen to read it, is given to the report, and is in full in its text (with `--quiet`, if it's due), and a run that succeeds prints just that text, or with `--questions` just the questions. The report's plan has each in full once, under its own status. A file whose read fails, or that's refused for its backslashes, is recorded as a problem. | What else counts as a marker, searching folders, reading a file with several names once, printing the plan under its headings and nothing twice, and printing the problems. |
-| A quiet run has just what's due | A quiet report has each due reminder in full, as the full report does, and no entry for any other. It's empty exactly when nothing is due. A quiet run that gets as far as its report prints no message if it recorded no problem with a file, and some message if it did. | The headings, the order and the last line being the same as in the full report, what the messages say, and refusing `--questions`. |
+| A quiet run has just what's due | A quiet report has each due reminder in full, as the full report does, and no entry for any other. It's empty exactly when nothing is due. A quiet run that gets as far as its report prints a message exactly when it counts itself incomplete. | The headings, the order and the last line being the same as in the full report, counting a run as incomplete just when a file can't be read, what the messages say, and refusing `--questions`. |
 | Files aren't changed | The program can only read files. | |
 
 The tests include generated source files in every built-in language, whose reminders are known. Those
