@@ -238,20 +238,30 @@ or a comment can be missed:
 - a lone CR as a line end, in a file that also has an LF
 
 ## What's proved, and what's tested
-Proved, for every input on which the code returns:
+The proofs start from what the program has read, and **the reading itself is only tested**:
+- where comments and strings begin and end
+- which lines carry a reminder on, which lines above or below it bear on it, and what's a heading
+- what a comment's English means: its dates, tickets, owners, conditions and remarks
+- the options, the ticket file and the answer file
 
-| Rule | What's proved | Where the proof stops, and tests take over |
+So a reminder that's misread can still come due too early, or be missed. [REVIEWS.md](REVIEWS.md) has
+known cases. Given that reading, these are proved whenever the program finishes:
+
+| Rule | What's proved | What else is only tested |
 |-|-|-|
-| No string becomes a reminder | Each line of a reminder lies in a comment that the scanner found, and overlaps no string that it found. | Finding where comments and strings begin and end. |
-| Due only when known, and always then | A condition, as it was read, is due exactly when the date and the ticket states show it to be true. However its unknown parts turn out, a due one is true and a waiting one is false. | Reading English into a condition, working out the day that a date means, and reading the ticket file. |
-| Answers count, and only where they should | With answers, a reminder is due exactly when the date, the ticket states and its answers show it to be true, leaving out remarks. Only an unread part, a date whose year is in doubt, or the wording of a reminder with no condition left takes an answer, and once that wording has one, so do the lines that were found beside it. The reminder is then never due until each of those is answered as true, or as a remark. That's an answer with the same words, in the first of the reminder's places that has one. No answer changes the status of a stated condition that the date and the ticket states settle. | Reading a line of the answer file, joining a wording's lines, comparing words and ignoring their case, listing a reminder's places from the narrowest, noticing words and lines that would be unknown beside a date, telling waiting from unclear when that rests on answers, the "answered" lines, naming unmatched answers, and all that `--questions` writes. |
-| A heading holds | If a heading was recognized above a reminder in its comment, the reminder is never due until that heading is answered as true, or as a remark. | Recognizing a heading, telling where a comment ends, and which heading is shown. |
-| A SQL file isn't guessed at | A file with a backslash is refused exactly when its two ways give different reminders, and both or neither leave something unclosed. Otherwise it gets the reminders of each way that leaves nothing unclosed, if there is one, with nothing left to warn of. The lines beside them are those of one way, or of both together. | Forming the delimiters of each way, which languages are tried both ways, what counts as the same reminders, and keeping both ways' lines when they agree. |
-| No part of a condition is skipped | In the text after the label, each word that's recognized as naming a ticket or a time, or as starting a condition, is in a passage that's kept as a condition or a doubt. Without answers, the reminder is due only if all of those conditions hold and there's no doubt, and the same goes for what was read from the label, from before the marker and from the line below. | Splitting the text into words and recognizing those, judging that other words are a remark, reading the words inside one condition, telling owners from conditions in the label, cutting the reminder into its parts, and judging whether a line above or below bears on it. |
-| The wording is kept | Every line of every comment that was found is cut out whole, as the source's own bytes, less only decoration before it and white space after it. A mark that touches the first word is kept, unless it repeats the delimiter's last character and no digit follows. A reminder has all the lines that carry it on, and no others. Its entry in the report has each of them, in order. | The rule for whether a line carries a reminder on, and replacing what isn't safe to print. |
-| The place is exact | An entry starts with the name that its file was read under, and the number of the line that its marker is on. | Forming that name from the path, and reading a file with only CR line ends. |
-| None is lost or repeated | A marker in capitals that's followed by a colon is always found, unless it ends a longer word or opens a quote. Each comment line in which a marker was found starts exactly one reminder. Each reminder that's found in a file, in the way that's chosen to read it, is given to the report, and is in full in its text (with `--quiet`, if it's due), and a run that succeeds prints just that text, or with `--questions` just the questions. The report's plan has each in full once, under its own status. A file whose read fails, or that's refused for its backslashes, is recorded as a problem. | What else counts as a marker, searching folders, reading a file with several names once, printing the plan under its headings and nothing twice, and printing the problems. |
-| A quiet run has just what's due | A quiet report has each due reminder in full, as the full report does, and no entry for any other. It's empty exactly when nothing is due. A quiet run that gets as far as its report prints a message exactly when it counts itself incomplete. | The headings, the order and the last line being the same as in the full report, counting a run as incomplete just when a file can't be read, what the messages say, and refusing `--questions`. |
+| No string becomes a reminder | Each line of a reminder is inside a comment, and overlaps no string. | |
+| Due only when known, and always then | A condition is due exactly when today's date and the ticket states show it to be true. However its unknown parts turn out, a due one is true and a waiting one is false. | |
+| No part of a condition is skipped | After the label, a word that's recognized as a ticket, a time or the start of a condition is never dropped as a remark. Without answers, a reminder is due only if every part that was read holds, including those from its label and the lines beside it. | That a part means all that its words say. |
+| Answers count | With answers, a reminder is due exactly when the date, the tickets and its answers show it to be true. Parts that are answered `remark` are left out. | Telling waiting from unclear when that rests on answers, the "answered" lines, naming unmatched answers, and what `--questions` writes. |
+| An answer counts only where it should | An answer applies only to an unknown part with the same words, or to the whole wording of a reminder with no condition left. It never changes the status of a stated condition that the date and the tickets settle. | Comparing the words, which places a reminder is in, and which of those is narrowest. |
+| A whole wording settles only itself | A reminder whose wording is answered isn't due until the lines that were found beside it are answered too, as true or as remarks. Below a reminder, only one line is ever found. | |
+| A heading holds | A reminder below a heading isn't due until its heading is answered as true, or as a remark. It has just one: a later heading replaces an earlier one, even if it's indented under it. | That its heading is the nearest one above it. |
+| A SQL file's backslashes aren't guessed at | The file is read with and without backslash escapes. If just one way leaves nothing unclosed, that way's reminders are used. Otherwise the file is refused exactly when the two ways' reminders differ. | Which files are read both ways, what counts as the same reminders, and keeping both ways' lines beside a reminder. |
+| The wording is kept | A reminder's entry has each of its lines, in order, as the source has them. Only white space, and marks such as `*` or `#` at the start of a line, are left off. | Replacing what isn't safe to print. |
+| The place is exact | An entry starts with its file's name, and the number of the line that its marker is on. | Forming that name from the path, and counting lines that end with only a CR. |
+| None is lost or repeated | A comment line with a marker in capitals and a colon, such as `TODO:`, starts exactly one reminder, unless the marker ends a longer word or opens a quote. A second marker on that line starts none. The full report prints every reminder that was found. | Other forms of marker, searching folders, reading a file with several names once, and printing each reminder just once and in the right section. |
+| An unreadable file is named | A source file whose read fails, or that's refused for its backslashes, is recorded as a problem. | Printing the problems, the exit code, and paths or folders that can't be opened. |
+| A quiet run has just what's due | A quiet report has each due reminder in full, and no other. It's empty exactly when nothing is due. | That its headings, order and last line match the full report's, that standard error has only errors, and refusing `--questions`. |
 | Files aren't changed | The program can only read files. | |
 
 The tests include generated source files in every built-in language, whose reminders are known. Those
