@@ -1143,3 +1143,50 @@ test "such a line counts if either way to read SQL has it, and the file is still
     expect result.stdout.starts_with("DUE (1)") and result.stderr == ""
   })
 }
+
+test "a condition right above a reminder holds it back, but background doesn't" with scenarios {
+  with_project(() => {
+    source = """
+      # Legacy shim for IE
+      # Blocked on #57
+      # TODO: remove after 2026
+      x = 1
+      # Keep until #57 closes
+      # TODO: remove after 2026
+      x = 1
+      # Legacy shim for IE
+      # Workaround for #57
+      # TODO: remove after 2026
+      x = 1
+      # Legacy shim for IE
+      # TODO: remove after 2026
+      x = 1
+
+      """
+    stdout = """
+      DUE (2)
+
+        2027-01-01 has arrived
+          a.py:10
+            | TODO: remove after 2026
+          a.py:13
+            | TODO: remove after 2026
+
+      UNCLEAR (2)
+
+        Can't check "Keep until #57 closes"
+          a.py:6
+            | TODO: remove after 2026
+            read as: 2027-01-01 arrives and "Keep until #57 closes"
+
+        Can't check "Legacy shim for IE Blocked on #57"
+          a.py:3
+            | TODO: remove after 2026
+            read as: 2027-01-01 arrives and "Legacy shim for IE Blocked on #57"
+
+      2 due, 0 waiting, 2 unclear as of 2027-01-09
+
+      """
+    expect report_on([("a.py", source)]) == CommandResult { stdout }
+  })
+}
