@@ -1,0 +1,136 @@
+// Writes the comment text that's beside a reminder in many ways, and checks which of it counts.
+import time { Date }
+import ./languages
+import ./reminders
+
+fn conditions_in(source: Str) -> List<Text> {
+  built_in = languages.built_in()
+  go = languages.for_file(built_in, "a.go") else panic("no such language")
+  found = reminders.find("a.go", source, go, Date.parse("2027-01-09") else panic("not a date"))
+  found.reminders.map(reminder => reminder.condition.describe())
+}
+
+const dated = "TODO: remove after 2026"
+const date_alone = "2027-01-01 arrives"
+
+// How the dated reminder is read if these lines are one unknown part of it.
+fn date_and(lines: [Text]) -> Text { "{date_alone} and \"{lines.join(" ")}\"" }
+
+// What comes before a comment's first line, between its lines, and after its last.
+table Layout | open: Str | between: Str | close: Str {
+  own_lines  | "// "     | "\n// "      | ""
+  aligned    | "x // "   | "\r\n  // "  | ""
+  starred    | "/*\n * " | "\n * "      | "\n */"
+  boxed      | "/*\n * " | "  *\n * "   | "  *\n *****/"
+  blocks     | "/* "     | " */\n/* "   | " */"
+}
+
+fn Layout.comment(self, lines: [Text]) -> Text { "{@open}{lines.join(@between)}{@close}" }
+
+// Returns every way to break the text into lines.
+fn wrappings(text: Str) -> List<List<Text>> {
+  (first, some(rest)) = text.cut(' ') else return [[text]]
+  wrappings(rest).flat_map(lines => [[first] + lines, ["{first} {lines[0]}"] + lines[1..]])
+}
+
+// Each is unfinished, and holds back a reminder that's right below it.
+const holding: List<Str> = [
+  "Blocked on #57",
+  "Once QA agrees",
+  "When ticket 57 closes",
+  "(until #57 closes)",
+  "Keep until #57 closes",
+  "Keep this for IE until it's gone",
+  "Please wait till QA agrees",
+  "Old shim, kept until v3",
+  "Don't remove this until QA agrees",
+  "If QA agrees,",
+]
+
+// These do too, but only as a line of their own.
+const whole_lines: List<Str> = [
+  "With a nod from legal,",
+  "Slow,",
+  "It can go once",
+  "#57 too",
+  "and only with a nod",
+]
+
+// Each is unfinished, and only describes the code.
+const describing: List<Str> = [
+  "Legacy shim for IE",
+  "Workaround for #57",
+  "See #57",
+  "If it's empty return 0",
+  "Loops until it's empty",
+  "Needs care",
+  "It handles this issue",
+  "Keep it small. Polls until done",
+]
+
+test "wherever a condition wraps, and whatever is above it, it holds back the reminder below" {
+  (layout, first) = (each(Layout.all), each("Legacy shim for IE", "Workaround for #42"))
+  for lines in wrappings(each(holding)) {
+    for above in [lines, [first] + lines] {
+      source = layout.comment(above + [dated])
+      expect (source, conditions_in(source)) == (source, [date_and(above)])
+    }
+  }
+}
+
+type Row = holds(u8) | describes(u8) | finished(u8) | blank
+
+fn Row.text(self) -> Text {
+  all_holding = holding + whole_lines
+  match self {
+    :holds(index) => all_holding[Int(index) % all_holding.size]
+    :describes(index) => describing[Int(index) % describing.size]
+    :finished(index) => "{holding[Int(index) % holding.size]}."
+    :blank => ""
+  }
+}
+
+test "unfinished text is quoted whole if any line of it holds a reminder back, and only then" (
+  rows: List<Row>,
+) {
+  unfinished = rows[(rows.find_last_where(row => row is :finished(_) | :blank) else -1) + 1..]
+  is_held = unfinished.any(row => row is :holds(_))
+  expect conditions_in(Layout.own_lines.comment(rows.map(row => row.text()) + [dated]))
+    == [if is_held { date_and(unfinished.map(row => row.text())) } else { date_alone }]
+}
+
+test "a line that counts alone counts among others" {
+  above: List<Text> = [each(describing), each(holding + whole_lines), "for old clients"]
+  expect conditions_in(Layout.starred.comment(above + [dated])) == [date_and(above)]
+}
+
+test "descriptions don't add up to a condition" {
+  above: List<Text> = [each(describing + ["Cleanup:"]), each(describing)]
+  expect conditions_in(each(Layout.all).comment(above + [dated])) == [date_alone]
+}
+
+test "nor does background that wraps, a finished sentence or another reminder's line" {
+  above = each(
+    "Workaround for\n#57",
+    "Keep until #57 closes.",
+    "Legacy shim\nBlocked on #57.",
+    "Keep until #57 closes.\nLegacy shim",
+    "FIXME: slow\nKeep until #57 closes",
+  )
+  source = each(Layout.all).comment(above.lines().map(line => Text(line)) + [dated])
+  expect conditions_in(source).last() == date_alone
+}
+
+test "a heading is a part of its own, and makes no condition of the line below it" {
+  heading = "Shims for #57:"
+  expect conditions_in(Layout.own_lines.comment([heading, "Needs care", dated]))
+    == [date_and([heading])]
+  expect conditions_in(Layout.own_lines.comment([heading, "A shim", "Blocked on #58", dated]))
+    == ["{date_and([heading])} and \"A shim Blocked on #58\""]
+}
+
+test "words that say to keep or wait until something count below a reminder too" {
+  below = each("Keep until #57 closes.", "Wait until QA agrees", "Don't touch this till v3.")
+  source = each("// {dated}\n//\n// {below}", "x // {dated}\n// {below}")
+  expect conditions_in(source) == [date_and([below])]
+}
