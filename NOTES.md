@@ -35,6 +35,10 @@
 - A task can be in any words, and still come due. So a date that's only part of the task can be
   taken for its condition, and a count in it can be missed.
 - A finished sentence above a reminder doesn't bind it.
+- A line above counts alone if it opens as a condition does, or leads on to the marker, as one that
+  ends with a comma does. A condition that opens on any line there may wrap, and so may background.
+- "Keep", "wait", "leave", "stay", "retain", "needed", "hold off" and "don't remove" or "don't touch"
+  all say to keep or wait, if "until" or "till" comes later in that sentence. "Loops until" doesn't.
 - Common languages have built-in delimiters, and those in `--languages FILE` come first.
 - A reminder with no condition is unclear until it's answered. One with a part that's known to be
   false is waiting, even if an "and" joins that to something unknown.
@@ -87,7 +91,8 @@
 - A row of dashes or a tag such as `@param` ends a reminder. A reminder beside code goes on in the
   next line only if that comment is aligned with it, or the sentence plainly runs on.
 - The comment line below a reminder, even past a blank one, counts as an unknown condition if it may
-  go on with the sentence, or opens as a condition does. It isn't part of the reminder's wording.
+  go on with the sentence, or opens as a condition does, or by saying to keep or wait until
+  something. It isn't part of the reminder's wording.
 - Wording is shown without delimiters, leading stars or indentation, but a mark that touches a word
   is kept, as in `//#57`. Control characters other than tab, and bytes that aren't UTF-8, are shown
   as U+FFFD.

@@ -186,6 +186,17 @@ names a ticket, a time or a condition. "Cleanup:" isn't one. It counts as an unk
 every reminder below it, up to the next heading or the end of the comment, past blank comment lines
 too. Line comments on consecutive lines, with no code between them, are one comment.
 
+Unfinished text right above a reminder is an unknown part if any of its lines would count alone, as
+"Blocked on #57" does, or says to keep or wait until something. It's quoted whole, so this is under
+`Can't check "Legacy shim for IE Blocked on #57"`:
+
+    # Legacy shim for IE
+    # Blocked on #57
+    # TODO: remove after 2026
+
+A finished sentence, background such as "Workaround for #57", and another reminder's lines hold
+nothing back.
+
 Read a due reminder before you act on it, since these can come due too early:
 - **A task in any words.** There, and inside a remark, a condition is noticed only by lists of
   words, and a date that only describes the task is taken for its condition. This is due:
@@ -197,6 +208,9 @@ Read a due reminder before you act on it, since these can come due too early:
 
       # Don't touch until #57 closes.
       # TODO: remove after 2026
+
+- **A condition in the middle of a line above.** "Legacy shim, blocked on #57" holds nothing back,
+  since it neither opens with its condition nor says to keep or wait until something.
 
 ## Languages
 C, C++, C#, CSS, Go, Java, JavaScript, Kotlin, Lua, Python, Rust, shell, SQL, TOML and

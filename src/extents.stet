@@ -1,7 +1,8 @@
 // Works out which comment lines start a reminder, and where each reminder ends.
-import ./comment_lines { Line }
+import ./comment_lines { Line, joined }
 import ./headings { Heading }
 import ./parser
+import ./words { Words }
 
 const markers: List<Str> = ["TODO", "FIXME", "HACK", "XXX", "REMINDER"]
 const before_marker = ascii_set(" \t@\\/#*([")
@@ -77,8 +78,7 @@ fn is_marker(before: [u8], word: [u8], after: [u8]) -> Bool {
 }
 
 // A reminder's lines, as positions in the file's list of comment lines. Those from `above` to
-// `first` aren't part of it, but their sentence runs into its marker, so they can put a condition
-// on it.
+// `first` aren't part of it, but they're unfinished text that may put a condition on it.
 pub data Extent { above: Int, first: Int, end: Int, heading: Heading? }
 
 // Whether this line belongs to the same reminder as the one before it.
@@ -120,9 +120,12 @@ pub fn find(lines: [Line]) -> List<Extent> {
 
     if after_marker(line.text) is some(marker_end) {
       has_lead_in = not lead_in(line.text, marker_end).is_empty()
-      count = count_running_in(lines[(extents.last()?.end else 0)..index], line, has_lead_in)
+      count = count_unfinished(lines[(extents.last()?.end else 0)..index], line)
       heading = headings.over(lines, index, extents.last())
-      above = max(index - count, heading?.end else 0)  // A heading counts only once.
+      start = max(index - count, heading?.end else 0)  // A heading counts only once.
+      may_bind = runs_in(lines[index - count..index], line, has_lead_in)
+        or has_binding_line(lines[start..index], line)
+      above = if may_bind { start } else { index }
       extents.push(Extent { above, first: index, end: index + 1, heading })
     } else if edit extents.last() is some(open) and open.end == index {
       if continues(lines[index - 1], line) { open.end = index + 1 }
@@ -150,10 +153,12 @@ pub fn running_on(lines: [Line], end: Int) -> [u8]? {
     return if has_lead_in and (is_mid_sentence or runs_on(last.text, text)) { text } else { none }
   }
 
+  paragraph = joined(paragraph_at(lines, at)).utf8_lossy()
   may_go_on = runs_on(last.text, next.text)
     or last.text.ends_with(":")
     or (is_mid_sentence and not next.is_attached)
-    or parser.opens_condition(comment_lines.joined(paragraph_at(lines, at)).utf8_lossy())
+    or parser.opens_condition(paragraph)
+    or parser.opens_wait(paragraph)
   if may_go_on { next.text } else { none }
 }
 
@@ -199,20 +204,39 @@ pub fn has_words(line: [u8]) -> Bool {
 
 pub fn is_finished(line: [u8]) -> Bool { line.last() is some('.' | '!' | '?') }
 
-// Counts the lines at the end of `above` that run into the marker's line, as "Once #1 closes,"
-// does.
-fn count_running_in(above: [Line], marked: Line, has_lead_in: Bool) -> Int {
+// Counts the lines of unfinished text at the end of `above`, which is right above the marker's
+// line.
+fn count_unfinished(above: [Line], marked: Line) -> Int {
   var start = above.size
   while start > 0 and is_unfinished_above(above[start - 1], above.get(start) else marked) {
     start -= 1
   }
 
-  last = above[start..].last() else return 0
-  runs_in = has_lead_in
-    or last.text.ends_with(":")
-    or runs_on(last.text, marked.text)
-    or parser.opens_condition(comment_lines.joined(above[start..]).utf8_lossy())
-  if runs_in { above.size - start } else { 0 }
+  above.size - start
+}
+
+// Whether unfinished text runs into the marker's line as a whole, as "Once #1 closes," does.
+fn runs_in(above: [Line], marked: Line, has_lead_in: Bool) -> Bool {
+  last = above.last() else return false
+  has_lead_in or leads_on(last.text, marked) or parser.opens_condition(joined(above).utf8_lossy())
+}
+
+fn leads_on(line: [u8], marked: Line) -> Bool { line.ends_with(":") or runs_on(line, marked.text) }
+
+// Whether any line of it would count alone, or says to keep or wait until something.
+fn has_binding_line(above: [Line], marked: Line) -> Bool {
+  text = joined(above).utf8_lossy()
+  lines = text.lines().map(line => line.trim_end())
+
+  // A border of stars may have hidden the end of a sentence.
+  unfinished = lines[(lines.find_last_where(line => is_finished(line)) else -1) + 1..]
+  parser.has_condition_line(unfinished.join("\n"))
+    or unfinished.any(line => counts_alone(line, marked))
+}
+
+fn counts_alone(line: Str, marked: Line) -> Bool {
+  (leads_on(line, marked) or parser.opens_condition(line))
+    and parser.is_in_doubt(Words(line), false)
 }
 
 fn is_unfinished_above(above: Line, line: Line) -> Bool {

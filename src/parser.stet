@@ -104,19 +104,28 @@ spec fn matters(words: Words, at: Int) -> Bool {
 // Reads the text before a marker: `lead_in` is on the marker's line, and `above` runs into that.
 // It's mostly about the code, so it states a condition only if it opens with one on that line.
 pub fn parse_preamble(above: Str, lead_in: Str, written_by: Date) -> List<Reading> {
-  parser = Parser { words: Words("{above} {lead_in}"), written_by }
-  if above.is_empty() and starts_condition(parser.words, 0) { return parse(lead_in, written_by) }
+  words = Words("{above} {lead_in}")
+  if above.is_empty() and starts_condition(words, 0) { return parse(lead_in, written_by) }
 
-  (words, count) = (parser.words, parser.words.count())
-  for at in 0..count {
+  if is_in_doubt(words, not lead_in.is_empty()) {
+    [:doubt(words.wording(0, words.count()))]
+  } else {
+    []
+  }
+}
+
+// Whether words that run into a marker may add to its condition.
+pub fn is_in_doubt(words: Words, has_lead_in: Bool) -> Bool {
+  for at in 0..words.count() {
+    may_lead_on = at == words.count() - 1 or (not has_lead_in and words.starts_line(at + 1))
     if may_add_condition(words, at)
-        or (at == 0 and phrases.starts_proviso(words, at))
-        or (at == count - 1 and words.at(at) == ",") {
-      return [:doubt(words.wording(0, count))]
+        or (words.starts_line(at) and phrases.starts_proviso(words, at))
+        or (may_lead_on and words.at(at) == ",") {
+      return true
     }
   }
 
-  []
+  false
 }
 
 fn may_add_condition(words: Words, at: Int) -> Bool {
@@ -139,20 +148,61 @@ pub fn names_condition(words: Words) -> Bool {
   false
 }
 
-// Whether text that's next to a reminder starts as a part of its condition might. An "if" or a
-// "when" is usually about the code, so that also has to name a ticket or a time.
+// Whether text that's next to a reminder starts as a part of its condition might.
 pub fn opens_condition(text: Str) -> Bool {
   words = Words(text)
-  var start = 0
-  while words.at(start) is "(" | "[" | "-" or is_quote(words.at(start)) { start += 1 }
+  start = after_opening_marks(words)
+  opens_at(words, start, remarks.has_mention(words, start, words.count()))
+    or phrases.joiner(words.at(start)) is not none
+}
 
-  if words.at(start) is "if" | "when" | "whenever" {
-    return remarks.has_mention(words, start, words.count())
+// Whether it starts by saying to keep or wait until something.
+pub fn opens_wait(text: Str) -> Bool {
+  words = Words(text)
+  phrases.starts_keeping(words, after_opening_marks(words)) and says_to_wait(words)
+}
+
+fn after_opening_marks(words: Words) -> Int {
+  var at = 0
+  while is_opening_mark(words.at(at)) { at += 1 }
+  at
+}
+
+fn is_opening_mark(word: Str) -> Bool { word is "(" | "[" | "-" or is_quote(word) }
+
+// An "if" or a "when" is usually about the code, so a ticket or a time has to be named after it.
+fn opens_at(words: Words, at: Int, has_mention: Bool) -> Bool {
+  if words.at(at) is "if" | "when" | "whenever" { return has_mention }
+
+  starts_condition(words, at) or remarks.is_mention(words, at)
+}
+
+// Whether a condition opens on any of these lines, wherever it ends, or they say to keep or wait
+// until something.
+pub fn has_condition_line(text: Str) -> Bool {
+  words = Words(text)
+
+  // These describe the text from `at` on, so that no line searches all those below it.
+  var opens = false, has_mention = false
+  for at in reverse 0..words.count() {
+    has_mention = has_mention or remarks.is_mention(words, at)
+    if not is_opening_mark(words.at(at)) { opens = opens_at(words, at, has_mention) }
+    if opens and words.starts_line(at) { return true }
   }
 
-  starts_condition(words, start)
-    or remarks.is_mention(words, start)
-    or phrases.joiner(words.at(start)) is not none
+  says_to_wait(words)
+}
+
+// Whether a sentence says to keep or wait until something. "Loops until it's empty" doesn't.
+fn says_to_wait(words: Words) -> Bool {
+  var is_keeping = false
+  for at in 0..words.count() {
+    if is_keeping and words.at(at) is "until" | "till" { return true }
+    if phrases.ends_whole_sentence(words, at) { is_keeping = false }
+    if phrases.starts_keeping(words, at) { is_keeping = true }
+  }
+
+  false
 }
 
 fn Parser.passages(self) -> List<Passage> {

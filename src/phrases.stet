@@ -84,6 +84,14 @@ pub fn is_pause(word: Str) -> Bool { word is "," | ":" | "-" | "--" | "–" | "�
 pub fn ends_sentence(word: Str) -> Bool { word is "" | "." | "!" | "?" | ";" }
 pub fn ends_clause(word: Str) -> Bool { word == "," or ends_sentence(word) }
 
+// Like `ends_sentence`, but not for the dot of a short form, as in "e.g." or "Mar. 2026".
+pub fn ends_whole_sentence(words: Words, at: Int) -> Bool {
+  if words.at(at) != "." { return ends_sentence(words.at(at)) }
+
+  words.at(at - 1) is not ("e.g" | "i.e" | "etc" | "vs")
+    and not (dates.starts_at(words, at - 1) and words.at(at + 1).bytes is ['0'..='9', ..])
+}
+
 // Whether the text turns here from the condition to what should be done, or why.
 pub fn starts_remark(words: Words, start: Int) -> Bool {
   if words.after_any(start, ["because", "since", "so", "see", "( see"]) is not none { return true }
@@ -194,6 +202,20 @@ const needs: List<Str> = [
 
 pub fn is_hedge(word: Str) -> Bool { hedges.has(word) or needs.has(word) }
 pub fn is_need(words: Words, at: Int) -> Bool { words.after_any(at, needs) is not none }
+
+const keeping_phrases: List<Str> = [
+  "keep", "keeping", "kept", "wait", "waiting", "hold off", "on hold", "leave", "needed", "retain",
+  "stay", "stays",
+]
+
+// Whether these words say to keep something or to wait, if an "until" follows.
+pub fn starts_keeping(words: Words, at: Int) -> Bool {
+  if words.after_any(at, ["do not", "don't", "don’t", "never"]) is some(verb_at) {
+    return words.at(verb_at) is "remove" | "delete" | "drop" | "touch" | "change"
+  }
+
+  words.after_any(at, keeping_phrases) is not none
+}
 
 const offsets: List<Str> = [
   "minute", "hour", "day", "night", "week", "weekend", "fortnight", "month", "quarter", "year",

@@ -122,12 +122,16 @@ pub fn Words.is_capitalized(self, position: Int) -> Bool {
   0 <= position < @items.size and @text[@items[position].start] is 'A'..='Z'
 }
 
+pub fn Words.starts_line(self, position: Int) -> Bool {
+  position == 0
+    or (0 < position < @items.size
+      and @text[@items[position - 1].end..@items[position].start].has('\n'))
+}
+
 // Whether this word starts a line with a capital, as a sentence may if the one above has no full
 // stop.
 pub fn Words.starts_line_with_capital(self, position: Int) -> Bool {
-  position > 0
-    and @is_capitalized(position)
-    and @text[@items[position - 1].end..@items[position].start].has('\n')
+  position > 0 and @is_capitalized(position) and @starts_line(position)
 }
 
 // The same, but not for a word such as API, which has a capital anywhere in a sentence.
