@@ -1190,3 +1190,53 @@ test "a condition right above a reminder holds it back, but background doesn't" 
     expect report_on([("a.py", source)]) == CommandResult { stdout }
   })
 }
+
+test "an answer to the first line of a condition below a reminder matches nothing" with scenarios {
+  with_project(() => {
+    source = """
+      # TODO: remove after 2026
+      #
+      # Once QA agrees
+      # and #57 closes.
+      #
+      # The cache is warm here.
+      x = 1
+
+      """
+    stdout = """
+      UNCLEAR (1)
+
+        Can't check "Once QA agrees and #57 closes."
+          a.py:1
+            | TODO: remove after 2026
+            read as: 2027-01-01 arrives and "Once QA agrees and #57 closes."
+
+      0 due, 0 waiting, 1 unclear as of 2027-01-09
+
+      """
+    stderr = "reminders: answers.txt: line 1: \"Once QA agrees\" matches no unknown part\n"
+    expect answered([("a.py", source)], `yes "Once QA agrees"`) == CommandResult { stdout, stderr }
+  })
+}
+
+test "the question about a condition below a reminder has all of its lines" with scenarios {
+  with_project(() => {
+    source = """
+      # TODO: remove after 2026
+      #
+      # Only if legal
+      # agrees and the
+      # client has moved.
+      # TODO: tidy this
+      x = 1
+
+      """
+    stdout = """
+      # a.py:1 TODO: remove after 2026
+      ? a.py "Only if legal agrees and the client has moved."
+
+
+      """
+    expect report_on([("a.py", source)], "--questions") == CommandResult { stdout }
+  })
+}
