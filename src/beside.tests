@@ -1,13 +1,16 @@
 // Writes the comment text that's beside a reminder in many ways, and checks which of it counts.
 import time { Date }
 import ./languages
-import ./reminders
+import ./reminders { Reminder }
 
-fn conditions_in(source: Str) -> List<Text> {
+fn reminders_in(source: Str) -> List<Reminder> {
   built_in = languages.built_in()
   go = languages.for_file(built_in, "a.go") else panic("no such language")
-  found = reminders.find("a.go", source, go, Date.parse("2027-01-09") else panic("not a date"))
-  found.reminders.map(reminder => reminder.condition.describe())
+  reminders.find("a.go", source, go, Date.parse("2027-01-09") else panic("not a date")).reminders
+}
+
+fn conditions_in(source: Str) -> List<Text> {
+  reminders_in(source).map(reminder => reminder.condition.describe())
 }
 
 const dated = "TODO: remove after 2026"
@@ -133,4 +136,46 @@ test "words that say to keep or wait until something count below a reminder too"
   below = each("Keep until #57 closes.", "Wait until QA agrees", "Don't touch this till v3.")
   source = each("// {dated}\n//\n// {below}", "x // {dated}\n// {below}")
   expect conditions_in(source) == [date_and([below])]
+}
+
+const conditions_below: List<Str> = [
+  "Once QA agrees and #57 closes.",
+  "Only if Bo nods. PAY-9 too",
+  "When the old ticket 57 closes",
+  "Keep this until the client moves",
+]
+
+test "wherever a condition below a reminder wraps, its part is what it is on one line" {
+  // A box's right edge is quoted with its line, as it is in a reminder's wording.
+  layout = each(Layout.all.filter(layout => layout != :boxed))
+  text = each(conditions_below)
+  for lines in wrappings(text) {
+    for source in [
+      layout.comment([dated, ""] + lines),
+      layout.comment([dated, "----"] + lines),
+      "x // {dated}\n{Layout.own_lines.comment(lines)}",
+    ] {
+      expect (source, conditions_in(source)) == (source, [date_and([text])])
+    }
+  }
+}
+
+// A line of the file that may or may not carry on the comment above it.
+table Next   | text: Str {
+  more       | "// with #57 too"
+  sentence   | "// Bo gets a say."
+  blank      | "//"
+  rule       | "// ----"
+  tag        | "// @param x"
+  marker     | "// FIXME: slow"
+  empty_line | ""
+  code       | "x"
+  other_code | "x // the count"
+  linked     | "x // and #58"
+}
+
+test "that part ends just where a reminder would" (rows: List<Next>) {
+  rest = rows.map(row => "\n{row.text}").join("")
+  wording = reminders_in("// XXX Once QA agrees{rest}")[0].wording().trim_prefix("XXX ")
+  expect conditions_in("// {dated}\n//\n// Once QA agrees{rest}")[0] == date_and([wording])
 }
