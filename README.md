@@ -197,6 +197,15 @@ Unfinished text right above a reminder is an unknown part if any of its lines wo
 A finished sentence, background such as "Workaround for #57", and another reminder's lines hold
 nothing back.
 
+When a line below a reminder counts, its part runs on to where a reminder would end, with the lines
+joined by a space. So this is under `Can't check "Once QA agrees and #57 closes."`, and an answer to
+just "Once QA agrees" matches nothing:
+
+    # TODO: remove after 2026
+    #
+    # Once QA agrees
+    # and #57 closes.
+
 Read a due reminder before you act on it, since these can come due too early:
 - **A task in any words.** There, and inside a remark, a condition is noticed only by lists of
   words, and a date that only describes the task is taken for its condition. This is due:
@@ -211,6 +220,7 @@ Read a due reminder before you act on it, since these can come due too early:
 
 - **A condition in the middle of a line above.** "Legacy shim, blocked on #57" holds nothing back,
   since it neither opens with its condition nor says to keep or wait until something.
+- **A second paragraph below.** Only the first can count, so your `yes` to it settles all that's below.
 
 ## Languages
 C, C++, C#, CSS, Go, Java, JavaScript, Kotlin, Lua, Python, Rust, shell, SQL, TOML and
@@ -268,7 +278,7 @@ known cases. Given that reading, these are proved whenever the program finishes:
 | No part of a condition is skipped | After the label, a word that's recognized as a ticket, a time or the start of a condition is never dropped as a remark. Without answers, a reminder is due only if every part that was read holds, including those from its label and the lines beside it. | That a part means all that its words say. |
 | Answers count | With answers, a reminder is due exactly when the date, the tickets and its answers show it to be true. Parts that are answered `remark` are left out. | Telling waiting from unclear when that rests on answers, the "answered" lines, naming unmatched answers, and what `--questions` writes. |
 | An answer counts only where it should | An answer applies only to an unknown part with the same words, or to the whole wording of a reminder with no condition left. It never changes the status of a stated condition that the date and the tickets settle. | Comparing the words, which places a reminder is in, and which of those is narrowest. |
-| A whole wording settles only itself | A reminder whose wording is answered isn't due until the lines that were found beside it are answered too, as true or as remarks. Below a reminder, only one line is ever found. | |
+| A whole wording settles only itself | A reminder whose wording is answered isn't due until the lines that were found beside it are answered too, as true or as remarks. Below a reminder, only one paragraph is ever found. | |
 | A heading holds | A reminder below a heading isn't due until its heading is answered as true, or as a remark. It has just one: a later heading replaces an earlier one, even if it's indented under it. | That its heading is the nearest one above it. |
 | A SQL file's backslashes aren't guessed at | The file is read with and without backslash escapes. If just one way leaves nothing unclosed, that way's reminders are used. Otherwise the file is refused exactly when the two ways' reminders differ. | Which files are read both ways, what counts as the same reminders, and keeping both ways' lines beside a reminder. |
 | The wording is kept | A reminder's entry has each of its lines, in order, as the source has them. Only white space, and marks such as `*` or `#` at the start of a line, are left off. | Replacing what isn't safe to print. |

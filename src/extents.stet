@@ -135,8 +135,9 @@ pub fn find(lines: [Line]) -> List<Extent> {
   extents
 }
 
-// Returns the line below the reminder that ends at `end`, if that may be more of its condition.
-pub fn running_on(lines: [Line], end: Int) -> [u8]? {
+// Returns the text below the reminder that ends at `end`, if that may be more of its condition. It
+// goes on as far as a reminder would.
+pub fn running_on(lines: [Line], end: Int) -> List<u8>? {
   var at = end
   while lines.get(at) is some(line) and is_gap(lines[at - 1], line) { at += 1 }
 
@@ -153,13 +154,14 @@ pub fn running_on(lines: [Line], end: Int) -> [u8]? {
     return if has_lead_in and (is_mid_sentence or runs_on(last.text, text)) { text } else { none }
   }
 
-  paragraph = joined(paragraph_at(lines, at)).utf8_lossy()
+  paragraph = paragraph_at(lines, at)
+  below = joined(paragraph).utf8_lossy()
   may_go_on = runs_on(last.text, next.text)
     or last.text.ends_with(":")
     or (is_mid_sentence and not next.is_attached)
-    or parser.opens_condition(paragraph)
-    or parser.opens_wait(paragraph)
-  if may_go_on { next.text } else { none }
+    or parser.opens_condition(below)
+    or parser.opens_wait(below)
+  if may_go_on { paragraph.map(line => line.text).join(" ") } else { none }
 }
 
 fn paragraph_at(lines: [Line], start: Int) -> [Line] {
