@@ -1240,3 +1240,61 @@ test "the question about a condition below a reminder has all of its lines" with
     expect report_on([("a.py", source)], "--questions") == CommandResult { stdout }
   })
 }
+
+test "a deadline after another condition holds nothing back" with scenarios {
+  with_project(() => {
+    source = """
+      # TODO: remove after 2026 and before 2028
+      x = 1
+      # TODO: remove once #57 closes, but before 2027-06-01
+      x = 1
+
+      """
+    stdout = """
+      DUE (1)
+
+        2027-01-01 has arrived
+          a.py:1
+            | TODO: remove after 2026 and before 2028
+
+      WAITING (1)
+
+        Until ticket 57 closes
+          a.py:3
+            | TODO: remove once #57 closes, but before 2027-06-01
+
+      1 due, 1 waiting, 0 unclear as of 2027-01-09
+
+      """
+    expect report_on([("a.py", source)]) == CommandResult { stdout }
+  })
+}
+
+test "nor does a deadline that has passed, but any other date after before does" with scenarios {
+  with_project(() => {
+    source = """
+      # TODO: remove once #42 closes, but before 2027-06-01
+      x = 1
+      # TODO: remove once #42 closes and before 2026-06-01
+      x = 1
+      # TODO: remove once #42 closes, but not before 2027-06-01
+      x = 1
+      # TODO: remove before 2027-06-01
+      x = 1
+
+      """
+    stdout = """
+      DUE (2)
+
+        Ticket 42 is closed
+          a.py:1
+            | TODO: remove once #42 closes, but before 2027-06-01
+          a.py:3
+            | TODO: remove once #42 closes and before 2026-06-01
+
+      2 due, 2 waiting, 0 unclear as of 2027-01-09
+
+      """
+    expect report_on([("a.py", source)], "--quiet") == CommandResult { stdout }
+  })
+}
