@@ -1,0 +1,137 @@
+// Puts deadlines in reminders, and checks that each is read just as it is without them.
+import time { Date }
+import ./conditions { Condition, Facts }
+import ./languages
+import ./reminders
+import ./tickets
+
+fn day(text: Str) -> Date { Date.parse(text) else panic("not a date") }
+
+fn condition_in(comment: Str) -> Condition {
+  built_in = languages.built_in()
+  go = languages.for_file(built_in, "a.go") else panic("no such language")
+  [reminder] = reminders.find("a.go", "/* {comment} */", go, day("2027-01-09")).reminders
+    else panic("expected one reminder")
+  reminder.condition
+}
+
+fn read(comment: Str) -> Text { condition_in(comment).describe() }
+
+// Each | is right after a condition.
+const comments: List<Str> = [
+  "TODO: remove after 2026|",
+  "TODO: remove once #57 closes|. See #3.",
+  "TODO: once tickets 42 and 57 close|, remove this",
+  "TODO: remove after March|, once #42 closes|",
+  "TODO: remove once #42 closes| and #57 closes|",
+  "TODO: remove after 2026| or once #57 closes|, whichever comes first",
+  "TODO: remove after (2026 or #1|)| and #2",
+  "TODO: remove (once QA agrees|)|",
+  "TODO: remove once QA agrees|, because it's slow",
+  "TODO: remove once #42 closes| and QA agrees|",
+  "TODO: remove after 2026| unless it's sold|",
+  "TODO: remove 90d after #42 closes|",
+  "TODO: remove once #1 closes and #2 closes| or #3 closes|",
+  "TODO: remove before 2027-03-01|",
+  "TODO: don't panic. Remove once #42 closes|. It isn't used.",
+  "TODO(ann, #42|): remove after 2026|",
+  "TODO(after 2026|): remove this",
+  "Once #42 closes|, TODO: remove this",
+]
+
+const forms: List<Str> = [
+  " and before D",
+  " but before D",
+  ", but before D",
+  ", and before D",
+  " - but before D",
+  " (but before D)",
+  "\nBut before D",
+  " AND\nBEFORE\nD",
+  " and before 2031 but before D",
+]
+
+const deadline_dates: List<Str> = [
+  "2028", "2027-06-01", "2026-06-01", "June", "Jun. 1, 2027", "the end of Q2 2027",
+  "June 2027 ends",
+]
+
+test "a deadline right after a condition changes nothing, whatever the condition is" {
+  parts = each(comments).split('|').list()
+  deadline = each(forms).replace("D", each(deadline_dates))
+  for at in 1..parts.size {
+    comment = "{parts[..at].join("")}{deadline}{parts[at..].join("")}"
+    expect (comment, read(comment)) == (comment, read(parts.join("")))
+  }
+
+  expect read(parts.join(deadline)) == read(parts.join(""))
+}
+
+test "nor does one that starts a sentence" {
+  condition = each("once #42 closes", "once QA agrees")
+  expect read("TODO: remove {condition}{each(". But", "; and")} before 2028.")
+    == read("TODO: remove {condition}")
+}
+
+const vocabulary: List<Str> = [
+  "after 2026",
+  "once #42 closes",
+  "once #57 closes",
+  "and",
+  "or",
+  "but",
+  "(",
+  ")",
+  ",",
+  ".",
+  "before 2028",
+  "and before 2028",
+  "but before 2026-06-01",
+  "remove",
+  "this",
+]
+
+test "no deadline hides an open ticket" (choices: List<u8>) {
+  words = choices.map(choice => vocabulary[Int(choice) % vocabulary.size])
+  facts = Facts { today: day("2027-01-09"), tickets: tickets.parse("42 closed\n57 open") }
+  condition = condition_in("TODO: {words.join(" ")}")
+  if words.has("once #57 closes") {
+    expect condition.describe().contains("57")
+    expect words.has("or") or condition.status(facts) != :due
+  }
+}
+
+test "any other before is a condition" {
+  comment = each(
+    "remove before 2028",
+    "remove this, but before 2028",
+    "remove once #42 closes, before 2028",
+    "remove once #42 closes, but not before 2028",
+    "remove once #42 closes, but only before 2028",
+    "once #42 closes, remove this, but before 2028",
+    "remove once #42 closes. Delete the tests, and before 2028",
+  )
+  expect read("TODO: {comment}").ends_with("2028-01-01 arrives")
+  expect read("TODO: remove once #42 closes or before 2028")
+    == "ticket 42 closes or 2028-01-01 arrives"
+}
+
+test "so is one in a sentence with a negation" {
+  comment = each(
+    "{each("don't", "don’t", "dont", "do not", "Never", "can't", "cannot")} remove until #42 closes and before 2028",
+    "no removal until #42 closes and before 2028",
+    "not before 2026 and before 2028",
+    "don't remove until Mar. 2026 and before 2028",
+    "don't remove, e.g. in tests, until #42 closes and before 2028",
+    "don't remove until #42 closes. And before 2028.",
+    "once #42 closes and before 2028, do not remove",
+  )
+  expect read("TODO: {comment}").contains("2028-01-01 arrives")
+}
+
+test "what isn't just a date stays in the condition" {
+  rest =
+    each("the release", "3/4/2028", "2020 users leave", "March 2026 or April 2026", "#42 closes")
+  expect read("TODO: remove once #57 closes, but before {rest}").contains("before {rest}")
+  expect read(`TODO: once QA says "after 2026 and before 2028"`).contains("before 2028")
+}
