@@ -25,11 +25,15 @@
 ## Other rules
 - A date with no year is unknown, unless `--written-by DATE` says how old the comments are. It's
   then true once the first such date after DATE has come.
-- A date in a label, as in `TODO(ann, 2026-03-01)`, is a deadline, and not the day of writing. Any
-  condition in the text has to hold as well.
+- A date in a label, as in `TODO(ann, 2026-03-01)`, is the day that it comes due, and not the day of
+  writing. Any condition in the text has to hold as well.
 - The number in `TODO(2026)` is a year. A ticket needs its #.
 - Any other lone word in a label is an owner, unless it's a known time or ticket, or comes right
   before a `#42`. So `TODO(Dec)` and `TODO(postponed)` hold nothing back.
+- A deadline's "and before" or "but before" may follow a comma, a dash or a full stop, or be in
+  parentheses. It may follow an unknown condition too, whose words then leave it out.
+- It isn't a deadline if the date can't be read, if unknown words or "or" and another date come right
+  after it, or if its sentence or its condition's has "not", "no", "never", "-n't" or the like.
 - A sentence beside the condition is an unknown part of it, unless it's a known kind of remark. So
   "Remove after 2026. Thanks!" is unclear.
 - A task can be in any words, and still come due. So a date that's only part of the task can be

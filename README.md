@@ -176,6 +176,16 @@ Anything else in a condition, such as "and QA agrees", "unless…" or "90d after
 from being due until you answer it. So does any further clause, such as "The client has to sign off
 too", unless it starts as a known remark does: "delete the tests", "because…" or "see #3".
 
+Right after another condition, "and before DATE" or "but before DATE" is a deadline, and holds nothing
+back. The reminder is reported as if those words weren't there, apart from its wording. So this is due as
+soon as ticket 42 closes. Until then it waits, and nothing tells you when the deadline passes.
+
+    # TODO: remove once #42 closes, but before 2027-06-01
+
+Every other "before DATE" waits for that date, as in "remove before 2028" or "once #42 closes, remove
+this, but before 2028". So does one in a sentence with a negation, such as "not before" or "don't". A
+heading, or a line above or below, is quoted with any deadline that it has.
+
 In a label, a bare word before a ticket's number may name another tracker, so `TODO(upstream #42)`,
 `TODO(upstream issue #42)` and `TODO(ann #42)` have an unknown condition and no owner. For your own
 ticket, write `TODO(ann, #42)`, `TODO(@ann #42)` or `TODO(issue #42)`. "issue", "ticket", "bug", "gh"
@@ -275,7 +285,7 @@ known cases. Given that reading, these are proved whenever the program finishes:
 |-|-|-|
 | No string becomes a reminder | Each line of a reminder is inside a comment, and overlaps no string. | |
 | Due only when known, and always then | A condition is due exactly when today's date and the ticket states show it to be true. However its unknown parts turn out, a due one is true and a waiting one is false. | |
-| No part of a condition is skipped | After the label, a word that's recognized as a ticket, a time or the start of a condition is never dropped as a remark. Without answers, a reminder is due only if every part that was read holds, including those from its label and the lines beside it. | That a part means all that its words say. |
+| No part of a condition is skipped | After the label, a word that's recognized as a ticket, a time or the start of a condition is never dropped as a remark. Only a text with "and before" or "but before" has any words left out first. Without answers, a reminder is due only if every part that was read holds, including those from its label and the lines beside it. | That a part means all that its words say, and that just a deadline's words are left out. |
 | Answers count | With answers, a reminder is due exactly when the date, the tickets and its answers show it to be true. Parts that are answered `remark` are left out. | Telling waiting from unclear when that rests on answers, the "answered" lines, naming unmatched answers, and what `--questions` writes. |
 | An answer counts only where it should | An answer applies only to an unknown part with the same words, or to the whole wording of a reminder with no condition left. It never changes the status of a stated condition that the date and the tickets settle. | Comparing the words, which places a reminder is in, and which of those is narrowest. |
 | A whole wording settles only itself | A reminder whose wording is answered isn't due until the lines that were found beside it are answered too, as true or as remarks. Below a reminder, only one paragraph is ever found. | |

@@ -34,21 +34,20 @@ const comments: List<Str> = [
   "TODO: remove once #1 closes and #2 closes| or #3 closes|",
   "TODO: remove before 2027-03-01|",
   "TODO: don't panic. Remove once #42 closes|. It isn't used.",
-  "TODO(ann, #42|): remove after 2026|",
-  "TODO(after 2026|): remove this",
-  "Once #42 closes|, TODO: remove this",
+  "TODO[ann, #42|]: remove after 2026|",
+  "TODO[after 2026|]: remove this",
 ]
 
 const forms: List<Str> = [
-  " and before D",
-  " but before D",
-  ", but before D",
-  ", and before D",
-  " - but before D",
-  " (but before D)",
-  "\nBut before D",
-  " AND\nBEFORE\nD",
-  " and before 2031 but before D",
+  " and before %",
+  " but before %",
+  ", but before %",
+  ", and before %",
+  " - but before %",
+  " (but before %)",
+  "\nBut before %",
+  " AND\nBEFORE\n%",
+  " and before 2031 but before %",
 ]
 
 const deadline_dates: List<Str> = [
@@ -58,13 +57,24 @@ const deadline_dates: List<Str> = [
 
 test "a deadline right after a condition changes nothing, whatever the condition is" {
   parts = each(comments).split('|').list()
-  deadline = each(forms).replace("D", each(deadline_dates))
+  deadline = each(forms).replace("%", each(deadline_dates))
   for at in 1..parts.size {
     comment = "{parts[..at].join("")}{deadline}{parts[at..].join("")}"
     expect (comment, read(comment)) == (comment, read(parts.join("")))
   }
 
   expect read(parts.join(deadline)) == read(parts.join(""))
+}
+
+test "nor does one in a round label, which can't have parentheses inside it" {
+  deadline = each(forms.filter(form => not form.has('('))).replace("%", each(deadline_dates))
+  label = each("ann, #42", "after 2026")
+  expect read("TODO({label}{deadline}): remove this") == read("TODO({label}): remove this")
+}
+
+test "nor does one before the marker, on its line" {
+  deadline = each(forms.filter(form => not form.has('\n'))).replace("%", each(deadline_dates))
+  expect read("Once #42 closes{deadline}, TODO: remove this") == "ticket 42 closes"
 }
 
 test "nor does one that starts a sentence" {

@@ -4,6 +4,7 @@ import time { Date }
 import ./amounts
 import ./conditions { Condition, Facts }
 import ./dates
+import ./deadlines
 import ./phrases { Joiner, Trigger }
 import ./remarks { Clause }
 import ./tickets
@@ -78,10 +79,11 @@ pub fn whole_condition(readings: [Reading]) -> Condition {
 
 pub fn parse(text: Str, written_by: Date) -> List<Reading> {
   // However the text is worded, a word that names a ticket or a time, or starts a condition, is in
-  // a passage that's returned as a condition or as a doubt.
-  claim every at in 0..Words(text).count() {
-    if matters(Words(text), at) {
-      any passage in passages_of(text, written_by) {
+  // a passage that's returned as a condition or as a doubt. Only deadlines are left out first.
+  spec parser = Parser(text, written_by)
+  claim every at in 0..parser.words.count() {
+    if matters(parser.words, at) {
+      any passage in parser.passages() {
         passage.start <= at < passage.end
           and passage.reading is not :remark
           and result.has(passage.reading)
@@ -89,11 +91,43 @@ pub fn parse(text: Str, written_by: Date) -> List<Reading> {
     }
   }
 
-  passages_of(text, written_by).map(passage => passage.reading)
+  Parser(text, written_by).passages().map(passage => passage.reading)
 }
 
-fn passages_of(text: Str, written_by: Date) -> List<Passage> {
-  Parser { words: Words(text), written_by }.passages()
+// It reads the text as if its deadlines weren't there. If the text `is_bare`, it's all a condition.
+fn Parser.new(text: Str, written_by: Date, is_bare: Bool = false) -> Parser {
+  // No word is left out of a text that has no "and before" or "but before".
+  claim result.words == Words(text)
+    or any at in 0..Words(text).count() { deadlines.starts_at(Words(text), at) }
+
+  whole = Parser { words: Words(text), written_by }
+  var found = deadlines.find(whole.words, written_by)
+  if found.is_empty() { return whole }
+
+  // In "before 2020 users leave", the number isn't a date.
+  found.retain(deadline => whole.can_follow_operand(deadline.date_end))
+  if not is_bare {
+    is_in_condition = whole.condition_words()
+    found.retain(deadline => is_in_condition[deadline.previous])
+  }
+
+  rest = whole.words.without(found.map(deadline => (deadline.start, deadline.end)))
+  Parser { words: Words(rest), written_by }
+}
+
+// Returns whether each word is part of a condition, and not of the task that leads to one.
+fn Parser.condition_words(self) -> List<Bool> {
+  var is_in_condition = List.filled(@words.count(), false)
+  for passage in @passages() {
+    if passage.reading is not :condition(_) { continue }
+    var has_started = false
+    for at in passage.start..passage.end {
+      if starts_condition(@words, at) { has_started = true }
+      is_in_condition[at] = has_started
+    }
+  }
+
+  is_in_condition
 }
 
 spec fn matters(words: Words, at: Int) -> Bool {
@@ -282,7 +316,7 @@ fn Parser.read_clause(self, clause: Clause) -> Reading {
 pub fn parse_bare(text: Str, written_by: Date) -> Condition {
   require not text.trim().is_empty()
 
-  parser = Parser { words: Words(text), written_by }
+  parser = Parser(text, written_by, is_bare: true)
   chain = parser.chain(0, Trigger { edge: :starts, names_time: true, end: 0 }, 0)
   count = parser.words.count()
   if chain.end == count { chain.condition } else { parser.unread(0, count).condition }
@@ -471,7 +505,8 @@ fn Parser.unread_end(self, start: Int) -> Int {
       if phrases.starts_remark(@words, at + 1) { break }
     }
 
-    at += 1
+    // The dot in "but before Mar. 2028" mustn't hide that the condition goes on after it.
+    at = deadlines.after(@words, at, @written_by) else (at + 1)
   }
 
   at

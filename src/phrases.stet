@@ -170,6 +170,13 @@ const descriptions: List<Str> = [
 
 fn is_description(words: Words, at: Int) -> Bool { words.after_any(at, descriptions) is not none }
 
+pub fn is_negation(word: Str) -> Bool {
+  word is "not" | "no" | "never" | "neither" | "nor" | "none" | "nothing" | "nobody" | "cannot"
+      | "dont"
+    or word.ends_with("n't")
+    or word.ends_with("n’t")
+}
+
 // These put a condition on the reminder, in a way that the program never understands.
 pub fn is_exception(word: Str) -> Bool { word is "unless" | "except" | "whichever" }
 

@@ -113,6 +113,18 @@ pub fn Words.wording(self, start: Int, end: Int) -> Text {
   @text[@items[start].start..@items[end - 1].end].words().list().join(" ")
 }
 
+// Returns the text without these runs of words, or the space before each. A run is the position of
+// its first word and the one after its last. They're in order, and none starts the text.
+pub fn Words.without(self, runs: [(Int, Int)]) -> Text {
+  var text = "", kept_from = 0
+  for (start, end) in runs {
+    text.add(@text[kept_from..@items[start - 1].end])
+    kept_from = @items[end - 1].end
+  }
+
+  text + @text[kept_from..]
+}
+
 // Whether this word is a quote that has no space before it.
 pub fn Words.is_closing_quote(self, position: Int) -> Bool {
   position > 0 and is_quote(@at(position)) and @items[position - 1].end == @items[position].start
