@@ -1298,3 +1298,45 @@ test "nor does a deadline that has passed, but any other date after before does"
     expect report_on([("a.py", source)], "--quiet") == CommandResult { stdout }
   })
 }
+
+test "a MySQL procedure's reminders are found, and a Postgres string is still a string"
+    with scenarios {
+  with_project(() => {
+    procedure = """
+      DELIMITER $$
+      CREATE PROCEDURE p()
+      BEGIN
+        -- TODO: remove after 2026
+        SELECT '-- TODO: remove after 2020';
+      END$$
+      DELIMITER ;
+      -- TODO: remove after 2026
+
+      """
+    postgres = """
+      /*
+      DELIMITER $$
+      */
+      SELECT $$
+      -- TODO: remove after 2020
+      $$;
+      -- TODO: remove after 2026
+
+      """
+    stdout = """
+      DUE (3)
+
+        2027-01-01 has arrived
+          my.sql:4
+            | TODO: remove after 2026
+          my.sql:8
+            | TODO: remove after 2026
+          pg.sql:7
+            | TODO: remove after 2026
+
+      3 due, 0 waiting, 0 unclear as of 2027-01-09
+
+      """
+    expect report_on([("my.sql", procedure), ("pg.sql", postgres)]) == CommandResult { stdout }
+  })
+}
