@@ -1340,3 +1340,12 @@ test "a MySQL procedure's reminders are found, and a Postgres string is still a 
     expect report_on([("my.sql", procedure), ("pg.sql", postgres)]) == CommandResult { stdout }
   })
 }
+
+test "a DELIMITER line changes nothing for delimiters that I supply" with scenarios {
+  with_project(() => {
+    write_file("standard.json", standard_sql)
+    write_file("a.sql", "DELIMITER $$\n-- TODO: remove after 2026\nEND$$\n")
+    expect totals("a.sql --languages standard.json")
+      == CommandResult { stdout: "0 due, 0 waiting, 0 unclear" }
+  })
+}

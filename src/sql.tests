@@ -92,3 +92,92 @@ test "nor is one that has any two things in a string, before a decoy" with scena
 test "nor is one whose last line ends in a comment, if it's read the wrong way" with scenarios {
   check(:mysql, [:single_quoted([:apostrophe, :quote, :quote, :line_decoy])])
 }
+
+// A line that says what ends a statement, and whether that's then $$.
+table Command | text: Str                 | sets_dollars: Bool {
+  dollars     | "DELIMITER $$"            | true
+  lower       | "  delimiter\t$$ "        | true
+  mixed       | "Delimiter $$\r"          | true
+  semicolon   | "DELIMITER ;"             | false
+  slashes     | "\tdelimiter //"          | false
+  commented   | "DELIMITER ; -- as usual" | false
+}
+
+// A string or a comment that's the same whatever ends a statement.
+table Wrapper | open: Str    | close: Str {
+  comment     | "/*"         | "*/"
+  quotes      | "SELECT '"   | "';"
+  tagged      | "SELECT $f$" | "$f$;"
+}
+
+// Code that only looks like such a line.
+const lookalikes: List<Str> = [
+  "  delimiter CHAR(1),",
+  "  delimiter = ',',",
+  "  delimiter,",
+  "DELIMITERS ;",
+  "x DELIMITER ;",
+  "-- DELIMITER ;",
+  "-- DELIMITER $$",
+  "DELIMITER $$,$$",
+]
+
+type Step = command(Command) | wrapped(Wrapper, Command) | lookalike(u8) | body(is_spaced: Bool)
+
+// Returns the source, and the place and wording of each of its reminders.
+fn write_script(steps: [Step]) -> (Text, Text) {
+  var source = "", entries = "", ends_with_dollars = false
+  for step in steps {
+    match step {
+      :command(command) => {
+        source.add("{command.text}\n")
+        ends_with_dollars = command.sets_dollars
+      }
+      :wrapped(wrapper, command) => source.add("{wrapper.open}\n{command.text}\n{wrapper.close}\n")
+      :lookalike(index) => source.add("SELECT\n{lookalikes[Int(index) % lookalikes.size]}\n1;\n")
+      :body(is_spaced) => {
+        // Between two $$, this is code for MySQL and a string for Postgres.
+        dollars = if is_spaced or not ends_with_dollars { " $$" } else { "$$" }
+        source.add("DO{dollars}BEGIN\n")
+        wording = "TODO: remove after 2026"
+        if ends_with_dollars {
+          entries.add("    a.sql:{source.count("\n") + 1}\n      | {wording}\n")
+        }
+
+        source.add("-- {wording}\nSELECT '-- TODO: decoy after 2020';\nEND{dollars}\n")
+      }
+    }
+  }
+
+  (source, entries)
+}
+
+fn check_script(steps: [Step]) {
+  (source, entries) = write_script(steps)
+  scenarios.run(main.main, autostart: false, () => {
+    for start in ["", "\u{feff}"] {
+      expect entries_for(start + source) == CommandResult { stdout: entries }
+    }
+  })
+}
+
+test "$$ opens a string exactly where it doesn't end a statement" (steps: List<Step>)
+    with scenarios {
+  check_script(steps)
+}
+
+test "that's so whatever comes between a DELIMITER line and a body" with scenarios {
+  var between = List<Step>()
+  for command in Command.all {
+    between.push(:command(command))
+    for wrapper in Wrapper.all { between.push(:wrapped(wrapper, command)) }
+  }
+
+  for index in 0..lookalikes.size { between.push(:lookalike(u8(index))) }
+  check_script([:command(each(:dollars, :semicolon)), each(between), :body(false), :body(true)])
+}
+
+test "after a statement, a word can end them too" with scenarios {
+  source = "DELIMITER $$\nEND$$\nDELIMITER GO\nDO $$ -- TODO: decoy after 2020\n$$"
+  scenarios.run(main.main, autostart: false, () => expect entries_for(source) == CommandResult {})
+}
