@@ -111,6 +111,9 @@
   and condition, and a true heading would do the same for it. A line beside an answered wording then
   counts if either way has it. If neither way closes everything, the warning is about the standard
   way. Postgres's `E'…'` has escapes either way.
+- Any line of SQL code that starts with DELIMITER and another delimiter ends the reach of
+  `DELIMITER $$`, even with a comment after it. A column inside a statement, as in
+  `delimiter CHAR(1)` or `delimiter = ','`, doesn't.
 - A string or a comment that never closes gets a warning, which doesn't change the exit code.
 - An answer is `yes`, `no` or `remark` in lower case, or a date as YYYY-MM-DD. Nothing may follow the
   last quote. An answer that's repeated counts once, at its first line. Every bad line is named.

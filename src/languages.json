@@ -78,7 +78,8 @@
       {"open": ["q'{", "Q'{", "nq'{", "nQ'{", "Nq'{", "NQ'{"], "close": "}'", "multiline": true},
       {"open": ["q'<", "Q'<", "nq'<", "nQ'<", "Nq'<", "NQ'<"], "close": ">'", "multiline": true},
       {"open": ["$<tag>$"], "close": "$<tag>$", "tag": "A-Za-z0-9_", "multiline": true, "after_word": false}
-    ]
+    ],
+    "terminator": {"command": "DELIMITER", "text": "$$"}
   },
   {
     "name": "CSS",

@@ -77,6 +77,10 @@ pub fn is_word_byte(byte: u8) -> Bool {
 // indent it.
 pub data HeredocSyntax { open: Delimiter, indented: Bool = false, posix: Bool = false }
 
+// After a line that has only `command` and `text`, that text ends statements and opens nothing,
+// until the next line with that command. MySQL's client has "DELIMITER $$".
+pub data Terminator { command: Delimiter, text: Delimiter }
+
 pub data Language {
   name: Text,
   files: List<Text>,
@@ -85,6 +89,7 @@ pub data Language {
   heredocs: List<HeredocSyntax> = [],
   code: List<Delimiter> = [],  // sequences that open nothing, such as a shell's \"
   jsx: Bool = false,           // whether a value can be an element, such as <p>Don't</p>
+  terminator: Terminator? = none,
 }
 
 pub Language is Json

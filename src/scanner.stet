@@ -1,6 +1,6 @@
 // Finds the comments and the string literals in a source file. It works on bytes, since old files
 // often aren't UTF-8.
-import ./languages { CommentSyntax, Hole, Language, StringSyntax, is_word_byte }
+import ./languages { CommentSyntax, Hole, Language, StringSyntax, Terminator, is_word_byte }
 import ./nesting { Markup, Nesting }
 
 pub type Kind = line_comment | block_comment | string
@@ -38,6 +38,7 @@ data Cursor {
   code_end: Int,
   depth: Int,
   sees_comments: Bool = true,
+  has_terminator: Bool = false,  // whether the language's terminator is in force
   heredocs: Deque<Heredoc> = Deque(),
   nesting: Nesting = Nesting(),
 }
@@ -77,6 +78,7 @@ fn Scanner.new(source: [u8], language: Language) -> Scanner {
 
   for heredoc in language.heredocs { can_open[heredoc.open[0]] = true }
   for code in language.code { can_open[code[0]] = true }
+  if language.terminator is some(terminator) { can_open[terminator.text[0]] = true }
 
   var can_nest = [false; 256]
   if language.strings.any(string => string.kind == :regex) {
@@ -109,11 +111,20 @@ fn Scanner.step(self, edit cursor: Cursor) -> Piece? {
     return @markup_piece(edit cursor, markup)
   }
 
+  if @language.terminator is some(terminator)
+      and (cursor.at == 0 or @source[cursor.at - 1] == '\n') {
+    cursor.has_terminator = @has_terminator_from(cursor, terminator)
+  }
+
   if byte == '\n' and cursor.heredocs.pop_front() is some(heredoc) {
     found = @heredoc_body(cursor.at, heredoc)
   } else if @can_open[byte] {
     if @language.code.first_where(code => @has_at(cursor.at, code)) is some(code) {
       code_size = code.size
+    } else if cursor.has_terminator
+        and @language.terminator is some(terminator)
+        and @has_at(cursor.at, terminator.text) {
+      code_size = terminator.text.size
     } else if cursor.sees_comments and @heredoc_at(cursor.at) is some((heredoc, size)) {
       cursor.heredocs.push_back(heredoc)
       code_size = size
@@ -132,6 +143,26 @@ fn Scanner.step(self, edit cursor: Cursor) -> Piece? {
   }
 
   found
+}
+
+const byte_order_mark = "\u{feff}"
+
+// Whether the terminator is in force from the line of code that starts here.
+fn Scanner.has_terminator_from(self, cursor: Cursor, terminator: Terminator) -> Bool {
+  row = @source[cursor.at..@line_end(cursor.at)]
+  line = (row.strip_prefix(byte_order_mark) else row).trim()
+  if not line.starts_with_no_case_ascii(terminator.command) { return cursor.has_terminator }
+
+  rest = line[terminator.command.size..]
+  if rest.is_empty() or not blanks.has(rest[0]) { return cursor.has_terminator }
+
+  argument = rest.trim_start()
+  if not cursor.has_terminator { return argument == terminator.text.bytes }
+
+  // Inside a statement, it may be a column's name, as in "delimiter CHAR(1)" or "delimiter = ','".
+  is_name = (is_word_byte(argument[0]) or argument[0] == '=')
+    and not @source[..cursor.code_end].ends_with(terminator.text)
+  is_name or argument.starts_with(terminator.text)
 }
 
 fn Scanner.pass_bracket(self, edit cursor: Cursor) {
