@@ -1349,3 +1349,21 @@ test "a DELIMITER line changes nothing for delimiters that I supply" with scenar
       == CommandResult { stdout: "0 due, 0 waiting, 0 unclear" }
   })
 }
+
+test "a quiet run warns of an unclosed string that may hide a reminder" with scenarios {
+  with_project(() => {
+    expect report_on([("a.sql", "select [it's] from t;\n-- TODO: remove after 2026\n")], "--quiet")
+      == CommandResult {
+        stderr: "reminders: a.sql:1: a string or comment isn't closed, if this file is standard SQL\n",
+      }
+
+    files: List<(Str, Str)> = [
+      ("a.py", "# TODO: remove after 2026\nx = 1\n"),
+      ("b.py", "x = 1\ny = \"\"\"\n# TODO: remove after 2026\n"),
+    ]
+    expect report_on(files, "--quiet") == CommandResult {
+      stdout: one_due("a.py:1", "TODO: remove after 2026"),
+      stderr: "reminders: b.py:2: a string or comment isn't closed, if this file is Python\n",
+    }
+  })
+}
