@@ -1,0 +1,96 @@
+// Leaves a string or a comment open above other text, and checks when a quiet run says so.
+import server/scenarios { CommandResult, run_command, write_file }
+import ./main
+
+// `line` starts a line comment, and `open` is never closed.
+table Opener  | file: Str | line: Str | open: Str {
+  apostrophe  | "a.sql"   | "--"      | "select [it's]"
+  dollars     | "a.sql"   | "--"      | "do $f$"
+  docstring   | "a.py"    | "#"       | "x = \"\"\""
+  one_line    | "a.go"    | "//"      | "x = \"a"
+  comment     | "a.c"     | "//"      | "/*"
+  heredoc     | "a.sh"    | "#"       | "cat <<END"
+  hole        | "a.js"    | "//"      | "x = `$\{"
+  element     | "a.jsx"   | "//"      | "<p></p>; x = <p>"
+  long_string | "a.lua"   | "--"      | "x = [["
+}
+
+// A comment's text, and whether that starts a reminder.
+table Remark | text: Str              | has_marker: Bool {
+  plain      | " TODO: after 2030"    | true
+  bare       | " FIXME soon"          | true
+  lower      | " todo: after 2030"    | true
+  touching   | "hack(ann) after 2030" | true
+  tag        | " @todo x"             | true
+  late       | " Slow. XXX cache it"  | true
+  prose      | " the TODO list"       | false
+  verb       | " hack around it"      | false
+  name       | " see docs/TODO.md"    | false
+  longer     | " TODOS: none"         | false
+}
+
+data Row { follows_code: Bool, remark: Remark }
+
+fn Opener.write(self, rows: [Row]) -> Text {
+  rows
+    .map(row => "{if row.follows_code { "y = 1 " } else { "" }}{@line}{row.remark.text}\n")
+    .join("")
+}
+
+fn run_on(file: Str, source: Str, options: Str = "") -> CommandResult {
+  write_file(file, source)
+  run_command("{file} --today 2027-01-09 {options}")
+}
+
+fn check(opener: Opener, above: [Row], below: [Row]) {
+  has_marker = below.any(row => row.remark.has_marker)
+  source = "{opener.write(above)}{opener.open}\n{opener.write(below)}"
+  scenarios.run(main.main, autostart: false, () => {
+    // These are the reminders that may be hidden.
+    expect run_on(opener.file, opener.write(below)).stdout.contains(opener.file) == has_marker
+
+    warning = run_on(opener.file, source).stderr
+    expect warning.starts_with(
+      "reminders: {opener.file}:{above.size + 1}: a string or comment isn't"
+    )
+    expect run_on(opener.file, source, "--quiet")
+      == CommandResult { stderr: if has_marker { warning } else { "" } }
+  })
+}
+
+test "a quiet run warns exactly when there's a marker after what's left open" (
+  opener: Opener,
+  above: List<Row>,
+  below: List<Row>,
+) with scenarios {
+  check(opener, above, below)
+}
+
+test "that's so for every form of marker, in every kind of text that's left open" with scenarios {
+  row = Row { follows_code: each(true, false), remark: each(Remark.all) }
+  check(each(Opener.all), [Row { follows_code: false, remark: :plain }], [row])
+}
+
+test "on the line where it opens, only a marker that comes after it counts" with scenarios {
+  (source, is_warned) = each(
+    ("select 'TODO: after 2030", true),
+    ("select [it's] -- todo: after 2030", true),
+    ("select [it's] /*todo: after 2030*/", true),
+    ("/* TODO: after 2030 */ select [it's]", false),
+  )
+  scenarios.run(main.main, autostart: false, () => {
+    warning = run_on("a.sql", source).stderr
+    expect not warning.is_empty()
+    expect run_on("a.sql", source, "--quiet")
+      == CommandResult { stderr: if is_warned { warning } else { "" } }
+  })
+}
+
+test "if neither way to read SQL closes everything, either may hide a reminder" with scenarios {
+  // With escapes, the first string never closes. Without them, the last comment doesn't.
+  source = "select 'a\\', \"\n-- TODO: after 2030\n\"\n/*"
+  scenarios.run(main.main, autostart: false, () => {
+    stderr = "reminders: a.sql:4: a string or comment isn't closed, if this file is standard SQL\n"
+    expect run_on("a.sql", source, "--quiet") == CommandResult { stderr }
+  })
+}
