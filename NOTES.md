@@ -1,16 +1,15 @@
 # Notes
 
 ## Open questions
-- **Should `--quiet` name a file that can't be read?** It does, even when nothing is due, since rule 5
-  outranks "prints nothing at all". So there's mail each morning until the file is mended or excluded.
-- **Should `--quiet` warn of a string or a comment that never closes?** It doesn't, since that's a
-  notice, and one odd file would send mail every day. But a reminder after it can be missed, and only
-  the full report then says so.
+- **Should `--quiet` also warn when the only marker is before the unclosed text?** It doesn't, as the
+  owner asked. But a stray apostrophe can pair with a later quote, so that a reminder between them is
+  hidden and it's the last quote that's left open. Only the full report then warns.
 
 ## Rules that must always hold
 1. Text inside a string literal never becomes a reminder.
-2. A reminder is due only when its whole condition is known to be true, counting my answers. A ticket
-   that isn't listed, or a part that can't be read and isn't answered, never counts as true.
+2. A reminder is due only when its whole condition is known to be true, counting my answers, wherever
+   its lines wrap. A ticket that isn't listed, or a part that can't be read and isn't answered, never
+   counts as true.
 3. A reminder whose condition is known to be true, counting my answers, is reported as due.
 4. Each report has the comment's own wording, its exact file and the line that it starts on.
 5. No reminder is lost or reported twice. If a file can't be read, I'm told.
@@ -20,7 +19,8 @@
 8. Replacing the `?` of a question with an answer always works.
 9. A quiet run shows exactly the due reminders that the full report shows.
 10. A quiet morning with nothing for me to do sends no mail. A file that can't be read, a bad option
-    or input file, or lost output is something to do.
+    or input file, lost output, or unclosed text that may hide a reminder is something to do.
+11. If unclosed text may hide a reminder, I'm told, even in a quiet run.
 
 ## Other rules
 - A date with no year is unknown, unless `--written-by DATE` says how old the comments are. It's
@@ -115,6 +115,9 @@
   `DELIMITER $$`, even with a comment after it. A column inside a statement, as in
   `delimiter CHAR(1)` or `delimiter = ','`, doesn't.
 - A string or a comment that never closes gets a warning, which doesn't change the exit code.
+- After unclosed text, a marker is one that would start a reminder if its line, or what follows a
+  comment's delimiter there, were a comment. So "the TODO list" leaves a quiet run silent. If neither
+  way to read a SQL file closes everything, a marker after what either leaves open counts.
 - An answer is `yes`, `no` or `remark` in lower case, or a date as YYYY-MM-DD. Nothing may follow the
   last quote. An answer that's repeated counts once, at its first line. Every bad line is named.
 - A place may have spaces in it, and a folder may end with a slash. `./lib` and `.` aren't how the

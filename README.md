@@ -50,7 +50,7 @@ prints
 | `--tickets FILE` | Ticket states, one on each line, as in `42 closed` or `PAY-7,open`. |
 | `--answers FILE` | Your answers to what it can't check. See [Answers](#answers). |
 | `--questions` | In place of the report, print lines to fill in for `--answers`. |
-| `--quiet` | Print only what's due, or else nothing. See [A morning run](#a-morning-run). |
+| `--quiet` | Print only what's due, errors and what may hide a reminder. See [A morning run](#a-morning-run). |
 | `--today DATE` | Use this date in place of the local one. |
 | `--written-by DATE` | No comment is newer than this. Without it, "after March" is unclear, since it has no year. Add `--written-by 2026-01-01` above, and that reminder is due. |
 | `--languages FILE` | Delimiters for more languages, tried before the built-in ones. |
@@ -86,8 +86,12 @@ prints just the DUE section and the last line:
 
 With `--today 2026-03-31` nothing is due, so it prints nothing at all, and there's no mail.
 
-It leaves out the notices on standard error: skipped files, answers that match nothing, and strings
-or comments that never close. Run it without `--quiet` now and then to see those. Errors are still
+It still warns of a string or a comment that never closes, on standard error, if a marker comes
+anywhere after the place where that opens, since a reminder may be hidden. That doesn't change the exit
+code. A stray quote that pairs with a later one can hide a reminder without this warning.
+
+It leaves out the other notices: skipped files, answers that match nothing, and unclosed text with no
+marker after it. Run it without `--quiet` now and then to see those. Errors are still
 printed, with their usual exit codes. So a source file that can't be read is named even when nothing
 else is due, until you mend it or `--exclude` it. `--quiet` with `--questions` is a bad option.
 
@@ -302,7 +306,8 @@ known cases. Given that reading, these are proved whenever the program finishes:
 | The place is exact | An entry starts with its file's name, and the number of the line that its marker is on. | Forming that name from the path, and counting lines that end with only a CR. |
 | None is lost or repeated | A comment line with a marker in capitals and a colon, such as `TODO:`, starts exactly one reminder, unless the marker ends a longer word or opens a quote. A second marker on that line starts none. The full report prints every reminder that was found. | Other forms of marker, searching folders, reading a file with several names once, and printing each reminder just once and in the right section. |
 | An unreadable file is named | A source file whose read fails, or that's refused for its backslashes, is recorded as a problem. | Printing the problems, the exit code, and paths or folders that can't be opened. |
-| A quiet run has just what's due | A quiet report has each due reminder in full, and no other. It's empty exactly when nothing is due. | That its headings, order and last line match the full report's, that standard error has only errors, and refusing `--questions`. |
+| A quiet run has just what's due | A quiet report has each due reminder in full, and no other. It's empty exactly when nothing is due. | That its headings, order and last line match the full report's, and refusing `--questions`. |
+| A quiet run says what it may have missed | Given valid options and input files, and output that isn't lost, it prints a message exactly when it recorded a problem with a source, or found a marker after unclosed text. | Finding that marker, and what the message says. |
 | Files aren't changed | The program can only read files. | |
 
 The tests include generated source files in every built-in language, whose reminders are known. Those

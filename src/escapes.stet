@@ -31,6 +31,11 @@ pub fn find_reminders(file: Str, source: [u8], language: Language, written_by: D
       and (not as_escape.is_closed() or (result.is_closed() and are_same(result, as_escape)))
   }
 
+  // If nothing settles the way, a reminder that either may hide isn't passed over.
+  claim if has_two_ways(source, language) and succeeds and not result.is_closed() {
+    result.may_hide_reminder == (as_text.may_hide_reminder or as_escape.may_hide_reminder)
+  }
+
   plain = reminders.find(file, source, language, written_by)
   if not has_two_ways(source, language) { return plain }
 
@@ -53,12 +58,15 @@ fn merge(take found: Found, other: Found) -> Found {
     reminder.beside.extend(other.reminders[index].beside)
   }
 
+  found.may_hide_reminder = found.may_hide_reminder or other.may_hide_reminder
   found
 }
 
-// Whether it's the first, but with the lines that either has beside each reminder.
+// Whether it's the first, but with the lines that either has beside each reminder, and with what
+// either may hide.
 spec fn is_merged(merged: Found, first: Found, second: Found) -> Bool {
   merged.unclosed_line == first.unclosed_line
+    and merged.may_hide_reminder == (first.may_hide_reminder or second.may_hide_reminder)
     and merged.reminders.size == first.reminders.size == second.reminders.size
     and every index, reminder in merged.reminders {
       one = first.reminders[index]

@@ -20,7 +20,7 @@ data Options {
   tickets: cli.File?,    // ticket states, with lines such as "42 closed"
   answers: cli.File?,    // answers to what can't be checked, with lines such as: yes "QA agrees"
   questions: Bool,       // print lines to fill in for --answers, in place of the report
-  quiet: Bool,           // print only what's due and any errors, or else nothing
+  quiet: Bool,           // print only what's due, errors and what may hide a reminder
   languages: cli.File?,  // comment and string delimiters, tried before the built-in ones
   today: Date?,          // use this date in place of today's
   written_by: Date?,     // no comment is newer than this, which settles dates that have no year
@@ -84,8 +84,11 @@ fn run(options: Options) -> Bool {
     }
   }
 
-  // A quiet run that has read every file prints no message, and one that hasn't always does.
-  claim if succeeds and options.quiet { result == (io.print_error never called) }
+  // A quiet run prints a message exactly when a file wasn't read, or may hide a reminder.
+  claim if succeeds and options.quiet {
+    (io.print_error never called)
+      == (result and every escapes.find_reminders returned found { not found.may_hide_reminder })
+  }
 
   // The same goes for the questions.
   claim before questions.write(asked, _, _) {
@@ -102,7 +105,12 @@ fn run(options: Options) -> Bool {
   given = load_answers(options.answers)
   written_by = options.written_by else facts.today
   var search = Search(load_languages(options.languages), options.exclude, written_by)
-  for path in options.paths { search.visit(path.path(), path.text()) }
+  for path in options.paths {
+    invariant search.may_have_missed()
+      == any escapes.find_reminders returned found { found.may_hide_reminder }
+
+    search.visit(path.path(), path.text())
+  }
 
   output = if options.questions {
     questions.write(search.reminders, given, facts)
@@ -111,9 +119,14 @@ fn run(options: Options) -> Bool {
   }
 
   io.with_stdout(add => add(output))
-  if not options.quiet {
-    if search.describe_skipped() is some(message) { warn(message) }
-    for message in search.warnings { warn(message) }
+  if not options.quiet and search.describe_skipped() is some(message) { warn(message) }
+  for at, warning in search.warnings {
+    invariant if options.quiet {
+      (io.print_error never called)
+        == every earlier in search.warnings[..at] { not earlier.may_hide_reminder }
+    }
+
+    if warning.may_hide_reminder or not options.quiet { warn(warning.message) }
   }
 
   // Even a quiet run names a file that it couldn't read, since something in it may be due.

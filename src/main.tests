@@ -988,7 +988,7 @@ test "it counts answers, and doesn't name those that match nothing" with scenari
   })
 }
 
-test "nor does it warn of an unclosed string" with scenarios {
+test "nor does it warn of an unclosed string that no marker follows" with scenarios {
   with_project(() => {
     expect report_on([("b.go", "\n`")], "--quiet") == CommandResult {}
     expect report_on([("b.go", "// TODO: after 2026\n`")], "--quiet")

@@ -33,8 +33,8 @@ pub fn Reminder.line_number(self) -> Int { @lines[0].number }
 pub fn Reminder.wording(self) -> Text { @lines.map(line => line.text).join(" ").utf8_lossy() }
 
 // `unclosed_line` is where the first comment or string starts that never ends. That often means
-// that the delimiters don't fit the file.
-pub data Found { reminders: List<Reminder>, unclosed_line: Int? }
+// that the delimiters don't fit the file, so it `may_hide_reminder` if a marker comes after it.
+pub data Found { reminders: List<Reminder>, unclosed_line: Int?, may_hide_reminder: Bool }
 
 pub fn Found.is_closed(self) -> Bool { @unclosed_line is none }
 
@@ -96,6 +96,8 @@ pub fn find(file: Str, source: [u8], language: Language, written_by: Date) -> Fo
     has_marker_on(reminder, source, reminder.line_number())
   }
 
+  claim not (result.is_closed() and result.may_hide_reminder)
+
   pieces = scanner.scan(source, language)
   lines = comment_lines.cut(source, pieces)
   reminders = extents.find(lines).map(extent => Reminder(file, lines, extent, written_by))
@@ -104,10 +106,21 @@ pub fn find(file: Str, source: [u8], language: Language, written_by: Date) -> Fo
     if extents.after_marker(first.text) is some(size) { marker_is_on_its_line(first, source, size) }
   }
 
-  unclosed_line = pieces
-    .first_where(piece => not piece.is_closed)
-    .map(piece => 1 + source[..piece.start].count(byte => byte == '\n'))
-  Found { reminders, unclosed_line }
+  unclosed = pieces.first_where(piece => not piece.is_closed)
+  unclosed_line = unclosed.map(piece => 1 + source[..piece.start].count(byte => byte == '\n'))
+  may_hide_reminder = unclosed is some(piece) and has_marker(source[piece.body_start..], language)
+  Found { reminders, unclosed_line, may_hide_reminder }
+}
+
+// Whether there's a marker in text whose comments aren't known. One may open at any delimiter,
+// which matters for a marker that has to be a comment's first word, as in "x = 1  # todo: tidy".
+fn has_marker(text: [u8], language: Language) -> Bool {
+  text.split('\n').any(row => {
+    extents.after_marker(row) is not none or language.comments.any(comment => {
+      open = comment.open.cut_text(languages.tag_placeholder).0
+      row.split_bytes(open)[1..].any(part => extents.after_marker(part) is not none)
+    })
+  })
 }
 
 fn Reminder.new(file: Str, all_lines: [Line], extent: Extent, written_by: Date) -> Reminder {

@@ -10,6 +10,8 @@ import ./reminders { Reminder }
 
 const version_control_folders = ".git/\n.hg/\n.svn/\n"
 
+pub data Warning { message: Text, may_hide_reminder: Bool }
+
 // `problems` are files that should have been read and weren't. `warnings` don't fail the run.
 pub type Search {
   languages: List<Language>,
@@ -20,12 +22,16 @@ pub type Search {
   pub readonly skipped_kinds: Map<Text, Int> = Map(),
   pub readonly reminders: List<Reminder> = [],
   pub readonly problems: List<Text> = [],
-  pub readonly warnings: List<Text> = [],
+  pub readonly warnings: List<Warning> = [],
 }
 
 pub fn Search.new(take languages: List<Language>, excluded: [Text], written_by: Date) -> Search {
   rules = glob.parse_gitignore(version_control_folders + excluded.join("\n"))
   Search { languages, excluded: rules, written_by }
+}
+
+pub spec fn Search.may_have_missed(self) -> Bool {
+  any warning in @warnings { warning.may_hide_reminder }
 }
 
 // `name` is the path as the user wrote it.
@@ -34,6 +40,10 @@ pub fn Search.visit(edit self, path: Path, name: Str) {
   claim every escapes.find_reminders returned found {
     every reminder in found.reminders { @reminders.has(reminder) }
   }
+
+  claim @may_have_missed()
+    == ((old self).may_have_missed()
+      or any escapes.find_reminders returned found { found.may_hide_reminder })
 
   @visit_or_fail(path, name) catch e { @problems.push(e.unquoted()) }
 }
@@ -120,9 +130,8 @@ fn Search.visit_file(edit self, path: Path, name: Str) {
   }
 
   if found.unclosed_line is some(line) {
-    @warnings.push(
-      "{name}:{line}: a string or comment isn't closed, if this file is {language.name}"
-    )
+    message = "{name}:{line}: a string or comment isn't closed, if this file is {language.name}"
+    @warnings.push(Warning { message, may_hide_reminder: found.may_hide_reminder })
   }
 
   @reminders.append(take found.reminders)
