@@ -64,6 +64,32 @@ expect_totals beside.sql '100000 due, 0 waiting, 0 unclear' lines.txt
 { echo '// TODO: once QA agrees'; seq 100000 | sed 's|.*|// and once client & nods|'; } > asked.c
 expect_totals asked.c '1 due, 0 waiting, 0 unclear' answers.txt
 
+# Any line above may open a condition, and the part below has all of its lines.
+{ echo '// a'; repeat 100000 '// if a'; repeat 100000 '// ('; echo '// TODO: by 2020-01-01'; } > above.c
+expect_totals above.c '1 due, 0 waiting, 0 unclear'
+
+{ echo '// Keep a'; cat above.c; echo '//'; echo '// Once a'; repeat 100000 '// b'; } | sed '200000s/$/ until a/' > around.c
+run around.c --questions | sed 's/^?/yes/' > lines.txt
+[ "$(grep -c '^yes' lines.txt)" = 2 ] || { echo "expected a question about each side"; exit 1; }
+expect_totals around.c '1 due, 0 waiting, 0 unclear' lines.txt
+
+{ echo '// TODO: once #1'; seq 100000 | sed 's|.*|// and #&, but before 2030|'; } > deadlines.c
+expect_totals deadlines.c '1 due, 0 waiting, 0 unclear'
+
+repeat 100000 'DELIMITER $$
+-- TODO: by 2020-01-01
+END$$
+DELIMITER ;
+DO $$ -- TODO: no $$' > procedures.sql
+expect_totals procedures.sql '20000 due, 0 waiting, 0 unclear'
+
+# A quiet run looks for a marker in all that follows an unclosed string.
+{ echo "select [it's]"; repeat 200000 'a -- b'; repeat_in_line 200000 '--/*'; echo; } > open.sql
+run open.sql --quiet > out 2>&1
+[ ! -s out ] || { echo "expected a quiet run to print nothing, but got: $(head out)"; exit 1; }
+echo 'a -- todo: b' >> open.sql
+run open.sql --quiet 2>&1 | grep -qF 'open.sql:1: a string'
+
 { repeat_in_line 100000 "<a>it's{("; printf '/* TODO: by 2020-01-01 */'; repeat_in_line 100000 ')}</a>'; } > deep.jsx
 expect_totals deep.jsx '1 due, 0 waiting, 0 unclear'
 
