@@ -155,7 +155,7 @@ pub fn running_on(lines: [Line], end: Int) -> List<u8>? {
   }
 
   paragraph = paragraph_at(lines, at)
-  below = joined(paragraph).utf8_lossy()
+  below = words_of(paragraph)
   may_go_on = runs_on(last.text, next.text)
     or last.text.ends_with(":")
     or (is_mid_sentence and not next.is_attached)
@@ -163,6 +163,8 @@ pub fn running_on(lines: [Line], end: Int) -> List<u8>? {
     or parser.opens_wait(below)
   if may_go_on { paragraph.map(line => line.text).join(" ") } else { none }
 }
+
+fn words_of(lines: [Line]) -> Words { Words(joined(lines).utf8_lossy()) }
 
 fn paragraph_at(lines: [Line], start: Int) -> [Line] {
   var end = start + 1
@@ -220,7 +222,7 @@ fn count_unfinished(above: [Line], marked: Line) -> Int {
 // Whether unfinished text runs into the marker's line as a whole, as "Once #1 closes," does.
 fn runs_in(above: [Line], marked: Line, has_lead_in: Bool) -> Bool {
   last = above.last() else return false
-  has_lead_in or leads_on(last.text, marked) or parser.opens_condition(joined(above).utf8_lossy())
+  has_lead_in or leads_on(last.text, marked) or parser.opens_condition(words_of(above))
 }
 
 fn leads_on(line: [u8], marked: Line) -> Bool { line.ends_with(":") or runs_on(line, marked.text) }
@@ -232,13 +234,13 @@ fn has_binding_line(above: [Line], marked: Line) -> Bool {
 
   // A border of stars may have hidden the end of a sentence.
   unfinished = lines[(lines.find_last_where(line => is_finished(line)) else -1) + 1..]
-  parser.has_condition_line(unfinished.join("\n"))
+  parser.has_condition_line(Words(unfinished.join("\n")))
     or unfinished.any(line => counts_alone(line, marked))
 }
 
 fn counts_alone(line: Str, marked: Line) -> Bool {
-  (leads_on(line, marked) or parser.opens_condition(line))
-    and parser.is_in_doubt(Words(line), false)
+  words = Words(line)
+  (leads_on(line, marked) or parser.opens_condition(words)) and parser.is_in_doubt(words, false)
 }
 
 fn is_unfinished_above(above: Line, line: Line) -> Bool {

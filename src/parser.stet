@@ -183,16 +183,14 @@ pub fn names_condition(words: Words) -> Bool {
 }
 
 // Whether text that's next to a reminder starts as a part of its condition might.
-pub fn opens_condition(text: Str) -> Bool {
-  words = Words(text)
+pub fn opens_condition(words: Words) -> Bool {
   start = after_opening_marks(words)
   opens_at(words, start, remarks.has_mention(words, start, words.count()))
     or phrases.joiner(words.at(start)) is not none
 }
 
 // Whether it starts by saying to keep or wait until something.
-pub fn opens_wait(text: Str) -> Bool {
-  words = Words(text)
+pub fn opens_wait(words: Words) -> Bool {
   phrases.starts_keeping(words, after_opening_marks(words)) and says_to_wait(words)
 }
 
@@ -213,9 +211,7 @@ fn opens_at(words: Words, at: Int, has_mention: Bool) -> Bool {
 
 // Whether a condition opens on any of these lines, wherever it ends, or they say to keep or wait
 // until something.
-pub fn has_condition_line(text: Str) -> Bool {
-  words = Words(text)
-
+pub fn has_condition_line(words: Words) -> Bool {
   // These describe the text from `at` on, so that no line searches all those below it.
   var opens = false, has_mention = false
   for at in reverse 0..words.count() {
