@@ -37,8 +37,8 @@ fn parse(words: Words, joiner_at: Int, written_by: Date) -> Deadline? {
 
   // Without the first date of "before March or April", the second would be enough to make it due.
   joiner = words.after(date_end, ",") else date_end
-  if phrases.joiner(words.at(joiner)) == :any
-      and after_date(words, joiner + 1, written_by) is not none {
+  other = words.after(joiner + 1, "before") else (joiner + 1)
+  if phrases.joiner(words.at(joiner)) == :any and after_date(words, other, written_by) is not none {
     return none
   }
 

@@ -140,8 +140,14 @@ test "so is one in a sentence with a negation" {
 }
 
 test "what isn't just a date stays in the condition" {
-  rest =
-    each("the release", "3/4/2028", "2020 users leave", "March 2026 or April 2026", "#42 closes")
+  rest = each(
+    "the release",
+    "3/4/2028",
+    "2020 users leave",
+    "March 2026 or April 2026",
+    "2025 or before 2026",
+    "#42 closes",
+  )
   expect read("TODO: remove once #57 closes, but before {rest}").contains("before {rest}")
   expect read(`TODO: once QA says "after 2026 and before 2028"`).contains("before 2028")
 }
