@@ -91,9 +91,9 @@ anywhere after the place where that opens, since a reminder may be hidden. That 
 code. A stray quote that pairs with a later one can hide a reminder without this warning.
 
 It leaves out the other notices: skipped files, answers that match nothing, and unclosed text with no
-marker after it. Run it without `--quiet` now and then to see those. Errors are still
-printed, with their usual exit codes. So a source file that can't be read is named even when nothing
-else is due, until you mend it or `--exclude` it. `--quiet` with `--questions` is a bad option.
+marker after it. Run it without `--quiet` now and then to see those. Errors are still printed, with
+their usual exit codes. So a source file that can't be read is named even when nothing else is due,
+until you mend it or `--exclude` it. `--quiet` with `--questions` is a bad option.
 
 ## Answers
 To settle the unclear reminders above without editing them, first ask for the questions:
@@ -233,7 +233,7 @@ Read a due reminder before you act on it, since these can come due too early:
       # TODO: remove after 2026
 
 - **A condition in the middle of a line above.** "Legacy shim, blocked on #57" holds nothing back,
-  since it neither opens with its condition nor says to keep or wait until something.
+  since it doesn't open with its condition, end with a comma, or say to keep or wait until something.
 - **A second paragraph below.** Only the first can count, so your `yes` to it settles all that's below.
 
 ## Languages
@@ -286,7 +286,7 @@ or a comment can be missed:
 The proofs start from what the program has read, and **the reading itself is only tested**:
 - where comments and strings begin and end
 - which lines carry a reminder on, which lines above or below it bear on it, and what's a heading
-- what a comment's English means: its dates, tickets, owners, conditions and remarks
+- what a comment's English means: its dates, deadlines, tickets, owners, conditions and remarks
 - the options, the ticket file and the answer file
 
 So a reminder that's misread can still come due too early, or be missed. [REVIEWS.md](REVIEWS.md) has
@@ -296,7 +296,7 @@ known cases. Given that reading, these are proved whenever the program finishes:
 |-|-|-|
 | No string becomes a reminder | Each line of a reminder is inside a comment, and overlaps no string. | |
 | Due only when known, and always then | A condition is due exactly when today's date and the ticket states show it to be true. However its unknown parts turn out, a due one is true and a waiting one is false. | |
-| No part of a condition is skipped | After the label, a word that's recognized as a ticket, a time or the start of a condition is never dropped as a remark. Only a text with "and before" or "but before" has any words left out first. Without answers, a reminder is due only if every part that was read holds, including those from its label and the lines beside it. | That a part means all that its words say, and that just a deadline's words are left out. |
+| No part of a condition is skipped | After the label, a word that's recognized as a ticket, a time or the start of a condition is never dropped as a remark. That's of the words left once any deadline is cut out, and nothing is cut from a text with no "and before" or "but before". Without answers, a reminder is due only if every part that was read holds, including those from its label and the lines beside it. | That a part means all that its words say, and that just a deadline's words are left out. |
 | Answers count | With answers, a reminder is due exactly when the date, the tickets and its answers show it to be true. Parts that are answered `remark` are left out. | Telling waiting from unclear when that rests on answers, the "answered" lines, naming unmatched answers, and what `--questions` writes. |
 | An answer counts only where it should | An answer applies only to an unknown part with the same words, or to the whole wording of a reminder with no condition left. It never changes the status of a stated condition that the date and the tickets settle. | Comparing the words, which places a reminder is in, and which of those is narrowest. |
 | A whole wording settles only itself | A reminder whose wording is answered isn't due until the lines that were found beside it are answered too, as true or as remarks. Below a reminder, only one paragraph is ever found. | |
@@ -313,8 +313,10 @@ known cases. Given that reading, these are proved whenever the program finishes:
 The tests include generated source files in every built-in language, whose reminders are known. Those
 run the whole command, with varied dates, owners, comment layouts and line ends. Others wrap a comment
 at every place, and hide what hasn't happened in its label, in quotes and in provisos. Others write
-SQL strings both ways, and draw comments of headings and reminders. Generated answers are checked
-against a model of their rules, with each quiet run compared to its full report, and questions about
-any file name and words are answered and read back. The scripts in test/ run the built program on
-real files, links and large inputs. JSX and the SQL dialects are tested only on written and generated
-cases, and not on a real project.
+SQL strings both ways and scripts with DELIMITER lines, draw comments of headings and reminders, wrap
+the conditions above and below a reminder, add deadlines to every kind of condition, and leave text
+unclosed above every form of marker. Generated answers are checked against a model of their rules,
+with each quiet run compared to its full report, and questions about any file name and words are
+answered and read back. The scripts in test/ run the built program on real files, links and large
+inputs. JSX and the SQL dialects are tested only on written and generated cases, and not on a real
+project.

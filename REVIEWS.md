@@ -1,5 +1,9 @@
 # Reviews
 
+Each review describes the code at its commit. Since then, bugs 1, 4, 5 and 11 have been mended. So have
+"Keep until" and "Wait until" in bug 6, the line above in bug 14, and the quiet run that said nothing of
+an unclosed string. The other cases still stand.
+
 ## 2027-01-09, at b6e496d
 I tried about 250 written comments: dates, labels, wrapped lines, headings and the lines beside a
 reminder, with and without answers. I also tried quiet runs, piping `--questions` into `--answers`,
