@@ -1,26 +1,20 @@
 # Notes
 
-## Open questions
-- **Should `--quiet` also warn when the only marker is before the unclosed text?** It doesn't, as the
-  owner asked. But a stray apostrophe can pair with a later quote, so that a reminder between them is
-  hidden and it's the last quote that's left open. Only the full report then warns.
-
 ## Rules that must always hold
 1. Text inside a string literal never becomes a reminder.
-2. A reminder is due only when its whole condition is known to be true, counting my answers, wherever
-   its lines wrap. A ticket that isn't listed, or a part that can't be read and isn't answered, never
-   counts as true.
-3. A reminder whose condition is known to be true, counting my answers, is reported as due.
-4. Each report has the comment's own wording, its exact file and the line that it starts on.
-5. No reminder is lost or reported twice. If a file can't be read, I'm told.
-6. My files are never changed.
-7. An answer affects only the words that it quotes, in its place, and never overrides a known date or
+2. A reminder is due exactly when its whole condition is known to be true, counting my answers,
+   wherever its lines wrap. A ticket that isn't listed, or a part that can't be read and isn't
+   answered, never counts as true.
+3. Each reminder is reported exactly once, with the comment's own wording, its exact file and the line
+   that it starts on.
+4. I'm told, even in a quiet run, of a file that can't be read, a bad option or input file, lost
+   output, and unclosed text with a marker after the place where it opens.
+5. Apart from those messages, a quiet run shows exactly the due reminders that the full report shows.
+   With nothing due and no such message, it prints nothing, so it sends no mail.
+6. An answer affects only the words that it quotes, in its place, and never overrides a known date or
    ticket state.
-8. Replacing the `?` of a question with an answer always works.
-9. A quiet run shows exactly the due reminders that the full report shows.
-10. A quiet morning with nothing for me to do sends no mail. A file that can't be read, a bad option
-    or input file, lost output, or unclosed text that may hide a reminder is something to do.
-11. If unclosed text may hide a reminder, I'm told, even in a quiet run.
+7. Replacing the `?` of a question with an answer always works.
+8. My files are never changed.
 
 ## Other rules
 - A date with no year is unknown, unless `--written-by DATE` says how old the comments are. It's
