@@ -1,17 +1,5 @@
 // Writes the comment text that's beside a reminder in many ways, and checks which of it counts.
-import time { Date }
-import ./languages
-import ./reminders { Reminder }
-
-fn reminders_in(source: Str) -> List<Reminder> {
-  built_in = languages.built_in()
-  go = languages.for_file(built_in, "a.go") else panic("no such language")
-  reminders.find("a.go", source, go, Date.parse("2027-01-09") else panic("not a date")).reminders
-}
-
-fn conditions_in(source: Str) -> List<Text> {
-  reminders_in(source).map(reminder => reminder.condition.describe())
-}
+import ./helpers { conditions_in, reminders_in }
 
 const dated = "TODO: remove after 2026"
 const date_alone = "2027-01-01 arrives"

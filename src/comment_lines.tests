@@ -1,11 +1,8 @@
-import ./languages
-import ./scanner
+import ./helpers { lines_in }
 
 // Shows each line's number and text, with a + if it's attached to the one before.
 fn show(source: Str) -> Text {
-  built_in = languages.built_in()
-  go = languages.for_file(built_in, "a.go") else panic("no such language")
-  cut(source, scanner.scan(source, go))
+  lines_in(source)
     .map(line => "{if line.is_attached { "+" } else { "" }}{line.number} {line.text.utf8_lossy()}")
     .join("|")
 }

@@ -1,13 +1,11 @@
-import time { Date }
-
-fn date(text: Str) -> Date { Date.parse(text) else panic("not a date") }
+import ./helpers { date, today }
 
 fn facts() -> Facts {
   var tickets = Map<Text, TicketState>()
   tickets["1"] = :closed
   tickets["2"] = :open
   tickets["3"] = :unrecognized("wontfix")
-  Facts { today: date("2027-01-09"), tickets }
+  Facts { today: today(), tickets }
 }
 
 fn ticket(id: Str) -> Condition { :event(:ticket(id)) }

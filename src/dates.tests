@@ -1,7 +1,6 @@
 import time { Date }
+import ./helpers { date }
 import ./words { Words }
-
-fn date(text: Str) -> Date { Date.parse(text) else panic("not a date") }
 
 // Returns the day on which the text comes due, if all of it is a date.
 fn due(text: Str, edge: Edge, written_by: Date = date("2026-11-15")) -> Text {

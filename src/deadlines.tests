@@ -1,19 +1,8 @@
 // Puts deadlines in reminders, and checks that each is read just as it is without them.
-import time { Date }
-import ./conditions { Condition, Facts }
-import ./languages
-import ./reminders
-import ./tickets
+import ./conditions { Condition }
+import ./helpers { facts, only_reminder_in }
 
-fn day(text: Str) -> Date { Date.parse(text) else panic("not a date") }
-
-fn condition_in(comment: Str) -> Condition {
-  built_in = languages.built_in()
-  go = languages.for_file(built_in, "a.go") else panic("no such language")
-  [reminder] = reminders.find("a.go", "/* {comment} */", go, day("2027-01-09")).reminders
-    else panic("expected one reminder")
-  reminder.condition
-}
+fn condition_in(comment: Str) -> Condition { only_reminder_in("/* {comment} */").condition }
 
 fn read(comment: Str) -> Text { condition_in(comment).describe() }
 
@@ -103,11 +92,10 @@ const vocabulary: List<Str> = [
 
 test "no deadline hides an open ticket" (choices: List<u8>) {
   words = choices.map(choice => vocabulary[Int(choice) % vocabulary.size])
-  facts = Facts { today: day("2027-01-09"), tickets: tickets.parse("42 closed\n57 open") }
   condition = condition_in("TODO: {words.join(" ")}")
   if words.has("once #57 closes") {
     expect condition.describe().contains("57")
-    expect words.has("or") or condition.status(facts) != :due
+    expect words.has("or") or condition.status(facts()) != :due
   }
 }
 

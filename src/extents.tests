@@ -1,12 +1,8 @@
-import ./comment_lines
-import ./languages
-import ./scanner
+import ./helpers { lines_in }
 
 // Shows the first and last line numbers of each reminder.
 fn show(source: Str) -> Text {
-  built_in = languages.built_in()
-  go = languages.for_file(built_in, "a.go") else panic("no such language")
-  lines = comment_lines.cut(source, scanner.scan(source, go))
+  lines = lines_in(source)
   find(lines).map(extent => "{lines[extent.first].number}-{lines[extent.end - 1].number}").join(" ")
 }
 

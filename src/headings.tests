@@ -1,19 +1,8 @@
-import time { Date }
-import ./conditions { Condition, Facts }
-import ./languages
+import ./conditions { Condition }
+import ./helpers { conditions_in, facts, reminders_in }
 import ./reminders { Reminder }
 
-fn today() -> Date { Date.parse("2027-01-09") else panic("not a date") }
-
-fn reminders_in(source: Str) -> List<Reminder> {
-  built_in = languages.built_in()
-  go = languages.for_file(built_in, "a.go") else panic("no such language")
-  reminders.find("a.go", source, go, today()).reminders
-}
-
-fn is_due(reminder: Reminder) -> Bool {
-  reminder.condition.status(Facts { today: today(), tickets: Map() }) == :due
-}
+fn is_due(reminder: Reminder) -> Bool { reminder.condition.status(facts()) == :due }
 
 // What comes before a comment's first line, between its lines, and after its last.
 table Layout | open: Str | between: Str | close: Str {
@@ -148,20 +137,16 @@ test "other text isn't a heading" {
   expect reminders_in(source).last_items(2).all(is_due)
 }
 
-fn conditions_in(source: Str) -> Text {
-  reminders_in(source).map(reminder => reminder.condition.describe()).join("|")
-}
-
 test "a heading can be the last line of an earlier reminder, which keeps it" {
   source = "// TODO: remove the log\n// When #57 closes:\n// TODO: remove the shim after 2026"
   expect reminders_in(source).map(reminder => reminder.lines.map(line => line.number))
     == [[1, 2], [3]]
-  expect conditions_in(source) == `ticket 57 closes|2027-01-01 arrives and "When #57 closes:"`
+  expect conditions_in(source) == ["ticket 57 closes", `2027-01-01 arrives and "When #57 closes:"`]
 }
 
 test "a heading is a condition even of a reminder that has no other, and is never true" {
   expect conditions_in("// After 2020:\n// - TODO: tidy. It's a mess.\n// - TODO(#1): tidy")
-    == `"After 2020:"|ticket 1 closes and "After 2020:"`
+    == [`"After 2020:"`, `ticket 1 closes and "After 2020:"`]
 }
 
 test "a heading's comment ends with its block, or at code" {
@@ -172,5 +157,5 @@ test "a heading's comment ends with its block, or at code" {
     "// When #57 closes:\n// TODO: tidy\nx // TODO: remove after 2026",
     "x // When #57 closes:\n// TODO: tidy\n\n// TODO: remove after 2026",
   )
-  expect conditions_in(source) == `"When #57 closes:"|2027-01-01 arrives`
+  expect conditions_in(source) == [`"When #57 closes:"`, "2027-01-01 arrives"]
 }

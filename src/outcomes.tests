@@ -1,20 +1,12 @@
-import time { Date }
 import ./answers
-import ./conditions { Facts }
-import ./languages
-import ./reminders
-import ./tickets
+import ./helpers { facts, reminders_in }
 
 // Shows the status of a comment's first reminder, and the events that decide it.
 fn outcome_of(comment: Str, answer_lines: [Str]) -> Text {
-  built_in = languages.built_in()
-  go = languages.for_file(built_in, "a.go") else panic("no such language")
-  today = Date.parse("2027-01-09") else panic("not a date")
-  facts = Facts { today, tickets: tickets.parse("42 closed\n57 open") }
-  found = reminders.find("a.go", "// {comment.replace("\n", "\n// ")}", go, today)
-  condition = of(found.reminders[0], answers.parse(answer_lines.join("\n")), facts).condition
-  events = condition.deciding_events(facts).map(event => "{event}")
-  "{condition.status(facts).name}: {events.join(", ")}"
+  found = reminders_in("// {comment.replace("\n", "\n// ")}")
+  condition = of(found[0], answers.parse(answer_lines.join("\n")), facts()).condition
+  events = condition.deciding_events(facts()).map(event => "{event}")
+  "{condition.status(facts()).name}: {events.join(", ")}"
 }
 
 test "a reminder that states no condition is answered by its whole wording" {

@@ -1,8 +1,6 @@
-import time { Date }
+import ./helpers { today }
 
-fn read(text: Str) -> Text {
-  whole_condition(parse(text, Date.parse("2027-01-09") else panic("not a date"))).describe()
-}
+fn read(text: Str) -> Text { whole_condition(parse(text, today())).describe() }
 
 test "the spec's example" {
   expect read("remove this after March, once ticket 42 closes.")

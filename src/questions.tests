@@ -1,26 +1,12 @@
-import time { Date }
 import ./answers
-import ./conditions { Facts }
-import ./languages
+import ./helpers { facts, reminders_in }
 import ./outcomes
 import ./reminders { Reminder }
 import ./report
-import ./tickets
-
-fn facts() -> Facts {
-  today = Date.parse("2027-01-09") else panic("not a date")
-  Facts { today, tickets: tickets.parse("42 closed\n57 open") }
-}
-
-fn find(file: Str, source: [u8]) -> List<Reminder> {
-  built_in = languages.built_in()
-  go = languages.for_file(built_in, "a.go") else panic("no such language")
-  reminders.find(file, source, go, facts().today).reminders
-}
 
 test "a question comes first if any of its reminders has a true part, even by an answer" {
-  a = find("a.go", "// TODO: once Ann nods\n// TODO: once Cy nods, once Bo nods")
-  b = find("b.go", "// TODO: once ann nods\n// TODO(#42): once ANN nods")
+  a = reminders_in("// TODO: once Ann nods\n// TODO: once Cy nods, once Bo nods")
+  b = reminders_in("// TODO: once ann nods\n// TODO(#42): once ANN nods", "b.go")
   expect write(a + b, answers.parse(`2020-01-01 "Bo nods"`), facts()) == """
     # b.go:1 TODO: once ann nods
     # b.go:2 TODO(#42): once ANN nods
@@ -37,7 +23,7 @@ test "a question comes first if any of its reminders has a true part, even by an
 }
 
 test "two groups with the same words share a question" {
-  found = find("a.go", "// TODO: in March. March.\n// TODO(#99). March.")
+  found = reminders_in("// TODO: in March. March.\n// TODO(#99). March.")
   expect report.write(found, Answers(), facts()).count("\n  \"March\" has no year") == 1
   expect write(found, Answers(), facts()) == """
     # a.go:1 TODO: in March. March.
@@ -77,16 +63,17 @@ test "replacing each ? works, however odd the file's name and the words are" {
     " nods\n\n// TODO: after 2026. \u{c}. In March. March.\n\n",
     "// When #57\n// closes:\n// TODO: after 2026\n//\n// Only\tif  \r\"so\"\n",
   ])
-  check_round(find(file, source), each(0..5))
+  check_round(reminders_in(source, file), each(0..5))
 }
 
 test "it works for any name and any words" (name: Text, words: List<Text>, first_reply: u8) {
   comments = words.map(text => "// TODO: once it's {text}\n\n")
-  check_round(find("{name}.go", "// TODO: after launch\n\n" + comments.join("")), first_reply)
+  source = "// TODO: after launch\n\n" + comments.join("")
+  check_round(reminders_in(source, "{name}.go"), first_reply)
 }
 
 test "and for any line beside an answered wording" (words: Text, first_reply: u8) {
   line = "Only if {words.replace("\n", " ")} nods,"
   source = "// TODO: tidy\n//\n// {line}\n\n// {line}\n// TODO: tidy\n\n// Later,\n// TODO: tidy"
-  check_round(find("a.go", source), first_reply, `yes "TODO: tidy"`)
+  check_round(reminders_in(source), first_reply, `yes "TODO: tidy"`)
 }

@@ -1,19 +1,4 @@
-import time { Date }
-import ./conditions { Facts }
-import ./languages
-import ./tickets
-
-fn find_in(source: [u8]) -> Found {
-  built_in = languages.built_in()
-  go = languages.for_file(built_in, "a.go") else panic("no such language")
-  find("a.go", source, go, Date.parse("2027-01-09") else panic("not a date"))
-}
-
-// Shows the owners and the condition of a comment's one reminder.
-fn read(comment: Str) -> Text {
-  [reminder] = find_in("// {comment}").reminders else panic("expected one reminder")
-  "{reminder.owners.join("+")}|{reminder.condition.describe()}"
-}
+import ./helpers { go, only_reminder_in, read, reminders_in, status_of, statuses_in, today }
 
 test "an owner can be written in several ways" {
   comment = each("TODO(ann): x", "TODO[@ann] x", "TODO (ann): x", "TODO @ann: x", "TODO: @ann x")
@@ -79,35 +64,23 @@ test "a condition goes on in the next line" {
 
 test "bytes that aren't UTF-8 are kept" {
   comment = concat(["caf", [0xE9], ". TODO: once #1 closes"])
-  [reminder] = find_in(concat(["\n// ", comment])).reminders else panic("expected one reminder")
+  reminder = only_reminder_in(concat(["\n// ", comment]))
   expect reminder.lines[0].text == comment and reminder.line_number() == 2
   expect reminder.condition.describe() == "ticket 1 closes"
 }
 
 test "an unclosed string is noticed" {
-  expect find_in("a\nb = `c\n").unclosed_line == 2
-  expect find_in("a // b").unclosed_line is none
+  expect find("a.go", "a\nb = `c\n", go(), today()).unclosed_line == 2
+  expect find("a.go", "a // b", go(), today()).unclosed_line is none
 }
 
 test "any label is read" (label: Text, body: Text) {
-  expect find_in("// TODO({label}){body}").reminders.size >= 1
+  expect reminders_in("// TODO({label}){body}").size >= 1
 }
 
 test "one reminder's last line doesn't run into the next reminder" {
-  found = find_in("// TODO: a after 2026 and\n// once #1 closes\n// TODO: b after 2026")
-  expect found.reminders[1].condition.describe() == "2027-01-01 arrives"
-}
-
-// Ticket 42 is closed, 57 is open, and PAY-9 isn't listed.
-fn statuses_in(source: Str) -> List<conditions.Status> {
-  today = Date.parse("2027-01-09") else panic("not a date")
-  facts = Facts { today, tickets: tickets.parse("42 closed\n57 open") }
-  find_in(source).reminders.map(reminder => reminder.condition.status(facts))
-}
-
-fn status_of(comment: Str) -> conditions.Status {
-  [status] = statuses_in("// {comment}") else panic("expected one reminder")
-  status
+  found = reminders_in("// TODO: a after 2026 and\n// once #1 closes\n// TODO: b after 2026")
+  expect found[1].condition.describe() == "2027-01-01 arrives"
 }
 
 test "reminders that were once due too early" {

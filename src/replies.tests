@@ -1,18 +1,14 @@
-import time { Date }
 import ./answers
-import ./conditions { Facts, Status }
+import ./conditions { Status }
+import ./helpers { date, facts }
 import ./parser
-import ./tickets
-
-fn date(text: Str) -> Date { Date.parse(text) else panic("not a date") }
 
 // Returns the status of what's left of a condition, given one reply. Ticket 42 is closed, 57 is
 // open, and 99 isn't listed.
 fn status_of(text: Str, wording: Str, reply: Str, written_by: Str = "2027-01-09") -> Status? {
-  facts = Facts { today: date("2027-01-09"), tickets: tickets.parse("42 closed\n57 open") }
   given = answers.parse("{reply} \"{wording}\"")
   condition = parser.whole_condition(parser.parse(text, date(written_by)))
-  (try apply(condition, given.at("a.go", 1), facts)).status(facts)
+  (try apply(condition, given.at("a.go", 1), facts())).status(facts())
 }
 
 test "a reply is shown as it's written" {

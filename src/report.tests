@@ -1,16 +1,11 @@
-import time { Date }
 import ./answers
 import ./conditions { Facts }
-import ./languages
-import ./reminders
+import ./helpers { reminders_in, today }
 import ./tickets
 
 fn report_on(source: Str, answer_file: Str = "") -> Text {
-  built_in = languages.built_in()
-  go = languages.for_file(built_in, "a.go") else panic("no such language")
-  today = Date.parse("2027-01-09") else panic("not a date")
-  facts = Facts { today, tickets: tickets.parse("1 closed\n9 open\n10 open\n3 wontfix") }
-  write(reminders.find("a.go", source, go, today).reminders, answers.parse(answer_file), facts)
+  facts = Facts { today: today(), tickets: tickets.parse("1 closed\n9 open\n10 open\n3 wontfix") }
+  write(reminders_in(source), answers.parse(answer_file), facts)
 }
 
 test "with no reminders, there are only totals" {

@@ -1,3 +1,4 @@
+import ./helpers { language_for }
 import ./languages { Language }
 
 // Returns the bodies of the comments, with a bar between them.
@@ -8,10 +9,7 @@ fn comments_in(language: Language, source: Str) -> Text {
     .join("|")
 }
 
-fn comments(file: Str, source: Str) -> Text {
-  built_in = languages.built_in()
-  comments_in(languages.for_file(built_in, file) else panic("no such language"), source)
-}
+fn comments(file: Str, source: Str) -> Text { comments_in(language_for(file), source) }
 
 test "line and block comments are found" {
   expect comments("a.go", "x // a\ny /* b\nc */ z /**/ // d") == "a|b\nc||d"
@@ -120,8 +118,7 @@ fn spellings(file: Str) -> List<Text> {
 test "no spelling changes how the next one is read" {
   (file, comment) =
     each(("a.c", "// yes"), ("a.css", "/* yes */"), ("a.py", "# yes"), ("a.sql", "-- yes"))
-  built_in = languages.built_in()
-  language = try languages.for_file(built_in, file)
+  language = language_for(file)
   for first in spellings(file) {
     for second in spellings(file) {
       source = "{first} {second} {comment}"
@@ -181,8 +178,7 @@ test "a slash after any other bracket is a division" {
 
 // Returns the comments, if everything in the source is closed.
 fn closed_comments(file: Str, source: Str) -> Text? {
-  built_in = languages.built_in()
-  language = try languages.for_file(built_in, file)
+  language = language_for(file)
   if scan(source, language).all(piece => piece.is_closed) { comments(file, source) } else { none }
 }
 
