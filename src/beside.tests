@@ -1,22 +1,12 @@
 // Writes the comment text that's beside a reminder in many ways, and checks which of it counts.
 import ./helpers { conditions_in, reminders_in }
+import ./layouts { Layout }
 
 const dated = "TODO: remove after 2026"
 const date_alone = "2027-01-01 arrives"
 
 // How the dated reminder is read if these lines are one unknown part of it.
 fn date_and(lines: [Text]) -> Text { "{date_alone} and \"{lines.join(" ")}\"" }
-
-// What comes before a comment's first line, between its lines, and after its last.
-table Layout | open: Str | between: Str | close: Str {
-  own_lines  | "// "     | "\n// "      | ""
-  aligned    | "x // "   | "\r\n  // "  | ""
-  starred    | "/*\n * " | "\n * "      | "\n */"
-  boxed      | "/*\n * " | "  *\n * "   | "  *\n *****/"
-  blocks     | "/* "     | " */\n/* "   | " */"
-}
-
-fn Layout.comment(self, lines: [Text]) -> Text { "{@open}{lines.join(@between)}{@close}" }
 
 // Returns every way to break the text into lines.
 fn wrappings(text: Str) -> List<List<Text>> {
@@ -108,7 +98,10 @@ test "nor does background that wraps, a finished sentence or another reminder's 
     "Keep until #57 closes.\nLegacy shim",
     "FIXME: slow\nKeep until #57 closes",
   )
-  source = each(Layout.all).comment(above.lines().map(line => Text(line)) + [dated])
+
+  // Beside code, a reminder doesn't go on in a line that isn't aligned with it.
+  layout = each(Layout.all.filter(layout => layout != :unaligned))
+  source = layout.comment_of("{above}\n{dated}")
   expect conditions_in(source).last() == date_alone
 }
 
@@ -135,7 +128,7 @@ const conditions_below: List<Str> = [
 
 test "wherever a condition below a reminder wraps, its part is what it is on one line" {
   // A box's right edge is quoted with its line, as it is in a reminder's wording.
-  layout = each(Layout.all.filter(layout => layout != :boxed))
+  layout = each(Layout.all.filter(layout => not layout.has_right_edge()))
   text = each(conditions_below)
   for lines in wrappings(text) {
     for source in [

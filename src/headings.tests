@@ -1,19 +1,14 @@
 import ./conditions { Condition }
 import ./helpers { conditions_in, facts, reminders_in }
+import ./layouts { Layout }
 import ./reminders { Reminder }
 
 fn is_due(reminder: Reminder) -> Bool { reminder.condition.status(facts()) == :due }
 
-// What comes before a comment's first line, between its lines, and after its last.
-table Layout | open: Str | between: Str | close: Str {
-  own_lines  | "// "     | "\n// "      | ""
-  indented   | "\t//"    | "\r\n\t//"   | ""
-  block      | "/*\n"    | "\n"         | "\n*/"
-  starred    | "/*\n * " | "\n * "      | "\n */"
-  boxed      | "/*\n * " | "  *\n * "   | "  *\n *****/"
-}
+// Each block is a comment of its own, so a heading in one doesn't reach the next.
+type OneComment = Layout where it != :blocks
 
-fn Layout.comment(self, text: Str) -> Text { "{@open}{text.replace("\n", @between)}{@close}" }
+fn one_comment_layouts() -> List<Layout> { Layout.all.filter(layout => layout != :blocks) }
 
 // The last two end a comment, and start another.
 type Row = heading | wrapped_heading | title | prose | blank | reminder | code | empty_line
@@ -34,14 +29,14 @@ fn write(rows: [Row], layout: Layout) -> Text {
   var source = "", lines = List<Text>()
   for index, row in rows {
     if row is :code | :empty_line {
-      source.add(layout.comment(lines.join("\n")) + if row == :code { "\nx\n" } else { "\n\n" })
+      source.add(layout.comment_of(lines.join("\n")) + if row == :code { "\nx\n" } else { "\n\n" })
       lines.clear()
     } else {
       lines.push(row.text(index))
     }
   }
 
-  source + layout.comment(lines.join("\n"))
+  source + layout.comment_of(lines.join("\n"))
 }
 
 fn times_unread(condition: Condition, wording: Str) -> Int {
@@ -83,7 +78,7 @@ fn check(rows: [Row], layout: Layout) {
 
 test "a reminder is held back by the last heading in its comment, and by no other" (
   rows: List<Row>,
-  layout: Layout,
+  layout: OneComment,
 ) {
   check(rows, layout)
 }
@@ -91,7 +86,7 @@ test "a reminder is held back by the last heading in its comment, and by no othe
 test "that's so whichever three rows come between a heading and a reminder" {
   check(
     [:heading, each(Row.all), each(Row.all), each(Row.all), :reminder],
-    each(:own_lines, :boxed),
+    each(:own_lines, :open_box),
   )
 }
 
@@ -114,11 +109,11 @@ test "however a heading is worded and wrapped, nothing below it is due" {
     "Shims. With a nod from legal:",
     "=== When #57 closes: ===",
   )
-  (layout, above) = (each(Layout.all), each("", "TODO: tidy\n"))
+  (layout, above) = (each(one_comment_layouts()), each("", "TODO: tidy\n"))
   words = heading.words().list()
   for at in 0..words.size {
     wrapped = "{words[..at].join(" ")}\n{words[at..].join(" ")}".trim_start()
-    source = layout.comment("{above}{wrapped}\n\n{two_reminders}")
+    source = layout.comment_of("{above}{wrapped}\n\n{two_reminders}")
     expect (source, reminders_in(source).count(is_due)) == (source, 0)
   }
 }
@@ -133,7 +128,7 @@ test "other text isn't a heading" {
     "Don't touch until #57 closes.\nCleanup:",
     "TODO: when #57 closes:",
   )
-  source = each(Layout.all).comment("{text}\n\n{two_reminders}")
+  source = each(Layout.all).comment_of("{text}\n\n{two_reminders}")
   expect reminders_in(source).last_items(2).all(is_due)
 }
 

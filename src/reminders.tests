@@ -1,4 +1,5 @@
 import ./helpers { go, only_reminder_in, read, reminders_in, status_of, statuses_in, today }
+import ./layouts { Layout }
 
 test "an owner can be written in several ways" {
   comment = each("TODO(ann): x", "TODO[@ann] x", "TODO (ann): x", "TODO @ann: x", "TODO: @ann x")
@@ -194,38 +195,25 @@ const early_comments: List<Str> = [
   "When #57 closes TODO: remove after 2026",
 ]
 
-// What comes before a comment's first line, between its lines, and after its last.
-table Layout | open: Str     | between: Str | close: Str {
-  own_lines  | "// "         | "\n// "      | ""
-  no_spaces  | "//"          | "\n//"       | ""
-  aligned    | "x // "       | "\n  // "    | ""
-  unaligned  | "x // "       | "\n// "      | ""
-  block      | "/* "         | "\n   "      | " */"
-  starred    | "/*\n * "     | "\n * "      | "\n */"
-  boxed      | "/*****\n * " | "  *\n * "   | " *\n *****/"
-  double     | "/** "        | " **\n ** "  | " **/"
-  blocks     | "/* "         | " */\n/* "   | " */"
-}
-
 // Starts a new line at each space whose bit is set in `breaks`.
-fn Layout.wrap(self, comment: Str, breaks: Int) -> Text {
-  var source = "{@open}", bits = breaks
+fn wrap(comment: Str, breaks: Int) -> Text {
+  var text = "", bits = breaks
   for index, word in comment.words().list() {
     if index > 0 {
-      source.add(if bits % 2 == 1 { @between } else { " " })
+      text.add(if bits % 2 == 1 { "\n" } else { " " })
       bits /= 2
     }
 
-    source.add(word)
+    text.add(word)
   }
 
-  source + @close
+  text
 }
 
 test "however a comment is wrapped, that doesn't make it due" {
   (comment, layout) = (each(early_comments), each(Layout.all))
   for breaks in 0..2.pow(comment.count(" ")) {
-    source = layout.wrap(comment, breaks)
+    source = layout.comment_of(wrap(comment, breaks))
     expect (source, statuses_in(source)) is (_, [:waiting | :unclear])
   }
 }
@@ -240,7 +228,7 @@ test "however a due comment is wrapped, it's still due" {
     each("TODO(ann): remove after March 2026, once #42 closes", "Slow. XXX by 2026. See #3.")
   layout = each(Layout.all.filter(layout => layout != :unaligned))
   for breaks in 0..2.pow(comment.count(" ")) {
-    source = layout.wrap(comment, breaks)
+    source = layout.comment_of(wrap(comment, breaks))
     expect (source, statuses_in(source)) == (source, [:due])
   }
 }
