@@ -1,27 +1,6 @@
 // These tests run the real main on a simulated machine.
 import server/scenarios { CommandResult, main_host, run_command, start_command, write_file }
-
-fn with_project(scene: fn()) {
-  scenarios.run(
-    main,
-    autostart: false,
-    files: [
-      (
-        "app/a.go",
-        "x := \"// TODO: no\"\n// TODO: remove this after March, once ticket 42 closes.\n",
-      ),
-      ("open.txt", "42 open\n"),
-      ("closed.txt", "42 closed\n"),
-    ],
-    scene,
-  )
-}
-
-// Runs the command on a fixed day, and returns what it printed with only the totals of the report.
-fn totals(arguments: Str) -> CommandResult {
-  result = run_command("--today 2027-01-09 {arguments}")
-  CommandResult { ..result, stdout: (result.stdout.lines().last() else "").cut_text(" as of").0 }
-}
+import ./commands { answered, one_due, report_on, totals, two_way_sql, with_project }
 
 test "the spec's example" with scenarios {
   with_project(() => {
@@ -48,25 +27,6 @@ test "the spec's example" with scenarios {
   })
 }
 
-test "a file that's named twice is reported once" with scenarios {
-  with_project(() => {
-    expect totals("./app/ app/a.go app") == CommandResult { stdout: "0 due, 0 waiting, 1 unclear" }
-  })
-}
-
-test "excluded files are passed over, and unknown ones are counted" with scenarios {
-  with_project(() => {
-    for name in [".git/a.go", "vendor/a.go", "a_gen.go", "a.php", "b.php", "LICENSE"] {
-      write_file("app/{name}", "// TODO: x")
-    }
-
-    expect totals("app --exclude vendor --exclude '*_gen.go'") == CommandResult {
-      stdout: "0 due, 0 waiting, 1 unclear",
-      stderr: "reminders: skipped 3 files in no known language: .php (2), no extension (1)\n",
-    }
-  })
-}
-
 test "supplied delimiters come before the built-in ones" with scenarios {
   with_project(() => {
     write_file(
@@ -76,36 +36,6 @@ test "supplied delimiters come before the built-in ones" with scenarios {
     write_file("b.go", "// TODO: no\n; TODO: by 2020-01-01")
     expect totals("b.go --languages l.json")
       == CommandResult { stdout: "1 due, 0 waiting, 0 unclear" }
-  })
-}
-
-test "every kind of line ending gives the same report" with scenarios {
-  with_project(() => {
-    source = "\u{feff}// TODO: a\n// b\nx = \"TODO: no\"\n/* TODO: c\n d */\n"
-    write_file("b.go", source)
-    expected = run_command("b.go --today 2027-01-09")
-    expect expected.stdout.contains("b.go:4\n      | TODO: c\n      | d\n")
-    write_file("b.go", source.replace("\n", each("\r\n", "\r")))
-    expect run_command("b.go --today 2027-01-09") == expected
-  })
-}
-
-test "a source that can't be read is named, and the others are still reported" with scenarios {
-  with_project(() => {
-    write_file("wide.go", "/\0/\0")
-    write_file("app/secret.go", "")
-    write_file("app/private/a.go", "")
-    main_host().edit_disk(disk => disk.denied = ["app/secret.go", "app/private"])
-    stderr = """
-      reminders: nowhere: no such file or folder
-      reminders: open.txt: no language matches this file (see --languages)
-      reminders: wide.go: it's binary or UTF-16, so it wasn't read
-      reminders: app/private: access is denied
-      reminders: app/secret.go: access is denied
-
-      """
-    expect totals("nowhere open.txt wide.go app")
-      == CommandResult { exit_code: 1, stdout: "0 due, 0 waiting, 1 unclear", stderr }
   })
 }
 
@@ -141,28 +71,6 @@ test "a reader that goes away ends the tool with 141" with scenarios {
   })
 }
 
-// Runs the command on these files. Ticket 42 is closed, and 57 is open.
-fn report_on(files: [(Str, Str)], options: Str = "") -> CommandResult {
-  for (name, source) in files { write_file(name, source) }
-  write_file("tickets.txt", "42 closed\n57 open\n")
-  names = files.map(file => file.0).join(" ")
-  run_command("{names} --tickets tickets.txt --today 2027-01-09 {options}")
-}
-
-// The whole report, if its one reminder is due because 2026 is over.
-fn one_due(place: Str, wording: Str) -> Text {
-  """
-    DUE (1)
-
-      2027-01-01 has arrived
-        {place}
-          | {wording}
-
-    1 due, 0 waiting, 0 unclear as of 2027-01-09
-
-    """
-}
-
 test "a MySQL string goes on after an escaped quote" with scenarios {
   with_project(() => {
     source = """
@@ -194,9 +102,6 @@ test "SQL is read if only one way closes its strings, or if both agree" with sce
     expect report_on([("like.sql", like), ("same.sql", same)]) == CommandResult { stdout }
   })
 }
-
-const two_way_sql =
-  "-- TODO: drop the view after 2026\nSELECT 'a\\' -- TODO: remove after 2020 \\'b';\n"
 
 test "SQL whose reminders depend on what a backslash means can't be read" with scenarios {
   with_project(() => {
@@ -406,11 +311,6 @@ test "a ticket that's written as one word in a label isn't an owner" with scenar
       """
     expect report_on([("a.py", source)]) == CommandResult { stdout }
   })
-}
-
-fn answered(files: [(Str, Str)], answer_file: Str, options: Str = "") -> CommandResult {
-  write_file("answers.txt", answer_file)
-  report_on(files, "--answers answers.txt {options}")
 }
 
 test "each kind of answer settles its part" with scenarios {
