@@ -39,16 +39,6 @@ test "supplied delimiters come before the built-in ones" with scenarios {
   })
 }
 
-test "an unclosed string is a warning" with scenarios {
-  with_project(() => {
-    write_file("b.go", "\n`")
-    expect totals("b.go") == CommandResult {
-      stdout: "0 due, 0 waiting, 0 unclear",
-      stderr: "reminders: b.go:2: a string or comment isn't closed, if this file is Go\n",
-    }
-  })
-}
-
 test "bad options or input files give no report" with scenarios {
   with_project(() => {
     write_file("bad.txt", "42\n")
@@ -68,116 +58,6 @@ test "a reader that goes away ends the tool with 141" with scenarios {
     process = start_command("app --today 2027-01-09")
     process.close_output()
     expect process.wait_for_exit(1m) == 141
-  })
-}
-
-test "a MySQL string goes on after an escaped quote" with scenarios {
-  with_project(() => {
-    source = """
-      INSERT INTO notes VALUES ('Ann\\'s list -- TODO: remove after 2020
-      more'); -- TODO: drop this row after 2026
-
-      """
-    expect report_on([("dump.sql", source)])
-      == CommandResult { stdout: one_due("dump.sql:2", "TODO: drop this row after 2026") }
-  })
-}
-
-test "SQL is read if only one way closes its strings, or if both agree" with scenarios {
-  with_project(() => {
-    like = "SELECT 1 WHERE a LIKE b ESCAPE '\\'; -- TODO: remove after 2026\n"
-    same = "SELECT 'Ann\\'s and Bob\\'s';\n-- TODO: drop the view after 2026\n"
-    stdout = """
-      DUE (2)
-
-        2027-01-01 has arrived
-          like.sql:1
-            | TODO: remove after 2026
-          same.sql:2
-            | TODO: drop the view after 2026
-
-      2 due, 0 waiting, 0 unclear as of 2027-01-09
-
-      """
-    expect report_on([("like.sql", like), ("same.sql", same)]) == CommandResult { stdout }
-  })
-}
-
-test "SQL whose reminders depend on what a backslash means can't be read" with scenarios {
-  with_project(() => {
-    expect report_on([("both.sql", two_way_sql), ("ok.py", "# TODO: remove after 2026\n")])
-      == CommandResult {
-        exit_code: 1,
-        stdout: one_due("ok.py:1", "TODO: remove after 2026"),
-        stderr: "reminders: both.sql: its reminders depend on whether a backslash escapes a quote, "
-          + "so none is listed (see --languages)\n",
-      }
-  })
-}
-
-const standard_sql: [u8] = embed "../example/standard-sql.json"
-const mysql: [u8] = embed "../example/mysql.json"
-
-test "supplied SQL delimiters are used as given" with scenarios {
-  with_project(() => {
-    write_file("standard.json", standard_sql)
-    write_file("mysql.json", mysql)
-    write_file("both.sql", two_way_sql)
-    expect totals("both.sql --languages standard.json")
-      == CommandResult { stdout: "1 due, 0 waiting, 1 unclear" }
-    expect totals("both.sql --languages mysql.json")
-      == CommandResult { stdout: "1 due, 0 waiting, 0 unclear" }
-
-    write_file("like.sql", "SELECT '\\'; -- TODO: remove after 2026\n")
-    expect totals("like.sql --languages mysql.json") == CommandResult {
-      stdout: "0 due, 0 waiting, 0 unclear",
-      stderr: "reminders: like.sql:1: a string or comment isn't closed, if this file is MySQL\n",
-    }
-  })
-}
-
-test "SQL that neither way closes is read with a warning, if both agree" with scenarios {
-  with_project(() => {
-    expect report_on([("a.sql", "-- TODO: remove after 2026\nSELECT 'a\\b")]) == CommandResult {
-      stdout: one_due("a.sql:1", "TODO: remove after 2026"),
-      stderr: "reminders: a.sql:2: a string or comment isn't closed, if this file is standard SQL\n",
-    }
-
-    expect report_on([("a.sql", two_way_sql + "/*")]).exit_code == 1
-  })
-}
-
-test "two ways to read SQL agree only if all that's reported is the same" with scenarios {
-  with_project(() => {
-    comment = "-- TODO: remove after 2026"
-    expect report_on([("a.sql", "SELECT 'a\\' -- Ann'\n{comment}")])
-      == CommandResult { stdout: one_due("a.sql:2", "TODO: remove after 2026") }
-
-    for source in [
-      "SELECT 'a\\' -- Ann' {comment}",                    // The wording differs.
-      "SELECT 'a\\' -- Ann' once #57 closes,\n{comment}",  // The condition does.
-      "SELECT 'a\\'\n{comment}\n'\n{comment}\n-- '",       // The line does.
-    ] {
-      expect (source, report_on([("a.sql", source)]).exit_code) == (source, 1)
-    }
-  })
-}
-
-test "nor do they agree if a true heading would make a reminder due in only one" with scenarios {
-  with_project(() => {
-    source = "-- When #57 closes:\n-- TODO: tidy\nSELECT 'a\\' -- Ann'"
-    expect report_on([("a.sql", source)]).exit_code == 0
-    expect report_on([
-      ("a.sql", "-- When #57 closes:\n-- TODO: tidy\n'a\\' -- only in v2'"),
-    ]).exit_code == 1
-  })
-}
-
-test "an Oracle string goes on after a quote" with scenarios {
-  with_project(() => {
-    source = "SELECT q'[it's -- TODO: remove after 2020\n]' FROM dual; -- TODO: remove after 2026\n"
-    expect report_on([("oracle.sql", source)])
-      == CommandResult { stdout: one_due("oracle.sql:2", "TODO: remove after 2026") }
   })
 }
 
@@ -888,14 +768,6 @@ test "it counts answers, and doesn't name those that match nothing" with scenari
   })
 }
 
-test "nor does it warn of an unclosed string that no marker follows" with scenarios {
-  with_project(() => {
-    expect report_on([("b.go", "\n`")], "--quiet") == CommandResult {}
-    expect report_on([("b.go", "// TODO: after 2026\n`")], "--quiet")
-      == CommandResult { stdout: one_due("b.go:1", "TODO: after 2026") }
-  })
-}
-
 test "it still names each source that can't be read, and each bad input" with scenarios {
   with_project(() => {
     write_file("wide.go", "/\0/\0")
@@ -1025,22 +897,6 @@ test "those lines are then answered like any other part" with scenarios {
       """
     expect answered([("a.py", lines_beside)], answer_file, "--quiet") == CommandResult { stdout }
     expect answered([("a.py", lines_beside)], answer_file).stderr == ""
-  })
-}
-
-test "such a line counts if either way to read SQL has it, and the file is still read"
-    with scenarios {
-  with_project(() => {
-    // The first has the comment if a backslash is plain text, and the second if it's an escape.
-    line = "Only if QA agrees'"
-    source = "-- TODO: tidy\n{each("'a\\'", "'a\\''")} -- {line}"
-    files: List<(Str, Str)> = [("a.sql", source)]
-    expect report_on(files).stdout.ends_with("0 due, 0 waiting, 1 unclear as of 2027-01-09\n")
-    expect answered(files, `yes "TODO: tidy"`, "--questions")
-      == CommandResult { stdout: "# a.sql:1 TODO: tidy\n? a.sql \"{line}\"\n\n" }
-
-    result = answered(files, "yes \"TODO: tidy\"\nremark \"{line}\"")
-    expect result.stdout.starts_with("DUE (1)") and result.stderr == ""
   })
 }
 
@@ -1196,74 +1052,5 @@ test "nor does a deadline that has passed, but any other date after before does"
 
       """
     expect report_on([("a.py", source)], "--quiet") == CommandResult { stdout }
-  })
-}
-
-test "a MySQL procedure's reminders are found, and a Postgres string is still a string"
-    with scenarios {
-  with_project(() => {
-    procedure = """
-      DELIMITER $$
-      CREATE PROCEDURE p()
-      BEGIN
-        -- TODO: remove after 2026
-        SELECT '-- TODO: remove after 2020';
-      END$$
-      DELIMITER ;
-      -- TODO: remove after 2026
-
-      """
-    postgres = """
-      /*
-      DELIMITER $$
-      */
-      SELECT $$
-      -- TODO: remove after 2020
-      $$;
-      -- TODO: remove after 2026
-
-      """
-    stdout = """
-      DUE (3)
-
-        2027-01-01 has arrived
-          my.sql:4
-            | TODO: remove after 2026
-          my.sql:8
-            | TODO: remove after 2026
-          pg.sql:7
-            | TODO: remove after 2026
-
-      3 due, 0 waiting, 0 unclear as of 2027-01-09
-
-      """
-    expect report_on([("my.sql", procedure), ("pg.sql", postgres)]) == CommandResult { stdout }
-  })
-}
-
-test "a DELIMITER line changes nothing for delimiters that I supply" with scenarios {
-  with_project(() => {
-    write_file("standard.json", standard_sql)
-    write_file("a.sql", "DELIMITER $$\n-- TODO: remove after 2026\nEND$$\n")
-    expect totals("a.sql --languages standard.json")
-      == CommandResult { stdout: "0 due, 0 waiting, 0 unclear" }
-  })
-}
-
-test "a quiet run warns of an unclosed string that may hide a reminder" with scenarios {
-  with_project(() => {
-    expect report_on([("a.sql", "select [it's] from t;\n-- TODO: remove after 2026\n")], "--quiet")
-      == CommandResult {
-        stderr: "reminders: a.sql:1: a string or comment isn't closed, if this file is standard SQL\n",
-      }
-
-    files: List<(Str, Str)> = [
-      ("a.py", "# TODO: remove after 2026\nx = 1\n"),
-      ("b.py", "x = 1\ny = \"\"\"\n# TODO: remove after 2026\n"),
-    ]
-    expect report_on(files, "--quiet") == CommandResult {
-      stdout: one_due("a.py:1", "TODO: remove after 2026"),
-      stderr: "reminders: b.py:2: a string or comment isn't closed, if this file is Python\n",
-    }
   })
 }

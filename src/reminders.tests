@@ -1,4 +1,4 @@
-import ./helpers { go, only_reminder_in, read, reminders_in, status_of, statuses_in, today }
+import ./helpers { only_reminder_in, read, reminders_in, status_of, statuses_in }
 import ./layouts { Layout }
 
 test "an owner can be written in several ways" {
@@ -68,11 +68,6 @@ test "bytes that aren't UTF-8 are kept" {
   reminder = only_reminder_in(concat(["\n// ", comment]))
   expect reminder.lines[0].text == comment and reminder.line_number() == 2
   expect reminder.condition.describe() == "ticket 1 closes"
-}
-
-test "an unclosed string is noticed" {
-  expect find("a.go", "a\nb = `c\n", go(), today()).unclosed_line == 2
-  expect find("a.go", "a // b", go(), today()).unclosed_line is none
 }
 
 test "any label is read" (label: Text, body: Text) {

@@ -1,6 +1,9 @@
 // Leaves a string or a comment open above other text, and checks when a quiet run says so.
 import server/scenarios { CommandResult, run_command, write_file }
+import ./commands { one_due, report_on, totals, with_project }
+import ./helpers { go, today }
 import ./main
+import ./reminders
 
 // `line` starts a line comment, and `open` is never closed.
 table Opener  | file: Str | line: Str | open: Str {
@@ -66,12 +69,14 @@ test "a quiet run warns exactly when there's a marker after what's left open" (
   check(opener, above, below)
 }
 
-test "that's so for every form of marker, in every kind of text that's left open" with scenarios {
+test "a quiet run warns for every form of marker, in every kind of text that's left open"
+    with scenarios {
   row = Row { follows_code: each(true, false), remark: each(Remark.all) }
   check(each(Opener.all), [Row { follows_code: false, remark: :plain }], [row])
 }
 
-test "on the line where it opens, only a marker that comes after it counts" with scenarios {
+test "on the line where unclosed text opens, only a marker that comes after it counts"
+    with scenarios {
   (source, is_warned) = each(
     ("select 'TODO: after 2030", true),
     ("select [it's] -- todo: after 2030", true),
@@ -92,5 +97,46 @@ test "if neither way to read SQL closes everything, either may hide a reminder" 
   scenarios.run(main.main, autostart: false, () => {
     stderr = "reminders: a.sql:4: a string or comment isn't closed, if this file is standard SQL\n"
     expect run_on("a.sql", source, "--quiet") == CommandResult { stderr }
+  })
+}
+
+test "an unclosed string is noticed" {
+  expect reminders.find("a.go", "a\nb = `c\n", go(), today()).unclosed_line == 2
+  expect reminders.find("a.go", "a // b", go(), today()).unclosed_line is none
+}
+
+test "an unclosed string is a warning" with scenarios {
+  with_project(() => {
+    write_file("b.go", "\n`")
+    expect totals("b.go") == CommandResult {
+      stdout: "0 due, 0 waiting, 0 unclear",
+      stderr: "reminders: b.go:2: a string or comment isn't closed, if this file is Go\n",
+    }
+  })
+}
+
+test "a quiet run warns of an unclosed string that may hide a reminder" with scenarios {
+  with_project(() => {
+    expect report_on([("a.sql", "select [it's] from t;\n-- TODO: remove after 2026\n")], "--quiet")
+      == CommandResult {
+        stderr: "reminders: a.sql:1: a string or comment isn't closed, if this file is standard SQL\n",
+      }
+
+    files: List<(Str, Str)> = [
+      ("a.py", "# TODO: remove after 2026\nx = 1\n"),
+      ("b.py", "x = 1\ny = \"\"\"\n# TODO: remove after 2026\n"),
+    ]
+    expect report_on(files, "--quiet") == CommandResult {
+      stdout: one_due("a.py:1", "TODO: remove after 2026"),
+      stderr: "reminders: b.py:2: a string or comment isn't closed, if this file is Python\n",
+    }
+  })
+}
+
+test "a quiet run doesn't warn of an unclosed string that no marker follows" with scenarios {
+  with_project(() => {
+    expect report_on([("b.go", "\n`")], "--quiet") == CommandResult {}
+    expect report_on([("b.go", "// TODO: after 2026\n`")], "--quiet")
+      == CommandResult { stdout: one_due("b.go:1", "TODO: after 2026") }
   })
 }
