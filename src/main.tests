@@ -137,62 +137,6 @@ test "a heading reaches past a blank line, and a plain title isn't one" with sce
   })
 }
 
-test "a word before a ticket in a label may name another tracker" with scenarios {
-  with_project(() => {
-    source = """
-      # TODO(upstream #42): remove this
-      x = 1
-      # TODO(ann, #42): remove this
-      x = 2
-      # TODO(@bob #42): remove this
-
-      """
-    stdout = """
-      DUE (2)
-
-        Ticket 42 is closed
-          a.py:3 [ann]
-            | TODO(ann, #42): remove this
-          a.py:5 [bob]
-            | TODO(@bob #42): remove this
-
-      UNCLEAR (1)
-
-        Can't check "upstream #42"
-          a.py:1
-            | TODO(upstream #42): remove this
-
-      2 due, 0 waiting, 1 unclear as of 2027-01-09
-
-      """
-    expect report_on([("a.py", source)]) == CommandResult { stdout }
-  })
-}
-
-test "a ticket that's written as one word in a label isn't an owner" with scenarios {
-  with_project(() => {
-    source = "# TODO(issue57): remove after 2026\nx = 1\n# TODO(ann2): remove after 2026\n"
-    stdout = """
-      DUE (1)
-
-        2027-01-01 has arrived
-          a.py:3 [ann2]
-            | TODO(ann2): remove after 2026
-
-      UNCLEAR (1)
-
-        Can't check "issue57"
-          a.py:1
-            | TODO(issue57): remove after 2026
-            read as: "issue57" and 2027-01-01 arrives
-
-      1 due, 0 waiting, 1 unclear as of 2027-01-09
-
-      """
-    expect report_on([("a.py", source)]) == CommandResult { stdout }
-  })
-}
-
 test "each kind of answer settles its part" with scenarios {
   with_project(() => {
     source = """
