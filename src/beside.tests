@@ -1,5 +1,7 @@
 // Writes the comment text that's beside a reminder in many ways, and checks which of it counts.
-import ./helpers { conditions_in, reminders_in }
+import server/scenarios { CommandResult }
+import ./commands { answered, report_on, with_project }
+import ./helpers { conditions_in, read, reminders_in, status_of, statuses_in }
 import ./layouts { Layout }
 
 const dated = "TODO: remove after 2026"
@@ -80,17 +82,17 @@ test "unfinished text is quoted whole if any line of it holds a reminder back, a
     == [if is_held { date_and(unfinished.map(row => row.text())) } else { date_alone }]
 }
 
-test "a line that counts alone counts among others" {
+test "a line above that would hold a reminder back alone does so among other lines" {
   above: List<Text> = [each(describing), each(holding + whole_lines), "for old clients"]
   expect conditions_in(Layout.starred.comment(above + [dated])) == [date_and(above)]
 }
 
-test "descriptions don't add up to a condition" {
+test "descriptions above a reminder don't add up to a condition" {
   above: List<Text> = [each(describing + ["Cleanup:"]), each(describing)]
   expect conditions_in(each(Layout.all).comment(above + [dated])) == [date_alone]
 }
 
-test "nor does background that wraps, a finished sentence or another reminder's line" {
+test "background that wraps, a finished sentence or another reminder's line holds nothing back" {
   above = each(
     "Workaround for\n#57",
     "Keep until #57 closes.",
@@ -155,8 +157,173 @@ table Next   | text: Str {
   linked     | "x // and #58"
 }
 
-test "that part ends just where a reminder would" (rows: List<Next>) {
+test "a condition below a reminder ends just where a reminder would" (rows: List<Next>) {
   rest = rows.map(row => "\n{row.text}").join("")
   wording = reminders_in("// XXX Once QA agrees{rest}")[0].wording().trim_prefix("XXX ")
   expect conditions_in("// {dated}\n//\n// Once QA agrees{rest}")[0] == date_and([wording])
+}
+
+test "a condition can come before the marker" {
+  expect read("Once #57 closes{each(", ", ": ", " (")}TODO: remove after 2026")
+    == "|ticket 57 closes and 2027-01-01 arrives"
+  expect read("Once #57 closes, @todo remove") == "|ticket 57 closes"
+}
+
+test "words before the marker that don't open a condition may add to one, but never make one" {
+  before =
+    each("Keep for #57.", "#57 too.", "Fails in 2020.", "With Bob's blessing,", "Needs a nod.")
+  expect read("{before} TODO: remove after 2026") == "|2027-01-01 arrives and \"{before}\""
+  expect read("{before} TODO: tidy") == "|none"
+}
+
+test "a description before the marker isn't a condition" {
+  before = each("Slow.", "noqa: E501 #", "Returns 0 if it's empty\n//", "Once a day,\n//\n//")
+  expect read("{before} TODO: remove after 2026") == "|2027-01-01 arrives"
+}
+
+test "a proviso before the marker keeps a reminder from being due" {
+  proviso = each("With a nod from legal", "Barring a veto", "In case legal objects")
+  expect status_of("{proviso}{each(": ", " - ", ":\n// ")}TODO: remove after 2026") == :unclear
+}
+
+test "a sentence can run into the marker from the lines above" {
+  (comment, doubt) = each(
+    ("Once #57 closes,\n//", "Once #57 closes,"),
+    ("A shim.\n// Once ticket\n// 57 closes\n//", "Once ticket 57 closes"),
+    ("When QA is\n// happy:", "When QA is happy:"),
+  )
+  expect read("{comment} TODO: remove after 2026") == "|2027-01-01 arrives and \"{doubt}\""
+}
+
+test "one reminder's last line doesn't run into the next reminder" {
+  found = reminders_in("// TODO: a after 2026 and\n// once #1 closes\n// TODO: b after 2026")
+  expect found[1].condition.describe() == "2027-01-01 arrives"
+}
+
+test "a line beside a reminder may add to its condition" {
+  source = each(
+    "x // TODO: remove once #42 closes\n// in production",
+    "x // TODO: remove after 2026\n// And only when QA agrees",
+    "x // TODO: remove after 2026\ny // (once #57 closes)",
+    "// TODO: remove after 2026:\n//\n// - QA agrees",
+    "// TODO: remove after 2026.\n//\n// Only if QA agrees.",
+    "// TODO: remove after 2026\n// and once the TODO: in b.go is done",
+    "// TODO: remove once #42 closes\n// in production (TODO check which)",
+    "// When #57 closes\n// TODO: remove after 2026",
+  )
+  expect statuses_in(source)[0] == :unclear
+}
+
+test "the next reminder in a list adds nothing to the condition of the one above" {
+  bullet = each("- ", "2. ", "[ ] ", "@")
+  expect statuses_in("// TODO: a after 2026\n// {bullet}TODO: b after 2026") == [:due, :due]
+}
+
+test "a line beside a reminder that's about something else adds nothing to its condition" {
+  source = each(
+    "x // TODO: remove after 2026\n// Count them",
+    "x // TODO: remove after 2026\ny // the count",
+    "// TODO: remove after 2026\n//\n// If it's empty, this returns 0.",
+    "// TODO: remove after 2026\n// @returns the count",
+    "// TODO: remove after 2026\n\n// Once a day, it's reset.",
+    "// If it's empty, return 0\n// TODO: remove after 2026",
+  )
+  expect statuses_in(source) == [:due]
+}
+
+test "a condition right above a reminder holds it back, but background doesn't" with scenarios {
+  with_project(() => {
+    source = """
+      # Legacy shim for IE
+      # Blocked on #57
+      # TODO: remove after 2026
+      x = 1
+      # Keep until #57 closes
+      # TODO: remove after 2026
+      x = 1
+      # Legacy shim for IE
+      # Workaround for #57
+      # TODO: remove after 2026
+      x = 1
+      # Legacy shim for IE
+      # TODO: remove after 2026
+      x = 1
+
+      """
+    stdout = """
+      DUE (2)
+
+        2027-01-01 has arrived
+          a.py:10
+            | TODO: remove after 2026
+          a.py:13
+            | TODO: remove after 2026
+
+      UNCLEAR (2)
+
+        Can't check "Keep until #57 closes"
+          a.py:6
+            | TODO: remove after 2026
+            read as: 2027-01-01 arrives and "Keep until #57 closes"
+
+        Can't check "Legacy shim for IE Blocked on #57"
+          a.py:3
+            | TODO: remove after 2026
+            read as: 2027-01-01 arrives and "Legacy shim for IE Blocked on #57"
+
+      2 due, 0 waiting, 2 unclear as of 2027-01-09
+
+      """
+    expect report_on([("a.py", source)]) == CommandResult { stdout }
+  })
+}
+
+test "an answer to the first line of a condition below a reminder matches nothing" with scenarios {
+  with_project(() => {
+    source = """
+      # TODO: remove after 2026
+      #
+      # Once QA agrees
+      # and #57 closes.
+      #
+      # The cache is warm here.
+      x = 1
+
+      """
+    stdout = """
+      UNCLEAR (1)
+
+        Can't check "Once QA agrees and #57 closes."
+          a.py:1
+            | TODO: remove after 2026
+            read as: 2027-01-01 arrives and "Once QA agrees and #57 closes."
+
+      0 due, 0 waiting, 1 unclear as of 2027-01-09
+
+      """
+    stderr = "reminders: answers.txt: line 1: \"Once QA agrees\" matches no unknown part\n"
+    expect answered([("a.py", source)], `yes "Once QA agrees"`) == CommandResult { stdout, stderr }
+  })
+}
+
+test "the question about a condition below a reminder has all of its lines" with scenarios {
+  with_project(() => {
+    source = """
+      # TODO: remove after 2026
+      #
+      # Only if legal
+      # agrees and the
+      # client has moved.
+      # TODO: tidy this
+      x = 1
+
+      """
+    stdout = """
+      # a.py:1 TODO: remove after 2026
+      ? a.py "Only if legal agrees and the client has moved."
+
+
+      """
+    expect report_on([("a.py", source)], "--questions") == CommandResult { stdout }
+  })
 }

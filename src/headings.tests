@@ -1,3 +1,5 @@
+import server/scenarios { CommandResult }
+import ./commands { report_on, with_project }
 import ./conditions { Condition }
 import ./helpers { conditions_in, facts, reminders_in }
 import ./layouts { Layout }
@@ -83,7 +85,7 @@ test "a reminder is held back by the last heading in its comment, and by no othe
   check(rows, layout)
 }
 
-test "that's so whichever three rows come between a heading and a reminder" {
+test "the last heading holds a reminder back, whichever three rows come between them" {
   check(
     [:heading, each(Row.all), each(Row.all), each(Row.all), :reminder],
     each(:own_lines, :open_box),
@@ -118,7 +120,7 @@ test "however a heading is worded and wrapped, nothing below it is due" {
   }
 }
 
-test "other text isn't a heading" {
+test "a plain title, a finished sentence or a reminder isn't a heading" {
   text = each(
     "Cleanup:",
     "Front end:",
@@ -153,4 +155,80 @@ test "a heading's comment ends with its block, or at code" {
     "x // When #57 closes:\n// TODO: tidy\n\n// TODO: remove after 2026",
   )
   expect conditions_in(source) == [`"When #57 closes:"`, "2027-01-01 arrives"]
+}
+
+test "a heading holds back every reminder below it" with scenarios {
+  with_project(() => {
+    source = """
+      # When #57 closes:
+      # TODO: remove the shim after 2026
+      # TODO: remove the flag after 2026
+      #
+      # TODO: remove the test after 2026
+      x = 1
+      # TODO: remove the log after 2026
+
+      """
+    stdout = """
+      DUE (1)
+
+        2027-01-01 has arrived
+          a.py:7
+            | TODO: remove the log after 2026
+
+      UNCLEAR (3)
+
+        Can't check "When #57 closes:"
+          a.py:2
+            | TODO: remove the shim after 2026
+            read as: 2027-01-01 arrives and "When #57 closes:"
+          a.py:3
+            | TODO: remove the flag after 2026
+            read as: 2027-01-01 arrives and "When #57 closes:"
+          a.py:5
+            | TODO: remove the test after 2026
+            read as: 2027-01-01 arrives and "When #57 closes:"
+
+      1 due, 0 waiting, 3 unclear as of 2027-01-09
+
+      """
+    expect report_on([("a.py", source)]) == CommandResult { stdout }
+  })
+}
+
+test "a heading reaches past a blank line, and a plain title isn't one" with scenarios {
+  with_project(() => {
+    source = """
+      /*
+       * When #57 closes:
+       *
+       * TODO: remove the shim after 2026
+       */
+      x = 1
+      // Cleanup:
+      // TODO: remove the flag after 2026
+      // TODO: remove the log after 2026
+
+      """
+    stdout = """
+      DUE (2)
+
+        2027-01-01 has arrived
+          a.js:8
+            | TODO: remove the flag after 2026
+          a.js:9
+            | TODO: remove the log after 2026
+
+      UNCLEAR (1)
+
+        Can't check "When #57 closes:"
+          a.js:4
+            | TODO: remove the shim after 2026
+            read as: 2027-01-01 arrives and "When #57 closes:"
+
+      2 due, 0 waiting, 1 unclear as of 2027-01-09
+
+      """
+    expect report_on([("a.js", source)]) == CommandResult { stdout }
+  })
 }

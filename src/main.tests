@@ -61,82 +61,6 @@ test "a reader that goes away ends the tool with 141" with scenarios {
   })
 }
 
-test "a heading holds back every reminder below it" with scenarios {
-  with_project(() => {
-    source = """
-      # When #57 closes:
-      # TODO: remove the shim after 2026
-      # TODO: remove the flag after 2026
-      #
-      # TODO: remove the test after 2026
-      x = 1
-      # TODO: remove the log after 2026
-
-      """
-    stdout = """
-      DUE (1)
-
-        2027-01-01 has arrived
-          a.py:7
-            | TODO: remove the log after 2026
-
-      UNCLEAR (3)
-
-        Can't check "When #57 closes:"
-          a.py:2
-            | TODO: remove the shim after 2026
-            read as: 2027-01-01 arrives and "When #57 closes:"
-          a.py:3
-            | TODO: remove the flag after 2026
-            read as: 2027-01-01 arrives and "When #57 closes:"
-          a.py:5
-            | TODO: remove the test after 2026
-            read as: 2027-01-01 arrives and "When #57 closes:"
-
-      1 due, 0 waiting, 3 unclear as of 2027-01-09
-
-      """
-    expect report_on([("a.py", source)]) == CommandResult { stdout }
-  })
-}
-
-test "a heading reaches past a blank line, and a plain title isn't one" with scenarios {
-  with_project(() => {
-    source = """
-      /*
-       * When #57 closes:
-       *
-       * TODO: remove the shim after 2026
-       */
-      x = 1
-      // Cleanup:
-      // TODO: remove the flag after 2026
-      // TODO: remove the log after 2026
-
-      """
-    stdout = """
-      DUE (2)
-
-        2027-01-01 has arrived
-          a.js:8
-            | TODO: remove the flag after 2026
-          a.js:9
-            | TODO: remove the log after 2026
-
-      UNCLEAR (1)
-
-        Can't check "When #57 closes:"
-          a.js:4
-            | TODO: remove the shim after 2026
-            read as: 2027-01-01 arrives and "When #57 closes:"
-
-      2 due, 0 waiting, 1 unclear as of 2027-01-09
-
-      """
-    expect report_on([("a.js", source)]) == CommandResult { stdout }
-  })
-}
-
 test "each kind of answer settles its part" with scenarios {
   with_project(() => {
     source = """
@@ -841,103 +765,6 @@ test "those lines are then answered like any other part" with scenarios {
       """
     expect answered([("a.py", lines_beside)], answer_file, "--quiet") == CommandResult { stdout }
     expect answered([("a.py", lines_beside)], answer_file).stderr == ""
-  })
-}
-
-test "a condition right above a reminder holds it back, but background doesn't" with scenarios {
-  with_project(() => {
-    source = """
-      # Legacy shim for IE
-      # Blocked on #57
-      # TODO: remove after 2026
-      x = 1
-      # Keep until #57 closes
-      # TODO: remove after 2026
-      x = 1
-      # Legacy shim for IE
-      # Workaround for #57
-      # TODO: remove after 2026
-      x = 1
-      # Legacy shim for IE
-      # TODO: remove after 2026
-      x = 1
-
-      """
-    stdout = """
-      DUE (2)
-
-        2027-01-01 has arrived
-          a.py:10
-            | TODO: remove after 2026
-          a.py:13
-            | TODO: remove after 2026
-
-      UNCLEAR (2)
-
-        Can't check "Keep until #57 closes"
-          a.py:6
-            | TODO: remove after 2026
-            read as: 2027-01-01 arrives and "Keep until #57 closes"
-
-        Can't check "Legacy shim for IE Blocked on #57"
-          a.py:3
-            | TODO: remove after 2026
-            read as: 2027-01-01 arrives and "Legacy shim for IE Blocked on #57"
-
-      2 due, 0 waiting, 2 unclear as of 2027-01-09
-
-      """
-    expect report_on([("a.py", source)]) == CommandResult { stdout }
-  })
-}
-
-test "an answer to the first line of a condition below a reminder matches nothing" with scenarios {
-  with_project(() => {
-    source = """
-      # TODO: remove after 2026
-      #
-      # Once QA agrees
-      # and #57 closes.
-      #
-      # The cache is warm here.
-      x = 1
-
-      """
-    stdout = """
-      UNCLEAR (1)
-
-        Can't check "Once QA agrees and #57 closes."
-          a.py:1
-            | TODO: remove after 2026
-            read as: 2027-01-01 arrives and "Once QA agrees and #57 closes."
-
-      0 due, 0 waiting, 1 unclear as of 2027-01-09
-
-      """
-    stderr = "reminders: answers.txt: line 1: \"Once QA agrees\" matches no unknown part\n"
-    expect answered([("a.py", source)], `yes "Once QA agrees"`) == CommandResult { stdout, stderr }
-  })
-}
-
-test "the question about a condition below a reminder has all of its lines" with scenarios {
-  with_project(() => {
-    source = """
-      # TODO: remove after 2026
-      #
-      # Only if legal
-      # agrees and the
-      # client has moved.
-      # TODO: tidy this
-      x = 1
-
-      """
-    stdout = """
-      # a.py:1 TODO: remove after 2026
-      ? a.py "Only if legal agrees and the client has moved."
-
-
-      """
-    expect report_on([("a.py", source)], "--questions") == CommandResult { stdout }
   })
 }
 

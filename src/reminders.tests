@@ -1,32 +1,5 @@
-import ./helpers { only_reminder_in, read, reminders_in, status_of, statuses_in }
+import ./helpers { only_reminder_in, read, status_of, statuses_in }
 import ./layouts { Layout }
-
-test "a condition can come before the marker" {
-  expect read("Once #57 closes{each(", ", ": ", " (")}TODO: remove after 2026")
-    == "|ticket 57 closes and 2027-01-01 arrives"
-  expect read("Once #57 closes, @todo remove") == "|ticket 57 closes"
-}
-
-test "other words before the marker may add to the condition, but never make one" {
-  before =
-    each("Keep for #57.", "#57 too.", "Fails in 2020.", "With Bob's blessing,", "Needs a nod.")
-  expect read("{before} TODO: remove after 2026") == "|2027-01-01 arrives and \"{before}\""
-  expect read("{before} TODO: tidy") == "|none"
-}
-
-test "a sentence can run into the marker from the lines above" {
-  (comment, doubt) = each(
-    ("Once #57 closes,\n//", "Once #57 closes,"),
-    ("A shim.\n// Once ticket\n// 57 closes\n//", "Once ticket 57 closes"),
-    ("When QA is\n// happy:", "When QA is happy:"),
-  )
-  expect read("{comment} TODO: remove after 2026") == "|2027-01-01 arrives and \"{doubt}\""
-}
-
-test "a description before the marker isn't a condition" {
-  before = each("Slow.", "noqa: E501 #", "Returns 0 if it's empty\n//", "Once a day,\n//\n//")
-  expect read("{before} TODO: remove after 2026") == "|2027-01-01 arrives"
-}
 
 test "a condition goes on in the next line" {
   expect read("TODO: drop after March\n// 2026, once ticket\n// 42 closes")
@@ -40,13 +13,11 @@ test "bytes that aren't UTF-8 are kept" {
   expect reminder.condition.describe() == "ticket 1 closes"
 }
 
-test "one reminder's last line doesn't run into the next reminder" {
-  found = reminders_in("// TODO: a after 2026 and\n// once #1 closes\n// TODO: b after 2026")
-  expect found[1].condition.describe() == "2027-01-01 arrives"
+test "an open ticket before the marker keeps a reminder waiting" {
+  expect status_of("Once #57 closes, TODO: remove after 2026") == :waiting
 }
 
-test "reminders that were once due too early" {
-  expect status_of("Once #57 closes, TODO: remove after 2026") == :waiting
+test "a further clause, a delay or an amount makes a reminder unclear" {
   comment = each(
     "TODO: remove once #42 closes; PAY-9 too",
     "TODO: remove after 2026. Keep it for #57.",
@@ -58,12 +29,13 @@ test "reminders that were once due too early" {
   expect status_of(comment) == :unclear
 }
 
-test "the two that README.md says come due too early" {
-  comment = each(
-    "TODO: fix orders placed after 2020-01-01",
-    "Don't touch until #57 closes.\n// TODO: remove after 2026",
-  )
-  expect status_of(comment) == :due
+// These two are among the limits that README.md gives.
+test "a date that only describes the task is taken for its condition" {
+  expect status_of("TODO: fix orders placed after 2020-01-01") == :due
+}
+
+test "a finished sentence above a reminder doesn't keep it from being due" {
+  expect status_of("Don't touch until #57 closes.\n// TODO: remove after 2026") == :due
 }
 
 // Each is due. The | comes before its first condition.
@@ -109,37 +81,6 @@ test "a line that only looks like the end of a reminder doesn't end it" {
   expect status_of("TODO: remove after 2026\n// @seema has to agree") == :unclear
   expect status_of("TODO: remove after 2026\n// &&\n// #57 closes") == :waiting
   expect status_of("TODO: remove after 2026. See f :)\n// Keep it for #57") == :unclear
-}
-
-test "a line beside a reminder may add to its condition" {
-  source = each(
-    "x // TODO: remove once #42 closes\n// in production",
-    "x // TODO: remove after 2026\n// And only when QA agrees",
-    "x // TODO: remove after 2026\ny // (once #57 closes)",
-    "// TODO: remove after 2026:\n//\n// - QA agrees",
-    "// TODO: remove after 2026.\n//\n// Only if QA agrees.",
-    "// TODO: remove after 2026\n// and once the TODO: in b.go is done",
-    "// TODO: remove once #42 closes\n// in production (TODO check which)",
-    "// When #57 closes\n// TODO: remove after 2026",
-  )
-  expect statuses_in(source)[0] == :unclear
-}
-
-test "the next reminder in a list doesn't" {
-  bullet = each("- ", "2. ", "[ ] ", "@")
-  expect statuses_in("// TODO: a after 2026\n// {bullet}TODO: b after 2026") == [:due, :due]
-}
-
-test "a line that's about something else doesn't" {
-  source = each(
-    "x // TODO: remove after 2026\n// Count them",
-    "x // TODO: remove after 2026\ny // the count",
-    "// TODO: remove after 2026\n//\n// If it's empty, this returns 0.",
-    "// TODO: remove after 2026\n// @returns the count",
-    "// TODO: remove after 2026\n\n// Once a day, it's reset.",
-    "// If it's empty, return 0\n// TODO: remove after 2026",
-  )
-  expect statuses_in(source) == [:due]
 }
 
 // None is due, but each has a part that would be.
@@ -297,9 +238,4 @@ test "a proviso keeps a reminder from being due, wherever it stands" {
     text = form.replace("T", "remove this").replace("C", "once #42 closes").replace("P", proviso)
     expect (text, status_of("TODO: {text}")) == (text, :unclear)
   }
-}
-
-test "so does one before the marker" {
-  proviso = each("With a nod from legal", "Barring a veto", "In case legal objects")
-  expect status_of("{proviso}{each(": ", " - ", ":\n// ")}TODO: remove after 2026") == :unclear
 }
