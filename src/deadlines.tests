@@ -1,4 +1,6 @@
 // Puts deadlines in reminders, and checks that each is read just as it is without them.
+import server/scenarios { CommandResult }
+import ./commands { report_on, with_project }
 import ./conditions { Condition }
 import ./helpers { facts, only_reminder_in }
 
@@ -55,18 +57,18 @@ test "a deadline right after a condition changes nothing, whatever the condition
   expect read(parts.join(deadline)) == read(parts.join(""))
 }
 
-test "nor does one in a round label, which can't have parentheses inside it" {
+test "a deadline changes nothing in a round label, which can't have parentheses inside it" {
   deadline = each(forms.filter(form => not form.has('('))).replace("%", each(deadline_dates))
   label = each("ann, #42", "after 2026")
   expect read("TODO({label}{deadline}): remove this") == read("TODO({label}): remove this")
 }
 
-test "nor does one before the marker, on its line" {
+test "a deadline before the marker, on its line, changes nothing" {
   deadline = each(forms.filter(form => not form.has('\n'))).replace("%", each(deadline_dates))
   expect read("Once #42 closes{deadline}, TODO: remove this") == "ticket 42 closes"
 }
 
-test "nor does one that starts a sentence" {
+test "a deadline that starts a sentence changes nothing" {
   condition = each("once #42 closes", "once QA agrees")
   expect read("TODO: remove {condition}{each(". But", "; and")} before 2028.")
     == read("TODO: remove {condition}")
@@ -99,7 +101,7 @@ test "no deadline hides an open ticket" (choices: List<u8>) {
   }
 }
 
-test "any other before is a condition" {
+test "a date after before is a condition unless it's a deadline" {
   comment = each(
     "remove before 2028",
     "remove this, but before 2028",
@@ -114,7 +116,7 @@ test "any other before is a condition" {
     == "ticket 42 closes or 2028-01-01 arrives"
 }
 
-test "so is one in a sentence with a negation" {
+test "a deadline's words are a condition in a sentence with a negation" {
   comment = each(
     "{each("don't", "don’t", "dont", "do not", "Never", "can't", "cannot")} remove until #42 closes and before 2028",
     "no removal until #42 closes and before 2028",
@@ -127,7 +129,7 @@ test "so is one in a sentence with a negation" {
   expect read("TODO: {comment}").contains("2028-01-01 arrives")
 }
 
-test "what isn't just a date stays in the condition" {
+test "a deadline that isn't just a date stays in the condition" {
   rest = each(
     "the release",
     "3/4/2028",
@@ -138,4 +140,63 @@ test "what isn't just a date stays in the condition" {
   )
   expect read("TODO: remove once #57 closes, but before {rest}").contains("before {rest}")
   expect read(`TODO: once QA says "after 2026 and before 2028"`).contains("before 2028")
+}
+
+test "a deadline after another condition holds nothing back" with scenarios {
+  with_project(() => {
+    source = """
+      # TODO: remove after 2026 and before 2028
+      x = 1
+      # TODO: remove once #57 closes, but before 2027-06-01
+      x = 1
+
+      """
+    stdout = """
+      DUE (1)
+
+        2027-01-01 has arrived
+          a.py:1
+            | TODO: remove after 2026 and before 2028
+
+      WAITING (1)
+
+        Until ticket 57 closes
+          a.py:3
+            | TODO: remove once #57 closes, but before 2027-06-01
+
+      1 due, 1 waiting, 0 unclear as of 2027-01-09
+
+      """
+    expect report_on([("a.py", source)]) == CommandResult { stdout }
+  })
+}
+
+test "a deadline holds nothing back, passed or not, but any other date after before does"
+    with scenarios {
+  with_project(() => {
+    source = """
+      # TODO: remove once #42 closes, but before 2027-06-01
+      x = 1
+      # TODO: remove once #42 closes and before 2026-06-01
+      x = 1
+      # TODO: remove once #42 closes, but not before 2027-06-01
+      x = 1
+      # TODO: remove before 2027-06-01
+      x = 1
+
+      """
+    stdout = """
+      DUE (2)
+
+        Ticket 42 is closed
+          a.py:1
+            | TODO: remove once #42 closes, but before 2027-06-01
+          a.py:3
+            | TODO: remove once #42 closes and before 2026-06-01
+
+      2 due, 2 waiting, 0 unclear as of 2027-01-09
+
+      """
+    expect report_on([("a.py", source)], "--quiet") == CommandResult { stdout }
+  })
 }
