@@ -1,3 +1,6 @@
+import server/scenarios { CommandResult }
+import ./commands { answered, totals, with_project }
+
 // Returns the line numbers of the answers for these words, at line 9 of the file.
 fn lines_for(text: Str, file: Str, wording: Str) -> List<Int> {
   given = parse(text)
@@ -64,6 +67,114 @@ test "any file can be named as a place" {
   expect lines_for("yes {place_of_file(file)} \"a\"", file, "a") == [1]
 }
 
-test "any text is read or refused" (text: Text) {
+test "any text is read as an answer file, or refused" (text: Text) {
   expect bad_lines(text).all(number => 1 <= number <= text.lines().size)
+}
+
+test "the narrowest place wins" with scenarios {
+  with_project(() => {
+    a = """
+      # TODO: remove once this is fixed
+      x = 1
+      # TODO: remove once this is fixed
+      x = 1
+
+      """
+    b = """
+      # TODO: remove once this is fixed
+      x = 1
+      # TODO: remove once this is fixed
+      x = 1
+
+      """
+    c = """
+      # TODO: remove once this is fixed
+      x = 1
+      # TODO: remove once this is fixed upstream
+      x = 1
+
+      """
+    answer_file = """
+      no lib/b.py:3 "this is fixed"
+      yes lib "this is fixed"
+      2027-02-01 lib/b.py "this is fixed"
+      no "this is fixed"
+
+      """
+    stdout = """
+      DUE (2)
+
+        "this is fixed" is answered yes
+          lib/a.py:1
+            | TODO: remove once this is fixed
+            answered: yes "this is fixed"
+          lib/a.py:3
+            | TODO: remove once this is fixed
+            answered: yes "this is fixed"
+
+      WAITING (3)
+
+        Until 2027-02-01, in 23 days
+          lib/b.py:1
+            | TODO: remove once this is fixed
+            answered: 2027-02-01 "this is fixed"
+
+        Until "this is fixed"
+          lib/b.py:3
+            | TODO: remove once this is fixed
+            answered: no "this is fixed"
+          library/c.py:1
+            | TODO: remove once this is fixed
+            answered: no "this is fixed"
+
+      UNCLEAR (1)
+
+        Can't check "this is fixed upstream"
+          library/c.py:3
+            | TODO: remove once this is fixed upstream
+
+      2 due, 3 waiting, 1 unclear as of 2027-01-09
+
+      """
+    expect answered([("lib/a.py", a), ("lib/b.py", b), ("library/c.py", c)], answer_file)
+      == CommandResult { stdout }
+  })
+}
+
+test "two different answers for the same place and words give no report" with scenarios {
+  with_project(() => {
+    source = """
+      # TODO: remove after launch
+      x = 1
+
+      """
+    answer_file = """
+      yes a.py "launch"
+
+      no a.py "Launch"
+
+      """
+    stderr = """
+      reminders: answers.txt: line 3: line 1 has another answer for the same place and words
+      reminders: answers.txt has 1 bad line
+
+      """
+    expect answered([("a.py", source)], answer_file) == CommandResult { exit_code: 2, stderr }
+  })
+}
+
+test "an answer file that's malformed or can't be read gives no report" with scenarios {
+  with_project(() => {
+    problem = `expected yes, no, remark or a date, any place, and then "words in quotes"`
+    stderr = """
+      reminders: answers.txt: line 1: {problem}
+      reminders: answers.txt: line 3: {problem}
+      reminders: answers.txt has 2 bad lines
+
+      """
+    expect answered([("a.py", "")], "yes a\nyes \"a\"\nsoon \"a\"")
+      == CommandResult { exit_code: 2, stderr }
+    expect totals("app --answers x")
+      == CommandResult { exit_code: 2, stderr: "reminders: x: no such file or folder\n" }
+  })
 }

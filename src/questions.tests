@@ -1,4 +1,6 @@
+import server/scenarios { CommandResult, run_command }
 import ./answers
+import ./commands { answered, totals, with_project }
 import ./helpers { facts, reminders_in }
 import ./outcomes
 import ./reminders { Reminder }
@@ -66,14 +68,126 @@ test "replacing each ? works, however odd the file's name and the words are" {
   check_round(reminders_in(source, file), each(0..5))
 }
 
-test "it works for any name and any words" (name: Text, words: List<Text>, first_reply: u8) {
+test "replacing each ? works for any file name and any words" (
+  name: Text,
+  words: List<Text>,
+  first_reply: u8,
+) {
   comments = words.map(text => "// TODO: once it's {text}\n\n")
   source = "// TODO: after launch\n\n" + comments.join("")
   check_round(reminders_in(source, "{name}.go"), first_reply)
 }
 
-test "and for any line beside an answered wording" (words: Text, first_reply: u8) {
+test "replacing each ? works for any line beside an answered wording" (
+  words: Text,
+  first_reply: u8,
+) {
   line = "Only if {words.replace("\n", " ")} nods,"
   source = "// TODO: tidy\n//\n// {line}\n\n// {line}\n// TODO: tidy\n\n// Later,\n// TODO: tidy"
   check_round(reminders_in(source), first_reply, `yes "TODO: tidy"`)
+}
+
+test "questions are asked for each file, and those nearest to due come first" with scenarios {
+  with_project(() => {
+    a = """
+      # TODO: remove after launch
+      x = 1
+      # TODO: remove once #42 closes.
+      # The old API is slow.
+      x = 1
+      # TODO: tidy this
+      x = 1
+      # TODO: remove once #57 closes, once legal agrees
+      x = 1
+      # TODO: drop the flag after launch
+      x = 1
+      # TODO: remove once #99 closes
+      x = 1
+
+      """
+    b = """
+      # TODO: remove after launch
+      x = 1
+      # TODO: remove after March
+      x = 1
+      # TODO: remove once the client signs off
+      x = 1
+
+      """
+    answer_file = """
+      yes "the client signs off"
+
+      """
+    stdout = """
+      # a.py:3 TODO: remove once #42 closes. The old API is slow.
+      ? a.py "The old API is slow"
+
+      # b.py:3 TODO: remove after March
+      ? b.py "after March"
+
+      # a.py:1 TODO: remove after launch
+      # a.py:10 TODO: drop the flag after launch
+      ? a.py "launch"
+
+      # b.py:1 TODO: remove after launch
+      ? b.py "launch"
+
+
+      """
+    expect answered([("a.py", a), ("b.py", b)], answer_file, "--questions")
+      == CommandResult { stdout }
+  })
+}
+
+test "questions have the report's exit code, and there may be none" with scenarios {
+  with_project(() => {
+    expect totals("app --tickets open.txt --questions") == CommandResult {}
+    expect run_command("nowhere app --today 2027-01-09 --questions") == CommandResult {
+      exit_code: 1,
+      stdout: "# app/a.go:2 TODO: remove this after March, once ticket 42 closes.\n"
+        + "? app/a.go \"after March\"\n\n",
+      stderr: "reminders: nowhere: no such file or folder\n",
+    }
+  })
+}
+
+test "a question that's left open changes nothing" with scenarios {
+  with_project(() => {
+    source = """
+      # TODO: remove after launch
+      x = 1
+      # TODO(upstream issue #42): remove this
+      x = 1
+      # TODO(issue #42): remove this
+      x = 1
+
+      """
+    answer_file = """
+      # a.py:1 TODO: remove after launch
+      ? a.py "launch"
+
+
+      """
+    stdout = """
+      DUE (1)
+
+        Ticket 42 is closed
+          a.py:5
+            | TODO(issue #42): remove this
+
+      UNCLEAR (2)
+
+        Can't check "launch"
+          a.py:1
+            | TODO: remove after launch
+
+        Can't check "upstream issue #42"
+          a.py:3
+            | TODO(upstream issue #42): remove this
+
+      1 due, 0 waiting, 2 unclear as of 2027-01-09
+
+      """
+    expect answered([("a.py", source)], answer_file) == CommandResult { stdout }
+  })
 }
