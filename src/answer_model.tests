@@ -246,7 +246,8 @@ test "each reminder takes its answers, and is due exactly when they and the fact
   check([first] + others, draws)
 }
 
-test "that's so for every pair of answers to a heading and to what's below it" with scenarios {
+test "the model agrees for every pair of answers to a heading and to what's below it"
+    with scenarios {
   var notes = List<Note>(), draws = List<Draw>()
   bodies: List<Body> = [:task, :doubtful_task, :one(:client), :both(:client, :open), :either(false)]
   for body in bodies {
@@ -265,7 +266,7 @@ test "that's so for every pair of answers to a heading and to what's below it" w
   check(notes, draws)
 }
 
-test "and for every answer to a wording and to the lines beside it" with scenarios {
+test "the model agrees for every answer to a wording and to the lines beside it" with scenarios {
   var notes = List<Note>(), draws = List<Draw>()
   bodies: List<Body> = [:task, :doubtful_task, :one(:closed), :one(:client)]
   for body in bodies {

@@ -6,12 +6,12 @@ fn show(source: Str) -> Text {
   find(lines).map(extent => "{lines[extent.first].number}-{lines[extent.end - 1].number}").join(" ")
 }
 
-test "these have a marker" {
+test "a marker is found in capitals, before a label, or as a tag" {
   line = each("TODO", "FIXME x", "todo: x", "Hack(ann)", "@todo x", "Slow. XXX x", "slow TODO: x")
   expect after_marker(line) is not none
 }
 
-test "these only mention one" {
+test "prose or code that only mentions a marker has none" {
   line = each("the TODO list", "hack around it", "TODOS: x", "MY_TODO: x", `print("TODO: x")`, "")
   expect after_marker(line) is none
 }

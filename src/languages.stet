@@ -128,7 +128,7 @@ fn name_for(path: Str) -> Text? { (try for_file(built_in(), path)).name }
 expect name_for(each("Main.java", "src/A.JAVA")) == "Java"
 expect name_for(each("notes.txt", "a.java/README", "java")) is none
 
-test "a file with a mistake is refused" {
+test "a language file with a mistake is refused" {
   rest = each(
     `"comments": []`,
     `"comments": [{"open": ""}], "strings": []`,

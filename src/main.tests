@@ -2,7 +2,7 @@
 import server/scenarios { CommandResult, run_command, start_command, write_file }
 import ./commands { totals, with_project }
 
-test "the spec's example" with scenarios {
+test "the spec's example is due once March is over and its ticket is closed" with scenarios {
   with_project(() => {
     stdout = """
       DUE (1)

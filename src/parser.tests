@@ -2,7 +2,7 @@ import ./helpers { today }
 
 fn read(text: Str) -> Text { whole_condition(parse(text, today())).describe() }
 
-test "the spec's example" {
+test "the spec's example has a date and a ticket" {
   expect read("remove this after March, once ticket 42 closes.")
     == `"after March" and ticket 42 closes`
   expect read("remove this after March 2026, once ticket 42 closes.")
@@ -199,7 +199,7 @@ test "a length of time anywhere else is a doubt" {
   expect read("{lead}{each(",", "")} once #1 closes") == "ticket 1 closes and \"{lead}\""
 }
 
-test "so is any other time in the task" {
+test "a time in the task that can't be checked is a doubt" {
   lead = "remove {each("tomorrow", "later", "next spring", "in the summer", "in Q3", "on Monday", "3/4/2030", "2030", "post-launch", "and wait 3 audits")}"
   expect read("{lead} once #1 closes") == "ticket 1 closes and \"{lead}\""
 }
@@ -294,7 +294,7 @@ test "what's so even after an event doesn't wait for it" {
   expect read(text) == "\"{text}\""
 }
 
-test "the same words can still start a task" {
+test "words that may start a condition can still start a task" {
   text = each(
     "get rid of this, once #1 closes",
     "should be gone once #1 closes",

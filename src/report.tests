@@ -134,7 +134,7 @@ test "a comment can't control the terminal" {
   expect report.contains("| TODO(a\u{fffd}): once\t\u{fffd}[2J\n") and not report.has('\u{1b}')
 }
 
-test "nor can its words in an answer" {
+test "a comment's words in an answer can't control the terminal" {
   report = report_on("// TODO: once \u{1b}c", "no \"\u{fffd}c\"")
   expect report.contains("answered: no \"\u{fffd}c\"\n") and not report.has('\u{1b}')
 }

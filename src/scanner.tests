@@ -62,7 +62,7 @@ test "a lone apostrophe is code, but a character literal is a string" {
   expect comments("a.c", `1'000 + '"' // yes`) == "yes"
 }
 
-test "quotes that don't close a string" {
+test "a quote that's part of a string's text doesn't close it" {
   expect comments("a.sql", `'it''s -- no\' E'a''\' -- no' -- yes`) == "yes"
   expect comments("a.toml", `a = ["""b"""", "# no"] # yes`) == "yes"
   expect comments("a.css", `url(a/*.png) url(") /* no */") /* yes */`) == "yes"
@@ -115,7 +115,7 @@ fn spellings(file: Str) -> List<Text> {
   tokens
 }
 
-test "no spelling changes how the next one is read" {
+test "no way to spell a string changes how the next one is read" {
   (file, comment) =
     each(("a.c", "// yes"), ("a.css", "/* yes */"), ("a.py", "# yes"), ("a.sql", "-- yes"))
   language = language_for(file)
@@ -142,7 +142,7 @@ test "an Oracle string ends only at its own bracket and a quote" {
   }
 }
 
-test "a word that ends in q doesn't open one" {
+test "a word that ends in q doesn't open an Oracle string" {
   expect closed_comments("a.sql", "select seq'[a', 'q'[1], ']' -- yes") == "yes"
 }
 
@@ -171,7 +171,7 @@ test "a regex can start a statement" {
   expect comments("a.jsx", "{before} /\"/.test(b); s = \"// no\"; // yes") == "yes"
 }
 
-test "a slash after any other bracket is a division" {
+test "a slash after a bracket that ends a value is a division" {
   before = each("f(a)", "if (a) (b)", "a.if(b)", "await (a)", "x = \{}", "f(a)!", "a[0]", ")")
   expect comments("a.ts", "{before} / 2 + \"/ // no\" // yes") == "yes"
 }

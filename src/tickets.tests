@@ -5,11 +5,11 @@ test "an id is a number, with or without a prefix" {
   expect parse_id("https://example.com/issues/42") == "HTTPS://EXAMPLE.COM/ISSUES/42"
 }
 
-test "other words aren't ids" {
+test "a version, a date or a stray # isn't an id" {
   expect parse_id(each("", "#", "v2", "4.2", "2026-03", "#42a", "##42", "é2", "-42")) is none
 }
 
-test "a file has a ticket and a state on each line" {
+test "a ticket file has a ticket and a state on each line" {
   states = parse("\u{feff}# exported today\r\n\r\n#42 Closed\r\npay-7,in progress\n9:\twontfix")
   expect states == Map.of_pairs([
     ("42", TicketState.closed),
@@ -34,6 +34,6 @@ test "a ticket may be repeated, but not with another state" {
   expect parse("1 closed\n#1 open") fails BadLine { line_number: 2, .. }
 }
 
-test "any text is read or refused" (text: Text) {
+test "any text is read as a ticket file, or refused" (text: Text) {
   _ = parse(text) catch BadLine { .. } { return }
 }
