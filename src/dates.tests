@@ -1,4 +1,6 @@
 import time { Date }
+import server/scenarios { CommandResult }
+import ./commands { report_on, with_project }
 import ./helpers { date }
 import ./words { Words }
 
@@ -52,4 +54,53 @@ test "after a month is the first day that follows it, going day by day" (
   while day.month != month + 1 { day = try day.plus_days(1) }
   while day.month == month + 1 { day = try day.plus_days(1) }
   expect due(time.month_names[month], :is_over, written) == "by {day}"
+}
+
+test "a report has the day that each date comes due, or says that it can't be checked"
+    with scenarios {
+  with_project(() => {
+    source = """
+      # TODO: remove by the end of Q1 2027
+      x = 1
+      # TODO(bob, 2027-01-09): remove this
+      x = 1
+      # TODO: remove on 1 March 2027
+      x = 1
+      # TODO: remove after 3/4/2026
+      x = 1
+      # TODO: remove 90d after 2026-01-01
+
+      """
+    stdout = """
+      DUE (1)
+
+        2027-01-09 has arrived
+          a.py:3 [bob]
+            | TODO(bob, 2027-01-09): remove this
+
+      WAITING (2)
+
+        Until 2027-03-01, in 51 days
+          a.py:5
+            | TODO: remove on 1 March 2027
+
+        Until 2027-04-01, in 82 days
+          a.py:1
+            | TODO: remove by the end of Q1 2027
+
+      UNCLEAR (2)
+
+        Can't check "3/4/2026"
+          a.py:7
+            | TODO: remove after 3/4/2026
+
+        Can't check "remove 90d after 2026-01-01"
+          a.py:9
+            | TODO: remove 90d after 2026-01-01
+
+      1 due, 2 waiting, 2 unclear as of 2027-01-09
+
+      """
+    expect report_on([("a.py", source)]) == CommandResult { stdout }
+  })
 }

@@ -1,6 +1,6 @@
 // The command's options and exit codes, on a simulated machine.
 import server/scenarios { CommandResult, run_command, start_command, write_file }
-import ./commands { totals, with_project }
+import ./commands { report_on, totals, with_project }
 
 test "the spec's example is due once March is over and its ticket is closed" with scenarios {
   with_project(() => {
@@ -58,5 +58,41 @@ test "a reader that goes away ends the tool with 141" with scenarios {
     process = start_command("app --today 2027-01-09")
     process.close_output()
     expect process.wait_for_exit(1m) == 141
+  })
+}
+
+test "a supplied language can have escapes, and comments that nest" with scenarios {
+  with_project(() => {
+    write_file(
+      "ml.json",
+      `[{"name": "ML", "files": ["*.ml"], "comments": [{"open": "(*", "close": "*)", "nests": true}],`
+        + ` "strings": [{"open": ["\""], "close": "\"", "escape": "\\"}]}]`,
+    )
+    source = """
+      let a = "\\" (* TODO: remove after 2020 *)"
+      (* Old (* very old *) code.
+         FIXME(ann): remove once #42 closes *)
+
+      """
+    stdout = """
+      DUE (1)
+
+        Ticket 42 is closed
+          a.ml:3 [ann]
+            | FIXME(ann): remove once #42 closes
+
+      1 due, 0 waiting, 0 unclear as of 2027-01-09
+
+      """
+    expect report_on([("a.ml", source)], "--languages ml.json") == CommandResult { stdout }
+  })
+}
+
+test "a second ticket file or answer file replaces the first" with scenarios {
+  with_project(() => {
+    write_file("yes.txt", `yes "after March"`)
+    write_file("no.txt", `no app/a.go "after March"`)
+    expect totals("app --tickets open.txt --tickets closed.txt --answers no.txt --answers yes.txt")
+      == CommandResult { stdout: "1 due, 0 waiting, 0 unclear" }
   })
 }

@@ -448,3 +448,54 @@ test "the lines beside an answered wording are answered like any other part" wit
     expect answered([("a.py", lines_beside)], answer_file).stderr == ""
   })
 }
+
+test "an answer settles a part without its deadline, and no line beside another reminder"
+    with scenarios {
+  with_project(() => {
+    source = """
+      # Parses the header,
+      # the body and the footer
+      # TODO: remove after 2026
+      x = 1
+      # TODO: remove after 2026
+      #
+      # Keep until #57 closes.
+      x = 1
+      # TODO: remove once QA agrees, but before 2028
+      x = 1
+      # TODO: don't remove until #42 closes and before 2028
+
+      """
+    stdout = """
+      DUE (1)
+
+        "QA agrees" is answered yes
+          a.py:9
+            | TODO: remove once QA agrees, but before 2028
+            answered: yes "QA agrees"
+
+      WAITING (1)
+
+        Until 2028-01-01, in 357 days
+          a.py:11
+            | TODO: don't remove until #42 closes and before 2028
+            read as: ticket 42 closes and 2028-01-01 arrives
+
+      UNCLEAR (2)
+
+        Can't check "Keep until #57 closes."
+          a.py:5
+            | TODO: remove after 2026
+            read as: 2027-01-01 arrives and "Keep until #57 closes."
+
+        Can't check "Parses the header, the body and the footer"
+          a.py:3
+            | TODO: remove after 2026
+            read as: 2027-01-01 arrives and "Parses the header, the body and the footer"
+
+      1 due, 1 waiting, 2 unclear as of 2027-01-09
+
+      """
+    expect answered([("a.py", source)], `yes "QA agrees"`) == CommandResult { stdout }
+  })
+}

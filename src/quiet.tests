@@ -141,3 +141,10 @@ test "a quiet run can't be asked for questions" with scenarios {
     }
   })
 }
+
+test "a quiet run names a missing file even when nothing is due" with scenarios {
+  with_project(() => {
+    expect report_on([("a.py", "# TODO: remove once #57 closes\n")], "gone.py --quiet")
+      == CommandResult { exit_code: 1, stderr: "reminders: gone.py: no such file or folder\n" }
+  })
+}

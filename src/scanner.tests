@@ -1,3 +1,5 @@
+import server/scenarios { CommandResult }
+import ./commands { report_on, with_project }
 import ./helpers { language_for }
 import ./languages { Language }
 
@@ -357,4 +359,46 @@ test "any source is scanned, in every language" (choices: List<u8>) {
   for language in languages.built_in() {
     expect scan(source, language).all(piece => piece.start < piece.end <= source.size)
   }
+}
+
+test "a template, an element's text and a heredoc give no reminder, but the comments near them do"
+    with scenarios {
+  with_project(() => {
+    jsx = """
+      const a = `
+      // TODO: remove after 2020`
+      const b = <p>Don't // TODO: remove after 2020
+        \{/* TODO: remove after 2026 */}
+      </p>
+      /**
+       * HACK: remove
+       * after 2026
+       * @param x once #57 closes
+       */
+
+      """
+    shell = """
+      cat <<END
+      # TODO: remove after 2020
+      END
+      echo $# # XXX: remove after 2026
+
+      """
+    stdout = """
+      DUE (3)
+
+        2027-01-01 has arrived
+          a.jsx:4
+            | TODO: remove after 2026
+          a.jsx:7
+            | HACK: remove
+            | after 2026
+          b.sh:4
+            | XXX: remove after 2026
+
+      3 due, 0 waiting, 0 unclear as of 2027-01-09
+
+      """
+    expect report_on([("a.jsx", jsx), ("b.sh", shell)]) == CommandResult { stdout }
+  })
 }

@@ -50,3 +50,28 @@ test "a source that can't be read is named, and the others are still reported" w
       == CommandResult { exit_code: 1, stdout: "0 due, 0 waiting, 1 unclear", stderr }
   })
 }
+
+test "a pattern for --exclude starts at the folder that's searched" with scenarios {
+  with_project(() => {
+    for name in ["a.py", "vendor/b.py", "lib/c_gen.py", "lib/d.py", "e.php"] {
+      write_file("src/{name}", "# TODO: remove after 2026\n")
+    }
+
+    stdout = """
+      DUE (2)
+
+        2027-01-01 has arrived
+          src/a.py:1
+            | TODO: remove after 2026
+          src/lib/d.py:1
+            | TODO: remove after 2026
+
+      2 due, 0 waiting, 0 unclear as of 2027-01-09
+
+      """
+    stderr = "reminders: skipped 1 file in no known language: .php (1)\n"
+    expect run_command("src --today 2027-01-09 --exclude vendor/b.py --exclude '*_gen.py'")
+      == CommandResult { stdout, stderr }
+    expect totals("src --exclude src/vendor/b.py").stdout == "4 due, 0 waiting, 0 unclear"
+  })
+}

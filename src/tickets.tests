@@ -1,3 +1,6 @@
+import server/scenarios { CommandResult, run_command, write_file }
+import ./commands { totals, with_project }
+
 test "an id is a number, with or without a prefix" {
   expect parse_id(each("42", "#42")) == "42"
   expect parse_id("pay-42") == "PAY-42"
@@ -36,4 +39,60 @@ test "a ticket may be repeated, but not with another state" {
 
 test "any text is read as a ticket file, or refused" (text: Text) {
   _ = parse(text) catch BadLine { .. } { return }
+}
+
+test "a report says which tickets are closed, open, in another state or not listed" with scenarios {
+  with_project(() => {
+    source = """
+      # TODO: remove once PAY-7 closes or #42 closes
+      x = 1
+      # TODO: remove once PAY-7 is fixed
+      x = 1
+      # TODO: remove once #3 closes
+      x = 1
+      # TODO: remove once PAY-42 closes
+
+      """
+    stdout = """
+      DUE (1)
+
+        Ticket 42 is closed
+          a.py:1
+            | TODO: remove once PAY-7 closes or #42 closes
+            read as: ticket PAY-7 closes or ticket 42 closes
+
+      WAITING (1)
+
+        Until ticket PAY-7 closes
+          a.py:3
+            | TODO: remove once PAY-7 is fixed
+
+      UNCLEAR (2)
+
+        Ticket 3 is "wontfix", which is neither open nor closed
+          a.py:5
+            | TODO: remove once #3 closes
+
+        Ticket PAY-42 has no known state
+          a.py:7
+            | TODO: remove once PAY-42 closes
+
+      1 due, 1 waiting, 2 unclear as of 2027-01-09
+
+      """
+    write_file("a.py", source)
+    write_file("tickets.txt", "# From the tracker\n#42 Done\npay-7,in review\n3 wontfix\n")
+    expect run_command("a.py --tickets tickets.txt --today 2027-01-09") == CommandResult { stdout }
+  })
+}
+
+test "two states for one ticket give no report" with scenarios {
+  with_project(() => {
+    write_file("a.py", "# TODO: remove after 2026\n")
+    write_file("tickets.txt", "42 closed\n#42 open\n")
+    expect totals("a.py --tickets tickets.txt") == CommandResult {
+      exit_code: 2,
+      stderr: "reminders: tickets.txt: line 2: ticket 42 was already given another state\n",
+    }
+  })
 }
