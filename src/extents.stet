@@ -1,81 +1,9 @@
-// Works out which comment lines start a reminder, and where each reminder ends.
+// Works out which comment lines each reminder has.
 import ./comment_lines { Line, joined }
 import ./headings { Heading }
 import ./parser
 import ./words { Words }
-
-const markers: List<Str> = ["TODO", "FIXME", "HACK", "XXX", "REMINDER"]
-const before_marker = ascii_set(" \t@\\/#*([")
-const before_clause = ascii_set(".,;:!?-/#*()[]")
-
-pub spec fn ends_with_marker(line: [u8], end: Int) -> Bool {
-  0 < end <= line.size and any marker in markers {
-    marker.size <= end and line[end - marker.size..end].equals_no_case_ascii(marker)
-  }
-}
-
-// Whether a marker in capitals and a colon start here, and aren't the end of a word or in quotes.
-spec fn is_plain_marker(line: [u8], at: Int) -> Bool {
-  (at == 0 or line[at - 1] is not ('A'..='Z' | 'a'..='z' | '0'..='9' | '_' | '"' | '\'' | '`'))
-    and any marker in markers {
-      at + marker.size < line.size
-        and line[at..at + marker.size] == marker.bytes
-        and line[at + marker.size] == ':'
-    }
-}
-
-// Returns the position after the line's first marker. Prose that only mentions "the TODO list", or
-// "a hack", has none.
-pub fn after_marker(line: [u8]) -> Int? {
-  claim if result is some(end) { ends_with_marker(line, end) }
-
-  // Whatever else is on its line, a "TODO:" is never missed.
-  claim every at in 0..line.size {
-    if is_plain_marker(line, at) { result is not none }
-  }
-
-  for at in 0..line.size {
-    if at > 0 and (is_in_word(line[at - 1]) or is_quote(line[at - 1])) { continue }
-    for marker in markers {
-      end = at + marker.size
-      word = line.slice(at, end) else continue
-      if word.equals_no_case_ascii(marker) and is_marker(line[..at], word, line[end..]) {
-        return end
-      }
-    }
-  }
-
-  none
-}
-
-// Returns the words on a line that come before the marker that ends at `marker_end`.
-pub fn lead_in(line: [u8], marker_end: Int) -> [u8] {
-  start = (line[..marker_end].find_last_where(byte => not byte.is_letter()) else -1) + 1
-  line[..(line[..start].find_last_where(byte => not before_marker.has(byte)) else -1) + 1]
-}
-
-fn is_in_word(byte: u8) -> Bool { byte.is_letter() or byte.is_digit() or byte == '_' }
-fn is_quote(byte: u8) -> Bool { byte is '"' | '\'' | '`' }
-
-fn is_marker(before: [u8], word: [u8], after: [u8]) -> Bool {
-  // The word may go on, as TODOS and TODO.md do.
-  if (after.strip_prefix(".") else after).first() is some(next) and is_in_word(next) {
-    return false
-  }
-
-  is_upper = word.all(byte => byte is 'A'..='Z')
-  is_labeled = after.first() is some(':' | '(')
-  match before {
-    // It may end a longer name, as in docs/TODO or context.TODO().
-    [.., last, '.' | '/' | '\\' | '-' | '@' | '(' | '['] if is_in_word(last) => {
-      is_upper and is_labeled and not after.starts_with("()")
-    }
-    [.., '@' | '\\'] => true
-    _ if before.find_last_where(is_in_word) is none => is_upper or is_labeled
-    _ if before.trim_end().last() is some(last) and before_clause.has(last) => is_upper
-    else => is_upper and is_labeled
-  }
-}
+import ./markers
 
 // A reminder's lines, as positions in the file's list of comment lines. Those from `above` to
 // `first` aren't part of it, but they're unfinished text that may put a condition on it.
@@ -84,18 +12,18 @@ pub data Extent { above: Int, first: Int, end: Int, heading: Heading? }
 // Whether this line belongs to the same reminder as the one before it.
 pub spec fn carries_on(lines: [Line], index: Int) -> Bool {
   0 < index < lines.size
-    and after_marker(lines[index].text) is none
+    and not markers.has_marker(lines[index].text)
     and continues(lines[index - 1], lines[index])
 }
 
 pub fn find(lines: [Line]) -> List<Extent> {
   // Every line with a marker starts a reminder, and no line is in two.
   claim every index, line in lines {
-    (after_marker(line.text) is not none) == result.any(extent => extent.first == index)
+    markers.has_marker(line.text) == result.any(extent => extent.first == index)
   }
 
   claim result.map(extent => lines[extent.first])
-    == lines.filter(line => after_marker(line.text) is not none)
+    == lines.filter(line => markers.has_marker(line.text))
 
   // A reminder has each line that carries it on, and stops at the first that doesn't.
   claim every extent in result {
@@ -118,8 +46,8 @@ pub fn find(lines: [Line]) -> List<Extent> {
       every inner in extent.first + 1..extent.end { carries_on(lines, inner) }
     }
 
-    if after_marker(line.text) is some(marker_end) {
-      has_lead_in = not lead_in(line.text, marker_end).is_empty()
+    if markers.after_marker(line.text) is some(marker_end) {
+      has_lead_in = not markers.lead_in(line.text, marker_end).is_empty()
       count = count_unfinished(lines[(extents.last()?.end else 0)..index], line)
       heading = headings.over(lines, index, extents.last())
       start = max(index - count, heading?.end else 0)  // A heading counts only once.
@@ -148,8 +76,8 @@ pub fn running_on(lines: [Line], end: Int) -> List<u8>? {
     and next.follows_comment
     and not is_finished(last.text)
     and next.text[0] is not 'A'..='Z'
-  if after_marker(next.text) is some(marker_end) {
-    text = lead_in(next.text, marker_end)
+  if markers.after_marker(next.text) is some(marker_end) {
+    text = markers.lead_in(next.text, marker_end)
     has_lead_in = text.any(byte => byte.is_letter())
     return if has_lead_in and (is_mid_sentence or runs_on(last.text, text)) { text } else { none }
   }
@@ -169,7 +97,7 @@ fn words_of(lines: [Line]) -> Words { Words(joined(lines).utf8_lossy()) }
 fn paragraph_at(lines: [Line], start: Int) -> [Line] {
   var end = start + 1
   while lines.get(end) is some(line)
-      and after_marker(line.text) is none
+      and not markers.has_marker(line.text)
       and continues(lines[end - 1], line) {
     end += 1
   }
@@ -189,7 +117,7 @@ const documentation_tags: List<Str> = [
 
 // The word has to end there, or it's somebody's name, such as @seema.
 fn starts_with_tag(line: [u8]) -> Bool {
-  end = line.find_where(byte => not (is_in_word(byte) or byte is '@' | '-')) else line.size
+  end = line.find_where(byte => not (markers.is_in_word(byte) or byte is '@' | '-')) else line.size
   documentation_tags.any(tag => tag.bytes == line[..end])
 }
 
@@ -252,7 +180,7 @@ fn is_unfinished_above(above: Line, line: Line) -> Bool {
 
 // Whether the line ends with a whole reminder in parentheses, as in "Slow (TODO: cache it)".
 fn is_aside(line: [u8]) -> Bool {
-  at = after_marker(line) else return false
+  at = markers.after_marker(line) else return false
   rest = line[at..]
   line[..at].has('(')
     and rest.ends_with(")")

@@ -3,6 +3,7 @@ import ./comment_lines { Line, joined }
 import ./extents { Extent }
 import ./parser
 import ./words { Words }
+import ./markers
 
 // A heading's lines, as positions in the file's list of comment lines.
 pub data Heading { first: Int, end: Int }
@@ -46,7 +47,7 @@ pub fn Heading.wording(self, lines: [Line]) -> Text {
 fn Heading.words(self, lines: [Line]) -> Words { Words(joined(lines[@first..@end]).utf8_lossy()) }
 
 fn ending_at(lines: [Line], last: Int) -> Heading? {
-  if not ends_with_colon(lines[last]) or has_marker(lines[last]) { return none }
+  if not ends_with_colon(lines[last]) or markers.has_marker(lines[last].text) { return none }
 
   var first = last
   while first > 0 and wraps(lines[first - 1], lines[first]) { first -= 1 }
@@ -62,8 +63,6 @@ fn before_border(line: Line) -> [u8] {
 
 fn ends_with_colon(line: Line) -> Bool { before_border(line).ends_with(":") }
 
-fn has_marker(line: Line) -> Bool { extents.after_marker(line.text) is not none }
-
 // Whether the text above goes on in this line. A full stop may only end a short form, as in "i.e.",
 // so a new sentence needs its capital.
 fn wraps(above: Line, line: Line) -> Bool {
@@ -71,5 +70,5 @@ fn wraps(above: Line, line: Line) -> Bool {
     and extents.has_words(above.text)
     and not ends_with_colon(above)
     and not (extents.is_finished(before_border(above)) and line.text.first() is some('A'..='Z'))
-    and not has_marker(above)
+    and not markers.has_marker(above.text)
 }

@@ -8,6 +8,7 @@ import ./labels { Label }
 import ./languages { Language }
 import ./parser
 import ./scanner
+import ./markers
 
 // If it states no condition, `beside` has the words of the comment lines above and below it that
 // would be unknown parts beside a date.
@@ -46,8 +47,8 @@ pub spec fn lines_of(source: [u8], language: Language) -> [Line] {
 // Whether the reminder's first line has a marker, which is on this line of the source.
 pub spec fn has_marker_on(reminder: Reminder, source: [u8], number: Int) -> Bool {
   reminder.lines.first() is some(first)
-    and extents.after_marker(first.text) is some(size)
-    and extents.ends_with_marker(source, first.start + size)
+    and markers.after_marker(first.text) is some(size)
+    and markers.ends_with_marker(source, first.start + size)
     and number == 1 + source[..first.start + size].count(byte => byte == '\n')
 }
 
@@ -66,8 +67,8 @@ pub spec fn is_never_due(condition: Condition) -> Bool {
 
 proof fn marker_is_on_its_line(line: Line, source: [u8], size: Int) {
   require comment_lines.is_exact(line, source) and comment_lines.is_whole(line, source)
-  require extents.ends_with_marker(line.text, size)
-  claim extents.ends_with_marker(source, line.start + size)
+  require markers.ends_with_marker(line.text, size)
+  claim markers.ends_with_marker(source, line.start + size)
   claim line.number == 1 + source[..line.start + size].count(byte => byte == '\n')
 }
 
@@ -80,7 +81,7 @@ pub fn find(file: Str, source: [u8], language: Language, written_by: Date) -> Fo
 
   // Each comment line with a marker starts one reminder, in the order of the file.
   claim result.reminders.map(reminder => reminder.lines[0])
-    == lines_of(source, language).filter(line => extents.after_marker(line.text) is not none)
+    == lines_of(source, language).filter(line => markers.has_marker(line.text))
 
   // A reminder has all of its lines. Without answers, it's never due if there's a heading above it
   // in its comment.
@@ -103,7 +104,7 @@ pub fn find(file: Str, source: [u8], language: Language, written_by: Date) -> Fo
   reminders = extents.find(lines).map(extent => Reminder(file, lines, extent, written_by))
   prove every reminder in reminders { has_marker_on(reminder, source, reminder.line_number()) } by {
     first = reminder.lines[0]
-    if extents.after_marker(first.text) is some(size) { marker_is_on_its_line(first, source, size) }
+    if markers.after_marker(first.text) is some(size) { marker_is_on_its_line(first, source, size) }
   }
 
   unclosed = pieces.first_where(piece => not piece.is_closed)
@@ -116,9 +117,9 @@ pub fn find(file: Str, source: [u8], language: Language, written_by: Date) -> Fo
 // which matters for a marker that has to be a comment's first word, as in "x = 1  # todo: tidy".
 fn has_marker(text: [u8], language: Language) -> Bool {
   text.split('\n').any(row => {
-    extents.after_marker(row) is not none or language.comments.any(comment => {
+    markers.has_marker(row) or language.comments.any(comment => {
       open = comment.open.cut_text(languages.tag_placeholder).0
-      row.split_bytes(open)[1..].any(part => extents.after_marker(part) is not none)
+      row.split_bytes(open)[1..].any(part => markers.has_marker(part))
     })
   })
 }
@@ -132,8 +133,8 @@ fn Reminder.new(file: Str, all_lines: [Line], extent: Extent, written_by: Date) 
   }
 
   lines = all_lines[extent.first..extent.end]
-  start = extents.after_marker(lines[0].text) else panic("a reminder starts with a marker")
-  lead_in = extents.lead_in(lines[0].text, start)
+  start = markers.after_marker(lines[0].text) else panic("a reminder starts with a marker")
+  lead_in = markers.lead_in(lines[0].text, start)
   heading = extent.heading.map(found => found.wording(all_lines))
   above = joined(all_lines[extent.above..extent.first]).utf8_lossy()
   below = extents.running_on(all_lines, extent.end).map(text => text.utf8_lossy())
