@@ -10,7 +10,7 @@ import ./markers
 pub data Extent { above: Int, first: Int, end: Int, heading: Heading? }
 
 // Whether this line belongs to the same reminder as the one before it.
-pub spec fn carries_on(lines: [Line], index: Int) -> Bool {
+pub spec fn is_continuation(lines: [Line], index: Int) -> Bool {
   0 < index < lines.size
     and not markers.has_marker(lines[index].text)
     and continues(lines[index - 1], lines[index])
@@ -25,10 +25,10 @@ pub fn find(lines: [Line]) -> List<Extent> {
   claim result.map(extent => lines[extent.first])
     == lines.filter(line => markers.has_marker(line.text))
 
-  // A reminder has each line that carries it on, and stops at the first that doesn't.
+  // A reminder has each line that continues it, and stops at the first that doesn't.
   claim every extent in result {
-    not carries_on(lines, extent.end)
-      and every index in extent.first + 1..extent.end { carries_on(lines, index) }
+    not is_continuation(lines, extent.end)
+      and every index in extent.first + 1..extent.end { is_continuation(lines, index) }
   }
 
   claim every extent in result { headings.is_known_for(extent, lines) }
@@ -39,28 +39,38 @@ pub fn find(lines: [Line]) -> List<Extent> {
 
   var extents = List<Extent>()
   for index, line in lines {
-    invariant every extent in extents { 0 <= extent.first < extent.end <= index }
-    invariant every i in 0..extents.size - 1 { extents[i].end < index }
-    invariant every extent in extents { extent.end == index or not carries_on(lines, extent.end) }
-    invariant every extent in extents {
-      every inner in extent.first + 1..extent.end { carries_on(lines, inner) }
-    }
+    previous_end = extents.last()?.end else 0
+    if index < previous_end { continue }
+    marker_end = markers.after_marker(line.text) else continue
 
-    if markers.after_marker(line.text) is some(marker_end) {
-      has_lead_in = not markers.lead_in(line.text, marker_end).is_empty()
-      count = count_unfinished(lines[(extents.last()?.end else 0)..index], line)
-      heading = headings.over(lines, index, extents.last())
-      start = max(index - count, heading?.end else 0)  // A heading counts only once.
-      may_bind = runs_in(lines[index - count..index], line, has_lead_in)
-        or has_binding_line(lines[start..index], line)
-      above = if may_bind { start } else { index }
-      extents.push(Extent { above, first: index, end: index + 1, heading })
-    } else if edit extents.last() is some(open) and open.end == index {
-      if continues(lines[index - 1], line) { open.end = index + 1 }
-    }
+    has_lead_in = not markers.lead_in(line.text, marker_end).is_empty()
+    count = count_unfinished(lines[previous_end..index], line)
+    heading = headings.over(lines, index, extents.last())
+    start = max(index - count, heading?.end else 0)  // A heading counts only once.
+    may_bind = runs_in(lines[index - count..index], line, has_lead_in)
+      or has_binding_line(lines[start..index], line)
+    above = if may_bind { start } else { index }
+    extents.push(Extent { above, first: index, end: end_of(lines, index), heading })
   }
 
   extents
+}
+
+// Returns where a reminder that starts on the line at `first` ends.
+pub fn end_of(lines: [Line], first: Int) -> Int {
+  require 0 <= first < lines.size
+  claim first < result <= lines.size
+  claim not is_continuation(lines, result)
+    and every index in first + 1..result { is_continuation(lines, index) }
+
+  var end = first + 1
+  while lines.get(end) is some(line)
+      and continues(lines[end - 1], line)
+      and not markers.has_marker(line.text) {
+    end += 1
+  }
+
+  end
 }
 
 // Returns the text below the reminder that ends at `end`, if that may be more of its condition. It
@@ -82,7 +92,7 @@ pub fn running_on(lines: [Line], end: Int) -> List<u8>? {
     return if has_lead_in and (is_mid_sentence or runs_on(last.text, text)) { text } else { none }
   }
 
-  paragraph = paragraph_at(lines, at)
+  paragraph = lines[at..end_of(lines, at)]
   below = words_of(paragraph)
   may_go_on = runs_on(last.text, next.text)
     or last.text.ends_with(":")
@@ -93,17 +103,6 @@ pub fn running_on(lines: [Line], end: Int) -> List<u8>? {
 }
 
 fn words_of(lines: [Line]) -> Words { Words(joined(lines).utf8_lossy()) }
-
-fn paragraph_at(lines: [Line], start: Int) -> [Line] {
-  var end = start + 1
-  while lines.get(end) is some(line)
-      and not markers.has_marker(line.text)
-      and continues(lines[end - 1], line) {
-    end += 1
-  }
-
-  lines[start..end]
-}
 
 // Whether this is a blank line or a rule, in the same comment as the line before.
 fn is_gap(previous: Line, line: Line) -> Bool {

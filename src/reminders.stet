@@ -52,13 +52,13 @@ pub spec fn has_marker_on(reminder: Reminder, source: [u8], number: Int) -> Bool
     and number == 1 + source[..first.start + size].count(byte => byte == '\n')
 }
 
-// Whether the reminder has the line at `first`, all the lines that carry it on, and no others.
+// Whether the reminder has the line at `first`, all the lines that continue it, and no others.
 pub spec fn is_complete(reminder: Reminder, lines: [Line], first: Int) -> Bool {
   end = first + reminder.lines.size
   0 <= first < end <= lines.size
     and reminder.lines == lines[first..end]
-    and not extents.carries_on(lines, end)
-    and every index in first + 1..end { extents.carries_on(lines, index) }
+    and not extents.is_continuation(lines, end)
+    and every index in first + 1..end { extents.is_continuation(lines, index) }
 }
 
 pub spec fn is_never_due(condition: Condition) -> Bool {
