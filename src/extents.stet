@@ -1,9 +1,10 @@
 // Works out which comment lines each reminder has.
 import ./comment_lines { Line, joined }
 import ./headings { Heading }
-import ./parser
-import ./words { Words }
 import ./markers
+import ./parser
+import ./sentences
+import ./words { Words }
 
 // A reminder's lines, as positions in the file's list of comment lines. Those from `above` to
 // `first` aren't part of it, but they're unfinished text that may put a condition on it.
@@ -80,21 +81,25 @@ pub fn running_on(lines: [Line], end: Int) -> List<u8>? {
   while lines.get(at) is some(line) and is_gap(lines[at - 1], line) { at += 1 }
 
   (last, next) = (lines[end - 1], try lines.get(at))
-  if next.number > lines[at - 1].number + 1 or not has_words(next.text) { return none }
+  if next.number > lines[at - 1].number + 1 or not sentences.has_words(next.text) { return none }
 
   is_mid_sentence = at == end
     and next.follows_comment
-    and not is_finished(last.text)
+    and not sentences.is_finished(last.text)
     and next.text[0] is not 'A'..='Z'
   if markers.after_marker(next.text) is some(marker_end) {
     text = markers.lead_in(next.text, marker_end)
     has_lead_in = text.any(byte => byte.is_letter())
-    return if has_lead_in and (is_mid_sentence or runs_on(last.text, text)) { text } else { none }
+    return if has_lead_in and (is_mid_sentence or sentences.spans(last.text, text)) {
+      text
+    } else {
+      none
+    }
   }
 
   paragraph = lines[at..end_of(lines, at)]
   below = words_of(paragraph)
-  may_go_on = runs_on(last.text, next.text)
+  may_go_on = sentences.spans(last.text, next.text)
     or last.text.ends_with(":")
     or (is_mid_sentence and not next.is_attached)
     or parser.opens_condition(below)
@@ -106,7 +111,7 @@ fn words_of(lines: [Line]) -> Words { Words(joined(lines).utf8_lossy()) }
 
 // Whether this is a blank line or a rule, in the same comment as the line before.
 fn is_gap(previous: Line, line: Line) -> Bool {
-  line.follows_comment and line.number <= previous.number + 1 and not has_words(line.text)
+  line.follows_comment and line.number <= previous.number + 1 and not sentences.has_words(line.text)
 }
 
 const documentation_tags: List<Str> = [
@@ -122,18 +127,11 @@ fn starts_with_tag(line: [u8]) -> Bool {
 
 fn continues(previous: Line, line: Line) -> Bool {
   line.number <= previous.number + 1
-    and has_words(line.text)
+    and sentences.has_words(line.text)
     and not starts_with_tag(line.text)
-    and ((line.is_attached and not is_aside(previous.text)) or runs_on(previous.text, line.text))
+    and ((line.is_attached and not is_aside(previous.text))
+      or sentences.spans(previous.text, line.text))
 }
-
-// The marks that join or group conditions count as words.
-pub fn has_words(line: [u8]) -> Bool {
-  line.any(byte => byte.is_letter() or byte.is_digit() or byte >= 128 or byte is '&' | '(' | ')')
-    or line == "||".bytes
-}
-
-pub fn is_finished(line: [u8]) -> Bool { line.last() is some('.' | '!' | '?') }
 
 // Counts the lines of unfinished text at the end of `above`, which is right above the marker's
 // line.
@@ -152,7 +150,9 @@ fn runs_in(above: [Line], marked: Line, has_lead_in: Bool) -> Bool {
   has_lead_in or leads_on(last.text, marked) or parser.opens_condition(words_of(above))
 }
 
-fn leads_on(line: [u8], marked: Line) -> Bool { line.ends_with(":") or runs_on(line, marked.text) }
+fn leads_on(line: [u8], marked: Line) -> Bool {
+  line.ends_with(":") or sentences.spans(line, marked.text)
+}
 
 // Whether any line of it would count alone, or says to keep or wait until something.
 fn has_binding_line(above: [Line], marked: Line) -> Bool {
@@ -160,7 +160,7 @@ fn has_binding_line(above: [Line], marked: Line) -> Bool {
   lines = text.lines().map(line => line.trim_end())
 
   // A border of stars may have hidden the end of a sentence.
-  unfinished = lines[(lines.find_last_where(line => is_finished(line)) else -1) + 1..]
+  unfinished = lines[(lines.find_last_where(line => sentences.is_finished(line)) else -1) + 1..]
   parser.has_condition_line(Words(unfinished.join("\n")))
     or unfinished.any(line => counts_alone(line, marked))
 }
@@ -173,8 +173,8 @@ fn counts_alone(line: Str, marked: Line) -> Bool {
 fn is_unfinished_above(above: Line, line: Line) -> Bool {
   line.follows_comment
     and line.number <= above.number + 1
-    and has_words(above.text)
-    and not is_finished(above.text)
+    and sentences.has_words(above.text)
+    and not sentences.is_finished(above.text)
 }
 
 // Whether the line ends with a whole reminder in parentheses, as in "Slow (TODO: cache it)".
@@ -184,18 +184,4 @@ fn is_aside(line: [u8]) -> Bool {
   line[..at].has('(')
     and rest.ends_with(")")
     and rest.count(byte => byte == ')') > rest.count(byte => byte == '(')
-}
-
-const linking_words: List<Str> = [
-  "and", "or", "but", "only", "once", "when", "if", "unless", "until", "after", "provided",
-]
-
-// Whether a sentence plainly goes on in the next line. That outweighs the layout, since leaving the
-// line out could drop part of the condition.
-fn runs_on(previous: [u8], next: [u8]) -> Bool {
-  previous.ends_with(",") or is_linking(previous.words().last()) or is_linking(next.words().first())
-}
-
-fn is_linking(word: [u8]?) -> Bool {
-  word is some(bytes) and linking_words.any(linking => linking.bytes == bytes)
 }

@@ -1,9 +1,11 @@
 // Finds the heading that a reminder is under, such as "When #57 closes:".
 import ./comment_lines { Line, joined }
 import ./extents { Extent }
-import ./parser
-import ./words { Words }
 import ./markers
+import ./phrases
+import ./remarks
+import ./sentences
+import ./words { Words }
 
 // A heading's lines, as positions in the file's list of comment lines.
 pub data Heading { first: Int, end: Int }
@@ -52,7 +54,7 @@ fn ending_at(lines: [Line], last: Int) -> Heading? {
   var first = last
   while first > 0 and wraps(lines[first - 1], lines[first]) { first -= 1 }
   heading = Heading { first, end: last + 1 }
-  if parser.names_condition(heading.words(lines)) { heading } else { none }
+  if names_condition(heading.words(lines)) { heading } else { none }
 }
 
 const borders = ascii_set(" \t*#=-_/")  // as in "== When #57 closes: =="
@@ -67,8 +69,24 @@ fn ends_with_colon(line: Line) -> Bool { before_border(line).ends_with(":") }
 // so a new sentence needs its capital.
 fn wraps(above: Line, line: Line) -> Bool {
   line.is_same_comment
-    and extents.has_words(above.text)
+    and sentences.has_words(above.text)
     and not ends_with_colon(above)
-    and not (extents.is_finished(before_border(above)) and line.text.first() is some('A'..='Z'))
+    and not (sentences.is_finished(before_border(above)) and line.text.first() is some('A'..='Z'))
     and not markers.has_marker(above.text)
+}
+
+// Whether the words name a ticket, a time or a condition, as a heading has to.
+fn names_condition(words: Words) -> Bool {
+  for at in 0..words.count() {
+    if words.after(at - 1, "the following :") is not none { continue }
+
+    starts_clause = phrases.ends_clause(words.at(at - 1)) or words.starts_line_with_capital(at)
+    if remarks.may_add_condition(words, at)
+        or remarks.may_name_event(words, at)
+        or (starts_clause and phrases.starts_proviso(words, at)) {
+      return true
+    }
+  }
+
+  false
 }

@@ -122,7 +122,7 @@ fn Parser.condition_words(self) -> List<Bool> {
     if passage.reading is not :condition(_) { continue }
     var has_started = false
     for at in passage.start..passage.end {
-      if starts_condition(@words, at) { has_started = true }
+      if phrases.starts_condition(@words, at) { has_started = true }
       is_in_condition[at] = has_started
     }
   }
@@ -131,7 +131,7 @@ fn Parser.condition_words(self) -> List<Bool> {
 }
 
 spec fn matters(words: Words, at: Int) -> Bool {
-  starts_condition(words, at)
+  phrases.starts_condition(words, at)
     or (remarks.is_mention(words, at) and not phrases.ends_clause(words.at(at)))
 }
 
@@ -139,7 +139,7 @@ spec fn matters(words: Words, at: Int) -> Bool {
 // It's mostly about the code, so it states a condition only if it opens with one on that line.
 pub fn parse_preamble(above: Str, lead_in: Str, written_by: Date) -> List<Reading> {
   words = Words("{above} {lead_in}")
-  if above.is_empty() and starts_condition(words, 0) { return parse(lead_in, written_by) }
+  if above.is_empty() and phrases.starts_condition(words, 0) { return parse(lead_in, written_by) }
 
   if is_in_doubt(words, not lead_in.is_empty()) {
     [:doubt(words.wording(0, words.count()))]
@@ -152,29 +152,9 @@ pub fn parse_preamble(above: Str, lead_in: Str, written_by: Date) -> List<Readin
 pub fn is_in_doubt(words: Words, has_lead_in: Bool) -> Bool {
   for at in 0..words.count() {
     may_lead_on = at == words.count() - 1 or (not has_lead_in and words.starts_line(at + 1))
-    if may_add_condition(words, at)
+    if remarks.may_add_condition(words, at)
         or (words.starts_line(at) and phrases.starts_proviso(words, at))
         or (may_lead_on and words.at(at) == ",") {
-      return true
-    }
-  }
-
-  false
-}
-
-fn may_add_condition(words: Words, at: Int) -> Bool {
-  starts_condition(words, at) or remarks.is_mention(words, at) or phrases.is_hedge(words.at(at))
-}
-
-// Whether the words name a ticket, a time or a condition, as a heading has to.
-pub fn names_condition(words: Words) -> Bool {
-  for at in 0..words.count() {
-    if words.after(at - 1, "the following :") is not none { continue }
-
-    starts_clause = phrases.ends_clause(words.at(at - 1)) or words.starts_line_with_capital(at)
-    if may_add_condition(words, at)
-        or remarks.may_name_event(words, at)
-        or (starts_clause and phrases.starts_proviso(words, at)) {
       return true
     }
   }
@@ -206,7 +186,7 @@ fn is_opening_mark(word: Str) -> Bool { word is "(" | "[" | "-" or is_quote(word
 fn opens_at(words: Words, at: Int, has_mention: Bool) -> Bool {
   if words.at(at) is "if" | "when" | "whenever" { return has_mention }
 
-  starts_condition(words, at) or remarks.is_mention(words, at)
+  phrases.starts_condition(words, at) or remarks.is_mention(words, at)
 }
 
 // Whether a condition opens on any of these lines, wherever it ends, or they say to keep or wait
@@ -253,7 +233,7 @@ fn Parser.passages(self) -> List<Passage> {
     clause = Clause {
       start,
       end,
-      is_lead: starts_condition(@words, end),
+      is_lead: phrases.starts_condition(@words, end),
       is_first,
       follows_condition,
     }
@@ -286,17 +266,13 @@ fn Parser.passages(self) -> List<Passage> {
   passages
 }
 
-fn starts_condition(words: Words, at: Int) -> Bool {
-  phrases.trigger_at(words, at) is not none or phrases.is_exception(words.at(at))
-}
-
 fn Parser.clause_end(self, start: Int) -> Int {
   claim result >= start
-    and (starts_condition(@words, result) or phrases.ends_clause(@words.at(result)))
-  claim every at in start..result { not starts_condition(@words, at) }
+    and (phrases.starts_condition(@words, result) or phrases.ends_clause(@words.at(result)))
+  claim every at in start..result { not phrases.starts_condition(@words, at) }
 
   var at = start
-  while not (starts_condition(@words, at) or phrases.ends_clause(@words.at(at))) { at += 1 }
+  while not (phrases.starts_condition(@words, at) or phrases.ends_clause(@words.at(at))) { at += 1 }
   at
 }
 

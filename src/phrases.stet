@@ -40,6 +40,10 @@ pub fn trigger_at(words: Words, start: Int) -> Trigger? {
   Trigger { edge: :is_over, names_time: words.at(end - 1) is "after" | "until" | "till", end }
 }
 
+pub fn starts_condition(words: Words, at: Int) -> Bool {
+  trigger_at(words, at) is not none or is_exception(words.at(at))
+}
+
 // This includes dates that can't be read, such as 3/4/2026, so that they're reported.
 fn looks_like_date(words: Words, start: Int) -> Bool {
   at = after_end_of(words, start) else start

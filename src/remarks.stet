@@ -45,6 +45,11 @@ pub fn is_mention(words: Words, at: Int) -> Bool {
     or (names_ticket(words, at) and not phrases.is_cited(words, at))
 }
 
+// Whether a condition may start here, or a word that often adds one.
+pub fn may_add_condition(words: Words, at: Int) -> Bool {
+  phrases.starts_condition(words, at) or is_mention(words, at) or phrases.is_hedge(words.at(at))
+}
+
 // Like `is_mention`, but background counts too, and so does a time as vague as "Dec" or "Friday".
 pub fn may_name_event(words: Words, at: Int) -> Bool {
   names_ticket(words, at)

@@ -6,9 +6,9 @@ import ./extents { Extent }
 import ./headings
 import ./labels { Label }
 import ./languages { Language }
+import ./markers
 import ./parser
 import ./scanner
-import ./markers
 
 // If it states no condition, `beside` has the words of the comment lines above and below it that
 // would be unknown parts beside a date.
