@@ -8,7 +8,7 @@ import ./deadlines
 import ./phrases { Joiner, Trigger }
 import ./remarks { Clause }
 import ./tickets
-import ./words { Words, is_quote }
+import ./words { Words }
 
 // Parentheses that nest deeper than this are left unread, so that they can't overflow the stack.
 const max_nesting = 16
@@ -133,86 +133,6 @@ fn Parser.condition_words(self) -> List<Bool> {
 spec fn matters(words: Words, at: Int) -> Bool {
   phrases.starts_condition(words, at)
     or (remarks.is_mention(words, at) and not phrases.ends_clause(words.at(at)))
-}
-
-// Reads the text before a marker: `lead_in` is on the marker's line, and `above` runs into that.
-// It's mostly about the code, so it states a condition only if it opens with one on that line.
-pub fn parse_preamble(above: Str, lead_in: Str, written_by: Date) -> List<Reading> {
-  words = Words("{above} {lead_in}")
-  if above.is_empty() and phrases.starts_condition(words, 0) { return parse(lead_in, written_by) }
-
-  if is_in_doubt(words, not lead_in.is_empty()) {
-    [:doubt(words.wording(0, words.count()))]
-  } else {
-    []
-  }
-}
-
-// Whether words that run into a marker may add to its condition.
-pub fn is_in_doubt(words: Words, has_lead_in: Bool) -> Bool {
-  for at in 0..words.count() {
-    may_lead_on = at == words.count() - 1 or (not has_lead_in and words.starts_line(at + 1))
-    if remarks.may_add_condition(words, at)
-        or (words.starts_line(at) and phrases.starts_proviso(words, at))
-        or (may_lead_on and words.at(at) == ",") {
-      return true
-    }
-  }
-
-  false
-}
-
-// Whether text that's next to a reminder starts as a part of its condition might.
-pub fn opens_condition(words: Words) -> Bool {
-  start = after_opening_marks(words)
-  opens_at(words, start, remarks.has_mention(words, start, words.count()))
-    or phrases.joiner(words.at(start)) is not none
-}
-
-// Whether it starts by saying to keep or wait until something.
-pub fn opens_wait(words: Words) -> Bool {
-  phrases.starts_keeping(words, after_opening_marks(words)) and says_to_wait(words)
-}
-
-fn after_opening_marks(words: Words) -> Int {
-  var at = 0
-  while is_opening_mark(words.at(at)) { at += 1 }
-  at
-}
-
-fn is_opening_mark(word: Str) -> Bool { word is "(" | "[" | "-" or is_quote(word) }
-
-// An "if" or a "when" is usually about the code, so a ticket or a time has to be named after it.
-fn opens_at(words: Words, at: Int, has_mention: Bool) -> Bool {
-  if words.at(at) is "if" | "when" | "whenever" { return has_mention }
-
-  phrases.starts_condition(words, at) or remarks.is_mention(words, at)
-}
-
-// Whether a condition opens on any of these lines, wherever it ends, or they say to keep or wait
-// until something.
-pub fn has_condition_line(words: Words) -> Bool {
-  // These describe the text from `at` on, so that no line searches all those below it.
-  var opens = false, has_mention = false
-  for at in reverse 0..words.count() {
-    has_mention = has_mention or remarks.is_mention(words, at)
-    if not is_opening_mark(words.at(at)) { opens = opens_at(words, at, has_mention) }
-    if opens and words.starts_line(at) { return true }
-  }
-
-  says_to_wait(words)
-}
-
-// Whether a sentence says to keep or wait until something. "Loops until it's empty" doesn't.
-fn says_to_wait(words: Words) -> Bool {
-  var is_keeping = false
-  for at in 0..words.count() {
-    if is_keeping and words.at(at) is "until" | "till" { return true }
-    if phrases.ends_whole_sentence(words, at) { is_keeping = false }
-    if phrases.starts_keeping(words, at) { is_keeping = true }
-  }
-
-  false
 }
 
 fn Parser.passages(self) -> List<Passage> {

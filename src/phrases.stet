@@ -30,6 +30,10 @@ const actions: List<Str> = [
   "uncomment", "undo", "unpin", "update", "upgrade", "use",
 ]
 
+pub fn starts_condition(words: Words, at: Int) -> Bool {
+  trigger_at(words, at) is not none or is_exception(words.at(at))
+}
+
 pub fn trigger_at(words: Words, start: Int) -> Trigger? {
   at = words.after(start, "only") else start
   if words.after_any(at, date_phrases) is some(end) and looks_like_date(words, end) {
@@ -38,10 +42,6 @@ pub fn trigger_at(words: Words, start: Int) -> Trigger? {
 
   end = try words.after_any(at, waiting_phrases)
   Trigger { edge: :is_over, names_time: words.at(end - 1) is "after" | "until" | "till", end }
-}
-
-pub fn starts_condition(words: Words, at: Int) -> Bool {
-  trigger_at(words, at) is not none or is_exception(words.at(at))
 }
 
 // This includes dates that can't be read, such as 3/4/2026, so that they're reported.

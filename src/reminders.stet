@@ -1,5 +1,6 @@
 // Turns a source file into its reminders.
 import time { Date }
+import ./beside { Beside }
 import ./comment_lines { Line, joined }
 import ./conditions { Condition, Facts }
 import ./extents { Extent }
@@ -133,34 +134,29 @@ fn Reminder.new(file: Str, all_lines: [Line], extent: Extent, written_by: Date) 
   }
 
   lines = all_lines[extent.first..extent.end]
-  start = markers.after_marker(lines[0].text) else panic("a reminder starts with a marker")
-  lead_in = markers.lead_in(lines[0].text, start)
   heading = extent.heading.map(found => found.wording(all_lines))
-  above = joined(all_lines[extent.above..extent.first]).utf8_lossy()
-  below = extents.running_on(all_lines, extent.end).map(text => text.utf8_lossy())
-  label = labels.parse(joined(lines)[start..].utf8_lossy())
+  label = labels.parse(joined(lines)[extent.marker_end..].utf8_lossy())
 
-  (condition, basis, beside) =
-    condition_of(heading, above, lead_in.utf8_lossy(), label, below, written_by)
-  Reminder { file, lines, owners: label.owners, condition, basis, beside }
+  (condition, basis, others) =
+    condition_of(heading, beside.find(all_lines, extent), label, written_by)
+  Reminder { file, lines, owners: label.owners, condition, basis, beside: others }
 }
 
 fn condition_of(
   heading: Text?,
-  above: Str,
-  lead_in: Str,
+  around: Beside,
   label: Label,
-  below: Text?,
   written_by: Date,
 ) -> (Condition, Basis, List<Text>) {
   // It's due only if there's no heading, and if what's before the marker, the label, the text and
   // what's below all allow that.
   claim every facts: Facts {
     if conditions.is_known_true(result.0, facts) {
-      parser.all_hold(parser.parse_preamble(above, lead_in, written_by), facts)
+      parser.all_hold(beside.parse_lead_in(around.lead_in, written_by), facts)
         and parser.all_hold(parser.parse(label.body, written_by), facts)
         and heading is none
-        and below is none
+        and around.above is none
+        and around.below is none
         and (label.condition.is_empty()
           or conditions.is_known_true(parser.parse_bare(label.condition, written_by), facts))
     }
@@ -169,34 +165,34 @@ fn condition_of(
   claim if heading is some(text) { conditions.depends_on(result.0, text) }
 
   // A line above or below that's in doubt is kept, even if no condition is stated.
-  claim if below is some(text) { conditions.depends_on(result.0, text) or result.2.has(text) }
-  claim every reading in parser.parse_preamble(above, lead_in, written_by) {
-    if reading is :doubt(text) and not above.is_empty() {
-      conditions.depends_on(result.0, text) or result.2.has(text)
-    }
+  claim if around.above is some(text) {
+    conditions.depends_on(result.0, text) or result.2.has(text)
+  }
+
+  claim if around.below is some(text) {
+    conditions.depends_on(result.0, text) or result.2.has(text)
   }
 
   var readings = List<parser.Reading>()
   if heading is some(text) { readings.push(:doubt(text)) }
-  preamble = parser.parse_preamble(above, lead_in, written_by)
-  readings.append(preamble)
+  if around.above is some(text) { readings.push(:doubt(text)) }
+  readings.append(beside.parse_lead_in(around.lead_in, written_by))
   if not label.condition.is_empty() {
     readings.push(:condition(parser.parse_bare(label.condition, written_by)))
   }
 
   readings.append(parser.parse(label.body, written_by))
-  if below is some(text) { readings.push(:doubt(text)) }
+  if around.below is some(text) { readings.push(:doubt(text)) }
 
   condition = parser.whole_condition(readings)
   if condition is not :event(:unstated) { return (condition, :stated, []) }
 
-  // With nothing above, what's before the marker is only part of the reminder's own wording.
-  var beside = List<Text>()
-  if not above.is_empty() and preamble is [:doubt(text)] { beside.push(text) }
-  if below is some(text) { beside.push(text) }
+  var others = List<Text>()
+  if around.above is some(text) { others.push(text) }
+  if around.below is some(text) { others.push(text) }
 
   // Unlike other doubts, a heading is a condition even of a reminder that states none.
-  text = heading else return (condition, :nothing, beside)
+  text = heading else return (condition, :nothing, others)
   has_doubts = readings[1..].any(reading => reading is :doubt(_))  // The first is the heading.
-  (:event(:unread(text)), if has_doubts { :heading_and_doubts } else { :heading }, beside)
+  (:event(:unread(text)), if has_doubts { :heading_and_doubts } else { :heading }, others)
 }
