@@ -2,7 +2,8 @@
 import time { Date }
 import ./conditions { Condition }
 import ./languages { Language }
-import ./reminders { Basis, Found, Reminder }
+import ./reminders { Found, Reminder }
+import ./terms { Basis }
 
 // The file's reminders depend on that, and nothing in the file settles it.
 pub data Unsettled {}

@@ -1,18 +1,17 @@
 // Turns a source file into its reminders.
 import time { Date }
-import ./beside { Beside }
+import ./beside
 import ./comment_lines { Line, joined }
 import ./conditions { Condition, Facts }
 import ./extents { Extent }
 import ./headings
-import ./labels { Label }
+import ./labels
 import ./languages { Language }
 import ./markers
-import ./parser
 import ./scanner
+import ./terms { Basis }
 
-// If it states no condition, `beside` has the words of the comment lines above and below it that
-// would be unknown parts beside a date.
+// `beside` has the comment text above and below it that may add to its condition.
 pub data Reminder {
   file: Text,
   lines: List<Line>,
@@ -21,13 +20,6 @@ pub data Reminder {
   basis: Basis,
   beside: List<Text>,
 }
-
-// Where a reminder's condition comes from.
-pub type Basis =
-  | stated              // It states one, and may have a heading too.
-  | heading             // It has only its heading.
-  | heading_and_doubts  // The same, but it has words that would be unknown beside a date.
-  | nothing
 
 pub fn Reminder.line_number(self) -> Int { @lines[0].number }
 
@@ -127,72 +119,27 @@ fn has_marker(text: [u8], language: Language) -> Bool {
 
 fn Reminder.new(file: Str, all_lines: [Line], extent: Extent, written_by: Date) -> Reminder {
   claim result.file == file and result.lines == all_lines[extent.first..extent.end]
-  claim any condition_of returned read { (result.condition, result.basis, result.beside) == read }
+  claim any terms.gather returned written {
+    result.condition == written.into_condition()
+      and result.basis == written.basis()
+      and result.beside == written.lines_beside()
+  }
+
   claim extent.heading is none or is_never_due(result.condition)
   claim if extent.heading is some(heading) {
     conditions.depends_on(result.condition, heading.wording(all_lines))
   }
 
   lines = all_lines[extent.first..extent.end]
-  heading = extent.heading.map(found => found.wording(all_lines))
   label = labels.parse(joined(lines)[extent.marker_end..].utf8_lossy())
-
-  (condition, basis, others) =
-    condition_of(heading, beside.find(all_lines, extent), label, written_by)
-  Reminder { file, lines, owners: label.owners, condition, basis, beside: others }
-}
-
-fn condition_of(
-  heading: Text?,
-  around: Beside,
-  label: Label,
-  written_by: Date,
-) -> (Condition, Basis, List<Text>) {
-  // It's due only if there's no heading, and if what's before the marker, the label, the text and
-  // what's below all allow that.
-  claim every facts: Facts {
-    if conditions.is_known_true(result.0, facts) {
-      parser.all_hold(beside.parse_lead_in(around.lead_in, written_by), facts)
-        and parser.all_hold(parser.parse(label.body, written_by), facts)
-        and heading is none
-        and around.above is none
-        and around.below is none
-        and (label.condition.is_empty()
-          or conditions.is_known_true(parser.parse_bare(label.condition, written_by), facts))
-    }
+  heading = extent.heading.map(found => found.wording(all_lines))
+  written = terms.gather(heading, beside.find(all_lines, extent), label, written_by)
+  Reminder {
+    file,
+    lines,
+    owners: label.owners,
+    basis: written.basis(),
+    beside: written.lines_beside(),
+    condition: written.into_condition(),
   }
-
-  claim if heading is some(text) { conditions.depends_on(result.0, text) }
-
-  // A line above or below that's in doubt is kept, even if no condition is stated.
-  claim if around.above is some(text) {
-    conditions.depends_on(result.0, text) or result.2.has(text)
-  }
-
-  claim if around.below is some(text) {
-    conditions.depends_on(result.0, text) or result.2.has(text)
-  }
-
-  var readings = List<parser.Reading>()
-  if heading is some(text) { readings.push(:doubt(text)) }
-  if around.above is some(text) { readings.push(:doubt(text)) }
-  readings.append(beside.parse_lead_in(around.lead_in, written_by))
-  if not label.condition.is_empty() {
-    readings.push(:condition(parser.parse_bare(label.condition, written_by)))
-  }
-
-  readings.append(parser.parse(label.body, written_by))
-  if around.below is some(text) { readings.push(:doubt(text)) }
-
-  condition = parser.whole_condition(readings)
-  if condition is not :event(:unstated) { return (condition, :stated, []) }
-
-  var others = List<Text>()
-  if around.above is some(text) { others.push(text) }
-  if around.below is some(text) { others.push(text) }
-
-  // Unlike other doubts, a heading is a condition even of a reminder that states none.
-  text = heading else return (condition, :nothing, others)
-  has_doubts = readings[1..].any(reading => reading is :doubt(_))  // The first is the heading.
-  (:event(:unread(text)), if has_doubts { :heading_and_doubts } else { :heading }, others)
 }
