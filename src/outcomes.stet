@@ -66,11 +66,10 @@ pub fn of(reminder: Reminder, given: Answers, facts: Facts) -> Outcome {
   if given.is_empty() { return Outcome { condition: reminder.condition, taken: [] } }
 
   here = given.at(reminder.file, reminder.line_number())
-  left = replies.apply(reminder.condition, here, facts)
-  var wordings = unknown_parts(reminder, facts), own: Condition? = none
-  if stand_ins(reminder, left, here) is some(parts) {
+  Applied { left, stand_ins, wordings } = apply_answers(reminder, here, facts)
+  var own: Condition? = none
+  if stand_ins is some(parts) {
     own = left_of(parts, here, facts)
-    wordings.extend(parts)
   } else if reminder.basis == :heading_and_doubts and left?.status(facts) == :due {
     own = :event(:unstated)
   }
@@ -81,9 +80,22 @@ pub fn of(reminder: Reminder, given: Answers, facts: Facts) -> Outcome {
   Outcome { condition: both(left, own), taken }
 }
 
+// `left` is what the answers leave of a reminder's condition, and `wordings` has all the words of
+// it that can be answered, including any `stand_ins`.
+data Applied { left: Condition?, stand_ins: List<Text>?, wordings: List<Text> }
+
+fn apply_answers(reminder: Reminder, here: Lookup, facts: Facts) -> Applied {
+  left = replies.apply(reminder.condition, here, facts)
+  stand_ins = stand_ins_for(reminder, left, here)
+  events = reminder.condition.events()
+  var wordings = events.filter_map(event => replies.unknown_wording(event, facts))
+  if stand_ins is some(parts) { wordings.extend(parts) }
+  Applied { left, stand_ins, wordings }
+}
+
 // If a reminder has no condition of its own left, and its whole wording has an answer, then that
 // wording and the lines beside it stand in for one.
-fn stand_ins(reminder: Reminder, left: Condition?, here: Lookup) -> List<Text>? {
+fn stand_ins_for(reminder: Reminder, left: Condition?, here: Lookup) -> List<Text>? {
   if reminder.basis == :stated and left is not none { return none }
 
   whole = reminder.wording()
@@ -108,10 +120,6 @@ fn both(left: Condition?, own: Condition?) -> Condition {
   if own is some(other) { :all([condition, other]) } else { condition }
 }
 
-fn unknown_parts(reminder: Reminder, facts: Facts) -> List<Text> {
-  reminder.condition.events().filter_map(event => replies.unknown_wording(event, facts))
-}
-
 fn taken_for(wording: Str, here: Lookup) -> Taken? {
   answer = try here.narrowest(wording)
   Taken { line_number: answer.line_number, reply: answer.reply, wording }
@@ -123,10 +131,7 @@ pub fn unmatched(found: [Reminder], given: Answers, facts: Facts) -> List<Answer
   var matched = Set<Int>()
   for reminder in found {
     here = given.at(reminder.file, reminder.line_number())
-    left = replies.apply(reminder.condition, here, facts)
-    var wordings = unknown_parts(reminder, facts)
-    if stand_ins(reminder, left, here) is some(parts) { wordings.extend(parts) }
-    for wording in wordings {
+    for wording in apply_answers(reminder, here, facts).wordings {
       for answer in here.matching(wording) { matched.add(answer.line_number) }
     }
   }
