@@ -13,7 +13,7 @@ import ./words { Words }
 // Parentheses that nest deeper than this are left unread, so that they can't overflow the stack.
 const max_nesting = 16
 
-type Parser { words: Words, written_by: Date }
+type Parser { words: read Words, written_by: Date }
 
 // A condition, and the position after its last word.
 data Parsed { condition: Condition, end: Int }
@@ -77,13 +77,14 @@ pub fn whole_condition(readings: [Reading]) -> Condition {
   if stated.is_empty() { :event(:unstated) } else { join(:all, stated + doubts) }
 }
 
+// Reads the text as if its deadlines weren't there.
 pub fn parse(text: Str, written_by: Date) -> List<Reading> {
   // However the text is worded, a word that names a ticket or a time, or starts a condition, is in
   // a passage that's returned as a condition or as a doubt. Only deadlines are left out first.
-  spec parser = Parser(text, written_by)
-  claim every at in 0..parser.words.count() {
-    if matters(parser.words, at) {
-      any passage in parser.passages() {
+  spec kept = deadlines.cut_from_text(text, written_by)
+  claim every at in 0..kept.count() {
+    if matters(kept, at) {
+      any passage in passages_of(kept, written_by) {
         passage.start <= at < passage.end
           and passage.reading is not :remark
           and result.has(passage.reading)
@@ -91,43 +92,13 @@ pub fn parse(text: Str, written_by: Date) -> List<Reading> {
     }
   }
 
-  Parser(text, written_by).passages().map(passage => passage.reading)
+  words = deadlines.cut_from_text(text, written_by)
+  passages_of(words, written_by).map(passage => passage.reading)
 }
 
-// It reads the text as if its deadlines weren't there. If the text `is_bare`, it's all a condition.
-fn Parser.new(text: Str, written_by: Date, is_bare: Bool = false) -> Parser {
-  // No word is left out of a text that has no "and before" or "but before".
-  claim result.words == Words(text)
-    or any at in 0..Words(text).count() { deadlines.starts_at(Words(text), at) }
-
-  whole = Parser { words: Words(text), written_by }
-  var found = deadlines.find(whole.words, written_by)
-  if found.is_empty() { return whole }
-
-  // In "before 2020 users leave", the number isn't a date.
-  found.retain(deadline => whole.can_follow_operand(deadline.date_end))
-  if not is_bare {
-    is_in_condition = whole.condition_words()
-    found.retain(deadline => is_in_condition[deadline.previous])
-  }
-
-  rest = whole.words.without(found.map(deadline => (deadline.start, deadline.end)))
-  Parser { words: Words(rest), written_by }
-}
-
-// Returns whether each word is part of a condition, and not of the task that leads to one.
-fn Parser.condition_words(self) -> List<Bool> {
-  var is_in_condition = List.filled(@words.count(), false)
-  for passage in @passages() {
-    if passage.reading is not :condition(_) { continue }
-    var has_started = false
-    for at in passage.start..passage.end {
-      if phrases.starts_condition(@words, at) { has_started = true }
-      is_in_condition[at] = has_started
-    }
-  }
-
-  is_in_condition
+// Reads all of these words, as they stand.
+pub fn passages_of(words: Words, written_by: Date) -> List<Passage> {
+  Parser { words, written_by }.passages()
 }
 
 spec fn matters(words: Words, at: Int) -> Bool {
@@ -208,9 +179,10 @@ fn Parser.read_clause(self, clause: Clause) -> Reading {
 pub fn parse_bare(text: Str, written_by: Date) -> Condition {
   require not text.trim().is_empty()
 
-  parser = Parser(text, written_by, is_bare: true)
+  words = deadlines.cut_from_condition(text, written_by)
+  parser = Parser { words, written_by }
   chain = parser.chain(0, Trigger { edge: :starts, names_time: true, end: 0 }, 0)
-  count = parser.words.count()
+  count = words.count()
   if chain.end == count { chain.condition } else { parser.unread(0, count).condition }
 }
 
@@ -310,21 +282,7 @@ fn Parser.operand(self, start: Int, trigger: Trigger?, depth: Int) -> Operand? {
   operand = try (@group(at, trigger, depth) else @date(at, try trigger) else @ticket_list(at))
 
   // In "once #42 closes in production", the last words change what the first ones mean.
-  if @can_follow_operand(operand.end) { operand } else { none }
-}
-
-fn Parser.can_follow_operand(self, at: Int) -> Bool {
-  if @words.is_closing_quote(at + 1) { return false }  // It's only quoted, as in "Ends in 2020."
-
-  word = @words.at(at)
-  phrases.ends_sentence(word)
-    or phrases.is_pause(word)
-    or word is ")" | "]"
-    or phrases.joiner(word) is not none
-    or phrases.trigger_at(@words, at) is not none
-    or phrases.is_exception(word)
-    or phrases.starts_remark(@words, at)
-    or @words.starts_capitalized_line(at)
+  if phrases.can_follow_operand(@words, operand.end) { operand } else { none }
 }
 
 fn Parser.group(self, at: Int, trigger: Trigger?, depth: Int) -> Operand? {
@@ -397,8 +355,7 @@ fn Parser.unread_end(self, start: Int) -> Int {
       if phrases.starts_remark(@words, at + 1) { break }
     }
 
-    // The dot in "but before Mar. 2028" mustn't hide that the condition goes on after it.
-    at = deadlines.after(@words, at, @written_by) else (at + 1)
+    at = deadlines.next_word(@words, at, @written_by)
   }
 
   at

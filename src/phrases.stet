@@ -96,6 +96,21 @@ pub fn ends_whole_sentence(words: Words, at: Int) -> Bool {
     and not (dates.starts_at(words, at - 1) and words.at(at + 1).bytes is ['0'..='9', ..])
 }
 
+// Whether a date or a ticket that ends here is whole, and isn't changed by the next word.
+pub fn can_follow_operand(words: Words, at: Int) -> Bool {
+  if words.is_closing_quote(at + 1) { return false }  // It's only quoted, as in "Ends in 2020."
+
+  word = words.at(at)
+  ends_sentence(word)
+    or is_pause(word)
+    or word is ")" | "]"
+    or joiner(word) is not none
+    or trigger_at(words, at) is not none
+    or is_exception(word)
+    or starts_remark(words, at)
+    or words.starts_capitalized_line(at)
+}
+
 // Whether the text turns here from the condition to what should be done, or why.
 pub fn starts_remark(words: Words, start: Int) -> Bool {
   if words.after_any(start, ["because", "since", "so", "see", "( see"]) is not none { return true }
