@@ -4,6 +4,7 @@ import ./conditions { Condition }
 import ./languages { Language }
 import ./reminders { Found, Reminder }
 import ./terms { Basis }
+import ./unclosed { Unclosed }
 
 // The file's reminders depend on that, and nothing in the file settles it.
 pub data Unsettled {}
@@ -33,8 +34,10 @@ pub fn find_reminders(file: Str, source: [u8], language: Language, written_by: D
   }
 
   // If nothing settles the way, a reminder that either may hide isn't passed over.
-  claim if has_two_ways(source, language) and succeeds and not result.is_closed() {
-    result.may_hide_reminder == (as_text.may_hide_reminder or as_escape.may_hide_reminder)
+  claim if has_two_ways(source, language) and succeeds and result.unclosed is some(text) {
+    as_text.unclosed is some(one)
+      and as_escape.unclosed is some(other)
+      and text.may_hide_reminder == (one.may_hide_reminder or other.may_hide_reminder)
   }
 
   plain = reminders.find(file, source, language, written_by)
@@ -59,15 +62,20 @@ fn merge(take found: Found, other: Found) -> Found {
     reminder.beside.extend(other.reminders[index].beside)
   }
 
-  found.may_hide_reminder = found.may_hide_reminder or other.may_hide_reminder
+  if edit found.unclosed is some(text) and other.unclosed?.may_hide_reminder == true {
+    text.may_hide_reminder = true
+  }
+
   found
 }
 
 // Whether it's the first, but with the lines that either has beside each reminder, and with what
 // either may hide.
 spec fn is_merged(merged: Found, first: Found, second: Found) -> Bool {
-  merged.unclosed_line == first.unclosed_line
-    and merged.may_hide_reminder == (first.may_hide_reminder or second.may_hide_reminder)
+  merged.unclosed == first.unclosed.map(text => Unclosed {
+    ..text,
+    may_hide_reminder: text.may_hide_reminder or second.unclosed?.may_hide_reminder == true,
+  })
     and merged.reminders.size == first.reminders.size == second.reminders.size
     and every index, reminder in merged.reminders {
       one = first.reminders[index]

@@ -13,6 +13,7 @@ import ./questions
 import ./report
 import ./sources { Search }
 import ./tickets
+import ./unclosed { Unclosed }
 
 // Lists the reminders in source comments as due, waiting or unclear.
 data Options {
@@ -84,12 +85,6 @@ fn run(options: Options) -> Bool {
     }
   }
 
-  // A quiet run prints a message exactly when a file wasn't read, or may hide a reminder.
-  claim if succeeds and options.quiet {
-    (io.print_error never called)
-      == (result and every escapes.find_reminders returned found { not found.may_hide_reminder })
-  }
-
   // The same goes for the questions.
   claim before questions.write(asked, _, _) {
     every escapes.find_reminders returned found {
@@ -101,13 +96,23 @@ fn run(options: Options) -> Bool {
     any questions.write returned text { io.printed() == text }
   }
 
+  // A quiet run prints a message exactly when a file wasn't read, or may hide a reminder.
+  claim if succeeds and options.quiet {
+    (io.print_error never called)
+      == (result and every escapes.find_reminders returned found {
+        found.unclosed?.may_hide_reminder != true
+      })
+  }
+
   facts = Facts { today: options.today else local_today(), tickets: load_tickets(options.tickets) }
   given = load_answers(options.answers)
   written_by = options.written_by else facts.today
   var search = Search(load_languages(options.languages), options.exclude, written_by)
   for path in options.paths {
-    invariant search.may_have_missed()
-      == any escapes.find_reminders returned found { found.may_hide_reminder }
+    invariant every text: Unclosed {
+      search.unclosed.has(text)
+        == any escapes.find_reminders returned found { found.unclosed == text }
+    }
 
     search.visit(path.path(), path.text())
   }
@@ -119,25 +124,33 @@ fn run(options: Options) -> Bool {
   }
 
   io.with_stdout(add => add(output))
-  if not options.quiet and search.describe_skipped() is some(message) { warn(message) }
-  for at, warning in search.warnings {
-    invariant if options.quiet {
-      (io.print_error never called)
-        == every earlier in search.warnings[..at] { not earlier.may_hide_reminder }
-    }
-
-    if warning.may_hide_reminder or not options.quiet { warn(warning.message) }
+  messages = if options.quiet {
+    quiet_messages(search)
+  } else {
+    source_messages(search) + unmatched_messages(search, options.answers, given, facts)
   }
 
-  // Even a quiet run names a file that it couldn't read, since something in it may be due.
-  for message in search.problems { warn(message) }
-  if not options.quiet and options.answers is some(file) {
-    for answer in outcomes.unmatched(search.reminders, given, facts) {
-      warn("{file.text()}: line {answer.line_number}: \"{answer.words}\" matches no unknown part")
-    }
-  }
-
+  for message in messages { warn(message) }
   search.problems.is_empty()
+}
+
+// A quiet run says only where it may have missed a reminder, since that one may be due.
+fn quiet_messages(search: Search) -> List<Text> {
+  hiding = search.unclosed.filter(text => text.may_hide_reminder)
+  hiding.map(text => text.warning()) + search.problems
+}
+
+fn source_messages(search: Search) -> List<Text> {
+  var messages = List<Text>()
+  if search.describe_skipped() is some(message) { messages.push(message) }
+  messages + search.unclosed.map(text => text.warning()) + search.problems
+}
+
+fn unmatched_messages(search: Search, file: cli.File?, given: Answers, facts: Facts) -> List<Text> {
+  named = file else return []
+  outcomes.unmatched(search.reminders, given, facts).map(answer => {
+    "{named.text()}: line {answer.line_number}: \"{answer.words}\" matches no unknown part"
+  })
 }
 
 fn main() -> u8 {

@@ -10,6 +10,7 @@ import ./languages { Language }
 import ./markers
 import ./scanner
 import ./terms { Basis }
+import ./unclosed { Unclosed }
 
 // `beside` has the comment text above and below it that may add to its condition.
 pub data Reminder {
@@ -26,11 +27,9 @@ pub fn Reminder.line_number(self) -> Int { @lines[0].number }
 // Returns all of its lines, joined by a space.
 pub fn Reminder.wording(self) -> Text { @lines.map(line => line.text).join(" ").utf8_lossy() }
 
-// `unclosed_line` is where the first comment or string starts that never ends. That often means
-// that the delimiters don't fit the file, so it `may_hide_reminder` if a marker comes after it.
-pub data Found { reminders: List<Reminder>, unclosed_line: Int?, may_hide_reminder: Bool }
+pub data Found { reminders: List<Reminder>, unclosed: Unclosed? }
 
-pub fn Found.is_closed(self) -> Bool { @unclosed_line is none }
+pub fn Found.is_closed(self) -> Bool { @unclosed is none }
 
 // The lines of all the source's comments.
 pub spec fn lines_of(source: [u8], language: Language) -> [Line] {
@@ -90,8 +89,6 @@ pub fn find(file: Str, source: [u8], language: Language, written_by: Date) -> Fo
     has_marker_on(reminder, source, reminder.line_number())
   }
 
-  claim not (result.is_closed() and result.may_hide_reminder)
-
   pieces = scanner.scan(source, language)
   lines = comment_lines.cut(source, pieces)
   reminders = extents.find(lines).map(extent => Reminder(file, lines, extent, written_by))
@@ -100,21 +97,7 @@ pub fn find(file: Str, source: [u8], language: Language, written_by: Date) -> Fo
     if markers.after_marker(first.text) is some(size) { marker_is_on_its_line(first, source, size) }
   }
 
-  unclosed = pieces.first_where(piece => not piece.is_closed)
-  unclosed_line = unclosed.map(piece => 1 + source[..piece.start].count(byte => byte == '\n'))
-  may_hide_reminder = unclosed is some(piece) and has_marker(source[piece.body_start..], language)
-  Found { reminders, unclosed_line, may_hide_reminder }
-}
-
-// Whether there's a marker in text whose comments aren't known. One may open at any delimiter,
-// which matters for a marker that has to be a comment's first word, as in "x = 1  # todo: tidy".
-fn has_marker(text: [u8], language: Language) -> Bool {
-  text.split('\n').any(row => {
-    markers.has_marker(row) or language.comments.any(comment => {
-      open = comment.open.cut_text(languages.tag_placeholder).0
-      row.split_bytes(open)[1..].any(part => markers.has_marker(part))
-    })
-  })
+  Found { reminders, unclosed: unclosed.find(file, source, pieces, language) }
 }
 
 fn Reminder.new(file: Str, all_lines: [Line], extent: Extent, written_by: Date) -> Reminder {

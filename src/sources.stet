@@ -7,12 +7,12 @@ import time { Date }
 import ./escapes
 import ./languages { Language }
 import ./reminders { Reminder }
+import ./unclosed { Unclosed }
 
 const version_control_folders = ".git/\n.hg/\n.svn/\n"
 
-pub data Warning { message: Text, may_hide_reminder: Bool }
-
-// `problems` are files that should have been read and weren't. `warnings` don't fail the run.
+// `problems` are files that should have been read and weren't. `unclosed` text doesn't fail the
+// run.
 pub type Search {
   languages: List<Language>,
   excluded: glob.Gitignore,
@@ -22,16 +22,12 @@ pub type Search {
   pub readonly skipped_kinds: Map<Text, Int> = Map(),
   pub readonly reminders: List<Reminder> = [],
   pub readonly problems: List<Text> = [],
-  pub readonly warnings: List<Warning> = [],
+  pub readonly unclosed: List<Unclosed> = [],
 }
 
 pub fn Search.new(take languages: List<Language>, excluded: [Text], written_by: Date) -> Search {
   rules = glob.parse_gitignore(version_control_folders + excluded.join("\n"))
   Search { languages, excluded: rules, written_by }
-}
-
-pub spec fn Search.may_have_missed(self) -> Bool {
-  any warning in @warnings { warning.may_hide_reminder }
 }
 
 // `name` is the path as the user wrote it.
@@ -41,9 +37,12 @@ pub fn Search.visit(edit self, path: Path, name: Str) {
     every reminder in found.reminders { @reminders.has(reminder) }
   }
 
-  claim @may_have_missed()
-    == ((old self).may_have_missed()
-      or any escapes.find_reminders returned found { found.may_hide_reminder })
+  // All the unclosed text that's found is kept, and no other is added.
+  claim every text: Unclosed {
+    @unclosed.has(text)
+      == ((old @unclosed).has(text)
+        or any escapes.find_reminders returned found { found.unclosed == text })
+  }
 
   @visit_or_fail(path, name) catch e { @problems.push(e.unquoted()) }
 }
@@ -129,11 +128,7 @@ fn Search.visit_file(edit self, path: Path, name: Str) {
     )
   }
 
-  if found.unclosed_line is some(line) {
-    message = "{name}:{line}: a string or comment isn't closed, if this file is {language.name}"
-    @warnings.push(Warning { message, may_hide_reminder: found.may_hide_reminder })
-  }
-
+  if found.unclosed is some(text) { @unclosed.push(text) }
   @reminders.append(take found.reminders)
 }
 

@@ -101,8 +101,8 @@ test "if neither way to read SQL closes everything, either may hide a reminder" 
 }
 
 test "an unclosed string is noticed" {
-  expect reminders.find("a.go", "a\nb = `c\n", go(), today()).unclosed_line == 2
-  expect reminders.find("a.go", "a // b", go(), today()).unclosed_line is none
+  expect reminders.find("a.go", "a\nb = `c\n", go(), today()).unclosed?.line == 2
+  expect reminders.find("a.go", "a // b", go(), today()).unclosed is none
 }
 
 test "an unclosed string is a warning" with scenarios {
