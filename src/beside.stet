@@ -28,6 +28,8 @@ pub fn find(lines: [Line], extent: Extent) -> Beside {
 // The words before a marker are mostly about the code, so they state a condition only if they open
 // with one.
 pub fn parse_lead_in(lead_in: Str, written_by: Date) -> List<Reading> {
+  if lead_in.is_empty() { return [] }
+
   words = Words(lead_in)
   if phrases.starts_condition(words, 0) { return parser.parse(lead_in, written_by) }
   if doubt_in(words, has_lead_in: true) is some(text) { [:doubt(text)] } else { [] }
@@ -134,8 +136,8 @@ fn is_in_doubt(words: Words, has_lead_in: Bool) -> Bool {
 // Whether the words start as a part of a condition might.
 fn opens_condition(words: Words) -> Bool {
   start = after_opening_marks(words)
-  condition_opens_at(words, start, remarks.has_mention(words, start, words.count()))
-    or phrases.joiner(words.at(start)) is not none
+  phrases.joiner(words.at(start)) is not none
+    or condition_opens_at(words, start, remarks.has_mention(words, start, words.count()))
 }
 
 // Whether a condition opens at the start of any line, wherever it ends.

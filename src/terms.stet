@@ -82,9 +82,10 @@ pub fn Terms.into_condition(take self) -> Condition {
   }
 
   Terms { heading, above, own, below } = take self
-  parser.whole_condition(doubt(heading) + doubt(above) + own + doubt(below))
-}
-
-fn doubt(take text: Text?) -> List<Reading> {
-  if take text is some(words) { [:doubt(words)] } else { [] }
+  var readings = List<Reading>()
+  if take heading is some(text) { readings.push(:doubt(text)) }
+  if take above is some(text) { readings.push(:doubt(text)) }
+  readings.append(own)
+  if take below is some(text) { readings.push(:doubt(text)) }
+  parser.whole_condition(readings)
 }
