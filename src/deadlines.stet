@@ -83,6 +83,8 @@ fn candidates(words: Words, written_by: Date) -> List<Candidate> {
 }
 
 fn candidate_at(words: Words, joiner_at: Int, written_by: Date) -> Candidate? {
+  claim result is none or starts_at(words, joiner_at)
+
   date_end = try after_wording(words, joiner_at, written_by)
 
   // In "before 2020 users leave", the number isn't a date.

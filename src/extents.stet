@@ -30,6 +30,10 @@ pub fn find(lines: [Line]) -> List<Extent> {
       and every index in extent.first + 1..extent.end { is_continuation(lines, index) }
   }
 
+  claim every extent in result {
+    markers.after_marker(lines[extent.first].text) == extent.marker_end
+  }
+
   claim every extent in result { headings.is_known_for(extent, lines) }
   claim every extent in result { 0 <= extent.first < extent.end <= lines.size }
   claim every i in 0..result.size {
@@ -38,6 +42,14 @@ pub fn find(lines: [Line]) -> List<Extent> {
 
   var extents = List<Extent>()
   for index, line in lines {
+    // The lines that the last reminder has taken beyond this point have no marker.
+    invariant every taken in index..(extents.last()?.end else 0) {
+      taken < lines.size and not markers.has_marker(lines[taken].text)
+    }
+
+    invariant extents.map(extent => lines[extent.first])
+      == lines[..index].filter(earlier => markers.has_marker(earlier.text))
+
     previous_end = extents.last()?.end else 0
     if index < previous_end { continue }
     marker_end = markers.after_marker(line.text) else continue

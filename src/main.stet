@@ -117,6 +117,9 @@ fn run(options: Options) -> Bool {
     search.visit(path.path(), path.text())
   }
 
+  prove (every text in search.unclosed { not text.may_hide_reminder })
+    == every escapes.find_reminders returned found { found.unclosed?.may_hide_reminder != true }
+
   output = if options.questions {
     questions.write(search.reminders, given, facts)
   } else {
@@ -136,6 +139,9 @@ fn run(options: Options) -> Bool {
 
 // A quiet run says only where it may have missed a reminder, since that one may be due.
 fn quiet_messages(search: Search) -> List<Text> {
+  claim result.is_empty()
+    == (search.problems.is_empty() and every text in search.unclosed { not text.may_hide_reminder })
+
   hiding = search.unclosed.filter(text => text.may_hide_reminder)
   hiding.map(text => text.warning()) + search.problems
 }
