@@ -1,4 +1,4 @@
-// The delimiters of each language's comments and strings. README.md describes the format.
+// The delimiters of each language's comments and strings. LANGUAGES.md describes the format.
 import glob
 import json { Json }
 
