@@ -96,3 +96,24 @@ test "a second ticket file or answer file replaces the first" with scenarios {
       == CommandResult { stdout: "1 due, 0 waiting, 0 unclear" }
   })
 }
+
+const readme: [u8] = embed "../README.md"
+const example = embed "../example/app/"
+const example_tickets: [u8] = embed "../example/tickets.txt"
+const example_answers: [u8] = embed "../example/answers.txt"
+
+test "README.md's example runs as it's shown" with scenarios {
+  with_project(() => {
+    for (name, source) in example { write_file("example/app/{name}", source) }
+    write_file("example/tickets.txt", example_tickets)
+    write_file("example/answers.txt", example_answers)
+    arguments = "example/app --tickets example/tickets.txt --today 2027-01-09"
+    result = run_command(arguments)
+    expect result is CommandResult { exit_code: 0, stderr: "", .. }
+
+    shown = result.stdout.lines().map(line => "    {line}".trim_end() + "\n").join("")
+    expect readme.contains("    tmp/reminders {arguments}\n\nIt prints this report:\n\n{shown}\n")
+    expect run_command("{arguments} --answers example/answers.txt").stdout
+      .ends_with("2 due, 3 waiting, 0 unclear as of 2027-01-09\n")
+  })
+}
